@@ -9,3 +9,6 @@ pub type Flow = Amount where 0 <= it <= 10_000_000
 pub type Name = Text
   where 1 <= it.size <= 40 and it.bytes.all(c => c.is_letter() or c.is_digit() or c == '-'),
     "must be 1 to 40 letters, digits or hyphens"
+
+// A reading of a pump's hour meter, or a length of running time.
+pub type Hours = Amount where 0 <= it <= 10_000_000

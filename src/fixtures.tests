@@ -1,0 +1,20 @@
+// Pumps and reports that several files' tests share.
+import ./pump { Capacity, Pump, Report, Settings }
+import ./units { Name }
+
+pub const noon = Moment.from_seconds(1_803_902_400)  // Monday 2027-03-01, in UTC
+
+pub const stopped = Report { running: false, hours: 100, starts: 10, flow: 0, fault: none }
+pub const running = Report { running: true, hours: 100, starts: 11, flow: 1000, fault: none }
+
+pub fn new_pump(name: Name, capacity: Capacity) -> Pump {
+  Pump { name, settings: Settings { capacity, rest_seconds: 120, max_starts_per_hour: 3 } }
+}
+
+// Returns a pump that's stopped, and free to start at noon.
+pub fn ready_pump(name: Name, capacity: Capacity) -> Pump {
+  var ready = new_pump(name, capacity)
+  ready.record(stopped, noon - 1h)
+  ready.record(stopped, noon)
+  ready
+}

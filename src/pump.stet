@@ -1,0 +1,171 @@
+// One pump: what its controller has reported, what it's been told, and whether it may run.
+//
+// A controller doesn't say when a start or a stop happened, so each is dated by the report that
+// reveals it. That's never earlier than the real event, so a wait can only come out too long.
+import json { Json }
+import ./units { Flow, Hours, Name }
+
+const highest_start_limit = 60
+const silent_after = 5m
+const time_to_obey = 2m
+const retry_start_after = 15m
+
+pub type Capacity = Flow where it > 0
+pub type RestSeconds = Int where 0 <= it <= 604_800
+pub type StartLimit = Int where 1 <= it <= highest_start_limit
+pub type StartCount = Int where 0 <= it <= 1_000_000_000_000
+pub type Fault = Text where 1 <= it.size <= 200
+
+pub data Settings is Json {
+  capacity: Capacity,
+  rest_seconds: RestSeconds,
+  max_starts_per_hour: StartLimit,
+}
+
+// `hours` and `starts` are lifetime totals, so a report that's repeated or lost does no harm.
+pub data Report is Json {
+  running: Bool,
+  hours: Hours,
+  starts: StartCount,
+  flow: Flow,
+  fault: Fault?,
+}
+
+pub type Role = running | standby | resting
+
+// Why a pump may not be told to run.
+pub type Hold = silent | faulted | stopping | rest_period | start_limit | failed_start
+
+// What a controller has been told to do, and hasn't yet reported doing.
+pub type Order = start(Moment) | stop(Moment)
+
+pub data Pump {
+  name: Name,
+  settings: Settings,
+  report: Report? = none,
+  reported_at: Moment = Moment.epoch(),
+  // The latest that it may have been turning, as of its report.
+  turned_at: Moment = Moment.epoch(),
+  starts: List<Moment> = [],  // The newest ones, oldest first.
+  order: Order? = none,
+  start_failed_at: Moment? = none,
+}
+
+pub fn Pump.is_silent(self, now: Moment) -> Bool {
+  @report is none or now - @reported_at >= silent_after
+}
+
+pub fn Pump.reported_running(self) -> Bool { @report is some(report) and report.running }
+
+fn Pump.rest_period(self) -> Duration { Duration.from_seconds(@settings.rest_seconds) }
+
+fn Pump.starts_in_last_hour(self, now: Moment) -> Int { @starts.count(start => now - start < 1h) }
+
+// Whether telling it to run would start its motor, or might.
+pub spec fn Pump.would_restart(self) -> Bool {
+  @report?.running != true or @order is some(:stop(_))
+}
+
+pub spec fn Pump.is_safe_to_run(self, now: Moment) -> Bool {
+  is_rested = (now - @turned_at).micros() >= @settings.rest_seconds * 1_000_000
+  has_start_left = @starts.count(start => now - start < 1h) + 1 <= @settings.max_starts_per_hour
+  is_sound = @report is some(report) and report.fault is none
+  is_sound and (not @would_restart() or (is_rested and has_start_left))
+}
+
+pub fn Pump.hold(self, now: Moment) -> Hold? {
+  claim if result is none { @is_safe_to_run(now) }
+
+  if @is_silent(now) { return :silent }
+  if @report?.fault is not none { return :faulted }
+  if @order is some(:stop(_)) { return :stopping }
+  if @reported_running() { return none }
+  if now - @turned_at < @rest_period() { return :rest_period }
+  if @starts_in_last_hour(now) >= @settings.max_starts_per_hour { return :start_limit }
+  if @start_failed_at is some(at) and at <= now < at + retry_start_after { return :failed_start }
+  none
+}
+
+pub fn Pump.may_run(self, now: Moment) -> Bool { @hold(now) is none }
+
+// Returns the pump as it will be at `later`, if its controller goes on reporting the same.
+pub fn Pump.projected(self, now: Moment, later: Moment) -> Pump {
+  Pump { ..self, reported_at: if @is_silent(now) { @reported_at } else { later } }
+}
+
+// Returns when its hold ends, or none if it has no hold that waiting will end.
+pub fn Pump.ready_at(self, now: Moment) -> Moment? {
+  if @may_run(now) { return none }
+
+  var ends = @starts.map(start => start + 1h)
+  ends.push(@turned_at + @rest_period())
+  if @start_failed_at is some(at) { ends.push(at + retry_start_after) }
+  ends.filter(end => end > now and @projected(now, end).may_run(end)).min()
+}
+
+// Returns how many starts a report reveals. More than the highest limit would make no difference.
+fn new_starts(previous: Report?, report: Report) -> Size {
+  last = previous else return if report.running { 1 } else { 0 }
+
+  // A counter that was reset hides how many there were, so assume the worst.
+  if report.starts < last.starts { return highest_start_limit }
+
+  seen = if report.running and not last.running { 1 } else { 0 }
+  min(max(report.starts - last.starts, seen), highest_start_limit)
+}
+
+fn may_have_turned(previous: Report?, report: Report) -> Bool {
+  last = previous else return true
+  report.running or last.running or report.starts != last.starts or report.hours != last.hours
+}
+
+fn Pump.add_starts(edit self, count: Size, now: Moment) {
+  // A time in the future means that the clock was set back. It can't really be later than now.
+  var starts = @starts.filter(start => now - start < 1h).map(start => min(start, now))
+  starts.grow_by(count, now)
+  @starts = copy starts.last_items(highest_start_limit)
+}
+
+// An order stands until it's obeyed, or there has been time to obey it. Until then, a pump that
+// was told to stop may be slowing down, and telling it to run would be a restart.
+fn Pump.follow_up_order(edit self, report: Report, start_count: Size, now: Moment) {
+  match @order else return {
+    :start(told_at) => if start_count > 0 {
+      @order = none
+    } else if (now - told_at).abs() >= time_to_obey {
+      @add_starts(1, now)  // The motor may have tried.
+      @start_failed_at = now
+      @order = none
+    }
+    :stop(told_at) => if not report.running or (now - told_at).abs() >= time_to_obey {
+      @order = none
+    }
+  }
+}
+
+pub fn Pump.record(edit self, report: Report, now: Moment) {
+  claim @report == report and @reported_at == now
+
+  // The rest period starts again whenever the pump has run, even unseen between two reports.
+  claim if report.running
+      or (old self).reported_running()
+      or (old self).report?.starts != report.starts {
+    @turned_at == now
+  }
+
+  count = new_starts(@report, report)
+  @add_starts(count, now)
+  @turned_at = if may_have_turned(@report, report) { now } else { min(@turned_at, now) }
+  @follow_up_order(report, count, now)
+  @report = report
+  @reported_at = now
+}
+
+// Notes the role that its controller is given, in answer to its latest report.
+pub fn Pump.tell(edit self, role: Role, now: Moment) {
+  match (role is :running, @reported_running()) {
+    (true, false) => if @order is none { @order = :start(now) }
+    (false, true) => if @order is none { @order = :stop(now) }
+    (true, true) | (false, false) => @order = none
+  }
+}

@@ -1,0 +1,80 @@
+import ./fixtures { new_pump, noon, ready_pump, running, stopped }
+
+test "a new pump rests from its first report, since it may just have stopped" {
+  var pump = new_pump("a", 100)
+  expect pump.hold(noon) == :silent and pump.ready_at(noon) is none
+  pump.record(stopped, noon)
+  expect pump.hold(noon + 2m - 1ms) == :rest_period and pump.may_run(noon + 2m)
+}
+
+test "rest runs from the report of the stop, and not from the order" {
+  var pump = ready_pump("a", 100)
+  pump.record(running, noon)
+  pump.tell(:resting, noon)
+  expect pump.hold(noon + 3m) == :stopping
+  pump.record(Report { ..stopped, starts: 11 }, noon + 3m)
+  expect pump.ready_at(noon + 3m) == noon + 5m
+}
+
+test "a pump that's told to stop isn't counted on again, unless it plainly keeps running" {
+  var pump = ready_pump("a", 100)
+  for now in [noon, noon + 1m] {
+    pump.record(running, now)
+    expect pump.may_run(now) == (now == noon)
+    pump.tell(:resting, now)
+  }
+
+  pump.record(running, noon + 2m)
+  expect pump.may_run(noon + 2m)
+}
+
+test "starts between two reports count for an hour" {
+  var pump = ready_pump("a", 100)
+  pump.record(Report { ..stopped, starts: 11 }, noon)
+  pump.record(Report { ..stopped, starts: 13 }, noon + 10m)
+  expect pump.hold(noon + 11m) == :rest_period and pump.hold(noon + 12m) == :start_limit
+  expect pump.ready_at(noon + 11m) == noon + 1h
+}
+
+test "a start counts even if the counter misses it, and a repeated report doesn't" {
+  var pump = ready_pump("a", 100)
+  for _ in 0..2 { pump.record(Report { ..running, starts: 10 }, noon) }
+  expect pump.starts == [noon]
+}
+
+test "a counter that jumps or goes back uses up the hour's starts" {
+  var pump = ready_pump("a", 100)
+  pump.settings.max_starts_per_hour = 60
+  pump.record(
+    Report { ..stopped, starts: if each(true, false) { 0 } else { 1_000_000_000_000 } },
+    noon,
+  )
+  expect pump.ready_at(noon) == noon + 1h
+}
+
+test "a pump that doesn't start is set aside for a while" {
+  var pump = ready_pump("a", 100)
+  for now in [noon, noon + 1m] {
+    pump.record(stopped, now)
+    expect pump.may_run(now)
+    pump.tell(:running, now)
+  }
+
+  pump.record(stopped, noon + 2m)
+  expect pump.hold(noon + 2m) == :failed_start and pump.ready_at(noon + 2m) == noon + 17m
+}
+
+test "a fault or silence holds even a running pump" {
+  var pump = ready_pump("a", 100)
+  pump.record(running, noon)
+  expect pump.may_run(noon + 5m - 1ms) and pump.hold(noon + 5m) == :silent
+  pump.record(Report { ..running, fault: "seal leak" }, noon)
+  expect pump.hold(noon) == :faulted and pump.ready_at(noon) is none
+}
+
+test "a clock that ran a year fast doesn't lock a pump for a year" {
+  var pump = ready_pump("a", 100)
+  pump.record(Report { ..stopped, starts: 20 }, noon + 8760h)
+  pump.record(Report { ..stopped, starts: 20 }, noon)
+  expect pump.ready_at(noon) == noon + 1h
+}
