@@ -1,0 +1,60 @@
+// Chooses a combination of pumps. A bank is small enough to try them all.
+import ./units { Amount, Flow }
+
+pub const max_pumps = 16
+
+// What a combination would cost if all of its flow were surplus, in the units of `Candidate.cost`.
+const surplus_cost = 200
+
+pub data Candidate { flow: Flow, cost: Int, is_last_resort: Bool = false }
+
+// A combination. Bit i of `members` is set if it has candidate i.
+data Combination {
+  members: Int = 0,
+  flow: Amount = 0,
+  smallest: Flow? = none,
+  cost: Int = 0,
+  last_resorts: Int = 0,
+}
+
+fn Combination.plus(self, index: Size, candidate: Candidate) -> Combination {
+  require index < max_pumps
+
+  Combination {
+    members: @members | (1 << index),
+    flow: @flow + candidate.flow,
+    smallest: min(@smallest else candidate.flow, candidate.flow),
+    cost: @cost + candidate.cost,
+    last_resorts: @last_resorts + if candidate.is_last_resort { 1 } else { 0 },
+  }
+}
+
+// Lower is better. Returns none unless it meets the demand, and needs each of its pumps to do so.
+fn Combination.rank(self, demand: Amount) -> (Int, Int, Amount)? {
+  if @flow < demand or @flow - (try @smallest) >= demand { return none }
+  surplus = @flow - demand
+  (@last_resorts, @cost + surplus_cost * surplus.units / @flow.units, surplus)
+}
+
+// Returns which candidates should run. If they can't meet the demand, that's all that add any flow.
+pub fn choose(candidates: [Candidate], demand: Amount) -> List<Bool> {
+  require candidates.size <= max_pumps
+
+  if demand <= 0 { return List.filled(candidates.size, false) }
+
+  // Only those that fall short are extended, since one more pump in any other would be needless.
+  var short: List<Combination> = [Combination {}]
+  var best: ((Int, Int, Amount), Int)? = none
+  for index, candidate in candidates {
+    for at in 0..short.size {
+      larger = short[at].plus(index, candidate)
+      if larger.flow < demand { short.push(larger) }
+      rank = larger.rank(demand) else continue
+      if best is some((best_rank, _)) and best_rank <= rank { continue }
+      best = (rank, larger.members)
+    }
+  }
+
+  (_, members) = best else return candidates.map(candidate => candidate.flow > 0)
+  List.filled_by(candidates.size, index => (members & (1 << index)) != 0)
+}
