@@ -1,4 +1,112 @@
-// A bank of pumps that share one demand.
-import ./units { Flow }
+// A bank of pumps that share one demand: which are on duty, and what each is told.
+import ./choice { Candidate, max_pumps }
+import ./pump { Pump, Report, Role }
+import ./units { Amount, Flow, Name }
 
-pub data Bank { demand: Flow }
+// A combination that works is kept this long, so that pumps aren't swapped at every report.
+const review_every = 1h
+
+// What it costs to choose a pump that would have to start, in the units of `Candidate.cost`.
+const start_cost = 48
+
+pub data Bank {
+  demand: Flow,
+  pumps: List<Pump> = [],
+  duty: List<Name> = [],
+  chosen_at: Moment? = none,  // None if the duty pumps have to be chosen again.
+} where pumps.size <= max_pumps
+
+pub fn Bank.find(self, name: Str) -> Size? { @pumps.find_where(pump => pump.name == name) }
+
+pub fn Bank.set_demand(edit self, demand: Flow) {
+  if demand != @demand { @chosen_at = none }
+  @demand = demand
+}
+
+fn Bank.is_on_duty(self, pump: Pump, now: Moment) -> Bool {
+  @duty.has(pump.name) and pump.may_run(now)
+}
+
+fn Bank.duty_still_works(self, now: Moment) -> Bool {
+  working = @pumps.filter(pump => @is_on_duty(pump, now))
+  working.size == @duty.size and working.sum(pump => pump.expected_flow()) >= @demand
+}
+
+fn Bank.candidate(self, pump: Pump) -> Candidate {
+  needs_start = not pump.reported_running() and not @duty.has(pump.name)
+  Candidate { flow: pump.expected_flow(), cost: if needs_start { start_cost } else { 0 } }
+}
+
+// Brings the choice of duty pumps up to date.
+pub fn Bank.review(edit self, now: Moment) {
+  is_recent = @chosen_at is some(at) and at <= now < at + review_every
+  if is_recent and @duty_still_works(now) { return }
+
+  usable = @pumps.filter(pump => pump.may_run(now))
+  picks = choice.choose(usable.map(pump => @candidate(pump)), @demand)
+  @duty.clear()
+  for at, pump in usable {
+    if picks[at] { @duty.push(pump.name) }
+  }
+
+  @chosen_at = now
+}
+
+fn Bank.duty_has_taken_over(self, now: Moment) -> Bool {
+  @pumps.filter(pump => @is_on_duty(pump, now)).sum(pump => pump.confirmed_flow()) >= @demand
+}
+
+pub fn Bank.role(self, pump: Pump, now: Moment) -> Role {
+  // A standby may be called on at any moment, so it has to be as safe to start as a duty pump.
+  claim if result is not :resting { pump.is_safe_to_run(now) }
+
+  if not pump.may_run(now) { return :resting }
+  if @duty.has(pump.name) { return :running }
+  if not pump.reported_running() { return :standby }
+  if @duty_has_taken_over(now) { :resting } else { :running }
+}
+
+// Takes a controller's report, and returns the role to answer it with. A pump is told nothing in
+// any other way, so a role never rests on old facts about that pump.
+pub fn Bank.answer_report(edit self, at: Size, report: Report, now: Moment) -> Role {
+  require at < @pumps.size
+  claim @pumps.size == old @pumps.size
+  claim if result is not :resting { @pumps[at].is_safe_to_run(now) and report.fault is none }
+
+  // The report that reveals a stop is never answered with a restart.
+  claim if (old self).pumps[at].reported_running() and not report.running {
+    result is :resting or (old self).pumps[at].settings.rest_seconds == 0
+  }
+
+  @pumps[at].record(report, now)
+  @review(now)
+  role = @role(@pumps[at], now)
+  @pumps[at].tell(role, now)
+  role
+}
+
+pub data Supply { flow: Amount, shortfall: Amount }
+
+fn supply(flow: Amount, demand: Flow) -> Supply {
+  Supply { flow, shortfall: max(demand - flow, 0) }
+}
+
+pub spec fn Supply.is_exact(self, demand: Flow) -> Bool {
+  if @flow < demand { @flow + @shortfall == demand } else { @shortfall == 0 }
+}
+
+// What the bank gives if every pump follows its role.
+pub fn Bank.planned(self, now: Moment) -> Supply {
+  claim result.is_exact(@demand)
+
+  running = @pumps.filter(pump => @role(pump, now) is :running)
+  supply(running.sum(pump => pump.expected_flow()), @demand)
+}
+
+// What the bank gives according to its controllers.
+pub fn Bank.measured(self, now: Moment) -> Supply {
+  claim result.is_exact(@demand)
+
+  in_contact = @pumps.filter(pump => not pump.is_silent(now))
+  supply(in_contact.sum(pump => pump.reported_flow()), @demand)
+}

@@ -1,6 +1,7 @@
 // Pumps and reports that several files' tests share.
+import ./bank { Bank }
 import ./pump { Capacity, Pump, Report, Settings }
-import ./units { Name }
+import ./units { Flow, Name }
 
 pub const noon = Moment.from_seconds(1_803_902_400)  // Monday 2027-03-01, in UTC
 
@@ -16,5 +17,12 @@ pub fn ready_pump(name: Name, capacity: Capacity) -> Pump {
   var ready = new_pump(name, capacity)
   ready.record(stopped, noon - 1h)
   ready.record(stopped, noon)
+  ready
+}
+
+// Returns a bank of ready pumps, named p0, p1 and so on.
+pub fn ready_bank(demand: Flow, capacities: [Capacity]) -> Bank {
+  var ready = Bank { demand }
+  for at, capacity in capacities { ready.pumps.push(ready_pump("p{at}", capacity)) }
   ready
 }

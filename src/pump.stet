@@ -57,6 +57,17 @@ pub fn Pump.is_silent(self, now: Moment) -> Bool {
 
 pub fn Pump.reported_running(self) -> Bool { @report is some(report) and report.running }
 
+// A stopped pump adds nothing, whatever its flow meter reads.
+pub fn Pump.reported_flow(self) -> Flow {
+  if @report is some(report) and report.running { report.flow } else { 0 }
+}
+
+// The flow that it's counted on for when it runs.
+pub fn Pump.expected_flow(self) -> Flow { @settings.capacity }
+
+// As much of its expected flow as it's known to be giving.
+pub fn Pump.confirmed_flow(self) -> Flow { min(@reported_flow(), @expected_flow()) }
+
 fn Pump.rest_period(self) -> Duration { Duration.from_seconds(@settings.rest_seconds) }
 
 fn Pump.starts_in_last_hour(self, now: Moment) -> Int { @starts.count(start => now - start < 1h) }
