@@ -53,3 +53,13 @@ test "a mistyped demand that's put right before the next report stops nothing" {
   bank.set_demand(100)
   expect bank.answer_report(0, running, noon) == :running
 }
+
+test "a standby joins a pump that gives too little" {
+  var bank = ready_bank(100, [100, 50])
+  for now in [noon, noon + 2m] {
+    _ = bank.answer_report(0, Report { ..running, flow: 60 }, now)
+  }
+
+  expect bank.roles(noon + 2m) == [:running, :running]
+  expect bank.planned(noon + 2m) == Supply { flow: 110, shortfall: 0 }
+}

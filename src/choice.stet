@@ -36,11 +36,13 @@ fn Combination.rank(self, demand: Amount) -> (Int, Int, Amount)? {
   (@last_resorts, @cost + surplus_cost * surplus.units / @flow.units, surplus)
 }
 
-// Returns which candidates should run. If they can't meet the demand, that's all that add any flow.
+// Returns which candidates should run. If they can't meet the demand, that's all of them, since
+// even one that gave no flow last time may give some now.
 pub fn choose(candidates: [Candidate], demand: Amount) -> List<Bool> {
   require candidates.size <= max_pumps
 
   if demand <= 0 { return List.filled(candidates.size, false) }
+  if candidates.sum(each => each.flow) < demand { return List.filled(candidates.size, true) }
 
   // Only those that fall short are extended, since one more pump in any other would be needless.
   var short: List<Combination> = [Combination {}]
@@ -55,6 +57,6 @@ pub fn choose(candidates: [Candidate], demand: Amount) -> List<Bool> {
     }
   }
 
-  (_, members) = best else return candidates.map(candidate => candidate.flow > 0)
+  (_, members) = best else return panic("together they meet the demand")
   List.filled_by(candidates.size, index => (members & (1 << index)) != 0)
 }

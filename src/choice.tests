@@ -5,9 +5,9 @@ test "the closest fit is chosen, even if it takes more pumps" {
   expect choose(sized([1000, 300, 200]), 500.01) == [true, false, false]
 }
 
-test "nothing runs for no demand, and all that help run for too much" {
+test "nothing runs for no demand, and all run for too much" {
   expect choose(sized([100, 200]), 0) == [false, false]
-  expect choose(sized([100, 0, 200]), 301) == [true, false, true]
+  expect choose(sized([100, 0, 200]), 301) == [true, true, true]
   expect choose([], 5).is_empty()
 }
 

@@ -8,6 +8,7 @@ import ./units { Flow, Hours, Name }
 const highest_start_limit = 60
 const silent_after = 5m
 const time_to_obey = 2m
+const time_to_settle = 2m
 const retry_start_after = 15m
 
 pub type Capacity = Flow where it > 0
@@ -49,6 +50,8 @@ pub data Pump {
   starts: List<Moment> = [],  // The newest ones, oldest first.
   order: Order? = none,
   start_failed_at: Moment? = none,
+  started_at: Moment = Moment.epoch(),
+  settled_flow: Flow? = none,  // What it last gave once it was up to speed.
 }
 
 pub fn Pump.is_silent(self, now: Moment) -> Bool {
@@ -62,8 +65,14 @@ pub fn Pump.reported_flow(self) -> Flow {
   if @report is some(report) and report.running { report.flow } else { 0 }
 }
 
-// The flow that it's counted on for when it runs.
-pub fn Pump.expected_flow(self) -> Flow { @settings.capacity }
+// The flow that it's counted on for when it runs. A worn or blocked pump gives less than its
+// rating.
+pub fn Pump.expected_flow(self) -> Flow {
+  claim result <= @settings.capacity
+  claim if @settled_flow is some(flow) { result <= flow }
+
+  min(@settled_flow else @settings.capacity, @settings.capacity)
+}
 
 // As much of its expected flow as it's known to be giving.
 pub fn Pump.confirmed_flow(self) -> Flow { min(@reported_flow(), @expected_flow()) }
@@ -167,6 +176,11 @@ pub fn Pump.record(edit self, report: Report, now: Moment) {
   count = new_starts(@report, report)
   @add_starts(count, now)
   @turned_at = if may_have_turned(@report, report) { now } else { min(@turned_at, now) }
+  @started_at = if count > 0 { now } else { min(@started_at, now) }
+  if report.running and @order is none and now - @started_at >= time_to_settle {
+    @settled_flow = report.flow
+  }
+
   @follow_up_order(report, count, now)
   @report = report
   @reported_at = now

@@ -78,3 +78,15 @@ test "a clock that ran a year fast doesn't lock a pump for a year" {
   pump.record(Report { ..stopped, starts: 20 }, noon)
   expect pump.ready_at(noon) == noon + 1h
 }
+
+test "low flow counts against a pump, unless it's speeding up or was told to stop" {
+  var pump = ready_pump("a", 100)
+  pump.record(Report { ..running, flow: 10 }, noon)
+  expect pump.expected_flow() == 100
+  pump.record(Report { ..running, flow: 120 }, noon + 2m)
+  expect pump.expected_flow() == 100
+  pump.record(Report { ..running, flow: 80 }, noon + 3m)
+  pump.tell(:resting, noon + 3m)
+  pump.record(Report { ..running, flow: 5 }, noon + 4m)
+  expect pump.expected_flow() == 80
+}
