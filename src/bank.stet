@@ -1,6 +1,6 @@
 // A bank of pumps that share one demand: which are on duty, and what each is told.
 import ./choice { Candidate, max_pumps }
-import ./pump { Pump, Report, Role }
+import ./pump { Pump, Report, Role, Settings }
 import ./units { Amount, Flow, Name }
 
 // A combination that works is kept this long, so that pumps aren't swapped at every report.
@@ -21,6 +21,15 @@ pub fn Bank.find(self, name: Str) -> Size? { @pumps.find_where(pump => pump.name
 pub fn Bank.set_demand(edit self, demand: Flow) {
   if demand != @demand { @chosen_at = none }
   @demand = demand
+}
+
+pub fn Bank.set_settings(edit self, at: Size, settings: Settings) {
+  require at < @pumps.size
+
+  // A pump with a new rating has been altered, so its old flow says nothing about it.
+  if settings.capacity != @pumps[at].settings.capacity { @pumps[at].settled_flow = none }
+  @pumps[at].settings = settings
+  @chosen_at = none
 }
 
 fn Bank.is_on_duty(self, pump: Pump, now: Moment) -> Bool {

@@ -1,23 +1,101 @@
-// The HTTP API.
+// The HTTP API. The decisions are all made in bank.stet and the modules that it uses.
+import error
 import json { Json }
-import server/http { Anyone, NoLimit, Request, Response }
-import server/rules
+import server/http { Request, Response }
 import server/verbs { Verbs }
+import ./access { Maintainer, Operator }
 import ./bank { Bank }
-import ./state { database }
+import ./choice { max_pumps }
+import ./pump { Pump, Settings }
+import ./state { State, database }
 import ./units { Flow, Name }
+import ./views { BankView }
 
-pub fn add_routes(edit router: http.Router<()>) {
+pub fn add_routes(edit router: http.Router<Text>) {
+  router.read("GET /banks", list_banks)
+  router.read("GET /banks/:bank_name", show_bank)
   router.write("PUT /banks/:bank_name", set_demand)
+  router.write("POST /banks/:bank_name/pumps/:pump_name", add_pump)
+  router.write("PATCH /banks/:bank_name/pumps/:pump_name", change_pump)
+}
+
+// Returns a copy of the bank, and the pump's position in it.
+fn find_pump(state: State, bank_name: Str, pump_name: Str) -> (Bank, Size) {
+  bank = error.found(state.banks.get(bank_name))
+  at = error.found(bank.find(pump_name))
+  (bank, at)
+}
+
+fn save_and_show(
+  edit state: State,
+  name: Str,
+  take bank: Bank,
+  now: Moment,
+  status: u16 = 200,
+) -> Response {
+  bank.review(now)
+  state.banks.put(name, bank)
+  http.json_of(status, views.of_bank(name, bank, now))
+}
+
+data Cursor is http.Query { from: Text = "" }
+data BankPage { banks: List<BankView>, next: Text? }
+BankPage is Json { writes_null = true }
+
+const page_size = 20
+
+fn list_banks(_: Maintainer, request: Request, cursor: Cursor) -> BankPage {
+  now = Clock.now()
+  database.read(request, state => {
+    page = state.banks.all()
+      .page(cursor.from, page_size, (name, bank) => some(views.of_bank(name, bank, now)))
+    BankPage { banks: page.items, next: page.next }
+  })
+}
+
+fn show_bank(_: Maintainer, bank_name: Name) -> BankView {
+  bank = error.found(database.state().banks.get(bank_name))
+  views.of_bank(bank_name, bank, Clock.now())
 }
 
 data Demand is Json { demand: Flow }
 
 // Creates the bank if it's new.
-fn set_demand(_: Anyone<NoLimit>, request: Request, bank_name: Name, body: Demand) -> Response {
-  database.write(request, rules.no_caller(), (state, _) => {
+fn set_demand(by: Operator, request: Request, bank_name: Name, body: Demand) -> Response {
+  database.write(request, by.caller, (state, tx) => {
     status: u16 = if state.banks.has(bank_name) { 200 } else { 201 }
-    state.banks.put(bank_name, Bank { demand: body.demand })
-    http.json_of(status, body)
+    var bank = state.banks.get(bank_name) else Bank { demand: body.demand }
+    bank.set_demand(body.demand)
+    save_and_show(edit state, bank_name, bank, tx.now, status)
+  })
+}
+
+fn add_pump(
+  by: Operator,
+  request: Request,
+  bank_name: Name,
+  pump_name: Name,
+  settings: Settings,
+) -> Response {
+  database.write(request, by.caller, (state, tx) => {
+    var bank = error.found(state.banks.get(bank_name))
+    if bank.find(pump_name) is not none { fail error.conflict(code: "name_taken") }
+    if bank.pumps.size >= max_pumps { fail error.conflict(code: "bank_full") }
+    bank.pumps.push(Pump { name: pump_name, settings })
+    save_and_show(edit state, bank_name, bank, tx.now, 201)
+  })
+}
+
+fn change_pump(
+  by: Operator,
+  request: Request,
+  bank_name: Name,
+  pump_name: Name,
+  patch: http.Patch<Settings>,
+) -> Response {
+  database.write(request, by.caller, (state, tx) => {
+    var (bank, at) = find_pump(state, bank_name, pump_name)
+    bank.set_settings(at, patch.applied_to(bank.pumps[at].settings))
+    save_and_show(edit state, bank_name, bank, tx.now)
   })
 }

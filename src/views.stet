@@ -1,0 +1,53 @@
+// What staff are shown of a bank and its pumps.
+import json { Json }
+import ./bank { Bank, Supply }
+import ./pump { Hold, Pump, Report, Role, Settings }
+import ./units { Flow, Name }
+
+pub data PumpView {
+  name: Name,
+  role: Role,
+  hold: Hold?,
+  ready_at: Moment?,
+  expected_flow: Flow,
+  settings: Settings,
+  report: Report?,
+  reported_at: Moment?,
+}
+
+pub PumpView is Json { writes_null = true }
+
+pub data BankView is Json {
+  name: Text,
+  demand: Flow,
+  planned: Supply,
+  measured: Supply,
+  pumps: List<PumpView>,
+}
+
+fn of_pump(bank: Bank, pump: Pump, now: Moment) -> PumpView {
+  PumpView {
+    name: pump.name,
+    role: bank.role(pump, now),
+    hold: pump.hold(now),
+    ready_at: pump.ready_at(now),
+    expected_flow: pump.expected_flow(),
+    settings: pump.settings,
+    report: pump.report,
+    reported_at: pump.report.map(_ => pump.reported_at),
+  }
+}
+
+// Rests may have ended and pumps fallen silent since the bank was saved, so it's reviewed first.
+pub fn of_bank(name: Str, take bank: Bank, now: Moment) -> BankView {
+  claim result.planned.is_exact(result.demand) and result.measured.is_exact(result.demand)
+
+  bank.review(now)
+  BankView {
+    name,
+    demand: bank.demand,
+    planned: bank.planned(now),
+    measured: bank.measured(now),
+    pumps: bank.pumps.map(pump => of_pump(bank, pump, now)),
+  }
+}
