@@ -1,10 +1,13 @@
-// Who is calling, and what they may do. A handler's first parameter is one of these types.
+// Who is calling, and what they may do.
+import codec
 import server/auth
 import server/config
 import server/http { SignedIn }
 import server/verbs
+import ./state { database }
 
-// Each role may do all that the one before it may.
+// An operator may do all that a maintainer may. A controller may only report for its own pump.
+const controller_role = 0
 const maintainer_role = 1
 const operator_role = 2
 
@@ -25,5 +28,15 @@ pub fn sign_in(staff: StaffTokens, request: http.SignInRequest) -> auth.SignIn<T
     return auth.by_proof(proof, operator_role)
   }
 
-  auth.by_proof(auth.verify_token(request.bearer(), staff.maintainers), maintainer_role)
+  if auth.verify_token(request.bearer(), staff.maintainers) is some(proof) {
+    return auth.by_proof(proof, maintainer_role)
+  }
+
+  auth.by_hash(request.bearer(), hash => {
+    ((bank, pump), _) =
+      database.state().keys.find(it => it.hash, codec.hex(hash)) else return :unknown
+    :found(controller_id(bank, pump), controller_role)
+  })
 }
+
+pub fn controller_id(bank: Str, pump: Str) -> Text { "pump:{bank}/{pump}" }

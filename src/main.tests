@@ -1,6 +1,9 @@
 // These tests run the real server on a simulated network, disk and clock.
 import json
-import server/scenarios { Reply, TestClient, anonymous, as_user, kill, start }
+import tasks
+import server/scenarios { Reply, TestClient, anonymous, as_user, kill, start, wait }
+import ./fixtures { running, stopped }
+import ./pump { Report }
 
 with scenarios
 
@@ -28,6 +31,32 @@ fn add_pump(name: Str, capacity: Int) -> Reply {
     json.object().put("capacity", capacity).put("rest_seconds", 120).put("max_starts_per_hour", 3)
   operator().post("/banks/ro/pumps/{name}", body.finish())
 }
+
+fn new_controller(name: Str) -> TestClient {
+  client(name, operator().post("/banks/ro/pumps/{name}/key", "").text_at("key"))
+}
+
+fn send(controller: TestClient, report: Report) -> Reply {
+  controller.post("/banks/ro/pumps/{controller.name}/reports", json.encode(report))
+}
+
+fn role(controller: TestClient, report: Report) -> Text { send(controller, report).text_at("role") }
+
+// Sets up a bank of rested pumps, named p0, p1 and so on, and returns their controllers.
+fn set_up(demand: Str, capacities: [Int]) -> List<TestClient> {
+  _ = set_demand(demand)
+  var controllers = List<TestClient>()
+  for at, capacity in capacities {
+    _ = add_pump("p{at}", capacity)
+    controllers.push(new_controller("p{at}"))
+    expect role(controllers[at], stopped) == "resting"
+  }
+
+  wait(2m)
+  controllers
+}
+
+const stopped_again = Report { ..stopped, starts: running.starts }
 
 test "a bank survives a crash" {
   with_server(() => {
@@ -76,5 +105,56 @@ test "a stranger sees nothing, and only an operator sets up a bank" {
     expect maintainer().put("/banks/ro", `{"demand":0}`).status() == 403
     expect maintainer().post("/banks/ro/pumps/a", `{}`).status() == 403
     expect maintainer().patch("/banks/ro/pumps/a", `{}`).status() == 403
+  })
+}
+
+test "a controller reports only for its own pump, and only with its newest key" {
+  with_server(() => {
+    first = set_up("100", [100, 100])[0]
+    for caller in [first, operator()] {
+      expect caller.post("/banks/ro/pumps/p1/reports", json.encode(stopped)).status() == 403
+    }
+
+    expect first.get("/banks/ro").status() == 403
+    expect maintainer().post("/banks/ro/pumps/p0/key", "").status() == 403
+    expect role(new_controller("p0"), stopped) == "running"
+    expect send(first, stopped).status() == 401
+  })
+}
+
+test "the rest period and the start limit outlast a crash, and a reused idempotency key" {
+  with_server(() => {
+    controller = set_up("70.5", [100])[0].with_header("idempotency-key", "same")
+    for starts in 11..=13 {
+      expect role(controller, Report { ..stopped, starts: starts - 1 }) == "running"
+      expect send(controller, Report { ..stopped, starts }).text_at("hold") == "rest_period"
+      kill()
+      start([])
+      expect role(controller, Report { ..stopped, starts }) == "resting"
+      wait(2m)
+    }
+
+    expect send(controller, Report { ..stopped, starts: 13 }).text_at("hold") == "start_limit"
+    expect operator().get("/banks/ro").json_at("planned.shortfall") == "70.50"
+    wait(54m)
+    expect role(controller, Report { ..stopped, starts: 13 }) == "running"
+  })
+}
+
+test "controllers that report at once are given just enough flow between them" {
+  with_server(() => {
+    controllers = set_up("200", [100, 100, 100])
+    roles = simulate(only: [], () => tasks.map_index(3, i => role(controllers[i], stopped)))
+    expect roles.sorted() == ["running", "running", "standby"]
+  })
+}
+
+test "whatever fails as a stop is reported, the retry isn't told to restart" {
+  with_server(() => {
+    controller = set_up("100", [100])[0]
+    _ = operator().patch("/banks/ro/pumps/p0", `{"rest_seconds":86400}`)
+    expect role(controller, running) == "running"
+    _ = simulate(() => send(controller, stopped_again))
+    expect role(controller, stopped_again) == "resting"
   })
 }

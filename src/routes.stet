@@ -1,12 +1,15 @@
 // The HTTP API. The decisions are all made in bank.stet and the modules that it uses.
+import codec
 import error
 import json { Json }
-import server/http { Request, Response }
+import server/auth
+import server/http { Request, Response, SignedIn }
+import server/rules
 import server/verbs { Verbs }
 import ./access { Maintainer, Operator }
 import ./bank { Bank }
 import ./choice { max_pumps }
-import ./pump { Pump, Settings }
+import ./pump { Hold, Pump, Report, Role, Settings }
 import ./state { State, database }
 import ./units { Flow, Name }
 import ./views { BankView }
@@ -17,6 +20,8 @@ pub fn add_routes(edit router: http.Router<Text>) {
   router.write("PUT /banks/:bank_name", set_demand)
   router.write("POST /banks/:bank_name/pumps/:pump_name", add_pump)
   router.write("PATCH /banks/:bank_name/pumps/:pump_name", change_pump)
+  router.write("POST /banks/:bank_name/pumps/:pump_name/key", issue_key)
+  router.write("POST /banks/:bank_name/pumps/:pump_name/reports", take_report)
 }
 
 // Returns a copy of the bank, and the pump's position in it.
@@ -97,5 +102,37 @@ fn change_pump(
     var (bank, at) = find_pump(state, bank_name, pump_name)
     bank.set_settings(at, patch.applied_to(bank.pumps[at].settings))
     save_and_show(edit state, bank_name, bank, tx.now)
+  })
+}
+
+// The pump's earlier key stops working.
+fn issue_key(by: Operator, request: Request, bank_name: Name, pump_name: Name) -> Response {
+  token = auth.new_token()
+  database.write(request, by.caller, (state, _) => {
+    _ = find_pump(state, bank_name, pump_name)
+    state.keys.put((bank_name, pump_name), codec.hex(token.hash))
+    http.empty(201).with_token("key", token)
+  })
+}
+
+data Advice { role: Role, hold: Hold?, ready_at: Moment? }
+Advice is Json { writes_null = true }
+
+fn take_report(
+  caller: SignedIn<Text>,
+  request: Request,
+  bank_name: Name,
+  pump_name: Name,
+  report: Report,
+) -> Response {
+  if caller.id != access.controller_id(bank_name, pump_name) { fail error.forbidden() }
+
+  // A stored answer of "running" could restart a pump that has since stopped or been released.
+  database.write(request, rules.caller(caller).ignore_idempotency_key(), (state, tx) => {
+    var (bank, at) = find_pump(state, bank_name, pump_name)
+    role = bank.answer_report(at, report, tx.now)
+    state.banks.put(bank_name, bank)
+    pump = bank.pumps[at]
+    http.json_of(200, Advice { role, hold: pump.hold(tx.now), ready_at: pump.ready_at(tx.now) })
   })
 }

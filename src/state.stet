@@ -1,9 +1,23 @@
 // The stored data, and the rules that every change to it has to pass.
+import error
 import server/saved_state { Tx }
 import server/store
 import ./bank { Bank }
 
-pub type State { pub banks: store.Table<Text, Bank> = store.Table() }
+pub data KeyIndexes { pub hash: store.Index<Text> }
+
+KeyIndexes is store.Indexes<(Text, Text), Text> {
+  fn add_keys(edit self, _pump: (Text, Text), hash: Text) { @hash.add_unique(hash) }
+}
+
+pub type State {
+  // A bank is one row with all of its pumps, since every decision needs them together.
+  pub banks: store.Table<Text, Bank> = store.Table(),
+
+  // The hash of each controller's key, by bank and pump.
+  pub keys: store.Table<(Text, Text), Text, store.InMemory, KeyIndexes> = store.Table(),
+}
+
 pub State is store.Tables
 
 pub const database = saved_state.Database<State>.new()
@@ -11,8 +25,13 @@ pub const database = saved_state.Database<State>.new()
 const max_banks = 1_000
 
 pub State is saved_state.Stored {
+  fn check_caller(self, user: saved_state.AppUser, _now: Moment) {
+    hash = user.key_hash else return
+    if @keys.find(it => it.hash, hash) is none { fail error.new(401, code: "key_revoked") }
+  }
+
   fn rules(_before: State, after: State, edit tx: Tx) {
-    State { banks } = after
+    State { banks, keys: _ } = after
     tx.guard_rule(
       "banks are limited",
       banks.size() <= max_banks,
