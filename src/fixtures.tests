@@ -5,7 +5,15 @@ import ./units { Flow, Name }
 
 pub const noon = Moment.from_seconds(1_803_902_400)  // Monday 2027-03-01, in UTC
 
-pub const stopped = Report { running: false, hours: 100, starts: 10, flow: 0, fault: none }
+pub const stopped = Report {
+  running: false,
+  hours: 100,
+  starts: 10,
+  flow: 0,
+  fault: none,
+  starts_last_hour: 0,
+}
+
 pub const running = Report { running: true, hours: 100, starts: 11, flow: 1000, fault: none }
 
 pub fn new_pump(name: Name, capacity: Capacity) -> Pump {

@@ -30,6 +30,7 @@ pub data Report is Json {
   starts: StartCount,
   flow: Flow,
   fault: Fault?,
+  starts_last_hour: StartCount? = none,  // Only needed in a first report.
 }
 
 pub type Role = running | standby | resting
@@ -125,13 +126,16 @@ pub fn Pump.ready_at(self, now: Moment) -> Moment? {
 
 // Returns how many starts a report reveals. More than the highest limit would make no difference.
 fn new_starts(previous: Report?, report: Report) -> Size {
-  last = previous else return if report.running { 1 } else { 0 }
+  counted = match previous {
+    // Unless it says otherwise, all of a new pump's starts may have been in the last hour.
+    none => report.starts_last_hour else report.starts
+    // A counter that was reset hides how many there were, so assume the worst.
+    some(last) if report.starts < last.starts => highest_start_limit
+    some(last) => report.starts - last.starts
+  }
 
-  // A counter that was reset hides how many there were, so assume the worst.
-  if report.starts < last.starts { return highest_start_limit }
-
-  seen = if report.running and not last.running { 1 } else { 0 }
-  min(max(report.starts - last.starts, seen), highest_start_limit)
+  seen = if report.running and previous?.running != true { 1 } else { 0 }
+  min(max(counted, seen), highest_start_limit)
 }
 
 fn may_have_turned(previous: Report?, report: Report) -> Bool {

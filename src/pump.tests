@@ -7,6 +7,14 @@ test "a new pump rests from its first report, since it may just have stopped" {
   expect pump.hold(noon + 2m - 1ms) == :rest_period and pump.may_run(noon + 2m)
 }
 
+test "starts from before the first report count too" {
+  for (starts, starts_last_hour, expected) in [(1, none, 1), (500, none, 60), (500, some(2), 2)] {
+    var pump = new_pump("a", 100)
+    pump.record(Report { ..stopped, starts, starts_last_hour }, noon)
+    expect pump.starts_in_last_hour(noon) == expected
+  }
+}
+
 test "rest runs from the report of the stop, and not from the order" {
   var pump = ready_pump("a", 100)
   pump.record(running, noon)

@@ -1,0 +1,110 @@
+// A simulated plant. Its motors know when they really started and stopped, and check each role
+// against that, without using any of the service's own bookkeeping.
+import random
+import ./bank { Bank }
+import ./fixtures { new_pump, noon }
+import ./pump { Capacity, Report }
+import ./units { Amount, Flow }
+
+pub data Motor {
+  capacity: Capacity,
+  is_running: Bool = false,
+  has_fault: Bool = false,
+  run_time: Duration = 0s,
+  starts: List<Moment> = [],
+  stopped_at: Moment = noon,
+}
+
+pub data Plant { bank: Bank, motors: List<Motor>, now: Moment = noon }
+
+pub fn Plant.new(demand: Flow, capacities: [Capacity]) -> Plant {
+  var bank = Bank { demand }
+  for at, capacity in capacities { bank.pumps.push(new_pump("p{at}", capacity)) }
+  Plant { bank, motors: capacities.map(capacity => Motor { capacity }) }
+}
+
+pub fn Plant.wait(edit self, time: Duration) {
+  @now += time
+  for edit motor in @motors {
+    if motor.is_running { motor.run_time += time }
+  }
+}
+
+fn Plant.switch(edit self, at: Size) {
+  edit motor = @motors[at]
+  if motor.is_running { motor.stopped_at = @now } else { motor.starts.push(@now) }
+  motor.is_running = not motor.is_running
+}
+
+fn Motor.report(self) -> Report {
+  Report {
+    running: @is_running,
+    hours: Amount.units(@run_time / 36s),
+    starts: @starts.size,
+    flow: if @is_running { @capacity } else { 0 },
+    fault: if @has_fault { "tripped" } else { none },
+  }
+}
+
+pub fn Plant.report(edit self, at: Size, obeys: Bool = true) {
+  role = @bank.answer_report(at, @motors[at].report(), @now)
+  motor = @motors[at]
+  if role is not :resting {
+    expect not motor.has_fault
+    if not motor.is_running {
+      expect @now - motor.stopped_at >= 2m
+      expect motor.starts.last_items(3).count(start => @now - start < 1h) < 3
+    }
+  }
+
+  if obeys and (role is :running) != motor.is_running { @switch(at) }
+}
+
+fn Plant.check_shortfall(self) {
+  var bank = copy @bank, flow: Amount = 0, has_standby = false
+  bank.review(@now)
+  for at, pump in bank.pumps {
+    role = bank.role(pump, @now)
+    if role is :running { flow += @motors[at].capacity }
+    if role is :standby { has_standby = true }
+  }
+
+  expect bank.planned(@now).shortfall == if flow < bank.demand { bank.demand - flow } else { 0 }
+  expect flow >= bank.demand or not has_standby
+}
+
+fn Plant.take_random_step(edit self, edit rng: random.Rng) {
+  at = rng.below(@motors.size)
+  match rng.below(20) {
+    0 => @switch(at)  // By hand, or by a trip.
+    1 => @motors[at].has_fault = rng.below(4) == 0
+    2 => @bank.set_demand(Amount.units(rng.below(13) * 5_000))
+    3 => @report(at, obeys: false)
+    4..=7 => @wait(rng.below(7) * 15s)
+    else => @report(at)
+  }
+}
+
+test "the rules hold through lost replies, faults and switching by hand" (seed: u64) {
+  var plant = Plant(300, [100, 200, 200, 350, 300]), rng = random.new(seed)
+  for _ in 0..1_000 {
+    plant.take_random_step(edit rng)
+    plant.check_shortfall()
+  }
+}
+
+test "the flow never dips during a change of pumps" (seed: u64) {
+  var plant = Plant(300, [100, 200, 200, 350]), rng = random.new(seed)
+  for _ in 0..100 {
+    if rng.below(3) == 0 { plant.bank.set_demand(Amount.units(rng.below(18) * 5_000)) }
+    var order = [0, 1, 2, 3]
+    rng.shuffle(edit order)
+    for at in order {
+      before = plant.motors.sum(motor => motor.report().flow)
+      plant.report(at)
+      expect plant.motors.sum(motor => motor.report().flow) >= min(before, plant.bank.demand)
+    }
+
+    plant.wait(1m)
+  }
+}
