@@ -2,11 +2,12 @@
 import ./choice { Candidate, max_pumps }
 import ./pump { Pump, Report, Role, Settings }
 import ./units { Amount, Flow, Name }
+import ./wear
 
 // A combination that works is kept this long, so that pumps aren't swapped at every report.
 const review_every = 1h
 
-// What it costs to choose a pump that would have to start, in the units of `Candidate.cost`.
+// What it costs to choose a pump that would have to start, in the hours of `wear.cost`.
 const start_cost = 48
 
 pub data Bank {
@@ -43,7 +44,11 @@ fn Bank.duty_still_works(self, now: Moment) -> Bool {
 
 fn Bank.candidate(self, pump: Pump) -> Candidate {
   needs_start = not pump.reported_running() and not @duty.has(pump.name)
-  Candidate { flow: pump.expected_flow(), cost: if needs_start { start_cost } else { 0 } }
+  Candidate {
+    flow: pump.expected_flow(),
+    cost: wear.cost(pump, @pumps) + if needs_start { start_cost } else { 0 },
+    is_last_resort: pump.is_overdue(),
+  }
 }
 
 // Brings the choice of duty pumps up to date.

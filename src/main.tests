@@ -27,8 +27,11 @@ fn maintainer() -> TestClient { client("ming", "maintainer-test-token") }
 fn set_demand(demand: Str) -> Reply { operator().put("/banks/ro", `{"demand":` + demand + "}") }
 
 fn add_pump(name: Str, capacity: Int) -> Reply {
-  body =
-    json.object().put("capacity", capacity).put("rest_seconds", 120).put("max_starts_per_hour", 3)
+  body = json.object()
+    .put("capacity", capacity)
+    .put("rest_seconds", 120)
+    .put("max_starts_per_hour", 3)
+    .put("overhaul_at_hours", 8000)
   operator().post("/banks/ro/pumps/{name}", body.finish())
 }
 

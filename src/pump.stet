@@ -3,7 +3,7 @@
 // A controller doesn't say when a start or a stop happened, so each is dated by the report that
 // reveals it. That's never earlier than the real event, so a wait can only come out too long.
 import json { Json }
-import ./units { Flow, Hours, Name }
+import ./units { Amount, Flow, Hours, Name }
 
 const highest_start_limit = 60
 const silent_after = 5m
@@ -21,6 +21,7 @@ pub data Settings is Json {
   capacity: Capacity,
   rest_seconds: RestSeconds,
   max_starts_per_hour: StartLimit,
+  overhaul_at_hours: Hours,  // The meter reading at which its next overhaul is due.
 }
 
 // `hours` and `starts` are lifetime totals, so a report that's repeated or lost does no harm.
@@ -77,6 +78,13 @@ pub fn Pump.expected_flow(self) -> Flow {
 
 // As much of its expected flow as it's known to be giving.
 pub fn Pump.confirmed_flow(self) -> Flow { min(@reported_flow(), @expected_flow()) }
+
+// The running hours until its overhaul, which aren't known until it has reported.
+pub fn Pump.hours_left(self) -> Amount? {
+  @report.map(report => @settings.overhaul_at_hours - report.hours)
+}
+
+pub fn Pump.is_overdue(self) -> Bool { @hours_left() is some(left) and left <= 0 }
 
 fn Pump.rest_period(self) -> Duration { Duration.from_seconds(@settings.rest_seconds) }
 

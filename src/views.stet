@@ -1,8 +1,12 @@
 // What staff are shown of a bank and its pumps.
 import json { Json }
+import time
 import ./bank { Bank, Supply }
 import ./pump { Hold, Pump, Report, Role, Settings }
-import ./units { Flow, Name }
+import ./units { Amount, Flow, Name }
+import ./wear
+
+pub data Overhaul { hours_left: Amount, earliest_week: time.Date, crowded_with: List<Name> }
 
 pub data PumpView {
   name: Name,
@@ -10,6 +14,7 @@ pub data PumpView {
   hold: Hold?,
   ready_at: Moment?,
   expected_flow: Flow,
+  overhaul: Overhaul?,
   settings: Settings,
   report: Report?,
   reported_at: Moment?,
@@ -32,6 +37,11 @@ fn of_pump(bank: Bank, pump: Pump, now: Moment) -> PumpView {
     hold: pump.hold(now),
     ready_at: pump.ready_at(now),
     expected_flow: pump.expected_flow(),
+    overhaul: pump.hours_left().map(hours_left => Overhaul {
+      hours_left,
+      earliest_week: wear.earliest_week(hours_left, now),
+      crowded_with: wear.crowded_with(pump, bank.pumps),
+    }),
     settings: pump.settings,
     report: pump.report,
     reported_at: pump.report.map(_ => pump.reported_at),

@@ -1,0 +1,45 @@
+// Steers wear, so that a bank's overhauls fall in different weeks.
+//
+// No pump can run more than 168 hours in a week. So if the others have at least that many hours
+// left when one falls due, its overhaul has a week to itself, whatever the demand turns out to be.
+// Pumps that are too close are pushed apart by running the one in front and sparing the one behind.
+import time
+import ./pump { Pump }
+import ./units { Amount, Name }
+
+const week: Amount = 168
+
+// More than a week, since the push fades as the gap opens, and has other costs to overcome.
+const wanted_gap: Amount = 336
+
+const singapore_offset = 8h
+
+// Returns what it costs to run this pump: the hours by which it's too close behind other pumps,
+// less those by which others are too close behind it.
+pub fn cost(pump: Pump, pumps: [Pump]) -> Int {
+  mine = pump.hours_left() else return 0
+  var total: Amount = 0
+  for other in pumps {
+    theirs = other.hours_left() else continue
+    overlap = wanted_gap - (mine - theirs).abs()
+    if overlap <= 0 or other.name == pump.name { continue }
+    total += if (mine, pump.name[..]) < (theirs, other.name[..]) { -overlap } else { overlap }
+  }
+
+  total.to_int(:half_even)
+}
+
+// Returns the other pumps whose hours left are within a week of this one's.
+pub fn crowded_with(pump: Pump, pumps: [Pump]) -> List<Name> {
+  mine = pump.hours_left() else return []
+  pumps.filter_map(other => {
+    gap = max(mine, 0) - max(try other.hours_left(), 0)  // Overdue pumps are all due now.
+    if other.name != pump.name and gap.abs() < week { some(other.name) } else { none }
+  })
+}
+
+// Returns the Monday, in Singapore, of the week in which it falls due if it runs nonstop.
+pub fn earliest_week(hours_left: Amount, now: Moment) -> time.Date {
+  hundredth_of_hour = 36s
+  time.date(now + max(hours_left, 0).units * hundredth_of_hour + singapore_offset).monday()
+}
