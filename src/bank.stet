@@ -14,6 +14,7 @@ pub data Bank {
   demand: Flow,
   pumps: List<Pump> = [],
   duty: List<Name> = [],
+  exercising: Name? = none,
   chosen_at: Moment? = none,  // None if the duty pumps have to be chosen again.
 } where pumps.size <= max_pumps
 
@@ -33,12 +34,8 @@ pub fn Bank.set_settings(edit self, at: Size, settings: Settings) {
   @chosen_at = none
 }
 
-fn Bank.is_on_duty(self, pump: Pump, now: Moment) -> Bool {
-  @duty.has(pump.name) and pump.may_run(now)
-}
-
-fn Bank.duty_still_works(self, now: Moment) -> Bool {
-  working = @pumps.filter(pump => @is_on_duty(pump, now))
+fn Bank.duty_still_works(self, usable: [Pump]) -> Bool {
+  working = usable.filter(pump => @duty.has(pump.name))
   working.size == @duty.size and working.sum(pump => pump.expected_flow()) >= @demand
 }
 
@@ -51,23 +48,42 @@ fn Bank.candidate(self, pump: Pump) -> Candidate {
   }
 }
 
+// Pumps are exercised one at a time, longest idle first, and one that has begun gets to finish.
+fn Bank.pump_to_exercise(self, usable: [Pump], now: Moment) -> Name? {
+  due = usable.filter(pump => pump.needs_exercise(now))
+  due.max_by(pump => (@exercising == pump.name, pump.idle_time(now)))?.name
+}
+
 // Brings the choice of duty pumps up to date.
 pub fn Bank.review(edit self, now: Moment) {
-  is_recent = @chosen_at is some(at) and at <= now < at + review_every
-  if is_recent and @duty_still_works(now) { return }
-
   usable = @pumps.filter(pump => pump.may_run(now))
-  picks = choice.choose(usable.map(pump => @candidate(pump)), @demand)
-  @duty.clear()
-  for at, pump in usable {
-    if picks[at] { @duty.push(pump.name) }
-  }
+  exercising = @pump_to_exercise(usable, now)
+  is_recent = @chosen_at is some(at) and at <= now < at + review_every
+  if is_recent and exercising == @exercising and @duty_still_works(usable) { return }
 
+  @exercising = exercising
+  @duty = @best_duty(usable)
   @chosen_at = now
 }
 
+// The pump that's being exercised is always on duty, and the others are chosen around it.
+fn Bank.best_duty(self, usable: [Pump]) -> List<Name> {
+  fixed = usable.filter(pump => @exercising == pump.name)
+  others = usable.filter(pump => @exercising != pump.name)
+  wanted = @demand - fixed.sum(pump => pump.expected_flow())
+  picks = choice.choose(others.map(pump => @candidate(pump)), wanted)
+
+  var duty = fixed.map(pump => pump.name)
+  for at, pump in others {
+    if picks[at] { duty.push(pump.name) }
+  }
+
+  duty
+}
+
 fn Bank.duty_has_taken_over(self, now: Moment) -> Bool {
-  @pumps.filter(pump => @is_on_duty(pump, now)).sum(pump => pump.confirmed_flow()) >= @demand
+  working = @pumps.filter(pump => @duty.has(pump.name) and pump.may_run(now))
+  working.sum(pump => pump.confirmed_flow()) >= @demand
 }
 
 pub fn Bank.role(self, pump: Pump, now: Moment) -> Role {

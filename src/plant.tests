@@ -87,6 +87,7 @@ fn Plant.take_random_step(edit self, edit rng: random.Rng) {
 
 test "the rules hold through lost replies, faults and switching by hand" (seed: u64) {
   var plant = Plant(300, [100, 200, 200, 350, 300]), rng = random.new(seed)
+  plant.bank.pumps[0].settings.exercise_after_hours = 1
   for _ in 0..1_000 {
     plant.take_random_step(edit rng)
     plant.check_shortfall()
@@ -107,4 +108,35 @@ test "the flow never dips during a change of pumps" (seed: u64) {
 
     plant.wait(1m)
   }
+}
+
+fn Plant.run_for(edit self, time: Duration) {
+  for _ in 0..time / 1m {
+    for at in 0..@motors.size { @report(at) }
+    @wait(1m)
+  }
+}
+
+test "idle pumps are exercised after a week, one at a time, and then stop" {
+  var plant = Plant(each(0, 500), [500, 100, 100])
+  plant.run_for(168h)
+  expect plant.motors[1..].all(motor => motor.starts.is_empty())
+  plant.run_for(24h)
+  for motor in plant.motors[1..] {
+    expect motor.starts.size == 1 and motor.run_time == 11m and not motor.is_running
+  }
+
+  expect (plant.motors[1].starts[0] - plant.motors[2].starts[0]).abs() >= 11m
+}
+
+test "a pump that's seized neither stops the duty pump nor keeps another from its exercise" {
+  var plant = Plant(100, [100, 100, 50])
+  plant.run_for(168h)
+  for _ in 0..60 {
+    for at in 0..3 { plant.report(at, obeys: at != 1) }
+    expect plant.motors[0].is_running
+    plant.wait(1m)
+  }
+
+  expect plant.motors[2].run_time == 11m
 }

@@ -9,12 +9,14 @@ const highest_start_limit = 60
 const silent_after = 5m
 const time_to_obey = 2m
 const time_to_settle = 2m
+const exercise_time = 10m
 const retry_start_after = 15m
 
 pub type Capacity = Flow where it > 0
 pub type RestSeconds = Int where 0 <= it <= 604_800
 pub type StartLimit = Int where 1 <= it <= highest_start_limit
 pub type StartCount = Int where 0 <= it <= 1_000_000_000_000
+pub type IdleHours = Int where 1 <= it <= 100_000
 pub type Fault = Text where 1 <= it.size <= 200
 
 pub data Settings is Json {
@@ -22,6 +24,7 @@ pub data Settings is Json {
   rest_seconds: RestSeconds,
   max_starts_per_hour: StartLimit,
   overhaul_at_hours: Hours,  // The meter reading at which its next overhaul is due.
+  exercise_after_hours: IdleHours = 168,
 }
 
 // `hours` and `starts` are lifetime totals, so a report that's repeated or lost does no harm.
@@ -53,6 +56,7 @@ pub data Pump {
   order: Order? = none,
   start_failed_at: Moment? = none,
   started_at: Moment = Moment.epoch(),
+  worked_at: Moment? = none,   // The end of its last run that was long enough to be exercise.
   settled_flow: Flow? = none,  // What it last gave once it was up to speed.
 }
 
@@ -85,6 +89,12 @@ pub fn Pump.hours_left(self) -> Amount? {
 }
 
 pub fn Pump.is_overdue(self) -> Bool { @hours_left() is some(left) and left <= 0 }
+
+pub fn Pump.idle_time(self, now: Moment) -> Duration { now - (@worked_at else now) }
+
+pub fn Pump.needs_exercise(self, now: Moment) -> Bool {
+  @idle_time(now) >= @settings.exercise_after_hours * 1h
+}
 
 fn Pump.rest_period(self) -> Duration { Duration.from_seconds(@settings.rest_seconds) }
 
@@ -158,6 +168,13 @@ fn Pump.add_starts(edit self, count: Size, now: Moment) {
   @starts = copy starts.last_items(highest_start_limit)
 }
 
+fn Pump.follow_run(edit self, report: Report, start_count: Size, now: Moment) {
+  @started_at = if start_count > 0 { now } else { min(@started_at, now) }
+  run_time = if report.running { now - @started_at } else { 0s }
+  if run_time >= time_to_settle and @order is none { @settled_flow = report.flow }
+  @worked_at = if run_time >= exercise_time { now } else { min(@worked_at else now, now) }
+}
+
 // An order stands until it's obeyed, or there has been time to obey it. Until then, a pump that
 // was told to stop may be slowing down, and telling it to run would be a restart.
 fn Pump.follow_up_order(edit self, report: Report, start_count: Size, now: Moment) {
@@ -188,11 +205,7 @@ pub fn Pump.record(edit self, report: Report, now: Moment) {
   count = new_starts(@report, report)
   @add_starts(count, now)
   @turned_at = if may_have_turned(@report, report) { now } else { min(@turned_at, now) }
-  @started_at = if count > 0 { now } else { min(@started_at, now) }
-  if report.running and @order is none and now - @started_at >= time_to_settle {
-    @settled_flow = report.flow
-  }
-
+  @follow_run(report, count, now)
   @follow_up_order(report, count, now)
   @report = report
   @reported_at = now

@@ -22,13 +22,16 @@ pub data PumpView {
 
 pub PumpView is Json { writes_null = true }
 
-pub data BankView is Json {
+pub data BankView {
   name: Text,
   demand: Flow,
   planned: Supply,
   measured: Supply,
+  exercising: Name?,
   pumps: List<PumpView>,
 }
+
+pub BankView is Json { writes_null = true }
 
 fn of_pump(bank: Bank, pump: Pump, now: Moment) -> PumpView {
   PumpView {
@@ -58,6 +61,7 @@ pub fn of_bank(name: Str, take bank: Bank, now: Moment) -> BankView {
     demand: bank.demand,
     planned: bank.planned(now),
     measured: bank.measured(now),
+    exercising: bank.exercising,
     pumps: bank.pumps.map(pump => of_pump(bank, pump, now)),
   }
 }

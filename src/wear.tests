@@ -40,11 +40,11 @@ test "an overdue pump runs only if the others aren't enough" {
   expect bank.answer_report(0, stopped, noon) == :running
 }
 
-// Runs pumps that begin with equal wear for 20 weeks, and returns the week of each overhaul.
+// Runs pumps that begin with equal wear for 26 weeks, and returns the week of each overhaul.
 fn overhaul_weeks(capacities: [Capacity], by_day: Flow, by_night: Flow) -> List<Int> {
   var plant = Plant(by_day, capacities), weeks = List<Int>()
   for edit pump in plant.bank.pumps { pump.settings.overhaul_at_hours = 1200 }
-  while plant.now < noon + 20 * 168h {
+  while plant.now < noon + 26 * 168h {
     elapsed = plant.now - noon
     plant.bank.set_demand(if (elapsed / 12h) % 2 == 0 { by_day } else { by_night })
     for at in 0..capacities.size {
@@ -60,7 +60,7 @@ fn overhaul_weeks(capacities: [Capacity], by_day: Flow, by_night: Flow) -> List<
   }
 
   // Steering mustn't wear them out with starts instead.
-  expect plant.motors.all(motor => motor.starts.size <= 2 * 140)
+  expect plant.motors.all(motor => motor.starts.size <= 2 * 7 * 26)
   weeks
 }
 
