@@ -1,6 +1,7 @@
 // A bank of pumps that share one demand: which are on duty, and what each is told.
 import ./choice { Candidate, max_pumps }
-import ./pump { Pump, Report, Role, Settings }
+import ./pump { Pump, Report, Role, ServiceRequest, Settings }
+import ./service
 import ./units { Amount, Flow, Name }
 import ./wear
 
@@ -44,7 +45,7 @@ fn Bank.candidate(self, pump: Pump) -> Candidate {
   Candidate {
     flow: pump.expected_flow(),
     cost: wear.cost(pump, @pumps) + if needs_start { start_cost } else { 0 },
-    is_last_resort: pump.is_overdue(),
+    is_last_resort: pump.is_overdue() or pump.service is not none,
   }
 }
 
@@ -56,7 +57,8 @@ fn Bank.pump_to_exercise(self, usable: [Pump], now: Moment) -> Name? {
 
 // Brings the choice of duty pumps up to date.
 pub fn Bank.review(edit self, now: Moment) {
-  usable = @pumps.filter(pump => pump.may_run(now))
+  leaving = service.leaving(@pumps, @demand, now).map(at => @pumps[at].name)
+  usable = @pumps.filter(pump => pump.may_run(now) and not leaving.has(pump.name))
   exercising = @pump_to_exercise(usable, now)
   is_recent = @chosen_at is some(at) and at <= now < at + review_every
   if is_recent and exercising == @exercising and @duty_still_works(usable) { return }
@@ -112,7 +114,27 @@ pub fn Bank.answer_report(edit self, at: Size, report: Report, now: Moment) -> R
   @review(now)
   role = @role(@pumps[at], now)
   @pumps[at].tell(role, now)
-  role
+
+  // This comes last, so that a pump that has just been told to stop doesn't count as a reserve.
+  service.release_due(edit @pumps, @demand, now)
+  if @pumps[at].may_run(now) { role } else { :resting }
+}
+
+// Acts on a change that staff have made.
+pub fn Bank.settle(edit self, now: Moment) {
+  service.release_due(edit @pumps, @demand, now)
+  @review(now)
+}
+
+// Asking again keeps the first request's place in the queue.
+pub fn Bank.request_service(edit self, at: Size, made_by: Str, now: Moment) {
+  require at < @pumps.size
+
+  if @pumps[at].service is none {
+    @pumps[at].service = ServiceRequest { made_by, made_at: now }
+  }
+
+  @settle(now)
 }
 
 pub data Supply { flow: Amount, shortfall: Amount }

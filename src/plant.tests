@@ -50,7 +50,7 @@ pub fn Plant.report(edit self, at: Size, obeys: Bool = true) {
   role = @bank.answer_report(at, @motors[at].report(), @now)
   motor = @motors[at]
   if role is not :resting {
-    expect not motor.has_fault
+    expect not motor.has_fault and not @bank.pumps[at].is_released()
     if not motor.is_running {
       expect @now - motor.stopped_at >= 2m
       expect motor.starts.last_items(3).count(start => @now - start < 1h) < 3
@@ -73,6 +73,17 @@ fn Plant.check_shortfall(self) {
   expect flow >= bank.demand or not has_standby
 }
 
+fn Plant.released_count(self) -> Int { @bank.pumps.count(pump => pump.is_released()) }
+
+// Breaks each pump in turn, in a copy of the bank, which has to leave no shortfall.
+fn Plant.check_reserve(self) {
+  for at, motor in @motors {
+    var bank = copy @bank
+    _ = bank.answer_report(at, Report { ..motor.report(), fault: "lost" }, @now)
+    expect bank.planned(@now).shortfall == 0
+  }
+}
+
 fn Plant.take_random_step(edit self, edit rng: random.Rng) {
   at = rng.below(@motors.size)
   match rng.below(20) {
@@ -81,6 +92,8 @@ fn Plant.take_random_step(edit self, edit rng: random.Rng) {
     2 => @bank.set_demand(Amount.units(rng.below(13) * 5_000))
     3 => @report(at, obeys: false)
     4..=7 => @wait(rng.below(7) * 15s)
+    8 => if rng.below(3) == 0 { @bank.request_service(at, "ming", @now) }
+    9 => if @bank.pumps[at].is_released() { @bank.pumps[at].return_from_service(none) }
     else => @report(at)
   }
 }
@@ -89,7 +102,9 @@ test "the rules hold through lost replies, faults and switching by hand" (seed: 
   var plant = Plant(300, [100, 200, 200, 350, 300]), rng = random.new(seed)
   plant.bank.pumps[0].settings.exercise_after_hours = 1
   for _ in 0..1_000 {
+    released = plant.released_count()
     plant.take_random_step(edit rng)
+    if plant.released_count() > released { plant.check_reserve() }
     plant.check_shortfall()
   }
 }

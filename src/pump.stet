@@ -40,14 +40,17 @@ pub data Report is Json {
 pub type Role = running | standby | resting
 
 // Why a pump may not be told to run.
-pub type Hold = silent | faulted | stopping | rest_period | start_limit | failed_start
+pub type Hold = released | silent | faulted | stopping | rest_period | start_limit | failed_start
 
 // What a controller has been told to do, and hasn't yet reported doing.
 pub type Order = start(Moment) | stop(Moment)
 
+pub data ServiceRequest { made_by: Text, made_at: Moment, released_at: Moment? = none }
+
 pub data Pump {
   name: Name,
   settings: Settings,
+  service: ServiceRequest? = none,
   report: Report? = none,
   reported_at: Moment = Moment.epoch(),
   // The latest that it may have been turning, as of its report.
@@ -60,11 +63,18 @@ pub data Pump {
   settled_flow: Flow? = none,  // What it last gave once it was up to speed.
 }
 
+pub fn Pump.is_released(self) -> Bool { @service?.released_at is not none }
+
 pub fn Pump.is_silent(self, now: Moment) -> Bool {
   @report is none or now - @reported_at >= silent_after
 }
 
 pub fn Pump.reported_running(self) -> Bool { @report is some(report) and report.running }
+
+// Whether it's known to be running or about to start.
+pub fn Pump.is_at_work(self, now: Moment) -> Bool {
+  not @is_silent(now) and (@reported_running() or @order is not none)
+}
 
 // A stopped pump adds nothing, whatever its flow meter reads.
 pub fn Pump.reported_flow(self) -> Flow {
@@ -108,13 +118,14 @@ pub spec fn Pump.would_restart(self) -> Bool {
 pub spec fn Pump.is_safe_to_run(self, now: Moment) -> Bool {
   is_rested = (now - @turned_at).micros() >= @settings.rest_seconds * 1_000_000
   has_start_left = @starts.count(start => now - start < 1h) + 1 <= @settings.max_starts_per_hour
-  is_sound = @report is some(report) and report.fault is none
+  is_sound = @report is some(report) and report.fault is none and @service?.released_at is none
   is_sound and (not @would_restart() or (is_rested and has_start_left))
 }
 
 pub fn Pump.hold(self, now: Moment) -> Hold? {
   claim if result is none { @is_safe_to_run(now) }
 
+  if @is_released() { return :released }
   if @is_silent(now) { return :silent }
   if @report?.fault is not none { return :faulted }
   if @order is some(:stop(_)) { return :stopping }
@@ -127,9 +138,24 @@ pub fn Pump.hold(self, now: Moment) -> Hold? {
 
 pub fn Pump.may_run(self, now: Moment) -> Bool { @hold(now) is none }
 
-// Returns the pump as it will be at `later`, if its controller goes on reporting the same.
+pub fn Pump.available_flow(self, now: Moment) -> Flow {
+  claim result <= @settings.capacity and (result == 0 or @is_safe_to_run(now))
+
+  if @may_run(now) { @expected_flow() } else { 0 }
+}
+
+// Returns the pump as it will be at `later`, if its controller has nothing new to report, except
+// that one that's stopping does so now.
 pub fn Pump.projected(self, now: Moment, later: Moment) -> Pump {
-  Pump { ..self, reported_at: if @is_silent(now) { @reported_at } else { later } }
+  if @is_silent(now) { return self }
+
+  var pump = copy self
+  if @order is some(:stop(_)) and @report is some(last) {
+    pump.record(Report { ..last, running: false }, now)
+  }
+
+  pump.reported_at = later
+  pump
 }
 
 // Returns when its hold ends, or none if it has no hold that waiting will end.
@@ -137,7 +163,7 @@ pub fn Pump.ready_at(self, now: Moment) -> Moment? {
   if @may_run(now) { return none }
 
   var ends = @starts.map(start => start + 1h)
-  ends.push(@turned_at + @rest_period())
+  ends.push(@projected(now, now).turned_at + @rest_period())
   if @start_failed_at is some(at) { ends.push(at + retry_start_after) }
   ends.filter(end => end > now and @projected(now, end).may_run(end)).min()
 }
@@ -218,4 +244,12 @@ pub fn Pump.tell(edit self, role: Role, now: Moment) {
     (false, true) => if @order is none { @order = :stop(now) }
     (true, true) | (false, false) => @order = none
   }
+}
+
+// `next_overhaul_at` is given if the service was an overhaul.
+pub fn Pump.return_from_service(edit self, next_overhaul_at: Hours?) {
+  if next_overhaul_at is some(hours) { @settings.overhaul_at_hours = hours }
+  @service = none
+  @settled_flow = none
+  @start_failed_at = none
 }

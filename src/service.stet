@@ -1,0 +1,92 @@
+// Decides when a pump can be spared for service.
+import ./pump { Pump }
+import ./units { Amount, Flow }
+
+// What each pump could give at once. One that's resting is no reserve yet.
+fn available_flows(pumps: [Pump], now: Moment) -> List<Flow> {
+  pumps.map(pump => pump.available_flow(now))
+}
+
+// The flow that's left if the largest is lost.
+fn firm_flow(flows: [Flow]) -> Amount {
+  claim every lost in flows { result <= flows.sum(flow => flow) - lost }
+  claim flows.is_empty() or any lost in flows { result == flows.sum(flow => flow) - lost }
+
+  flows.sum(flow => flow) - (flows.max() else 0)
+}
+
+pub spec fn survives_any_loss(pumps: [Pump], demand: Flow, now: Moment) -> Bool {
+  every lost in pumps {
+    pumps.sum(pump => pump.available_flow(now)) - lost.available_flow(now) >= demand
+  }
+}
+
+pub fn can_lose_largest(pumps: [Pump], demand: Flow, now: Moment) -> Bool {
+  firm_flow(available_flows(pumps, now)) >= demand
+}
+
+fn firm_flow_without(flows: [Flow], at: Size) -> Amount {
+  var rest = copy flows
+  rest[at] = 0
+  firm_flow(rest)
+}
+
+// A waiting pump's position in its bank, and how much more firm flow it would take to spare it.
+data Turn { at: Size, flow_lacking: Amount }
+
+// Goes through the requests, oldest first. Each that can be met keeps its place while the pump
+// hands over, and each that can't lets later ones pass.
+fn queue(pumps: [Pump], demand: Flow, now: Moment) -> List<Turn> {
+  var waiting = List<(Moment, Size)>()
+  for at, pump in pumps {
+    if pump.service is some(request) and not pump.is_released() {
+      waiting.push((request.made_at, at))
+    }
+  }
+
+  var flows = available_flows(pumps, now), turns = List<Turn>()
+  for (_, at) in waiting.sorted() {
+    flow_lacking = max(demand - firm_flow_without(flows, at), 0)
+    if flow_lacking == 0 { flows[at] = 0 }
+    turns.push(Turn { at, flow_lacking })
+  }
+
+  turns
+}
+
+// Returns the positions of the requested pumps that can be spared, and are released once they stop.
+pub fn leaving(pumps: [Pump], demand: Flow, now: Moment) -> List<Size> {
+  queue(pumps, demand, now).filter(turn => turn.flow_lacking == 0).map(turn => turn.at)
+}
+
+fn release_if_safe(edit pumps: [Pump], at: Size, demand: Flow, now: Moment) {
+  require at < pumps.size
+  claim identical(pumps, old pumps) or survives_any_loss(pumps, demand, now)
+
+  if pumps[at].is_at_work(now) { return }
+  if firm_flow_without(available_flows(pumps, now), at) < demand { return }
+  if edit pumps[at].service is some(request) { request.released_at = now }
+}
+
+pub fn release_due(edit pumps: [Pump], demand: Flow, now: Moment) {
+  claim identical(pumps, old pumps) or survives_any_loss(pumps, demand, now)
+
+  for at in leaving(pumps, demand, now) { release_if_safe(edit pumps, at, demand, now) }
+}
+
+// When a waiting pump can be spared, or how much flow is lacking if waiting isn't enough.
+pub type Outlook = spare_at(Moment) | lacks(Amount)
+
+// This supposes that the demand and the reports stay as they are, so only the ends of rests matter.
+pub fn outlook(pumps: [Pump], at: Size, demand: Flow, now: Moment) -> Outlook {
+  var times = pumps.filter_map(pump => pump.ready_at(now)), flow_lacking: Amount = 0
+  times.push(now)
+  for time in times.sorted() {
+    turns = queue(pumps.map(pump => pump.projected(now, time)), demand, time)
+    turn = turns.first_where(turn => turn.at == at) else panic("the pump isn't waiting for service")
+    flow_lacking = turn.flow_lacking
+    if flow_lacking == 0 { return :spare_at(time) }
+  }
+
+  :lacks(flow_lacking)
+}
