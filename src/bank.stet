@@ -21,6 +21,10 @@ pub data Bank {
 
 pub fn Bank.find(self, name: Str) -> Size? { @pumps.find_where(pump => pump.name == name) }
 
+pub fn Bank.has_released(self, name: Str) -> Bool {
+  @pumps.any(pump => pump.name == name and pump.is_released())
+}
+
 pub fn Bank.set_demand(edit self, demand: Flow) {
   if demand != @demand { @chosen_at = none }
   @demand = demand

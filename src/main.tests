@@ -161,3 +161,50 @@ test "whatever fails as a stop is reported, the retry isn't told to restart" {
     expect role(controller, stopped_again) == "resting"
   })
 }
+
+fn service_of(name: Str) -> Text { "/banks/ro/pumps/{name}/service" }
+
+test "a maintainer gets a running pump once it has handed over, and returns it overhauled" {
+  with_server(() => {
+    (controllers, path) = (set_up("100", [100, 100, 100]), service_of("p0"))
+    expect role(controllers[0], running) == "running"
+    expect controllers[0].put(path, "").status() == 403
+    expect maintainer().put(path, "").text_at("stage") == "releasing"
+    expect maintainer().post("{path}/finish", `{}`).contains("not_released")
+    expect role(controllers[1], running) == "running"
+    expect role(controllers[0], running) == "resting"
+    expect send(controllers[0], stopped_again).text_at("hold") == "released"
+
+    kill()
+    start([])
+    expect maintainer().get(path).text_at("stage") == "released"
+    expect maintainer().delete(path).contains("already_released")
+    expect set_demand("150").json_at("can_lose_largest") == "false"
+    returned = maintainer().post("{path}/finish", `{"next_overhaul_at_hours":9100}`)
+    expect returned.json_at("pumps.0.overhaul.hours_left") == "9000.00"
+    expect maintainer().get(path).status() == 404
+  })
+}
+
+test "a waiting request says what it lacks, and is met when the demand falls" {
+  with_server(() => {
+    _ = set_up("130", [100, 100, 100])
+    for name in ["p1", "p2"] {
+      expect maintainer().put(service_of(name), "").json_at("flow_lacking") == "30.00"
+    }
+
+    expect maintainer().delete(service_of("p1")).json_at("pumps.1.service") == "null"
+    expect set_demand("100").text_at("pumps.2.service.stage") == "released"
+  })
+}
+
+test "when all the pumps are requested at once, only the one that can be spared is released" {
+  with_server(() => {
+    _ = set_up("100", [100, 100, 100])
+    stages = simulate(only: [], () => {
+      tasks.map_index(3, i => maintainer().put(service_of("p{i}"), "").text_at("stage"))
+    })
+
+    expect stages.sorted() == ["released", "waiting", "waiting"]
+  })
+}

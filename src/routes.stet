@@ -11,8 +11,8 @@ import ./bank { Bank }
 import ./choice { max_pumps }
 import ./pump { Hold, Pump, Report, Role, Settings }
 import ./state { State, database }
-import ./units { Flow, Name }
-import ./views { BankView }
+import ./units { Flow, Hours, Name }
+import ./views { BankView, ServiceView }
 
 pub fn add_routes(edit router: http.Router<Text>) {
   router.read("GET /banks", list_banks)
@@ -22,6 +22,10 @@ pub fn add_routes(edit router: http.Router<Text>) {
   router.write("PATCH /banks/:bank_name/pumps/:pump_name", change_pump)
   router.write("POST /banks/:bank_name/pumps/:pump_name/key", issue_key)
   router.write("POST /banks/:bank_name/pumps/:pump_name/reports", take_report)
+  router.write("PUT /banks/:bank_name/pumps/:pump_name/service", request_service)
+  router.read("GET /banks/:bank_name/pumps/:pump_name/service", show_service)
+  router.write("DELETE /banks/:bank_name/pumps/:pump_name/service", cancel_service)
+  router.write("POST /banks/:bank_name/pumps/:pump_name/service/finish", finish_service)
 }
 
 // Returns a copy of the bank, and the pump's position in it.
@@ -38,7 +42,7 @@ fn save_and_show(
   now: Moment,
   status: u16 = 200,
 ) -> Response {
-  bank.review(now)
+  bank.settle(now)
   state.banks.put(name, bank)
   http.json_of(status, views.of_bank(name, bank, now))
 }
@@ -134,5 +138,49 @@ fn take_report(
     state.banks.put(bank_name, bank)
     pump = bank.pumps[at]
     http.json_of(200, Advice { role, hold: pump.hold(tx.now), ready_at: pump.ready_at(tx.now) })
+  })
+}
+
+fn request_service(by: Maintainer, request: Request, bank_name: Name, pump_name: Name) -> Response {
+  // A stored answer of "released" could send someone to a pump that's back at work.
+  database.write(request, rules.caller(by.caller).ignore_idempotency_key(), (state, tx) => {
+    var (bank, at) = find_pump(state, bank_name, pump_name)
+    bank.request_service(at, tx.user_id, tx.now)
+    state.banks.put(bank_name, bank)
+    http.json_of(200, views.of_service(bank, at, tx.now) else panic("it was just requested"))
+  })
+}
+
+fn show_service(_: Maintainer, bank_name: Name, pump_name: Name) -> ServiceView {
+  (bank, at) = find_pump(database.state(), bank_name, pump_name)
+  error.found(views.of_service(bank, at, Clock.now()))
+}
+
+fn cancel_service(by: Maintainer, request: Request, bank_name: Name, pump_name: Name) -> Response {
+  database.write(request, by.caller, (state, tx) => {
+    var (bank, at) = find_pump(state, bank_name, pump_name)
+    if bank.pumps[at].service is none { fail error.not_found() }
+
+    // Someone may already be working on it.
+    if bank.pumps[at].is_released() { fail error.conflict(code: "already_released") }
+    bank.pumps[at].service = none
+    save_and_show(edit state, bank_name, bank, tx.now)
+  })
+}
+
+data Finished is Json { next_overhaul_at_hours: Hours? }
+
+fn finish_service(
+  by: Maintainer,
+  request: Request,
+  bank_name: Name,
+  pump_name: Name,
+  body: Finished,
+) -> Response {
+  database.write(request, by.caller, (state, tx) => {
+    var (bank, at) = find_pump(state, bank_name, pump_name)
+    if not bank.pumps[at].is_released() { fail error.conflict(code: "not_released") }
+    bank.pumps[at].return_from_service(body.next_overhaul_at_hours)
+    save_and_show(edit state, bank_name, bank, tx.now)
   })
 }

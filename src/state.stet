@@ -3,6 +3,7 @@ import error
 import server/saved_state { Tx }
 import server/store
 import ./bank { Bank }
+import ./service
 
 pub data KeyIndexes { pub hash: store.Index<Text> }
 
@@ -24,14 +25,27 @@ pub const database = saved_state.Database<State>.new()
 
 const max_banks = 1_000
 
+fn releases_safely(old_bank: Bank?, bank: Bank, now: Moment) -> Bool {
+  releases_one = bank.pumps.any(pump => {
+    pump.is_released() and not (old_bank is some(was) and was.has_released(pump.name))
+  })
+
+  not releases_one or service.can_lose_largest(bank.pumps, bank.demand, now)
+}
+
 pub State is saved_state.Stored {
   fn check_caller(self, user: saved_state.AppUser, _now: Moment) {
     hash = user.key_hash else return
     if @keys.find(it => it.hash, hash) is none { fail error.new(401, code: "key_revoked") }
   }
 
-  fn rules(_before: State, after: State, edit tx: Tx) {
+  fn rules(before: State, after: State, edit tx: Tx) {
     State { banks, keys: _ } = after
+    is_safe = banks.all_changes(before.banks, (_, old_bank, new_bank) => {
+      releases_safely(old_bank, new_bank else return true, tx.now)
+    })
+
+    tx.guard_rule("a release leaves the bank able to lose its largest pump", is_safe)
     tx.guard_rule(
       "banks are limited",
       banks.size() <= max_banks,

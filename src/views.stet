@@ -3,10 +3,24 @@ import json { Json }
 import time
 import ./bank { Bank, Supply }
 import ./pump { Hold, Pump, Report, Role, Settings }
+import ./service
 import ./units { Amount, Flow, Name }
 import ./wear
 
 pub data Overhaul { hours_left: Amount, earliest_week: time.Date, crowded_with: List<Name> }
+
+// A pump that's `releasing` can be spared, but isn't the maintainer's until it's `released`.
+pub type Stage = waiting | releasing | released
+
+pub data ServiceView {
+  stage: Stage,
+  spare_at: Moment?,
+  flow_lacking: Amount?,
+  requested_by: Text,
+  requested_at: Moment,
+}
+
+pub ServiceView is Json { writes_null = true }
 
 pub data PumpView {
   name: Name,
@@ -15,6 +29,7 @@ pub data PumpView {
   ready_at: Moment?,
   expected_flow: Flow,
   overhaul: Overhaul?,
+  service: ServiceView?,
   settings: Settings,
   report: Report?,
   reported_at: Moment?,
@@ -27,13 +42,38 @@ pub data BankView {
   demand: Flow,
   planned: Supply,
   measured: Supply,
+  can_lose_largest: Bool,
   exercising: Name?,
   pumps: List<PumpView>,
 }
 
 pub BankView is Json { writes_null = true }
 
-fn of_pump(bank: Bank, pump: Pump, now: Moment) -> PumpView {
+pub fn of_service(bank: Bank, at: Size, now: Moment) -> ServiceView? {
+  require at < bank.pumps.size
+  claim (result?.stage is some(:released)) == bank.pumps[at].is_released()
+
+  request = try bank.pumps[at].service
+  var view = ServiceView {
+    stage: if request.released_at is none { :waiting } else { :released },
+    spare_at: request.released_at,
+    flow_lacking: none,
+    requested_by: request.made_by,
+    requested_at: request.made_at,
+  }
+
+  if view.stage is :released { return view }
+  match service.outlook(bank.pumps, at, bank.demand, now) {
+    :spare_at(time) => view.spare_at = time
+    :lacks(flow) => view.flow_lacking = flow
+  }
+
+  if view.spare_at == now { view.stage = :releasing }
+  view
+}
+
+fn of_pump(bank: Bank, at: Size, now: Moment) -> PumpView {
+  pump = bank.pumps[at]
   PumpView {
     name: pump.name,
     role: bank.role(pump, now),
@@ -45,6 +85,7 @@ fn of_pump(bank: Bank, pump: Pump, now: Moment) -> PumpView {
       earliest_week: wear.earliest_week(hours_left, now),
       crowded_with: wear.crowded_with(pump, bank.pumps),
     }),
+    service: of_service(bank, at, now),
     settings: pump.settings,
     report: pump.report,
     reported_at: pump.report.map(_ => pump.reported_at),
@@ -61,7 +102,8 @@ pub fn of_bank(name: Str, take bank: Bank, now: Moment) -> BankView {
     demand: bank.demand,
     planned: bank.planned(now),
     measured: bank.measured(now),
+    can_lose_largest: service.can_lose_largest(bank.pumps, bank.demand, now),
     exercising: bank.exercising,
-    pumps: bank.pumps.map(pump => of_pump(bank, pump, now)),
+    pumps: List.filled_by(bank.pumps.size, at => of_pump(bank, at, now)),
   }
 }
