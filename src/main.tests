@@ -1,6 +1,8 @@
 // These tests run the real server on a simulated network, disk and clock.
 import json
 import tasks
+import server/access_test { Customer }
+import server/request_search
 import server/scenarios { Reply, TestClient, anonymous, as_user, kill, start, wait }
 import ./fixtures { running, stopped }
 import ./pump { Report }
@@ -207,4 +209,34 @@ test "when all the pumps are requested at once, only the one that can be spared 
 
     expect stages.sorted() == ["released", "waiting", "waiting"]
   })
+}
+
+test "a pump is removed only if it's released or never reported, and a bank only if it's empty" {
+  with_server(() => {
+    controller = set_up("100", [100])[0]
+    _ = add_pump("typo", 100)
+    expect operator().delete("/banks/ro/pumps/typo").int_at("pumps.size") == 1
+    expect operator().delete("/banks/ro/pumps/p0").contains("not_released")
+    expect operator().delete("/banks/ro").contains("has_pumps")
+
+    _ = set_demand("0")
+    _ = maintainer().put(service_of("p0"), "")
+    expect maintainer().delete("/banks/ro/pumps/p0").status() == 403
+    expect operator().delete("/banks/ro/pumps/p0").status() == 200
+    expect send(controller, stopped).status() == 401
+    expect operator().delete("/banks/ro").status() == 204
+  })
+}
+
+fn set_up_search(name: Str) -> Customer {
+  _ = set_demand("0")
+  _ = add_pump(name, 100)
+  controller = new_controller(name)
+  _ = send(controller, stopped)
+  _ = maintainer().put(service_of(name), "")
+  Customer { people: [operator(), maintainer(), controller] }
+}
+
+test "no sequence of requests breaks a rule or causes a panic" (seed: request_search.Seed) {
+  request_search.run(with_server, seed, set_up_search)
 }

@@ -18,8 +18,10 @@ pub fn add_routes(edit router: http.Router<Text>) {
   router.read("GET /banks", list_banks)
   router.read("GET /banks/:bank_name", show_bank)
   router.write("PUT /banks/:bank_name", set_demand)
+  router.write("DELETE /banks/:bank_name", remove_bank)
   router.write("POST /banks/:bank_name/pumps/:pump_name", add_pump)
   router.write("PATCH /banks/:bank_name/pumps/:pump_name", change_pump)
+  router.write("DELETE /banks/:bank_name/pumps/:pump_name", remove_pump)
   router.write("POST /banks/:bank_name/pumps/:pump_name/key", issue_key)
   router.write("POST /banks/:bank_name/pumps/:pump_name/reports", take_report)
   router.write("PUT /banks/:bank_name/pumps/:pump_name/service", request_service)
@@ -79,6 +81,15 @@ fn set_demand(by: Operator, request: Request, bank_name: Name, body: Demand) -> 
   })
 }
 
+fn remove_bank(by: Operator, request: Request, bank_name: Name) -> Response {
+  database.write(request, by.caller, (state, _) => {
+    bank = error.found(state.banks.get(bank_name))
+    if not bank.pumps.is_empty() { fail error.conflict(code: "has_pumps") }
+    state.banks.remove(bank_name)
+    http.empty(204)
+  })
+}
+
 fn add_pump(
   by: Operator,
   request: Request,
@@ -105,6 +116,21 @@ fn change_pump(
   database.write(request, by.caller, (state, tx) => {
     var (bank, at) = find_pump(state, bank_name, pump_name)
     bank.set_settings(at, patch.applied_to(bank.pumps[at].settings))
+    save_and_show(edit state, bank_name, bank, tx.now)
+  })
+}
+
+fn remove_pump(by: Operator, request: Request, bank_name: Name, pump_name: Name) -> Response {
+  database.write(request, by.caller, (state, tx) => {
+    var (bank, at) = find_pump(state, bank_name, pump_name)
+    pump = bank.pumps.remove(at)
+
+    // Otherwise this would be a way around the rule for releases.
+    if pump.report is not none and not pump.is_released() {
+      fail error.conflict(code: "not_released")
+    }
+
+    state.keys.remove((bank_name, pump_name))
     save_and_show(edit state, bank_name, bank, tx.now)
   })
 }
