@@ -1,0 +1,69 @@
+#!/usr/bin/env python3
+"""Runs the built server with all the banks that it allows, and a page of the costliest ones."""
+import http.client
+import json
+import os
+import subprocess
+import time
+from decimal import Decimal
+
+OPERATOR, MAINTAINER = "operator-script-token", "maintainer-script-token"
+slowest = {}
+
+
+def start():
+    tokens = {"OPERATOR_TOKENS": f"olive:{OPERATOR}", "MAINTAINER_TOKENS": f"ming:{MAINTAINER}"}
+    server = subprocess.Popen(os.environ["PROGRAM"], env=os.environ | tokens, stdout=subprocess.PIPE)
+    assert server.stdout.readline(), "the server didn't start"
+    return server
+
+
+def call(method, path, body=None, token=OPERATOR, status=200):
+    began = time.monotonic()
+    connection = http.client.HTTPConnection("127.0.0.1", int(os.environ["PORT"]), timeout=60)
+    headers = {"authorization": f"Bearer {token}", "content-type": "application/json"}
+    connection.request(method, path, None if body is None else json.dumps(body), headers)
+    reply = connection.getresponse()
+    text = reply.read()
+    connection.close()
+    assert reply.status == status, (method, path, reply.status, text)
+    slowest[method] = max(slowest.get(method, 0), round((time.monotonic() - began) * 1000))
+    return json.loads(text, parse_float=Decimal)
+
+
+def fill(bank, recent_starts):
+    """Gives a bank 16 pumps that are all needed, and all requested for service."""
+    settings = {"capacity": 625_000, "rest_seconds": 0, "max_starts_per_hour": 60,
+                "overhaul_at_hours": 10_000_000}
+    report = {"running": False, "hours": 0, "starts": 10**12, "flow": 0,
+              "starts_last_hour": recent_starts}
+    for number in range(16):
+        pump = f"/banks/{bank:04}/pumps/{number:040}"
+        call("POST", pump, settings, status=201)
+        key = call("POST", f"{pump}/key", status=201)["key"]
+        role = call("POST", f"{pump}/reports", report, key)["role"]
+        assert role == ("running" if recent_starts < 60 else "resting")
+        assert call("PUT", f"{pump}/service", token=MAINTAINER)["stage"] == "waiting"
+
+
+server = start()
+try:
+    for bank in range(1001):
+        call("PUT", f"/banks/{bank:04}", {"demand": 9_999_999.99}, status=201 if bank < 1000 else 409)
+
+    # Held pumps make the longest forecast, and free ones the longest search.
+    for bank in range(19):
+        fill(bank, 60)
+    fill(19, 59)
+
+    server.kill()
+    server.wait()
+    server = start()
+    shortfalls = [bank["planned"]["shortfall"] for bank in call("GET", "/banks")["banks"]]
+    assert shortfalls == [Decimal("9999999.99")] * 19 + [0], shortfalls
+
+    server.terminate()
+    assert server.wait(20) == 0
+    print("slowest replies, in ms:", slowest)
+finally:
+    server.kill()
