@@ -66,7 +66,7 @@ pub data Pump {
 pub fn Pump.is_released(self) -> Bool { @service?.released_at is not none }
 
 pub fn Pump.is_silent(self, now: Moment) -> Bool {
-  @report is none or now - @reported_at >= silent_after
+  @report is none or (now - @reported_at).abs() >= silent_after
 }
 
 pub fn Pump.reported_running(self) -> Bool { @report is some(report) and report.running }
@@ -197,7 +197,10 @@ fn Pump.add_starts(edit self, count: Size, now: Moment) {
 fn Pump.follow_run(edit self, report: Report, start_count: Size, now: Moment) {
   @started_at = if start_count > 0 { now } else { min(@started_at, now) }
   run_time = if report.running { now - @started_at } else { 0s }
-  if run_time >= time_to_settle and @order is none { @settled_flow = report.flow }
+  if run_time >= time_to_settle and @order is none and report.fault is none {
+    @settled_flow = report.flow
+  }
+
   @worked_at = if run_time >= exercise_time { now } else { min(@worked_at else now, now) }
 }
 

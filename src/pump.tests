@@ -98,3 +98,15 @@ test "low flow counts against a pump, unless it's speeding up or was told to sto
   pump.record(Report { ..running, flow: 5 }, noon + 4m)
   expect pump.expected_flow() == 80
 }
+
+test "flow during a fault isn't held against a pump once the fault clears" {
+  var pump = ready_pump("a", 100)
+  pump.record(running, noon)
+  pump.record(Report { ..running, flow: 0, fault: "running dry" }, noon + 3m)
+  pump.record(Report { ..stopped, starts: 11 }, noon + 4m)
+  expect pump.expected_flow() == 100
+}
+
+test "a report dated far in the future doesn't keep a dead controller counted" {
+  expect ready_pump("a", 100).hold(noon - 8760h) == :silent
+}
