@@ -96,6 +96,17 @@ pub fn Bank.role(self, pump: Pump, now: Moment) -> Role {
   // A standby may be called on at any moment, so it has to be as safe to start as a duty pump.
   claim if result is not :resting { pump.is_safe_to_run(now) }
 
+  // A working pump is stopped only if those that stay running report enough flow without it.
+  claim if pump.reported_running() and pump.may_run(now) and result is not :running {
+    @pumps.sum(other => if @duty.has(other.name) and other.may_run(now) {
+      other.reported_flow()
+    } else {
+      0
+    }) >= @demand and not @duty.has(pump.name)
+  }
+
+  claim if @duty.has(pump.name) and pump.may_run(now) { result is :running }
+
   if not pump.may_run(now) { return :resting }
   if @duty.has(pump.name) { return :running }
   if not pump.reported_running() { return :standby }
@@ -154,6 +165,8 @@ pub spec fn Supply.is_exact(self, demand: Flow) -> Bool {
 // What the bank gives if every pump follows its role.
 pub fn Bank.planned(self, now: Moment) -> Supply {
   claim result.is_exact(@demand)
+  claim result.flow
+    == @pumps.sum(pump => if @role(pump, now) is :running { pump.expected_flow() } else { 0 })
 
   running = @pumps.filter(pump => @role(pump, now) is :running)
   supply(running.sum(pump => pump.expected_flow()), @demand)
@@ -162,6 +175,13 @@ pub fn Bank.planned(self, now: Moment) -> Supply {
 // What the bank gives according to its controllers.
 pub fn Bank.measured(self, now: Moment) -> Supply {
   claim result.is_exact(@demand)
+  claim result.flow == @pumps.sum(pump => {
+    if pump.report is some(report) and report.running and (now - pump.reported_at).abs() < 5m {
+      report.flow
+    } else {
+      0
+    }
+  })
 
   in_contact = @pumps.filter(pump => not pump.is_silent(now))
   supply(in_contact.sum(pump => pump.reported_flow()), @demand)

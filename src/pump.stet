@@ -231,6 +231,12 @@ pub fn Pump.record(edit self, report: Report, now: Moment) {
     @turned_at == now
   }
 
+  // Every start that the counter shows is remembered, as far as any limit could matter.
+  claim if (old self).report is some(last) {
+    @starts.count(start => start == now)
+      >= min(report.starts - last.starts, @settings.max_starts_per_hour)
+  }
+
   count = new_starts(@report, report)
   @add_starts(count, now)
   @turned_at = if may_have_turned(@report, report) { now } else { min(@turned_at, now) }
