@@ -3,16 +3,29 @@
 import random
 import ./bank { Bank }
 import ./fixtures { new_pump, noon }
-import ./pump { Capacity, Report }
+import ./pump { Capacity, Report, Role, Settings }
 import ./units { Amount, Flow }
 
 pub data Motor {
-  capacity: Capacity,
+  settings: Settings,
+  output: Flow,  // What it really gives when it runs.
   is_running: Bool = false,
   has_fault: Bool = false,
+  is_requested: Bool = false,
   run_time: Duration = 0s,
   starts: List<Moment> = [],
   stopped_at: Moment = noon,
+  known: Known = Known {},
+}
+
+// What a motor's controller has let the service know.
+pub data Known {
+  report: Report? = none,
+  reported_at: Moment = noon,
+  started_at: Moment = noon,
+  stopped_at: Moment = noon,
+  told_to_stop_at: Moment? = none,
+  settled_flow: Flow? = none,
 }
 
 pub data Plant { bank: Bank, motors: List<Motor>, now: Moment = noon }
@@ -20,7 +33,13 @@ pub data Plant { bank: Bank, motors: List<Motor>, now: Moment = noon }
 pub fn Plant.new(demand: Flow, capacities: [Capacity]) -> Plant {
   var bank = Bank { demand }
   for at, capacity in capacities { bank.pumps.push(new_pump("p{at}", capacity)) }
-  Plant { bank, motors: capacities.map(capacity => Motor { capacity }) }
+  Plant {
+    bank,
+    motors: bank.pumps.map(pump => Motor {
+      settings: pump.settings,
+      output: pump.settings.capacity,
+    }),
+  }
 }
 
 pub fn Plant.wait(edit self, time: Duration) {
@@ -41,9 +60,51 @@ fn Motor.report(self) -> Report {
     running: @is_running,
     hours: Amount.units(@run_time / 36s),
     starts: @starts.size,
-    flow: if @is_running { @capacity } else { 0 },
+    flow: if @is_running { @output } else { 0 },
     fault: if @has_fault { "tripped" } else { none },
   }
+}
+
+fn Motor.note_exchange(edit self, role: Role, now: Moment) {
+  if @known.report?.starts != @starts.size { @known.started_at = now }
+  is_up_to_speed = @is_running and now - @known.started_at >= 2m and @known.told_to_stop_at is none
+  if is_up_to_speed and not @has_fault { @known.settled_flow = @output }
+
+  @known.told_to_stop_at = match @known.told_to_stop_at {
+    _ if not @is_running or role is :running => none
+    some(at) if now - at < 2m => some(at)
+    else => some(now)
+  }
+
+  @known.report = @report()
+  @known.reported_at = now
+  @known.stopped_at = @stopped_at
+}
+
+fn Motor.may_start(self, stopped_at: Moment, starts: [Moment], now: Moment) -> Bool {
+  limit = @settings.max_starts_per_hour
+  has_start_left = starts.size < limit or now - starts[starts.size - limit] >= 1h
+  has_start_left and now - stopped_at >= @settings.rest_seconds * 1s
+}
+
+fn Motor.fresh_report(self, now: Moment) -> Report? {
+  if now - @known.reported_at < 5m { @known.report } else { none }
+}
+
+fn Motor.known_output(self) -> Flow {
+  if @known.settled_flow is some(flow) and flow < @settings.capacity { return flow }
+  @settings.capacity
+}
+
+// The most that anyone who had read its reports could count on it for.
+fn Motor.known_reserve(self, now: Moment) -> Flow {
+  report = @fresh_report(now) else return 0
+  if report.fault is not none or @known.told_to_stop_at is not none { return 0 }
+  if not report.running and not @may_start(@known.stopped_at, @starts[..report.starts], now) {
+    return 0
+  }
+
+  @known_output()
 }
 
 pub fn Plant.report(edit self, at: Size, obeys: Bool = true) {
@@ -51,32 +112,46 @@ pub fn Plant.report(edit self, at: Size, obeys: Bool = true) {
   motor = @motors[at]
   if role is not :resting {
     expect not motor.has_fault and not @bank.pumps[at].is_released()
-    if not motor.is_running {
-      expect @now - motor.stopped_at >= 2m
-      expect motor.starts.last_items(3).count(start => @now - start < 1h) < 3
+    expect motor.is_running or motor.may_start(motor.stopped_at, motor.starts, @now)
+    if motor.is_running and motor.known.told_to_stop_at is some(told_at) {
+      expect @now - told_at >= 2m
     }
   }
 
-  if obeys and (role is :running) != motor.is_running { @switch(at) }
+  @motors[at].note_exchange(role, @now)
+  if obeys and (role is :running) != @motors[at].is_running { @switch(at) }
 }
 
 fn Plant.check_shortfall(self) {
-  var bank = copy @bank, flow: Amount = 0, has_standby = false
+  var bank = copy @bank, flow: Amount = 0, measured: Amount = 0, has_standby = false
   bank.review(@now)
   for at, pump in bank.pumps {
     role = bank.role(pump, @now)
-    if role is :running { flow += @motors[at].capacity }
+    if role is :running { flow += @motors[at].known_output() }
     if role is :standby { has_standby = true }
+    if @motors[at].fresh_report(@now) is some(report) { measured += report.flow }
   }
 
   expect bank.planned(@now).shortfall == if flow < bank.demand { bank.demand - flow } else { 0 }
+  expect bank.measured(@now).shortfall == bank.demand - min(measured, bank.demand)
   expect flow >= bank.demand or not has_standby
 }
 
-fn Plant.released_count(self) -> Int { @bank.pumps.count(pump => pump.is_released()) }
+fn Plant.released(self) -> List<Bool> { @bank.pumps.map(pump => pump.is_released()) }
 
-// Breaks each pump in turn, in a copy of the bank, which has to leave no shortfall.
-fn Plant.check_reserve(self) {
+fn Plant.check_release(self, released: Motor) {
+  expect released.is_requested and released.fresh_report(@now)?.running != true
+
+  var flows = List<Flow>()
+  for at, is_released in @released() {
+    if not is_released { flows.push(@motors[at].known_reserve(@now)) }
+  }
+
+  flows.sort()
+  _ = flows.pop()
+  expect flows.sum(flow => flow) >= @bank.demand
+
+  // Each pump is broken in turn, in a copy of the bank, which has to leave no shortfall.
   for at, motor in @motors {
     var bank = copy @bank
     _ = bank.answer_report(at, Report { ..motor.report(), fault: "lost" }, @now)
@@ -84,33 +159,68 @@ fn Plant.check_reserve(self) {
   }
 }
 
+fn Plant.change_limits(edit self, at: Size, edit rng: random.Rng) {
+  edit settings = @motors[at].settings
+  settings.rest_seconds = [0, 1, 45, 120, 120, 600, 5400][rng.below(7)]
+  settings.max_starts_per_hour = [1, 2, 3, 3, 6, 60][rng.below(6)]
+  settings.exercise_after_hours = [1, 168, 168][rng.below(3)]
+  @bank.set_settings(at, settings)
+}
+
+// A motor may be blocked, worn, as rated or better.
+fn Motor.change_output(edit self, edit rng: random.Rng) {
+  percent = [0, 33, 90, 100, 100, 115][rng.below(6)]
+  @output = Amount.units(@settings.capacity.units * percent / 100)
+}
+
 fn Plant.take_random_step(edit self, edit rng: random.Rng) {
   at = rng.below(@motors.size)
-  match rng.below(20) {
+  match rng.below(22) {
     0 => @switch(at)  // By hand, or by a trip.
     1 => @motors[at].has_fault = rng.below(4) == 0
     2 => @bank.set_demand(Amount.units(rng.below(13) * 5_000))
     3 => @report(at, obeys: false)
     4..=7 => @wait(rng.below(7) * 15s)
-    8 => if rng.below(3) == 0 { @bank.request_service(at, "ming", @now) }
-    9 => if @bank.pumps[at].is_released() { @bank.pumps[at].return_from_service(none) }
+    8 => if rng.below(3) == 0 {
+      @bank.request_service(at, "ming", @now)
+      @motors[at].is_requested = true
+    }
+    9 => if @bank.pumps[at].is_released() {
+      @bank.pumps[at].return_from_service(none)
+      @motors[at].is_requested = false
+      @motors[at].known.settled_flow = none
+    }
+    10 => if rng.below(3) == 0 { @change_limits(at, edit rng) }
+    11 => if rng.below(3) == 0 { @motors[at].change_output(edit rng) }
     else => @report(at)
   }
 }
 
-test "the rules hold through lost replies, faults and switching by hand" (seed: u64) {
+test "the rules hold through lost replies, faults, wear, new limits and switching by hand" (
+  seed: u64,
+) {
   var plant = Plant(300, [100, 200, 200, 350, 300]), rng = random.new(seed)
-  plant.bank.pumps[0].settings.exercise_after_hours = 1
+  for at in 0..plant.motors.size { plant.change_limits(at, edit rng) }
   for _ in 0..1_000 {
-    released = plant.released_count()
+    was_released = plant.released()
     plant.take_random_step(edit rng)
-    if plant.released_count() > released { plant.check_reserve() }
+    for at, is_released in plant.released() {
+      if is_released and not was_released[at] { plant.check_release(plant.motors[at]) }
+    }
+
     plant.check_shortfall()
   }
 }
 
-test "the flow never dips during a change of pumps" (seed: u64) {
+test "the flow never dips during a change of pumps" (seed: u64, is_varied: Bool) {
   var plant = Plant(300, [100, 200, 200, 350]), rng = random.new(seed)
+  if is_varied {
+    for at in 0..plant.motors.size {
+      plant.change_limits(at, edit rng)
+      plant.motors[at].change_output(edit rng)
+    }
+  }
+
   for _ in 0..100 {
     if rng.below(3) == 0 { plant.bank.set_demand(Amount.units(rng.below(18) * 5_000)) }
     var order = [0, 1, 2, 3]
