@@ -165,7 +165,7 @@ pub fn Pump.ready_at(self, now: Moment) -> Moment? {
   var ends = @starts.map(start => start + 1h)
   ends.push(@projected(now, now).turned_at + @rest_period())
   if @start_failed_at is some(at) { ends.push(at + retry_start_after) }
-  ends.filter(end => end > now and @projected(now, end).may_run(end)).min()
+  ends.filter(end => end >= now and @projected(now, end).may_run(end)).min()
 }
 
 // Returns how many starts a report reveals. More than the highest limit would make no difference.

@@ -1,3 +1,4 @@
+import random
 import ./fixtures { new_pump, noon, ready_pump, running, stopped }
 
 test "a new pump rests from its first report, since it may just have stopped" {
@@ -109,4 +110,45 @@ test "flow during a fault isn't held against a pump once the fault clears" {
 
 test "a report dated far in the future doesn't keep a dead controller counted" {
   expect ready_pump("a", 100).hold(noon - 8760h) == :silent
+}
+
+test "a pump that's stopping, and needs no rest, is ready as soon as it stops" {
+  var pump = ready_pump("a", 100)
+  pump.settings.rest_seconds = 0
+  pump.record(running, noon)
+  pump.tell(:resting, noon)
+  expect pump.ready_at(noon) == noon
+}
+
+// Every time in the next test is a multiple of this, so trying each one misses no moment.
+const tick = 30s
+
+// Returns when the pump may first run, if its controller keeps reporting it stopped.
+fn Pump.wait_until_ready(take self, now: Moment) -> Moment? {
+  report = Report { ..try @report, running: false }
+  for ticks in 0..=2h / tick {
+    time = now + ticks * tick
+    if ticks > 0 { expect not @may_run(time - 1ms) }
+    @record(report, time)
+    if @may_run(time) { return time }
+  }
+
+  none
+}
+
+test "a held pump is ready at the time that's given, and no sooner" (seed: u64) {
+  var pump = ready_pump("a", 100), report = stopped, now = noon, rng = random.new(seed)
+  pump.settings.rest_seconds = [0, 30, 120, 900, 3600, 5400][rng.below(6)]
+  pump.settings.max_starts_per_hour = [1, 2, 3, 6, 60][rng.below(5)]
+  for _ in 0..20 {
+    report.running = rng.below(3) == 0
+    report.starts = max(report.starts + [0, 0, 0, 0, 0, 0, 1, 1, 2, 59, -1][rng.below(11)], 0)
+    report.fault = if rng.below(10) == 0 { "tripped" } else { none }
+    pump.record(report, now)
+    pump.tell(if pump.may_run(now) and rng.below(2) == 0 { :running } else { :resting }, now)
+
+    now += rng.below(10) * tick
+    expect pump.ready_at(now) == if pump.may_run(now) { none } else { pump.wait_until_ready(now) }
+    now += [0, 0, 30, 110][rng.below(4)] * tick
+  }
 }
