@@ -255,6 +255,10 @@ pub fn Pump.tell(edit self, role: Role, now: Moment) {
   }
 }
 
+pub fn Pump.release(edit self, now: Moment) {
+  if edit @service is some(request) { request.released_at = now }
+}
+
 // `next_overhaul_at` is given if the service was an overhaul.
 pub fn Pump.return_from_service(edit self, next_overhaul_at: Hours?) {
   if next_overhaul_at is some(hours) { @settings.overhaul_at_hours = hours }

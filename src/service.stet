@@ -65,7 +65,7 @@ fn release_if_safe(edit pumps: [Pump], at: Size, demand: Flow, now: Moment) {
 
   if pumps[at].is_at_work(now) { return }
   if firm_flow_without(available_flows(pumps, now), at) < demand { return }
-  if edit pumps[at].service is some(request) { request.released_at = now }
+  pumps[at].release(now)
 }
 
 pub fn release_due(edit pumps: [Pump], demand: Flow, now: Moment) {
@@ -81,11 +81,17 @@ pub type Outlook = spare_at(Moment) | lacks(Amount)
 pub fn outlook(pumps: [Pump], at: Size, demand: Flow, now: Moment) -> Outlook {
   var times = pumps.filter_map(pump => pump.ready_at(now)), flow_lacking: Amount = 0
   times.push(now)
+  var ahead = copy pumps
   for time in times.sorted() {
-    turns = queue(pumps.map(pump => pump.projected(now, time)), demand, time)
+    turns = queue(ahead.map(pump => pump.projected(now, time)), demand, time)
     turn = turns.first_where(turn => turn.at == at) else panic("the pump isn't waiting for service")
     flow_lacking = turn.flow_lacking
     if flow_lacking == 0 { return :spare_at(time) }
+
+    // A later request that passes this one keeps its pump, since a release isn't taken back.
+    for other in turns {
+      if other.flow_lacking == 0 { ahead[other.at].release(time) }
+    }
   }
 
   :lacks(flow_lacking)

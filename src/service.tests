@@ -1,6 +1,7 @@
+import random
 import ./bank { Bank }
-import ./fixtures { noon, ready_bank, running, stopped }
-import ./pump { Report }
+import ./fixtures { new_pump, noon, ready_bank, running, stopped }
+import ./pump { Report, ServiceRequest }
 
 fn Bank.outlook(self, at: Size, now: Moment) -> Outlook { outlook(@pumps, at, @demand, now) }
 
@@ -65,4 +66,93 @@ test "a released pump stays out in a shortfall, until it's returned" {
   expect bank.answer_report(0, stopped, noon) == :resting and bank.planned(noon).shortfall == 100
   bank.pumps[0].return_from_service(none)
   expect bank.answer_report(0, stopped, noon) == :running
+}
+
+test "a request isn't promised a reserve that a later one will have used" {
+  var bank = ready_bank(180, [300, 50, 100, 100, 30])
+  _ = bank.answer_report(4, Report { ..stopped, starts: 11 }, noon)
+  bank.request_service(0, "ming", noon)
+  expect bank.outlook(0, noon) == :spare_at(noon + 2m)
+
+  // The second request passes the first when p3's rest ends, a minute before p4's does.
+  bank.pumps[3].settings.rest_seconds = 60
+  _ = bank.answer_report(3, Report { ..stopped, starts: 11 }, noon)
+  bank.request_service(1, "ming", noon + 1s)
+  expect bank.outlook(1, noon + 1s) == :spare_at(noon + 1m)
+  expect bank.outlook(0, noon + 1s) == :lacks(50)
+}
+
+// Every rest and start in `waiting_bank` ends at a multiple of this.
+const tick = 1m
+
+fn Bank.repeat_reports(edit self, now: Moment) {
+  for at in 0..@pumps.size {
+    _ = @answer_report(at, @pumps[at].report else panic("it has reported"), now)
+  }
+}
+
+// Returns a bank in which p0 carries the demand, so that no other pump is told to start. The others
+// may be resting, out of starts, worn or faulted, and some are requested, in any order.
+fn waiting_bank(edit rng: random.Rng) -> Bank {
+  var bank = ready_bank(300, [300])
+  for number in 1..=5 {
+    var pump = new_pump("p{number}", Amount.units(5_000 * (1 + rng.below(5))))
+    pump.settings.overhaul_at_hours += Amount.units(100_000 * number)
+    pump.settings.rest_seconds = 60 * rng.below(70)
+    pump.settings.max_starts_per_hour = 1 + rng.below(3)
+    if rng.below(4) == 0 { pump.settled_flow = 33.33 }
+
+    var report = Report { ..stopped, starts_last_hour: rng.below(3) }
+    if rng.below(10) == 0 { report.fault = "tripped" }
+    for time in [noon - rng.below(60) * tick, noon] { pump.record(report, time) }
+    if rng.below(2) == 0 {
+      pump.service = ServiceRequest { made_by: "ming", made_at: noon - rng.below(3) * tick }
+    }
+
+    bank.pumps.push(pump)
+  }
+
+  _ = bank.answer_report(0, running, noon)
+  bank
+}
+
+test "each request is met at the time that's given, or never if it lacks flow" (seed: u64) {
+  var rng = random.new(seed)
+  for _ in 0..10 {
+    var bank = waiting_bank(edit rng), promised = List<Moment?>()
+    for at, pump in bank.pumps {
+      is_waiting = pump.service is not none and not pump.is_released()
+      promised.push(
+        if is_waiting and bank.outlook(at, noon) is :spare_at(time) {
+          time
+        } else {
+          pump.service?.released_at
+        }
+      )
+    }
+
+    for ticks in 1..=75 {
+      for early in [1ms, 0ms] { bank.repeat_reports(noon + ticks * tick - early) }
+    }
+
+    expect bank.pumps.map(pump => pump.service?.released_at) == promised
+  }
+}
+
+test "the oldest request is met if the demand falls by what it lacks, and by no less" (seed: u64) {
+  var rng = random.new(seed), bank = waiting_bank(edit rng)
+  for ticks in 1..=75 { bank.repeat_reports(noon + ticks * tick) }
+  now = noon + 75 * tick
+  waiting = bank.pumps.filter(pump => pump.service is not none and not pump.is_released())
+  oldest = waiting.min_by(pump => pump.service?.made_at else now) else return
+  at = bank.find(oldest.name) else panic("it's in the bank")
+  :lacks(flow) = bank.outlook(at, now) else panic("every rest has ended")
+
+  enough = bank.demand - flow
+  for demand in [enough + 0.01, enough] {
+    var lowered = copy bank
+    lowered.set_demand(demand)
+    lowered.settle(now)
+    expect lowered.pumps[at].is_released() == (demand == enough)
+  }
 }
