@@ -81,11 +81,14 @@ pub fn Pump.reported_flow(self) -> Flow {
   if @report is some(report) and report.running { report.flow } else { 0 }
 }
 
+pub spec fn Pump.dependable_flow(self) -> Flow {
+  if @settled_flow is some(flow) and flow < @settings.capacity { flow } else { @settings.capacity }
+}
+
 // The flow that it's counted on for when it runs. A worn or blocked pump gives less than its
 // rating.
 pub fn Pump.expected_flow(self) -> Flow {
-  claim result <= @settings.capacity
-  claim if @settled_flow is some(flow) { result <= flow }
+  claim result == @dependable_flow()
 
   min(@settled_flow else @settings.capacity, @settings.capacity)
 }
@@ -122,8 +125,23 @@ pub spec fn Pump.is_safe_to_run(self, now: Moment) -> Bool {
   is_sound and (not @would_restart() or (is_rested and has_start_left))
 }
 
+pub spec fn Pump.is_in_contact(self, now: Moment) -> Bool {
+  @report is not none and (now - @reported_at).abs() < 5m
+}
+
+// Whether it's running, or could be started at once.
+pub spec fn Pump.could_help(self, now: Moment) -> Bool {
+  is_set_aside = @would_restart() and @start_failed_at is some(at) and at <= now < at + 15m
+  @is_safe_to_run(now) and @is_in_contact(now) and @order is not some(:stop(_)) and not is_set_aside
+}
+
+pub spec fn Pump.reserve(self, now: Moment) -> Flow {
+  if @could_help(now) { @dependable_flow() } else { 0 }
+}
+
 pub fn Pump.hold(self, now: Moment) -> Hold? {
   claim if result is none { @is_safe_to_run(now) }
+  claim (result is none) == @could_help(now)
 
   if @is_released() { return :released }
   if @is_silent(now) { return :silent }
@@ -140,6 +158,7 @@ pub fn Pump.may_run(self, now: Moment) -> Bool { @hold(now) is none }
 
 pub fn Pump.available_flow(self, now: Moment) -> Flow {
   claim result <= @settings.capacity and (result == 0 or @is_safe_to_run(now))
+  claim result == @reserve(now)
 
   if @may_run(now) { @expected_flow() } else { 0 }
 }
@@ -221,6 +240,12 @@ fn Pump.follow_up_order(edit self, report: Report, start_count: Size, now: Momen
   }
 }
 
+spec fn Pump.shows_steady_run(self, report: Report, now: Moment) -> Bool {
+  is_same_run =
+    @report is some(last) and last.running and report.running and report.starts == last.starts
+  is_same_run and now - @started_at >= 2m and @order is none and report.fault is none
+}
+
 pub fn Pump.record(edit self, report: Report, now: Moment) {
   claim @report == report and @reported_at == now
 
@@ -235,6 +260,13 @@ pub fn Pump.record(edit self, report: Report, now: Moment) {
   claim if (old self).report is some(last) {
     @starts.count(start => start == now)
       >= min(report.starts - last.starts, @settings.max_starts_per_hour)
+  }
+
+  // The flow of a steady run is noted, and stays on record until there's another.
+  claim if (old self).shows_steady_run(report, now) {
+    @settled_flow == report.flow
+  } else {
+    @settled_flow == old @settled_flow
   }
 
   count = new_starts(@report, report)

@@ -17,11 +17,13 @@ fn firm_flow(flows: [Flow]) -> Amount {
 
 pub spec fn survives_any_loss(pumps: [Pump], demand: Flow, now: Moment) -> Bool {
   every lost in pumps {
-    pumps.sum(pump => pump.available_flow(now)) - lost.available_flow(now) >= demand
+    pumps.sum(pump => pump.reserve(now)) - lost.reserve(now) >= demand
   }
 }
 
 pub fn can_lose_largest(pumps: [Pump], demand: Flow, now: Moment) -> Bool {
+  claim result == if pumps.is_empty() { demand == 0 } else { survives_any_loss(pumps, demand, now) }
+
   firm_flow(available_flows(pumps, now)) >= demand
 }
 
