@@ -61,6 +61,8 @@ fn Bank.pump_to_exercise(self, usable: [Pump], now: Moment) -> Name? {
 
 // Brings the choice of duty pumps up to date.
 pub fn Bank.review(edit self, now: Moment) {
+  claim identical(@pumps, old @pumps) and @demand == old @demand
+
   leaving = service.leaving(@pumps, @demand, now).map(at => @pumps[at].name)
   usable = @pumps.filter(pump => pump.may_run(now) and not leaving.has(pump.name))
   exercising = @pump_to_exercise(usable, now)
@@ -117,12 +119,23 @@ pub fn Bank.role(self, pump: Pump, now: Moment) -> Role {
 // any other way, so a role never rests on old facts about that pump.
 pub fn Bank.answer_report(edit self, at: Size, report: Report, now: Moment) -> Role {
   require at < @pumps.size
-  claim @pumps.size == old @pumps.size
+  claim @pumps.size == old @pumps.size and @demand == old @demand
+  claim every i, pump in @pumps { pump.name == (old self).pumps[i].name }
   claim if result is not :resting { @pumps[at].is_safe_to_run(now) and report.fault is none }
 
   // The report that reveals a stop is never answered with a restart.
   claim if (old self).pumps[at].reported_running() and not report.running {
     result is :resting or (old self).pumps[at].settings.rest_seconds == 0
+  }
+
+  // A report can't make or cancel a request, or return a pump. It can only bring about a release.
+  claim every i, pump in @pumps {
+    if pump.service != (old self).pumps[i].service {
+      (old self).pumps[i].service is not none
+        and pump.is_released()
+        and not pump.is_at_work(now)
+        and service.survives_any_loss(@pumps, @demand, now)
+    }
   }
 
   @pumps[at].record(report, now)
@@ -137,6 +150,9 @@ pub fn Bank.answer_report(edit self, at: Size, report: Report, now: Moment) -> R
 
 // Acts on a change that staff have made.
 pub fn Bank.settle(edit self, now: Moment) {
+  claim service.only_releases(old @pumps, @pumps, now) and @demand == old @demand
+  claim identical(@pumps, old @pumps) or service.survives_any_loss(@pumps, @demand, now)
+
   service.release_due(edit @pumps, @demand, now)
   @review(now)
 }

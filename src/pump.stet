@@ -73,6 +73,8 @@ pub fn Pump.reported_running(self) -> Bool { @report is some(report) and report.
 
 // Whether it's known to be running or about to start.
 pub fn Pump.is_at_work(self, now: Moment) -> Bool {
+  claim result == (@is_in_contact(now) and (@report?.running == true or @order is not none))
+
   not @is_silent(now) and (@reported_running() or @order is not none)
 }
 
@@ -288,7 +290,7 @@ pub fn Pump.tell(edit self, role: Role, now: Moment) {
 }
 
 pub fn Pump.release(edit self, now: Moment) {
-  if edit @service is some(request) { request.released_at = now }
+  if edit @service is some(request) { request.released_at = request.released_at else now }
 }
 
 // `next_overhaul_at` is given if the service was an overhaul.

@@ -1,5 +1,5 @@
 // Decides when a pump can be spared for service.
-import ./pump { Pump }
+import ./pump { Pump, ServiceRequest }
 import ./units { Amount, Flow }
 
 // What each pump could give at once. One that's resting is no reserve yet.
@@ -61,9 +61,25 @@ pub fn leaving(pumps: [Pump], demand: Flow, now: Moment) -> List<Size> {
   queue(pumps, demand, now).filter(turn => turn.flow_lacking == 0).map(turn => turn.at)
 }
 
+// Whether `was` had been requested and wasn't known to be running or starting, and `pump` differs
+// from it only in being released now.
+pub spec fn is_proper_release(was: Pump, pump: Pump, now: Moment) -> Bool {
+  request = was.service else return false
+  request.released_at is none
+    and not was.is_at_work(now)
+    and identical(pump, Pump { ..was, service: ServiceRequest { ..request, released_at: now } })
+}
+
+pub spec fn only_releases(before: [Pump], pumps: [Pump], now: Moment) -> Bool {
+  pumps.size == before.size and every at in 0..pumps.size {
+    identical(pumps[at], before[at]) or is_proper_release(before[at], pumps[at], now)
+  }
+}
+
 fn release_if_safe(edit pumps: [Pump], at: Size, demand: Flow, now: Moment) {
   require at < pumps.size
   claim identical(pumps, old pumps) or survives_any_loss(pumps, demand, now)
+  claim only_releases(old pumps, pumps, now)
 
   if pumps[at].is_at_work(now) { return }
   if firm_flow_without(available_flows(pumps, now), at) < demand { return }
@@ -72,6 +88,7 @@ fn release_if_safe(edit pumps: [Pump], at: Size, demand: Flow, now: Moment) {
 
 pub fn release_due(edit pumps: [Pump], demand: Flow, now: Moment) {
   claim identical(pumps, old pumps) or survives_any_loss(pumps, demand, now)
+  claim only_releases(old pumps, pumps, now)
 
   for at in leaving(pumps, demand, now) { release_if_safe(edit pumps, at, demand, now) }
 }

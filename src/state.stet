@@ -26,11 +26,20 @@ pub const database = saved_state.Database<State>.new()
 const max_banks = 1_000
 
 fn releases_safely(old_bank: Bank?, bank: Bank, now: Moment) -> Bool {
-  releases_one = bank.pumps.any(pump => {
-    pump.is_released() and not (old_bank is some(was) and was.has_released(pump.name))
+  bank.pumps.all(pump => {
+    is_new = pump.is_released() and not (old_bank is some(was) and was.has_released(pump.name))
+    not is_new
+      or (not pump.is_at_work(now) and service.can_lose_largest(bank.pumps, bank.demand, now))
   })
+}
 
-  not releases_one or service.can_lose_largest(bank.pumps, bank.demand, now)
+// Removing any other pump would be a way around the rule for releases.
+fn removes_safely(old_bank: Bank, bank: Bank?) -> Bool {
+  old_bank.pumps.all(pump => {
+    pump.is_released()
+      or pump.report is none
+      or (bank is some(kept) and kept.find(pump.name) is not none)
+  })
 }
 
 pub State is saved_state.Stored {
@@ -45,7 +54,18 @@ pub State is saved_state.Stored {
       releases_safely(old_bank, new_bank else return true, tx.now)
     })
 
-    tx.guard_rule("a release leaves the bank able to lose its largest pump", is_safe)
+    kept_is_safe =
+      tx.keeps_rule("a release takes an idle pump, and the rest can lose their largest", is_safe)
+    proved require kept_is_safe
+
+    keeps_pumps = banks.all_changes(before.banks, (_, old_bank, new_bank) => {
+      removes_safely(old_bank else return true, new_bank)
+    })
+
+    kept_pumps =
+      tx.keeps_rule("a pump that has reported is removed only once released", keeps_pumps)
+    proved require kept_pumps
+
     tx.guard_rule(
       "banks are limited",
       banks.size() <= max_banks,

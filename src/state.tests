@@ -1,18 +1,49 @@
-import ./fixtures { noon, ready_bank }
-import ./pump { ServiceRequest }
-import ./units { Flow }
+import ./fixtures { noon, ready_bank, running, stopped }
+import ./pump { Report, ServiceRequest }
 
-// Returns whether the rules let a route release a pump without asking service.stet.
-fn may_force_release(demand: Flow) -> Bool {
-  var bank = ready_bank(demand, [100, 100, 100]), before = State {}
-  before.banks.put("ro", bank)
+// Returns whether the rules would let a route replace or remove a bank.
+fn may_save(was: Bank, bank: Bank?) -> Bool {
+  var before = State {}
+  before.banks.put("ro", was)
   var after = copy before, tx = saved_state.fake_tx("ming", noon)
-  bank.pumps[0].service = ServiceRequest { made_by: "ming", made_at: noon, released_at: noon }
-  after.banks.put("ro", bank)
+  if bank is some(row) { after.banks.put("ro", row) } else { after.banks.remove("ro") }
   saved_state.run_rules(before, after, edit tx)
   tx.broken_rule is none
 }
 
+// Returns whether the rules let a route release p0 without asking service.stet.
+fn may_force_release(was: Bank) -> Bool {
+  var bank = copy was
+  bank.pumps[0].service = ServiceRequest { made_by: "ming", made_at: noon, released_at: noon }
+  may_save(was, bank)
+}
+
 test "a release that leaves no reserve isn't saved" {
-  expect may_force_release(100) and not may_force_release(100.01)
+  expect may_force_release(ready_bank(100, [100, 100, 100]))
+  expect not may_force_release(ready_bank(100.01, [100, 100, 100]))
+}
+
+test "a release that counts on a silent, worn, faulted or resting pump isn't saved" {
+  var bank = ready_bank(100, [100, 100, 100])
+  edit other = bank.pumps[1]
+  match each(0..4) {
+    0 => other.reported_at = noon - 5m
+    1 => other.settled_flow = 99.99
+    2 => other.record(Report { ..stopped, fault: "no power" }, noon)
+    else => other.record(Report { ..stopped, starts: 11 }, noon)
+  }
+
+  expect not may_force_release(bank)
+}
+
+test "a release of a pump that's running or starting isn't saved" {
+  var bank = ready_bank(100, [100, 100, 100])
+  edit pump = bank.pumps[0]
+  if each(true, false) { pump.record(running, noon) } else { pump.tell(:running, noon) }
+  expect not may_force_release(bank)
+}
+
+test "a pump that's in use can't be removed, alone or with its bank" {
+  bank = ready_bank(0, [100, 100])
+  expect not may_save(bank, ready_bank(0, [100])) and not may_save(bank, none)
 }
