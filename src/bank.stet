@@ -1,5 +1,6 @@
 // A bank of pumps that share one demand: which are on duty, and what each is told.
 import ./choice { Candidate, max_pumps }
+import ./history
 import ./pump { Pump, Report, Role, ServiceRequest, Settings }
 import ./service
 import ./units { Amount, Flow, Name }
@@ -127,6 +128,19 @@ pub fn Bank.answer_report(edit self, at: Size, report: Report, now: Moment) -> R
   claim if (old self).pumps[at].reported_running() and not report.running {
     result is :resting or (old self).pumps[at].settings.rest_seconds == 0
   }
+
+  claim @pumps[at].report == report and history.takes_report((old self).pumps[at], @pumps[at], now)
+  claim every i, pump in @pumps { i == at or history.is_untouched((old self).pumps[i], pump) }
+
+  // A pump that's told to stop is on record as told so, now or within its time to obey.
+  claim if report.running and result is not :running {
+    @pumps[at].order is some(:stop(told_at))
+      and (told_at == now
+        or ((now - told_at).abs() < 2m and @pumps[at].order == (old self).pumps[at].order))
+  }
+
+  // One that's told to start is on record too, which keeps it from being released.
+  claim if result is :running { @pumps[at].is_at_work(now) }
 
   // A report can't make or cancel a request, or return a pump. It can only bring about a release.
   claim every i, pump in @pumps {

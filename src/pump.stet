@@ -3,6 +3,7 @@
 // A controller doesn't say when a start or a stop happened, so each is dated by the report that
 // reveals it. That's never earlier than the real event, so a wait can only come out too long.
 import json { Json }
+import ./history
 import ./units { Amount, Flow, Hours, Name }
 
 const highest_start_limit = 60
@@ -209,9 +210,15 @@ fn may_have_turned(previous: Report?, report: Report) -> Bool {
 }
 
 fn Pump.add_starts(edit self, count: Size, now: Moment) {
+  claim history.keeps_starts(old @starts, @starts, count, now)
+
   // A time in the future means that the clock was set back. It can't really be later than now.
   var starts = @starts.filter(start => now - start < 1h).map(start => min(start, now))
   starts.grow_by(count, now)
+  prove history.keeps_starts(@starts, starts, count, now)
+  starts.sort()  // so that only the oldest can be dropped, whatever order they were saved in
+  prove history.keeps_starts(@starts, starts, count, now)
+  proof history.newest_are_enough(@starts, starts, count, now)
   @starts = copy starts.last_items(highest_start_limit)
 }
 
@@ -250,6 +257,7 @@ spec fn Pump.shows_steady_run(self, report: Report, now: Moment) -> Bool {
 
 pub fn Pump.record(edit self, report: Report, now: Moment) {
   claim @report == report and @reported_at == now
+  claim history.takes_report(old self, self, now)
 
   // The rest period starts again whenever the pump has run, even unseen between two reports.
   claim if report.running
@@ -284,7 +292,7 @@ pub fn Pump.record(edit self, report: Report, now: Moment) {
 pub fn Pump.tell(edit self, role: Role, now: Moment) {
   match (role is :running, @reported_running()) {
     (true, false) => if @order is none { @order = :start(now) }
-    (false, true) => if @order is none { @order = :stop(now) }
+    (false, true) => if @order is not some(:stop(_)) { @order = :stop(now) }
     (true, true) | (false, false) => @order = none
   }
 }

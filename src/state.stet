@@ -3,6 +3,7 @@ import error
 import server/saved_state { Tx }
 import server/store
 import ./bank { Bank }
+import ./history
 import ./service
 
 pub data KeyIndexes { pub hash: store.Index<Text> }
@@ -42,6 +43,14 @@ fn removes_safely(old_bank: Bank, bank: Bank?) -> Bool {
   })
 }
 
+spec fn keeps_history(before: State, after: State, now: Moment) -> Bool {
+  every name: Text {
+    if before.banks.row(name) is some(was) and after.banks.row(name) is some(bank) {
+      history.carries_on(was.pumps, bank.pumps, now)
+    }
+  }
+}
+
 pub State is saved_state.Stored {
   fn check_caller(self, user: saved_state.AppUser, _now: Moment) {
     hash = user.key_hash else return
@@ -71,5 +80,9 @@ pub State is saved_state.Stored {
       banks.size() <= max_banks,
       message: "There are too many banks.",
     )
+
+    if not tx.skips_proof {
+      proved require keeps_history(before, after, tx.now)
+    }
   }
 }
