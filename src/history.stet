@@ -85,3 +85,69 @@ pub spec fn carries_on(before: [Pump], pumps: [Pump], now: Moment) -> Bool {
     }
   }
 }
+
+// What a motor had really done by its last report: when it last turned, and every start ever.
+pub spec data Truth { turned_at: Moment, starts: List<Moment> }
+
+spec fn Truth.is_before(self, now: Moment) -> Bool {
+  @turned_at <= now and every start in @starts { start <= now }
+}
+
+pub spec fn covers(pump: Pump, truth: Truth) -> Bool {
+  truth.is_before(pump.reported_at)
+    and truth.turned_at <= pump.turned_at
+    and keeps_starts(truth.starts, pump.starts, 0, pump.reported_at)
+}
+
+// The next three show that the record is enough, however many reports there are. They suppose that
+// the clock doesn't go back, and that a report owns up to all that the motor did.
+
+pub proof fn first_report_covers(was: Pump, pump: Pump, report: Report, truth: Truth, now: Moment) {
+  require was.report is none, pump.report == report, takes_report(was, pump, now)
+  require truth.is_before(now)
+  require truth.starts.count(start => now - start < 1h) <= revealed_starts(was, report)
+  claim covers(pump, truth)
+}
+
+// `news` has the starts since the last report, and the time that the motor has now last turned.
+pub proof fn later_report_covers(
+  was: Pump,
+  pump: Pump,
+  report: Report,
+  truth: Truth,
+  news: Truth,
+  now: Moment,
+) {
+  require covers(was, truth), was.reported_at <= now
+  require pump.report == report, takes_report(was, pump, now)
+  require news.is_before(now), news.starts.size <= revealed_starts(was, report)
+  require news.turned_at == truth.turned_at or not stood_still(was, report)
+  claim covers(pump, Truth { ..news, starts: truth.starts + news.starts })
+
+  prove every since: Moment {
+    if 0s <= now - since < 1h {
+      count_since(pump.starts, since)
+        >= min(count_since(truth.starts + news.starts, since), enough_starts)
+    }
+  } by {
+    count_join(truth.starts, news.starts, start => start >= since)
+    prove count_since(news.starts, since) <= news.starts.size
+    prove count_since(was.starts, since)
+        >= min(count_since(truth.starts, since), enough_starts) by {
+      cases since > was.reported_at
+    }
+  }
+}
+
+pub proof fn restart_does_no_harm(pump: Pump, truth: Truth, now: Moment) {
+  require covers(pump, truth), pump.reported_at == now
+  require pump.would_restart(), pump.is_safe_to_run(now)
+  claim now - truth.turned_at >= pump.settings.rest_seconds * 1s
+  claim truth.starts.count(start => now - start < 1h) < pump.settings.max_starts_per_hour
+
+  since = now - (1h - 1us)
+  prove 0s <= now - since < 1h
+  count_same(truth.starts, start => now - start < 1h, start => start >= since)
+  count_same(pump.starts, start => now - start < 1h, start => start >= since)
+  prove count_since(pump.starts, since) >= min(count_since(truth.starts, since), enough_starts)
+}
