@@ -22,6 +22,12 @@ pub data Bank {
 
 pub fn Bank.find(self, name: Str) -> Size? { @pumps.find_where(pump => pump.name == name) }
 
+pub fn Bank.has_distinct_names(self) -> Bool {
+  every i in 0..@pumps.size {
+    every j in 0..i { @pumps[i].name != @pumps[j].name }
+  }
+}
+
 pub fn Bank.has_released(self, name: Str) -> Bool {
   @pumps.any(pump => pump.name == name and pump.is_released())
 }
@@ -33,6 +39,7 @@ pub fn Bank.set_demand(edit self, demand: Flow) {
 
 pub fn Bank.set_settings(edit self, at: Size, settings: Settings) {
   require at < @pumps.size
+  claim if (old self).has_distinct_names() { @has_distinct_names() }
 
   // A pump with a new rating has been altered, so its old flow says nothing about it.
   if settings.capacity != @pumps[at].settings.capacity { @pumps[at].settled_flow = none }
@@ -46,6 +53,8 @@ fn Bank.duty_still_works(self, usable: [Pump]) -> Bool {
 }
 
 fn Bank.candidate(self, pump: Pump) -> Candidate {
+  claim result.flow == pump.dependable_flow()
+
   needs_start = not pump.reported_running() and not @duty.has(pump.name)
   Candidate {
     flow: pump.expected_flow(),
@@ -60,12 +69,33 @@ fn Bank.pump_to_exercise(self, usable: [Pump], now: Moment) -> Name? {
   due.max_by(pump => (@exercising == pump.name, pump.idle_time(now)))?.name
 }
 
+spec fn duty_flow(pumps: [Pump], duty: [Name], now: Moment) -> Int {
+  pumps.sum(pump => if duty.has(pump.name) { pump.reserve(now).units } else { 0 })
+}
+
+pub spec fn Bank.duty_does_its_best(self, now: Moment) -> Bool {
+  duty_flow(@pumps, @duty, now) >= @demand.units
+    or every pump in @pumps { @duty.has(pump.name) or not pump.could_help(now) }
+}
+
 // Brings the choice of duty pumps up to date.
 pub fn Bank.review(edit self, now: Moment) {
   claim identical(@pumps, old @pumps) and @demand == old @demand
+  claim if @has_distinct_names() { @duty_does_its_best(now) }
 
-  leaving = service.leaving(@pumps, @demand, now).map(at => @pumps[at].name)
+  positions = service.leaving(@pumps, @demand, now)
+  leaving = positions.map(at => @pumps[at].name)
   usable = @pumps.filter(pump => pump.may_run(now) and not leaving.has(pump.name))
+  prove if @has_distinct_names() and not positions.is_empty() {
+    usable.sum(pump => pump.dependable_flow()) >= @demand
+  } by {
+    prove every at in 0..@pumps.size {
+      leaving.has(@pumps[at].name) == positions.any(each => each == at)
+    }
+
+    prove @pumps.sum(pump => if leaving.has(pump.name) { 0 } else { pump.reserve(now) }) >= @demand
+  }
+
   exercising = @pump_to_exercise(usable, now)
   is_recent = @chosen_at is some(at) and at <= now < at + review_every
   if is_recent and exercising == @exercising and @duty_still_works(usable) { return }
@@ -77,16 +107,43 @@ pub fn Bank.review(edit self, now: Moment) {
 
 // The pump that's being exercised is always on duty, and the others are chosen around it.
 fn Bank.best_duty(self, usable: [Pump]) -> List<Name> {
+  claim if usable.sum(pump => pump.dependable_flow()) >= @demand {
+    usable.sum(pump => if result.has(pump.name) { pump.dependable_flow() } else { 0 }) >= @demand
+  } else {
+    every pump in usable { result.has(pump.name) }
+  }
+
   fixed = usable.filter(pump => @exercising == pump.name)
   others = usable.filter(pump => @exercising != pump.name)
   wanted = @demand - fixed.sum(pump => pump.expected_flow())
-  picks = choice.choose(others.map(pump => @candidate(pump)), wanted)
+  candidates = others.map(pump => @candidate(pump))
+  prove candidates.sum(each => each.flow) == others.sum(pump => pump.dependable_flow())
+  prove usable.sum(pump => pump.dependable_flow())
+    == fixed.sum(pump => pump.expected_flow()) + others.sum(pump => pump.dependable_flow())
+  picks = choice.choose(candidates, wanted)
 
   var duty = fixed.map(pump => pump.name)
   for at, pump in others {
+    invariant every each in fixed { duty.has(each.name) }
+    invariant every i in 0..at { not picks[i] or duty.has(others[i].name) }
+
     if picks[at] { duty.push(pump.name) }
   }
 
+  prove others.sum(pump => if duty.has(pump.name) { pump.dependable_flow().units } else { 0 })
+      >= choice.picked_flow(candidates, picks) by {
+    sum_le(
+      range_list(0, others.size),
+      at => if picks.get(at) == true { candidates[at].flow.units } else { 0 },
+      at => if duty.has(others[at].name) { others[at].dependable_flow().units } else { 0 },
+    )
+  }
+
+  prove fixed.sum(pump => if duty.has(pump.name) { pump.dependable_flow() } else { 0 })
+    == @demand - wanted
+  prove usable.sum(pump => if duty.has(pump.name) { pump.dependable_flow() } else { 0 })
+    == fixed.sum(pump => if duty.has(pump.name) { pump.dependable_flow() } else { 0 })
+      + others.sum(pump => if duty.has(pump.name) { pump.dependable_flow() } else { 0 })
   duty
 }
 
@@ -142,6 +199,13 @@ pub fn Bank.answer_report(edit self, at: Size, report: Report, now: Moment) -> R
   // One that's told to start is on record too, which keeps it from being released.
   claim if result is :running { @pumps[at].is_at_work(now) }
 
+  // A stopped pump that could help is left idle only if the plan needs no more flow.
+  claim if result is :resting and not report.running { not @pumps[at].could_help(now) }
+  claim if result is :standby and @has_distinct_names() {
+    duty_flow(@pumps, @duty, now) >= @demand.units
+      or any i in 0..@pumps.size { @pumps[i].service != (old self).pumps[i].service }
+  }
+
   // A report can't make or cancel a request, or return a pump. It can only bring about a release.
   claim every i, pump in @pumps {
     if pump.service != (old self).pumps[i].service {
@@ -155,7 +219,15 @@ pub fn Bank.answer_report(edit self, at: Size, report: Report, now: Moment) -> R
   @pumps[at].record(report, now)
   @review(now)
   role = @role(@pumps[at], now)
+  spec reviewed = self
   @pumps[at].tell(role, now)
+  prove if role is :standby and @has_distinct_names() {
+    duty_flow(@pumps, @duty, now) >= @demand.units
+  } by {
+    prove reviewed.has_distinct_names()
+    prove duty_flow(reviewed.pumps, @duty, now) >= @demand.units
+    prove @pumps[at].reserve(now) == reviewed.pumps[at].reserve(now)
+  }
 
   // This comes last, so that a pump that has just been told to stop doesn't count as a reserve.
   service.release_due(edit @pumps, @demand, now)
@@ -165,6 +237,7 @@ pub fn Bank.answer_report(edit self, at: Size, report: Report, now: Moment) -> R
 // Acts on a change that staff have made.
 pub fn Bank.settle(edit self, now: Moment) {
   claim service.only_releases(old @pumps, @pumps, now) and @demand == old @demand
+  claim if (old self).has_distinct_names() { @has_distinct_names() }
   claim identical(@pumps, old @pumps) or service.survives_any_loss(@pumps, @demand, now)
 
   service.release_due(edit @pumps, @demand, now)
@@ -174,6 +247,7 @@ pub fn Bank.settle(edit self, now: Moment) {
 // Asking again keeps the first request's place in the queue.
 pub fn Bank.request_service(edit self, at: Size, made_by: Str, now: Moment) {
   require at < @pumps.size
+  claim if (old self).has_distinct_names() { @has_distinct_names() }
 
   if @pumps[at].service is none {
     @pumps[at].service = ServiceRequest { made_by, made_at: now }
@@ -197,6 +271,10 @@ pub fn Bank.planned(self, now: Moment) -> Supply {
   claim result.is_exact(@demand)
   claim result.flow
     == @pumps.sum(pump => if @role(pump, now) is :running { pump.expected_flow() } else { 0 })
+
+  claim if @duty_does_its_best(now) and result.shortfall > 0 {
+    every pump in @pumps { @role(pump, now) is :running or not pump.could_help(now) }
+  }
 
   running = @pumps.filter(pump => @role(pump, now) is :running)
   supply(running.sum(pump => pump.expected_flow()), @demand)

@@ -118,6 +118,7 @@ pub fn Plant.report(edit self, at: Size, obeys: Bool = true) {
     }
   }
 
+  if role is :standby { expect @bank.planned(@now).shortfall == 0 }
   @motors[at].note_exchange(role, @now)
   if obeys and (role is :running) != @motors[at].is_running { @switch(at) }
 }

@@ -36,9 +36,19 @@ fn firm_flow_without(flows: [Flow], at: Size) -> Amount {
 // A waiting pump's position in its bank, and how much more firm flow it would take to spare it.
 data Turn { at: Size, flow_lacking: Amount }
 
+spec fn is_spared(turns: [Turn], at: Int) -> Bool {
+  any turn in turns { turn.at == at and turn.flow_lacking == 0 }
+}
+
 // Goes through the requests, oldest first. Each that can be met keeps its place while the pump
 // hands over, and each that can't lets later ones pass.
 fn queue(pumps: [Pump], demand: Flow, now: Moment) -> List<Turn> {
+  claim if any turn in result { turn.flow_lacking == 0 } {
+    range_list(0, pumps.size)
+        .sum(at => if is_spared(result, at) { 0 } else { pumps[at].reserve(now) })
+      >= demand
+  }
+
   var waiting = List<(Moment, Size)>()
   for at, pump in pumps {
     if pump.service is some(request) and not pump.is_released() {
@@ -48,6 +58,13 @@ fn queue(pumps: [Pump], demand: Flow, now: Moment) -> List<Turn> {
 
   var flows = available_flows(pumps, now), turns = List<Turn>()
   for (_, at) in waiting.sorted() {
+    invariant flows.size == pumps.size
+    invariant every i in 0..pumps.size {
+      flows[i] == if is_spared(turns, i) { 0 } else { pumps[i].reserve(now) }
+    }
+
+    invariant if any turn in turns { turn.flow_lacking == 0 } { flows.sum(flow => flow) >= demand }
+
     flow_lacking = max(demand - firm_flow_without(flows, at), 0)
     if flow_lacking == 0 { flows[at] = 0 }
     turns.push(Turn { at, flow_lacking })
@@ -58,6 +75,12 @@ fn queue(pumps: [Pump], demand: Flow, now: Moment) -> List<Turn> {
 
 // Returns the positions of the requested pumps that can be spared, and are released once they stop.
 pub fn leaving(pumps: [Pump], demand: Flow, now: Moment) -> List<Size> {
+  // So keeping them off duty never leaves the bank short.
+  claim result.is_empty()
+    or range_list(0, pumps.size)
+        .sum(at => if result.any(each => each == at) { 0 } else { pumps[at].reserve(now) })
+      >= demand
+
   queue(pumps, demand, now).filter(turn => turn.flow_lacking == 0).map(turn => turn.at)
 }
 

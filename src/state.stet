@@ -75,6 +75,13 @@ pub State is saved_state.Stored {
       tx.keeps_rule("a pump that has reported is removed only once released", keeps_pumps)
     proved require kept_pumps
 
+    names_differ = banks.all_changes(before.banks, (_, old_bank, new_bank) => {
+      new_bank?.has_distinct_names() != false or old_bank?.has_distinct_names() == false
+    })
+
+    kept_names = tx.keeps_rule("no two pumps of a bank share a name", names_differ)
+    proved require kept_names
+
     tx.guard_rule(
       "banks are limited",
       banks.size() <= max_banks,

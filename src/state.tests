@@ -47,3 +47,11 @@ test "a pump that's in use can't be removed, alone or with its bank" {
   bank = ready_bank(0, [100, 100])
   expect not may_save(bank, ready_bank(0, [100])) and not may_save(bank, none)
 }
+
+test "a second pump of the same name isn't saved" {
+  was = ready_bank(0, [100])
+  var bank = ready_bank(0, [100, 100])
+  expect may_save(was, bank)
+  bank.pumps[1].name = "p0"
+  expect not may_save(was, bank)
+}
