@@ -72,7 +72,24 @@ pub fn of_service(bank: Bank, at: Size, now: Moment) -> ServiceView? {
   view
 }
 
+spec fn PumpView.is_true_to(self, pump: Pump, now: Moment) -> Bool {
+  @name == pump.name
+    and @report == pump.report
+    and (@report is none or @reported_at == pump.reported_at)
+    and @expected_flow == pump.dependable_flow()
+    and (@hold is none) == pump.could_help(now)
+    and (@role is :resting or @hold is none)
+}
+
+spec fn PumpView.measured_flow(self, now: Moment) -> Flow {
+  is_fresh = @reported_at is some(at) and (now - at).abs() < 5m
+  if is_fresh and @report is some(report) and report.running { report.flow } else { 0 }
+}
+
 fn of_pump(bank: Bank, at: Size, now: Moment) -> PumpView {
+  require at < bank.pumps.size
+  claim result.is_true_to(bank.pumps[at], now) and result.role == bank.role(bank.pumps[at], now)
+
   pump = bank.pumps[at]
   PumpView {
     name: pump.name,
@@ -95,6 +112,21 @@ fn of_pump(bank: Bank, at: Size, now: Moment) -> PumpView {
 // Rests may have ended and pumps fallen silent since the bank was saved, so it's reviewed first.
 pub fn of_bank(name: Str, take bank: Bank, now: Moment) -> BankView {
   claim result.planned.is_exact(result.demand) and result.measured.is_exact(result.demand)
+  claim result.demand == (old bank).demand and result.pumps.size == (old bank).pumps.size
+  claim every at, shown in result.pumps { shown.is_true_to((old bank).pumps[at], now) }
+
+  // Each flow is what a reader gets by adding up the pumps that are shown.
+  claim result.planned.flow
+    == result.pumps.sum(shown => if shown.role is :running { shown.expected_flow } else { 0 })
+  claim result.measured.flow == result.pumps.sum(shown => shown.measured_flow(now))
+
+  claim if result.planned.shortfall > 0 and (old bank).has_distinct_names() {
+    every shown in result.pumps { shown.role is :running or shown.hold is not none }
+  }
+
+  claim if result.can_lose_largest {
+    service.survives_any_loss((old bank).pumps, result.demand, now)
+  }
 
   bank.review(now)
   BankView {
