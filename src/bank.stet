@@ -173,12 +173,22 @@ pub fn Bank.role(self, pump: Pump, now: Moment) -> Role {
   if @duty_has_taken_over(now) { :resting } else { :running }
 }
 
+spec fn flow_from_others(pumps: [Pump], name: Name, duty: [Name], now: Moment) -> Int {
+  pumps.sum(other => {
+    stays = other.name != name and duty.has(other.name) and other.could_help(now)
+    if stays and other.report is some(report) and report.running { report.flow.units } else { 0 }
+  })
+}
+
 // Takes a controller's report, and returns the role to answer it with. A pump is told nothing in
 // any other way, so a role never rests on old facts about that pump.
 pub fn Bank.answer_report(edit self, at: Size, report: Report, now: Moment) -> Role {
   require at < @pumps.size
   claim @pumps.size == old @pumps.size and @demand == old @demand
-  claim every i, pump in @pumps { pump.name == (old self).pumps[i].name }
+  claim every i, pump in @pumps {
+    pump.name == (old self).pumps[i].name and pump.settings == (old self).pumps[i].settings
+  }
+
   claim if result is not :resting { @pumps[at].is_safe_to_run(now) and report.fault is none }
 
   // The report that reveals a stop is never answered with a restart.
@@ -206,6 +216,15 @@ pub fn Bank.answer_report(edit self, at: Size, report: Report, now: Moment) -> R
       or any i in 0..@pumps.size { @pumps[i].service != (old self).pumps[i].service }
   }
 
+  // A working pump is told to stop only if others, which stay on duty, report enough flow.
+  claim if report.running and report.fault is none and result is not :running {
+    was = (old self).pumps[at]
+    was.is_released()
+      or was.order is some(:stop(_))
+      or (not @duty.has(was.name)
+        and flow_from_others((old self).pumps, was.name, @duty, now) >= @demand.units)
+  }
+
   // A report can't make or cancel a request, or return a pump. It can only bring about a release.
   claim every i, pump in @pumps {
     if pump.service != (old self).pumps[i].service {
@@ -220,6 +239,12 @@ pub fn Bank.answer_report(edit self, at: Size, report: Report, now: Moment) -> R
   @review(now)
   role = @role(@pumps[at], now)
   spec reviewed = self
+  prove flow_from_others(@pumps, @pumps[at].name, @duty, now)
+    == flow_from_others((old self).pumps, @pumps[at].name, @duty, now)
+  prove if report.running and @pumps[at].may_run(now) and role is not :running {
+    flow_from_others(@pumps, @pumps[at].name, @duty, now) >= @demand.units
+  }
+
   @pumps[at].tell(role, now)
   prove if role is :standby and @has_distinct_names() {
     duty_flow(@pumps, @duty, now) >= @demand.units
