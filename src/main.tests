@@ -1,11 +1,15 @@
 // These tests run the real server on a simulated network, disk and clock.
 import json
+import random
 import tasks
+import time
 import server/access_test { Customer }
 import server/request_search
 import server/scenarios { Reply, TestClient, anonymous, as_user, kill, start, wait }
 import ./fixtures { running, stopped }
 import ./pump { Report }
+import ./units { Amount, Flow }
+import ./views { BankView }
 
 with scenarios
 
@@ -225,6 +229,139 @@ test "a pump is removed only if it's released or never reported, and a bank only
     expect operator().delete("/banks/ro/pumps/p0").status() == 200
     expect send(controller, stopped).status() == 401
     expect operator().delete("/banks/ro").status() == 204
+  })
+}
+
+test "an order to stop outlasts a crash, and each change by staff" {
+  with_server(() => {
+    controller = set_up("0", [100])[0]
+    expect role(controller, running) == "resting"
+    _ = set_demand("100")
+    _ = operator().patch("/banks/ro/pumps/p0", `{"capacity":120}`)
+    _ = maintainer().put(service_of("p0"), "")
+    _ = maintainer().delete(service_of("p0"))
+    kill()
+    start([])
+    reply = send(new_controller("p0"), running)
+    expect reply.text_at("role") == "resting" and reply.text_at("hold") == "stopping"
+  })
+}
+
+test "a worn pump is no better a reserve for a change to its other settings" {
+  with_server(() => {
+    controller = set_up("100", [100, 100, 100])[0]
+    for _ in 0..3 {
+      _ = send(controller, Report { ..running, flow: 80.25 })
+      wait(1m)
+    }
+
+    for name in ["p1", "p2"] { _ = send(new_controller(name), stopped) }
+    _ = operator().patch("/banks/ro/pumps/p0", `{"rest_seconds":60}`)
+    expect maintainer().put(service_of("p2"), "").json_at("flow_lacking") == "19.75"
+  })
+}
+
+test "controllers and staff are given the same time for the end of a rest" {
+  with_server(() => {
+    advice = send(set_up("100", [100, 100, 100])[0], stopped_again)
+    request = maintainer().put(service_of("p2"), "")
+    shown = maintainer().get("/banks/ro")
+    stopped_at = time.parse(shown.text_at("pumps.0.reported_at")) else panic("it isn't a time")
+    end = time.format(stopped_at + 2m)
+    expect advice.text_at("ready_at") == end and shown.text_at("pumps.0.ready_at") == end
+    expect request.text_at("spare_at") == end and request.text_at("stage") == "waiting"
+  })
+}
+
+// What the callers know of a pump, from what they've sent and been answered.
+data Seen {
+  report: Report = stopped,
+  sent_at: Moment,
+  turned_at: Moment,
+  starts: List<Moment> = [],
+  is_requested: Bool = false,
+  is_released: Bool = false,
+}
+
+fn Seen.send_report(edit self, controller: TestClient, is_running: Bool, flow: Flow) {
+  now = Clock.now()
+  if is_running and not @report.running { @starts.push(now) }
+  if is_running or @report.running { @turned_at = now }
+  @report = Report { ..stopped, running: is_running, starts: stopped.starts + @starts.size, flow }
+  @sent_at = now
+  if role(controller, @report) == "resting" { return }
+
+  expect not @is_released
+  expect is_running or (now - @turned_at >= 2m and @starts.count(start => now - start < 1h) < 3)
+}
+
+// Checks the bank that's shown against what was sent, and notes which pumps are released.
+fn check_shown(edit pumps: [Seen], demand: Flow) {
+  shown = json.decode<BankView>(maintainer().get("/banks/ro").body)
+  var planned: Amount = 0, measured: Amount = 0
+  for at, view in shown.pumps {
+    edit pump = pumps[at]
+    gives_flow = pump.report.running and Clock.now() - pump.sent_at < 5m
+    if gives_flow { measured += pump.report.flow }
+    if view.role is :running { planned += view.expected_flow }
+    expect view.report == pump.report and (view.service is not none) == pump.is_requested
+
+    is_released = view.service?.stage is some(:released)
+    if is_released != pump.is_released {
+      rest = shown.pumps.map(other => if other.hold is none { other.expected_flow } else { 0 })
+      expect is_released and not gives_flow
+      expect rest.sorted()[..rest.size - 1].sum(flow => flow) >= demand
+    }
+
+    pump.is_released = is_released
+  }
+
+  expect shown.demand == demand
+  expect shown.planned.shortfall == demand - min(planned, demand)
+  expect shown.measured.shortfall == demand - min(measured, demand)
+}
+
+test "the routes save and show just what they were sent" (seed: u64) {
+  with_server(() => {
+    var rng = random.new(seed), demand: Flow = 100
+    var pumps = List.filled(4, Seen { sent_at: Clock.now(), turned_at: Clock.now() })
+    controllers = set_up("{demand}", [100, 150, 200, 200])
+    for _ in 0..40 {
+      at = rng.below(pumps.size)
+      edit pump = pumps[at]
+      path = service_of("p{at}")
+      flow: Flow = Amount.units(rng.below(30_000))
+      match rng.below(12) {
+        0 => {
+          demand = flow
+          expect set_demand("{demand}").status() == 200
+        }
+        1 => {
+          expect maintainer().put(path, "").status() == 200
+          pump.is_requested = true
+        }
+        2 => {
+          status = if pump.is_released { 409 } else if pump.is_requested { 200 } else { 404 }
+          expect maintainer().delete(path).status() == status
+          pump.is_requested = pump.is_released
+        }
+        3 => {
+          status = maintainer().post("{path}/finish", `{}`).status()
+          expect status == if pump.is_released { 200 } else { 409 }
+          if pump.is_released {
+            pump = Seen { ..pump, is_requested: false, is_released: false }
+          }
+        }
+        4 => {
+          kill()
+          start([])
+        }
+        5 | 6 => wait(70s)  // No multiple of this is near the end of a rest, or of a report's life.
+        else => pump.send_report(controllers[at], rng.below(3) == 0, flow)
+      }
+
+      check_shown(edit pumps, demand)
+    }
   })
 }
 
