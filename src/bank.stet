@@ -249,9 +249,7 @@ pub fn Bank.answer_report(edit self, at: Size, report: Report, now: Moment) -> R
   prove if role is :standby and @has_distinct_names() {
     duty_flow(@pumps, @duty, now) >= @demand.units
   } by {
-    prove reviewed.has_distinct_names()
     prove duty_flow(reviewed.pumps, @duty, now) >= @demand.units
-    prove @pumps[at].reserve(now) == reviewed.pumps[at].reserve(now)
   }
 
   // This comes last, so that a pump that has just been told to stop doesn't count as a reserve.

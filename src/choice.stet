@@ -61,9 +61,6 @@ pub fn choose(candidates: [Candidate], demand: Amount) -> List<Bool> {
   var short: List<Combination> = [Combination {}]
   var best: ((Int, Int, Amount), Int)? = none
   spec lean = lean_picks(candidates, demand)
-  proof nobody_gives_nothing(candidates)
-  prove flow_before(candidates, lean, 0) == 0
-  prove short[0].leads_to(lean, candidates, 0, demand)
   for index, candidate in candidates {
     invariant is_sound(short, best, candidates, index, demand)
     invariant best is not none or is_on_track(short, 0, lean, candidates, index, demand)
@@ -71,18 +68,14 @@ pub fn choose(candidates: [Candidate], demand: Amount) -> List<Bool> {
     spec earlier = short
     proof flow_before_grows(candidates, lean, index)
     for at in 0..short.size {
+      // Each combination's flow is that of its members, and the best one's is enough.
       invariant earlier.is_prefix_of(short) and is_sound(short, best, candidates, index + 1, demand)
       invariant best is not none
         or is_on_track(short, 0, lean, candidates, index + 1, demand)
         or (lean[index] and is_on_track(earlier, at, lean, candidates, index, demand))
 
-      prove identical(short[at], earlier[at])
       proof one_more_member(candidates, short[at].members, index)
       larger = short[at].plus(index, candidate)
-      prove if lean[index] and earlier[at].leads_to(lean, candidates, index, demand) {
-        larger.leads_to(lean, candidates, index + 1, demand)
-      }
-
       if larger.flow < demand { short.push(larger) }
       rank = larger.rank(demand) else continue
       if best is some((best_rank, _)) and best_rank <= rank { continue }

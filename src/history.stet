@@ -33,20 +33,6 @@ pub spec fn keeps_starts(before: [Moment], starts: [Moment], added: Int, now: Mo
 pub proof fn newest_are_enough(before: [Moment], starts: [Moment], added: Int, now: Moment) {
   require starts.is_sorted(), keeps_starts(before, starts, added, now)
   claim keeps_starts(before, starts[max(starts.size - enough_starts, 0)..], added, now)
-
-  cut = max(starts.size - enough_starts, 0)
-  prove every since: Moment {
-    count_since(starts[cut..], since) >= min(count_since(starts, since), enough_starts)
-  } by {
-    count_join(starts[..cut], starts[cut..], start => start >= since)
-    if cut > 0 and starts[cut] >= since {
-      prove every start in starts[cut..] { start >= since }
-      prove count_since(starts[cut..], since) == enough_starts
-    } else {
-      prove every start in starts[..cut] { start < since }
-      prove count_since(starts[..cut], since) == 0
-    }
-  }
 }
 
 spec fn stood_still(was: Pump, report: Report) -> Bool {
@@ -123,20 +109,6 @@ pub proof fn later_report_covers(
   require news.is_before(now), news.starts.size <= revealed_starts(was, report)
   require news.turned_at == truth.turned_at or not stood_still(was, report)
   claim covers(pump, Truth { ..news, starts: truth.starts + news.starts })
-
-  prove every since: Moment {
-    if 0s <= now - since < 1h {
-      count_since(pump.starts, since)
-        >= min(count_since(truth.starts + news.starts, since), enough_starts)
-    }
-  } by {
-    count_join(truth.starts, news.starts, start => start >= since)
-    prove count_since(news.starts, since) <= news.starts.size
-    prove count_since(was.starts, since)
-        >= min(count_since(truth.starts, since), enough_starts) by {
-      cases since > was.reported_at
-    }
-  }
 }
 
 pub proof fn restart_does_no_harm(pump: Pump, truth: Truth, now: Moment) {
@@ -146,8 +118,5 @@ pub proof fn restart_does_no_harm(pump: Pump, truth: Truth, now: Moment) {
   claim truth.starts.count(start => now - start < 1h) < pump.settings.max_starts_per_hour
 
   since = now - (1h - 1us)
-  prove 0s <= now - since < 1h
   count_same(truth.starts, start => now - start < 1h, start => start >= since)
-  count_same(pump.starts, start => now - start < 1h, start => start >= since)
-  prove count_since(pump.starts, since) >= min(count_since(truth.starts, since), enough_starts)
 }

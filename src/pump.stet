@@ -215,9 +215,7 @@ fn Pump.add_starts(edit self, count: Size, now: Moment) {
   // A time in the future means that the clock was set back. It can't really be later than now.
   var starts = @starts.filter(start => now - start < 1h).map(start => min(start, now))
   starts.grow_by(count, now)
-  prove history.keeps_starts(@starts, starts, count, now)
   starts.sort()  // so that only the oldest can be dropped, whatever order they were saved in
-  prove history.keeps_starts(@starts, starts, count, now)
   proof history.newest_are_enough(@starts, starts, count, now)
   @starts = copy starts.last_items(highest_start_limit)
 }

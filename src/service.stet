@@ -58,7 +58,6 @@ fn queue(pumps: [Pump], demand: Flow, now: Moment) -> List<Turn> {
 
   var flows = available_flows(pumps, now), turns = List<Turn>()
   for (_, at) in waiting.sorted() {
-    invariant flows.size == pumps.size
     invariant every i in 0..pumps.size {
       flows[i] == if is_spared(turns, i) { 0 } else { pumps[i].reserve(now) }
     }

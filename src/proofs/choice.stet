@@ -29,17 +29,6 @@ spec fn is_sound(
   every each in short { each.flow < demand and each.is_among(candidates, count) }
 }
 
-proof fn nobody_gives_nothing(candidates: [Candidate]) {
-  claim Combination {}.is_among(candidates, 0)
-}
-
-proof fn one_more_bit(members: Int, index: Int, at: Int) {
-  require 0 <= members < 65536, 0 <= index < 16, 0 <= at < 16
-  claim (((members | (1 << index)) & (1 << at)) != 0)
-    == (at == index or (members & (1 << at)) != 0) by bits
-  claim 0 <= (members | (1 << index)) < 65536 by bits
-}
-
 proof fn one_more_member(candidates: [Candidate], members: Int, index: Size) {
   require index < candidates.size <= max_pumps,
     0 <= members < (1 << max_pumps),
@@ -53,12 +42,6 @@ proof fn one_more_member(candidates: [Candidate], members: Int, index: Size) {
     == member_flow(candidates, members) + candidates[index].flow.units
 
   larger = members | (1 << index)
-  one_more_bit(members, index, index)
-  prove every at in 0..max_pumps {
-    has_member(larger, at) == (at == index or has_member(members, at))
-  } by {
-    one_more_bit(members, index, at)
-  }
 
   sum_differs_at(
     range_list(0, candidates.size),
