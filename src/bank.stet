@@ -271,6 +271,15 @@ pub fn Bank.settle(edit self, now: Moment) {
 pub fn Bank.request_service(edit self, at: Size, made_by: Str, now: Moment) {
   require at < @pumps.size
   claim if (old self).has_distinct_names() { @has_distinct_names() }
+  claim @pumps.size == old @pumps.size and @pumps[at].service is not none
+
+  // No other pump is requested, and no request is replaced.
+  claim every i, pump in @pumps {
+    was = (old self).pumps[i]
+    (i == at and was.service is none)
+      or identical(pump, was)
+      or service.is_proper_release(was, pump, now)
+  }
 
   if @pumps[at].service is none {
     @pumps[at].service = ServiceRequest { made_by, made_at: now }

@@ -192,6 +192,17 @@ test "a maintainer gets a running pump once it has handed over, and returns it o
   })
 }
 
+test "a request that reuses an idempotency key isn't told of a release that has ended" {
+  with_server(() => {
+    _ = set_up("0", [100])
+    (caller, path) = (maintainer().with_header("idempotency-key", "same"), service_of("p0"))
+    expect caller.put(path, "").text_at("stage") == "released"
+    _ = maintainer().post("{path}/finish", `{}`)
+    _ = set_demand("100")
+    expect caller.put(path, "").text_at("stage") == "waiting"
+  })
+}
+
 test "a waiting request says what it lacks, and is met when the demand falls" {
   with_server(() => {
     _ = set_up("130", [100, 100, 100])

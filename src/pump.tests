@@ -71,6 +71,7 @@ test "a pump that doesn't start is set aside for a while" {
 
   pump.record(stopped, noon + 2m)
   expect pump.hold(noon + 2m) == :failed_start and pump.ready_at(noon + 2m) == noon + 17m
+  expect pump.starts == [noon + 2m]
 }
 
 test "a fault or silence holds even a running pump" {
