@@ -47,16 +47,36 @@ Flows are in m³/h. Flows and hours have at most two decimal places. Below, PUMP
 
 ## What's proved, and what's only tested
 
-Proved:
-- A stopped pump is never answered `running` or `standby` within its rest period, or when the starts on record for the last hour have reached its limit. A report that shows a stop begins the rest again, and the starts that it counts go on record. Keeping that record through later reports is only tested.
-- A pump with a fault, or one that's released, is never answered `running` or `standby`.
-- When the release logic releases a pump, those that may still run meet the demand with any one of them lost, counting each for no more than its capacity. The store also checks this on every write.
-- A bank's shortfall is exactly its demand less its planned or measured flow, or zero if that's enough.
-- A running pump with no hold gets another role only if the other pumps on duty report enough flow.
+The proofs are about what controllers have reported, by the server's clock. They cover calls that return, and assume that the store works. Below, a pump *could help* if it has no `hold`. It's proved just when that is, though which hold is named is only tested.
 
-Only tested:
-- That the best combination is chosen (against trying them all), and that no standby idles in a shortfall.
-- That a pump which can be spared does get released, and at the forecast time.
+**Rests and starts**
+- Proved: a stopped pump is never answered `running` or `standby` within its rest period, or when the starts on record for the last hour have reached its limit.
+- Proved for every route: the record doesn't forget. A report adds the starts that it reveals, and keeps the last hour's starts (up to 60, the highest limit), the time that the pump last turned, and an order to stop that it may still be obeying. No other change touches those, except removing the pump.
+- Proved: a running pump that's told to stop is on record as told so.
+- Proved, a report at a time (src/history.stet): such a record covers the motor's whole past, so a restart that's safe by the record really is. That supposes that the clock never goes back, and that reports are true and arrive in order.
+
+**Faults**
+- Proved: a pump with a fault, or one that's released, is never answered `running` or `standby`.
+
+**Releases**
+- Proved for every route, and also checked on every write: when a pump is released, those that could help meet the demand with any one of them lost. So a silent pump counts for nothing, and a worn one for the lower flow on its record. The released pump isn't known to be running or starting, and one that has reported can't be removed until it's released.
+- Proved: a report or a request releases only pumps that have been requested, and replaces no request.
+- Proved: the flow of a steady run goes on record. Timing that run's first 2 minutes is only tested, and so is which changes by staff clear the flow.
+
+**Shortfalls**
+- Proved: each shortfall that's shown is exactly the bank's demand less a flow, or zero if that's enough. The planned flow is the sum of `expected_flow` over the pumps shown as `running`. The measured flow is the sum that running pumps have reported in the last 5 minutes.
+- Proved: the search for a combination finds one that meets the demand whenever there is one.
+- Proved: if a planned shortfall is shown, every pump that could help is shown as `running`. A stopped pump that could help is never answered `resting`, and is answered `standby` only if the duty pumps are enough. That last is only tested for a report that also brings about a release. These rest on a bank's pumps having different names, which every route is proved to keep.
+
+**Handovers**
+- Proved: a running pump with no hold is told to stop only if other pumps, which stay on duty, report enough flow.
+
+**Checked at run time,** and not proved: the limits of 1,000 banks and 16 pumps.
+
+**Only tested**
+- That the best combination is chosen, against trying them all.
+- That `ready_at` and `spare_at` are the first moments at which a pump is ready or released, and that `flow_lacking` is exact. Generated pumps and banks are compared with waiting it out.
 - Exercise, and the spacing of overhauls, over 26 simulated weeks. Spacing isn't guaranteed: see NOTES.md.
-- The rules as simulated motors experience them, with lost replies, faults and switching by hand.
-- The routes, permissions, simultaneous callers, crashes and disk failures.
+- The rules as simulated motors experience them, with lost replies, faults, wear, switching by hand, and limits that differ and change.
+- That each route passes on what it was sent, saves its change and replies with what was decided.
+- Permissions, simultaneous callers, crashes and disk failures.
