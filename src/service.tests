@@ -59,6 +59,19 @@ test "a pump that has just been told to start isn't released" {
   expect not bank.pumps[0].is_released()
 }
 
+test "a pump whose start is called off, or that trips, isn't released while it may yet obey" {
+  var bank = ready_bank(100, [100, 100, 100])
+  report = each(stopped, running)
+  expect bank.answer_report(0, report, noon) == :running
+  bank.request_service(0, "ming", noon)
+
+  // If these answers are lost, the last that its controller heard was `running`.
+  for time in [1s, 2m - 1ms, 2m] {
+    expect bank.answer_report(0, Report { ..report, running: false }, noon + time) != :running
+    expect bank.pumps[0].is_released() == (time == 2m)
+  }
+}
+
 test "a released pump stays out in a shortfall, until it's returned" {
   var bank = ready_bank(0, [100])
   bank.request_service(0, "ming", noon)
