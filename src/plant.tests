@@ -15,6 +15,7 @@ pub data Motor {
   run_time: Duration = 0s,
   starts: List<Moment> = [],
   stopped_at: Moment = noon,
+  may_start_until: Moment = noon,  // It has 2 minutes to obey, and may hear no later answer.
   known: Known = Known {},
 }
 
@@ -119,6 +120,7 @@ pub fn Plant.report(edit self, at: Size, obeys: Bool = true) {
   }
 
   if role is :standby { expect @bank.planned(@now).shortfall == 0 }
+  if role is :running { @motors[at].may_start_until = @now + 2m }
   @motors[at].note_exchange(role, @now)
   if obeys and (role is :running) != @motors[at].is_running { @switch(at) }
 }
@@ -142,6 +144,7 @@ fn Plant.released(self) -> List<Bool> { @bank.pumps.map(pump => pump.is_released
 
 fn Plant.check_release(self, released: Motor) {
   expect released.is_requested and released.fresh_report(@now)?.running != true
+  expect @now >= released.may_start_until
 
   var flows = List<Flow>()
   for at, is_released in @released() {
