@@ -6,7 +6,6 @@
 - **Are the pumps fixed-speed?** They're taken to be, with flows that add up. One that's throttled on purpose would be read as worn.
 - **May a broken pump be released when its bank has no reserve?** The spec says "only if", so it waits like any other, though it adds no flow. An operator has to lower the demand or add a pump first.
 - **Does a resting pump count among "the rest" for a release?** No. Only pumps that are running or could start at once count.
-- **Should a start that's called off delay a release?** It doesn't. A requested pump that was told to start, and then reports that it's still stopped, can be released as it's answered `resting`. If that answer is lost, its controller may yet start it, so isolating the pump matters.
 
 ## What must always hold
 1. No pump is told to restart before its rest period ends.
@@ -16,6 +15,7 @@
 5. Any flow shortfall is stated exactly.
 6. A bank is never left short while a pump that could help stands idle.
 7. A working pump isn't told to stop until the others have taken over the demand.
+8. No pump is released within 2 minutes of being told to run, since a later answer may not have reached it.
 
 ## Other rules
 - A start or a stop is dated by the report that reveals it. The start limit covers any 60 minutes, and includes starts made by hand. Waits follow the server's clock, so setting it forward shortens them.
@@ -27,7 +27,7 @@
 - A pump that's overdue for overhaul, or requested for service, is chosen only for exercise or if the others aren't enough.
 - Exercise is a run of 10 minutes, for one pump of a bank at a time, even when the demand is zero. A shorter run doesn't end a pump's idleness.
 - Service requests are met oldest first, but one that can't be met yet doesn't hold up a later one.
-- `ready_at` and `spare_at` suppose that the demand and the reports stay as they are, and that a pump which is stopping or handing over does so at once. `spare_at` allows for later requests that will be met first.
+- `ready_at` and `spare_at` suppose that the demand and the reports stay as they are, and that a pump which is stopping or handing over does so at once. So a request can stay `releasing` past its `spare_at`, as while rule 8's 2 minutes pass. `spare_at` allows for later requests that will be met first.
 - `flow_lacking` supposes that no other request takes the flow that's freed. If several are waiting, lowering the demand by that much may release an older one instead.
 - A release can't be canceled, and isn't taken back if the demand rises or another pump fails. The bank's `can_lose_largest` then shows the loss of reserve.
 - If an hour meter is replaced, an operator has to set `overhaul_at_hours` to match.

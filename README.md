@@ -51,7 +51,7 @@ The proofs are about what controllers have reported, by the server's clock. They
 
 **Rests and starts**
 - Proved: a stopped pump is never answered `running` or `standby` within its rest period, or when the starts on record for the last hour have reached its limit.
-- Proved for every route: the record doesn't forget. A report adds the starts that it reveals, and keeps the last hour's starts (up to 60, the highest limit), the time that the pump last turned, and an order to stop that it may still be obeying. No other change touches those, except removing the pump.
+- Proved for every route: the record doesn't forget. A report adds the starts that it reveals, and keeps the last hour's starts (up to 60, the highest limit), the times that the pump last turned and was last told to run, and an order to stop that it may still be obeying. No other change touches those, except removing the pump.
 - Proved: a running pump that's told to stop is on record as told so.
 - Proved, a report at a time (src/history.stet): such a record covers the motor's whole past, so a restart that's safe by the record really is. That supposes that the clock never goes back, and that reports are true and arrive in order.
 
@@ -59,7 +59,7 @@ The proofs are about what controllers have reported, by the server's clock. They
 - Proved: a pump with a fault, or one that's released, is never answered `running` or `standby`.
 
 **Releases**
-- Proved for every route, and also checked on every write: when a pump is released, those that could help meet the demand with any one of them lost. So a silent pump counts for nothing, and a worn one for the lower flow on its record. The released pump isn't known to be running or starting, and one that has reported can't be removed until it's released.
+- Proved for every route, and also checked on every write: when a pump is released, those that could help meet the demand with any one of them lost. So a silent pump counts for nothing, and a worn one for the lower flow on its record. The released pump hasn't been answered `running` in the last 2 minutes, and isn't known to be running or starting. One that has reported can't be removed until it's released.
 - Proved: a report or a request releases only pumps that have been requested, and replaces no request.
 - Proved: the flow of a steady run goes on record. Timing that run's first 2 minutes is only tested, and so is which changes by staff clear the flow.
 

@@ -206,8 +206,10 @@ pub fn Bank.answer_report(edit self, at: Size, report: Report, now: Moment) -> R
         or ((now - told_at).abs() < 2m and @pumps[at].order == (old self).pumps[at].order))
   }
 
-  // One that's told to start is on record too, which keeps it from being released.
-  claim if result is :running { @pumps[at].is_at_work(now) }
+  // One that's told to run is on record too, which keeps it from being released.
+  claim if result is :running {
+    @pumps[at].told_to_run_at == now and @pumps[at].is_at_work(now)
+  }
 
   // A stopped pump that could help is left idle only if the plan needs no more flow.
   claim if result is :resting and not report.running { not @pumps[at].could_help(now) }

@@ -53,6 +53,7 @@ pub spec fn takes_report(was: Pump, pump: Pump, now: Moment) -> Bool {
     and pump.turned_at == (if stood_still(was, report) { min(was.turned_at, now) } else { now })
     and keeps_starts(was.starts, pump.starts, revealed_starts(was, report), now)
     and (not may_be_stopping or pump.order == was.order)
+    and (pump.told_to_run_at == was.told_to_run_at or pump.told_to_run_at == now)
 }
 
 pub spec fn is_untouched(was: Pump, pump: Pump) -> Bool {
@@ -61,6 +62,7 @@ pub spec fn is_untouched(was: Pump, pump: Pump) -> Bool {
     and pump.turned_at == was.turned_at
     and pump.starts == was.starts
     and pump.order == was.order
+    and pump.told_to_run_at == was.told_to_run_at
 }
 
 // Whether each pump is new, or carries on the record that it had under that name.

@@ -179,6 +179,11 @@ test "a maintainer gets a running pump once it has handed over, and returns it o
     expect maintainer().post("{path}/finish", `{}`).contains("not_released")
     expect role(controllers[1], running) == "running"
     expect role(controllers[0], running) == "resting"
+    kill()
+    start([])
+    expect role(controllers[0], stopped_again) == "resting"
+    expect maintainer().get(path).text_at("stage") == "releasing"
+    wait(2m)
     expect send(controllers[0], stopped_again).text_at("hold") == "released"
 
     kill()
@@ -290,6 +295,7 @@ data Seen {
   sent_at: Moment,
   turned_at: Moment,
   starts: List<Moment> = [],
+  told_to_run_at: Moment = Moment.epoch(),
   is_requested: Bool = false,
   is_released: Bool = false,
 }
@@ -300,7 +306,9 @@ fn Seen.send_report(edit self, controller: TestClient, is_running: Bool, flow: F
   if is_running or @report.running { @turned_at = now }
   @report = Report { ..stopped, running: is_running, starts: stopped.starts + @starts.size, flow }
   @sent_at = now
-  if role(controller, @report) == "resting" { return }
+  told = role(controller, @report)
+  if told == "running" { @told_to_run_at = now }
+  if told == "resting" { return }
 
   expect not @is_released
   expect is_running or (now - @turned_at >= 2m and @starts.count(start => now - start < 1h) < 3)
@@ -320,7 +328,7 @@ fn check_shown(edit pumps: [Seen], demand: Flow) {
     is_released = view.service?.stage is some(:released)
     if is_released != pump.is_released {
       rest = shown.pumps.map(other => if other.hold is none { other.expected_flow } else { 0 })
-      expect is_released and not gives_flow
+      expect is_released and not gives_flow and Clock.now() - pump.told_to_run_at >= 2m
       expect rest.sorted()[..rest.size - 1].sum(flow => flow) >= demand
     }
 

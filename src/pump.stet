@@ -60,8 +60,9 @@ pub data Pump {
   order: Order? = none,
   start_failed_at: Moment? = none,
   started_at: Moment = Moment.epoch(),
-  worked_at: Moment? = none,   // The end of its last run that was long enough to be exercise.
-  settled_flow: Flow? = none,  // What it last gave once it was up to speed.
+  worked_at: Moment? = none,       // The end of its last run that was long enough to be exercise.
+  settled_flow: Flow? = none,      // What it last gave once it was up to speed.
+  told_to_run_at: Moment? = none,  // The last time that it was answered `running`.
 }
 
 pub fn Pump.is_released(self) -> Bool { @service?.released_at is not none }
@@ -72,10 +73,14 @@ pub fn Pump.is_silent(self, now: Moment) -> Bool {
 
 pub fn Pump.reported_running(self) -> Bool { @report is some(report) and report.running }
 
-// Whether it's known to be running or about to start.
+// Whether it's known to be running, or may be about to start. An answer can be lost, so a later one
+// doesn't take back `running` until the time to obey that is over.
 pub fn Pump.is_at_work(self, now: Moment) -> Bool {
-  claim result == (@is_in_contact(now) and (@report?.running == true or @order is not none))
+  claim result
+    == ((@told_to_run_at is some(at) and (now - at).abs() < 2m)
+      or (@is_in_contact(now) and (@report?.running == true or @order is not none)))
 
+  if @told_to_run_at is some(at) and (now - at).abs() < time_to_obey { return true }
   not @is_silent(now) and (@reported_running() or @order is not none)
 }
 
@@ -288,6 +293,7 @@ pub fn Pump.record(edit self, report: Report, now: Moment) {
 
 // Notes the role that its controller is given, in answer to its latest report.
 pub fn Pump.tell(edit self, role: Role, now: Moment) {
+  if role is :running { @told_to_run_at = now }
   match (role is :running, @reported_running()) {
     (true, false) => if @order is none { @order = :start(now) }
     (false, true) => if @order is not some(:stop(_)) { @order = :stop(now) }

@@ -24,7 +24,7 @@ test "a running pump hands over first, and a later request doesn't take its plac
   expect bank.answer_report(1, running, now) == :running
   expect bank.answer_report(0, running, now) == :resting
   expect not bank.pumps.any(pump => pump.is_released())
-  expect bank.answer_report(0, Report { ..stopped, starts: 11 }, now) == :resting
+  expect bank.answer_report(0, Report { ..stopped, starts: 11 }, now + 2m) == :resting
   expect bank.pumps.map(pump => pump.is_released()) == [true, false, false]
 }
 
