@@ -1,7 +1,7 @@
 import random
 import ./bank { Bank }
 import ./fixtures { new_pump, noon, ready_bank, running, stopped }
-import ./pump { Report, ServiceRequest }
+import ./pump { Report, ServiceRequest, Settings }
 
 fn Bank.outlook(self, at: Size, now: Moment) -> Outlook { outlook(@pumps, at, @demand, now) }
 
@@ -42,6 +42,36 @@ test "a pump with a fault is no reserve" {
   _ = bank.answer_report(1, Report { ..stopped, fault: "no power" }, noon)
   bank.request_service(2, "ming", noon)
   expect bank.outlook(2, noon) == :lacks(20)
+}
+
+test "a worn pump is no better a reserve for a lower capacity, or for any while it's running" {
+  (is_running, capacity) = each((false, 90), (true, 90), (true, 101))
+  var bank = ready_bank(80, [100, 100, 100])
+  for time in [noon - 2m, noon] { bank.pumps[0].record(Report { ..running, flow: 60 }, time) }
+  now = noon + 2m
+  for time in [noon, now] {
+    bank.pumps[0].record(Report { ..running, running: is_running, flow: 60 }, time)
+  }
+
+  bank.request_service(2, "ming", now)
+  bank.set_settings(0, Settings {
+    ..bank.pumps[0].settings,
+    capacity: Amount.units(100 * capacity),
+  })
+
+  bank.settle(now)
+  expect not bank.pumps[2].is_released() and bank.outlook(2, now) == :lacks(20)
+}
+
+test "a pump that didn't stop is a reserve only for the flow that it reports" {
+  var bank = ready_bank(0, [100, 100, 100])
+  report = Report { ..running, flow: 60 }
+  expect bank.answer_report(0, report, noon) == :resting
+  bank.set_demand(80)
+  expect bank.answer_report(1, stopped, noon + 1m) == :running
+  bank.request_service(2, "ming", noon + 1m)
+  expect bank.answer_report(0, report, noon + 2m) == :running
+  expect not bank.pumps[2].is_released() and bank.outlook(2, noon + 2m) == :lacks(20)
 }
 
 test "a silent pump is no reserve, but can be released" {
