@@ -41,6 +41,11 @@ pub fn Bank.set_settings(edit self, at: Size, settings: Settings) {
   require at < @pumps.size
   claim if (old self).has_distinct_names() { @has_distinct_names() }
 
+  // No pump is counted on for more flow unless its capacity was raised.
+  claim if settings.capacity <= (old self).pumps[at].settings.capacity {
+    @pumps[at].dependable_flow() <= (old self).pumps[at].dependable_flow()
+  }
+
   // A pump with a new rating has been altered, so its old flow says nothing about it.
   if settings.capacity != @pumps[at].settings.capacity { @pumps[at].settled_flow = none }
   @pumps[at].settings = settings

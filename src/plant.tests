@@ -93,7 +93,9 @@ fn Motor.fresh_report(self, now: Moment) -> Report? {
 }
 
 fn Motor.known_output(self) -> Flow {
-  if @known.settled_flow is some(flow) and flow < @settings.capacity { return flow }
+  is_up_to_speed = @known.report?.running == true and @known.reported_at - @known.started_at >= 2m
+  latest = if is_up_to_speed { @known.report?.flow } else { @known.settled_flow }
+  if latest is some(flow) and flow < @settings.capacity { return flow }
   @settings.capacity
 }
 

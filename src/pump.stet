@@ -168,6 +168,11 @@ pub fn Pump.available_flow(self, now: Moment) -> Flow {
   claim result <= @settings.capacity and (result == 0 or @is_safe_to_run(now))
   claim result == @reserve(now)
 
+  // Whatever else is on record, a pump that's up to speed isn't trusted for more than it reports.
+  claim if @report is some(report) and report.running and @reported_at - @started_at >= 2m {
+    result <= report.flow
+  }
+
   if @may_run(now) { @expected_flow() } else { 0 }
 }
 
