@@ -21,8 +21,8 @@
 - A start or a stop is dated by the report that reveals it. The start limit covers any 60 minutes, and includes starts made by hand. Waits follow the server's clock, so setting it forward shortens them.
 - A new pump that's stopped rests from its first report. Unless that report has `starts_last_hour`, all of its starts are taken to be that recent. A start counter that goes back uses up the hour's starts.
 - A pump that hasn't reported for 5 minutes counts for no flow, and can be released even if it was last seen running. So after a long outage of the service, a standby that reports first may be started.
-- A controller has 2 minutes to obey, from when it was first told. A pump that doesn't start is charged a start and set aside for 15 minutes. One that doesn't stop may be counted on again.
-- After 2 minutes of running without a fault, a pump that reports less than its capacity is counted for that flow. That lasts until it shows another, returns from service or is given a new capacity.
+- A controller has 2 minutes to obey, from when it was first told. A pump that doesn't start is charged a start and set aside for 15 minutes. One that doesn't stop may be counted on again, for the flow that it reports.
+- After 2 minutes of running, a pump that reports less than its capacity is counted for that flow, unless it has a fault or an order to stop. That lasts until it shows another. Returning it from service or raising its capacity restores its full rating, unless it's still running at the lower flow.
 - The duty pumps are chosen again each hour, when the demand or a setting changes, and when they can no longer do the job. The choice weighs overhauls that are within 336 running hours of each other, surplus flow and extra starts.
 - A pump that's overdue for overhaul, or requested for service, is chosen only for exercise or if the others aren't enough.
 - Exercise is a run of 10 minutes, for one pump of a bank at a time, even when the demand is zero. A shorter run doesn't end a pump's idleness.

@@ -61,7 +61,7 @@ The proofs are about what controllers have reported, by the server's clock. They
 **Releases**
 - Proved for every route, and also checked on every write: when a pump is released, those that could help meet the demand with any one of them lost. So a silent pump counts for nothing, and a worn one for the lower flow on its record. The released pump hasn't been answered `running` in the last 2 minutes, and isn't known to be running or starting. One that has reported can't be removed until it's released.
 - Proved: a report or a request releases only pumps that have been requested, and replaces no request.
-- Proved: the flow of a steady run goes on record. Timing that run's first 2 minutes is only tested, and so is which changes by staff clear the flow.
+- Proved: a pump that's up to speed counts for no more than it reports, and the flow of a steady run goes on record. A change of settings makes it count for more only if its capacity is raised. Timing a run's first 2 minutes is only tested, and so is that nothing else but a return from service clears the recorded flow.
 
 **Shortfalls**
 - Proved: each shortfall that's shown is exactly the bank's demand less a flow, or zero if that's enough. The planned flow is the sum of `expected_flow` over the pumps shown as `running`. The measured flow is the sum that running pumps have reported in the last 5 minutes.

@@ -46,8 +46,8 @@ pub fn Bank.set_settings(edit self, at: Size, settings: Settings) {
     @pumps[at].dependable_flow() <= (old self).pumps[at].dependable_flow()
   }
 
-  // A pump with a new rating has been altered, so its old flow says nothing about it.
-  if settings.capacity != @pumps[at].settings.capacity { @pumps[at].settled_flow = none }
+  // A pump with a higher rating has been improved, so its old flow says nothing about it.
+  if settings.capacity > @pumps[at].settings.capacity { @pumps[at].settled_flow = none }
   @pumps[at].settings = settings
   @chosen_at = none
 }

@@ -64,12 +64,13 @@ test "a standby joins a pump that gives too little" {
   expect bank.planned(noon + 2m) == Supply { flow: 110, shortfall: 0 }
 }
 
-test "a worn pump that's given a new capacity is counted for all of it" {
+test "a worn pump that's stopped, and is given a higher capacity, is counted for all of it" {
   var bank = ready_bank(100, [100])
   for now in [noon, noon + 2m] {
     _ = bank.answer_report(0, Report { ..running, flow: 60 }, now)
   }
 
-  bank.set_settings(0, Settings { ..bank.pumps[0].settings, capacity: 90 })
-  expect bank.pumps[0].expected_flow() == 90
+  _ = bank.answer_report(0, Report { ..stopped, starts: 11 }, noon + 3m)
+  bank.set_settings(0, Settings { ..bank.pumps[0].settings, capacity: 120 })
+  expect bank.pumps[0].expected_flow() == 120
 }

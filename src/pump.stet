@@ -90,7 +90,21 @@ pub fn Pump.reported_flow(self) -> Flow {
 }
 
 pub spec fn Pump.dependable_flow(self) -> Flow {
-  if @settled_flow is some(flow) and flow < @settings.capacity { flow } else { @settings.capacity }
+  is_steady = @report is some(report)
+    and report.running
+    and report.fault is none
+    and @order is not some(:stop(_))
+    and @reported_at - @started_at >= 2m
+  shown = if is_steady { @report?.flow } else { @settled_flow }
+  if shown is some(flow) and flow < @settings.capacity { flow } else { @settings.capacity }
+}
+
+// What it gives now if it's up to speed, and otherwise what it gave when it last was.
+fn Pump.latest_flow(self) -> Flow? {
+  report = @report else return @settled_flow
+  may_be_slowing = report.fault is not none or @order is some(:stop(_))
+  is_up_to_speed = report.running and @reported_at - @started_at >= time_to_settle
+  if is_up_to_speed and not may_be_slowing { report.flow } else { @settled_flow }
 }
 
 // The flow that it's counted on for when it runs. A worn or blocked pump gives less than its
@@ -98,7 +112,7 @@ pub spec fn Pump.dependable_flow(self) -> Flow {
 pub fn Pump.expected_flow(self) -> Flow {
   claim result == @dependable_flow()
 
-  min(@settled_flow else @settings.capacity, @settings.capacity)
+  min(@latest_flow() else @settings.capacity, @settings.capacity)
 }
 
 // As much of its expected flow as it's known to be giving.
