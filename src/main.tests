@@ -49,6 +49,16 @@ fn send(controller: TestClient, report: Report) -> Reply {
   controller.post("/banks/ro/pumps/{controller.name}/reports", json.encode(report))
 }
 
+fn send_fault(controller: TestClient, fault: Str) -> Reply {
+  body = json.object()
+    .put("running", true)
+    .put("hours", running.hours)
+    .put("starts", running.starts)
+    .put("flow", running.flow)
+    .put("fault", fault)
+  controller.post("/banks/ro/pumps/{controller.name}/reports", body.finish())
+}
+
 fn role(controller: TestClient, report: Report) -> Text { send(controller, report).text_at("role") }
 
 // Sets up a bank of rested pumps, named p0, p1 and so on, and returns their controllers.
@@ -274,6 +284,16 @@ test "a worn pump is no better a reserve for a change to its other settings" {
     for name in ["p1", "p2"] { _ = send(new_controller(name), stopped) }
     _ = operator().patch("/banks/ro/pumps/p0", `{"rest_seconds":60}`)
     expect maintainer().put(service_of("p2"), "").json_at("flow_lacking") == "19.75"
+  })
+}
+
+test "a pump whose fault has a long description is stopped, and is no reserve" {
+  with_server(() => {
+    controllers = set_up("100", [100, 100, 100])
+    expect role(controllers[0], running) == "running"
+    reply = send_fault(controllers[0], "轴承温度过高;".repeat(11))
+    expect maintainer().put(service_of("p2"), "").text_at("stage") == "waiting"
+    expect reply.text_at("role") == "resting"
   })
 }
 
