@@ -297,6 +297,19 @@ test "a pump whose fault has a long description is stopped, and is no reserve" {
   })
 }
 
+test "any description of a fault holds the pump, and as much of it as fits is shown" (
+  rest: Text,
+  repeats: u8,
+) {
+  with_server(() => {
+    fault = "E{rest.first_bytes(20)}".repeat(1 + Int(repeats))
+    expect send_fault(set_up("100", [100])[0], fault).text_at("hold") == "faulted"
+    shown = maintainer().get("/banks/ro").text_at("pumps.0.report.fault")
+    expect fault.starts_with(shown) and shown.size <= 200
+    expect shown == fault or (fault.size > 200 and shown.size >= 197)  // No character is split.
+  })
+}
+
 test "controllers and staff are given the same time for the end of a rest" {
   with_server(() => {
     advice = send(set_up("100", [100, 100, 100])[0], stopped_again)
