@@ -32,4 +32,5 @@
 - A release can't be canceled, and isn't taken back if the demand rises or another pump fails. The bank's `can_lose_largest` then shows the loss of reserve.
 - If an hour meter is replaced, an operator has to set `overhaul_at_hours` to match.
 - Reports and service requests ignore an `idempotency-key`. They're safe to repeat, and an old answer wouldn't be.
+- Only the first 200 bytes of a fault's description are kept. An empty one is refused, so leave it out or send null if there's no fault.
 - There may be 1,000 banks of 16 pumps each.

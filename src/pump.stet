@@ -7,6 +7,7 @@ import ./history
 import ./units { Amount, Flow, Hours, Name }
 
 const highest_start_limit = 60
+const longest_saved_fault = 200  // in bytes
 const silent_after = 5m
 const time_to_obey = 2m
 const time_to_settle = 2m
@@ -18,7 +19,7 @@ pub type RestSeconds = Int where 0 <= it <= 604_800
 pub type StartLimit = Int where 1 <= it <= highest_start_limit
 pub type StartCount = Int where 0 <= it <= 1_000_000_000_000
 pub type IdleHours = Int where 1 <= it <= 100_000
-pub type Fault = Text where 1 <= it.size <= 200
+pub type Fault = Text where it.size >= 1
 
 pub data Settings is Json {
   capacity: Capacity,
@@ -36,6 +37,11 @@ pub data Report is Json {
   flow: Flow,
   fault: Fault?,
   starts_last_hour: StartCount? = none,  // Only needed in a first report.
+}
+
+// A fault has to be acted on however long its description is, but only the start of that is saved.
+pub fn Report.shortened(self) -> Report {
+  Report { ..self, fault: @fault.map(text => Fault(text.first_bytes(longest_saved_fault))) }
 }
 
 pub type Role = running | standby | resting

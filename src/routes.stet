@@ -160,7 +160,7 @@ fn take_report(
   // A stored answer of "running" could restart a pump that has since stopped or been released.
   database.write(request, rules.caller(caller).ignore_idempotency_key(), (state, tx) => {
     var (bank, at) = find_pump(state, bank_name, pump_name)
-    role = bank.answer_report(at, report, tx.now)
+    role = bank.answer_report(at, report.shortened(), tx.now)
     state.banks.put(bank_name, bank)
     pump = bank.pumps[at]
     http.json_of(200, Advice { role, hold: pump.hold(tx.now), ready_at: pump.ready_at(tx.now) })
