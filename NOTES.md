@@ -1,6 +1,12 @@
 # Notes
 
 ## Open questions
+- **May a silent pump be released if it was last seen running?** It may, after 5 minutes, or a pump with a dead controller could never be serviced. So a maintainer can be told `released` while it's still turning, and its next report is answered `resting` without a handover. The alternative is to have someone confirm that it has stopped.
+- **May a pump that doesn't stop be counted on again?** It is, 2 minutes after it was first told. If that answer was lost and it heard a later one, it may be told `running` as it slows down, which would skip its rest. The alternative is to wait until it reports stopped, and count a pump that's left on by hand for nothing.
+- **Is a worn pump as good as new after any service?** It's taken to be, so returning it can release the next request at once, even if it wasn't mended. The alternative is to keep its lower flow until it shows a better one.
+- **Can reports arrive out of order?** They're taken not to, since they have no time or number. A late copy of an old one is believed until the next, so it can hide a stop or a fault, and be answered `running`. The alternative is to have controllers number them.
+- **Who may return a released pump?** Any maintainer. A pump has one request, so if two people asked for it, either can put it back to work while the other is still on it. The alternative is a request for each, all of which must be finished.
+- **Should a report with an odd reading be refused?** It is, whole, as for a flow of -0.02 or hours with three decimal places. Any fault in it goes unheard, and the pump's last report stands for up to 5 minutes. The alternative is to round such readings.
 - **Should overhauls be spaced across the whole plant?** They're spaced within each bank, since only pumps of one bank can take over each other's work. Two banks may have an overhaul in the same week.
 - **May a needless pump run just to space overhauls?** No, as that would overpump for days. So pumps that are only useful together, or are always needed, can still fall due in one week. `crowded_with` warns of it, so that one can be overhauled early.
 - **Are the pumps fixed-speed?** They're taken to be, with flows that add up. One that's throttled on purpose would be read as worn.
@@ -20,7 +26,7 @@
 ## Other rules
 - A start or a stop is dated by the report that reveals it. The start limit covers any 60 minutes, and includes starts made by hand. Waits follow the server's clock, so setting it forward shortens them.
 - A new pump that's stopped rests from its first report. Unless that report has `starts_last_hour`, all of its starts are taken to be that recent. A start counter that goes back uses up the hour's starts.
-- A pump that hasn't reported for 5 minutes counts for no flow, and can be released even if it was last seen running. So after a long outage of the service, a standby that reports first may be started.
+- A pump that hasn't reported for 5 minutes counts for no flow. So after a long outage of the service, a standby that reports first may be started.
 - A controller has 2 minutes to obey, from when it was first told. A pump that doesn't start is charged a start and set aside for 15 minutes. One that doesn't stop may be counted on again, for the flow that it reports.
 - After 2 minutes of running, a pump that reports less than its capacity is counted for that flow, unless it has a fault or an order to stop. That lasts until it shows another. Returning it from service or raising its capacity restores its full rating, unless it's still running at the lower flow.
 - The duty pumps are chosen again each hour, when the demand or a setting changes, and when they can no longer do the job. The choice weighs overhauls that are within 336 running hours of each other, surplus flow and extra starts.
@@ -30,6 +36,7 @@
 - `ready_at` and `spare_at` suppose that the demand and the reports stay as they are, and that a pump which is stopping or handing over does so at once. So a request can stay `releasing` past its `spare_at`, as while rule 8's 2 minutes pass. `spare_at` allows for later requests that will be met first.
 - `flow_lacking` supposes that no other request takes the flow that's freed. If several are waiting, lowering the demand by that much may release an older one instead.
 - A release can't be canceled, and isn't taken back if the demand rises or another pump fails. The bank's `can_lose_largest` then shows the loss of reserve.
+- Overhaul figures go by the hours last reported, so a pump that runs on in silence can fall due before its `earliest_week`.
 - If an hour meter is replaced, an operator has to set `overhaul_at_hours` to match.
 - Reports and service requests ignore an `idempotency-key`. They're safe to repeat, and an old answer wouldn't be.
 - Only the first 200 bytes of a fault's description are kept. An empty one is refused, so leave it out or send null if there's no fault.

@@ -78,5 +78,6 @@ The proofs are about what controllers have reported, by the server's clock. They
 - That `ready_at` and `spare_at` are the first moments at which a pump is ready or released, and that `flow_lacking` is exact. Generated pumps and banks are compared with waiting it out.
 - Exercise, and the spacing of overhauls, over 26 simulated weeks. Spacing isn't guaranteed: see NOTES.md.
 - The rules as simulated motors experience them, with lost replies, faults, wear, switching by hand, and limits that differ and change.
+- That a released pump stays released until it's returned or removed.
 - That each route passes on what it was sent, saves its change and replies with what was decided.
 - Permissions, simultaneous callers, crashes and disk failures.
