@@ -4,14 +4,8 @@
 - **May a silent pump be released if it was last seen running?** It may, after 5 minutes, or a pump with a dead controller could never be serviced. So a maintainer can be told `released` while it's still turning, and its next report is answered `resting` without a handover. The alternative is to have someone confirm that it has stopped.
 - **May a pump that doesn't stop be counted on again?** It is, 2 minutes after it was first told. If that answer was lost and it heard a later one, it may be told `running` as it slows down, which would skip its rest. The alternative is to wait until it reports stopped, and count a pump that's left on by hand for nothing.
 - **Is a worn pump as good as new after any service?** It's taken to be, so returning it can release the next request at once, even if it wasn't mended. The alternative is to keep its lower flow until it shows a better one.
-- **Can reports arrive out of order?** They're taken not to, since they have no time or number. A late copy of an old one is believed until the next, so it can hide a stop or a fault, and be answered `running`. The alternative is to have controllers number them.
 - **Who may return a released pump?** Any maintainer. A pump has one request, so if two people asked for it, either can put it back to work while the other is still on it. The alternative is a request for each, all of which must be finished.
 - **Should a report with an odd reading be refused?** It is, whole, as for a flow of -0.02 or hours with three decimal places. Any fault in it goes unheard, and the pump's last report stands for up to 5 minutes. The alternative is to round such readings.
-- **Should overhauls be spaced across the whole plant?** They're spaced within each bank, since only pumps of one bank can take over each other's work. Two banks may have an overhaul in the same week.
-- **May a needless pump run just to space overhauls?** No, as that would overpump for days. So pumps that are only useful together, or are always needed, can still fall due in one week. `crowded_with` warns of it, so that one can be overhauled early.
-- **Are the pumps fixed-speed?** They're taken to be, with flows that add up. One that's throttled on purpose would be read as worn.
-- **May a broken pump be released when its bank has no reserve?** The spec says "only if", so it waits like any other, though it adds no flow. An operator has to lower the demand or add a pump first.
-- **Does a resting pump count among "the rest" for a release?** No. Only pumps that are running or could start at once count.
 
 ## What must always hold
 1. No pump is told to restart before its rest period ends.
@@ -24,6 +18,12 @@
 8. No pump is released within 2 minutes of being told to run, since a later answer may not have reached it.
 
 ## Other rules
+- Overhauls are spaced within each bank, so two banks may have one in the same week.
+- No needless pump runs just to space overhauls. So pumps that are only useful together, or are always needed, can fall due in one week, which `crowded_with` warns of.
+- Pumps are fixed-speed, with flows that add up. One that's throttled on purpose is read as worn.
+- A broken pump waits for the reserve like any other, though it adds no flow. If its bank has none, an operator has to lower the demand or add a pump.
+- A resting pump is no reserve. Only pumps that are running or could start at once count among "the rest" for a release.
+- Reports are taken to arrive in order, so the last to arrive is believed.
 - A start or a stop is dated by the report that reveals it. The start limit covers any 60 minutes, and includes starts made by hand. Waits follow the server's clock, so setting it forward shortens them.
 - A new pump that's stopped rests from its first report. Unless that report has `starts_last_hour`, all of its starts are taken to be that recent. A start counter that goes back uses up the hour's starts.
 - A pump that hasn't reported for 5 minutes counts for no flow. So after a long outage of the service, a standby that reports first may be started.

@@ -37,7 +37,7 @@ Flows are in m³/h. Flows and hours have at most two decimal places. Below, PUMP
 | `PUT`, `GET`, `DELETE PUMP/service` | maintainer | Makes, shows or cancels a service request |
 | `POST PUMP/service/finish` | maintainer | Returns a released pump. Send `{}`, or `next_overhaul_at_hours` after an overhaul |
 
-**Roles.** `running` means start or keep running, `standby` means stay stopped but expect to be called, and `resting` means stop or stay stopped. A controller collects its role only by reporting, so it should report at least once a minute. `hold` says why a pump may not run: `released`, `silent`, `faulted`, `stopping`, `rest_period`, `start_limit` or `failed_start`.
+**Roles.** `running` means start or keep running, `standby` means stay stopped but expect to be called, and `resting` means stop or stay stopped. A controller collects its role only by reporting, so it should report at least once a minute. It must send one report at a time, and never resend an old one: if an answer is lost, it takes fresh readings for the next. `hold` says why a pump may not run: `released`, `silent`, `faulted`, `stopping`, `rest_period`, `start_limit` or `failed_start`.
 
 **Shortfall.** `planned` is the flow and shortfall if every pump follows its role. `measured` is what the controllers report.
 
