@@ -322,6 +322,71 @@ test "controllers and staff are given the same time for the end of a rest" {
   })
 }
 
+// A controller that does as it's told, and whose pump gives `output` when it runs.
+data Controller { client: TestClient, report: Report = stopped, output: Flow = 100 }
+
+fn Controller.report_and_obey(edit self) {
+  is_to_run = role(@client, @report) == "running"
+  if is_to_run and not @report.running { @report.starts += 1 }
+  @report.running = is_to_run
+  @report.flow = if is_to_run { @output } else { 0 }
+}
+
+fn run_for(edit controllers: [Controller], length: Duration) {
+  for _ in 0..length / 1m {
+    wait(1m)
+    for edit controller in controllers { controller.report_and_obey() }
+  }
+}
+
+// Sets up stopped and rested pumps of capacity 100, which rest for 10 minutes and may start 4 times
+// an hour.
+fn set_up_equal(demand: Str, count: Size) -> List<Controller> {
+  clients = set_up("0", List.filled(count, 100))
+  wait(8m)
+  for each in clients {
+    limits = `{"rest_seconds":600,"max_starts_per_hour":4}`
+    expect operator().patch("/banks/ro/pumps/{each.name}", limits).status() == 200
+    expect role(each, stopped) == "standby"
+  }
+
+  _ = set_demand(demand)
+  clients.map(each => Controller { client: each })
+}
+
+const at_capacity = Report { ..running, flow: 100 }
+
+test "a pump that fell silent while running is released only on a person's word" {
+  with_server(() => {
+    var pumps = set_up_equal("300", 3)
+    path = service_of("p0")
+    expect role(pumps[0].client, at_capacity) == "running"
+    _ = set_demand("100")
+    _ = maintainer().put(path, "")
+    run_for(edit pumps[1..], 5m)
+    expect maintainer().get(path).text_at("stage") == "releasing"
+    expect maintainer().get(path).json_at("needs_confirmation") == "true"
+
+    reply = maintainer().post("{path}/stopped", `{}`)
+    expect reply.status() == 200 and reply.text_at("stage") == "released"
+    expect reply.json_at("needs_confirmation") == "false"
+  })
+}
+
+test "a pump that was told to run isn't released on a report from before its time to obey ended" {
+  with_server(() => {
+    (controller, path) = (set_up_equal("100", 1)[0].client, service_of("p0"))
+    expect role(controller, stopped) == "running"
+    _ = set_demand("0")
+    _ = maintainer().put(path, "")
+    wait(1m)
+    _ = send(controller, stopped)
+    wait(1m)
+    expect maintainer().put(path, "").text_at("stage") == "releasing"
+    expect send(controller, stopped).text_at("hold") == "released"
+  })
+}
+
 // What the callers know of a pump, from what they've sent and been answered.
 data Seen {
   report: Report = stopped,
