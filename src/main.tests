@@ -398,6 +398,8 @@ data Seen {
   is_released: Bool = false,
 }
 
+fn Seen.is_known_stopped(self) -> Bool { not @report.running and @sent_at - @told_to_run_at >= 2m }
+
 fn Seen.send_report(edit self, controller: TestClient, is_running: Bool, flow: Flow) {
   now = Clock.now()
   if is_running and not @report.running { @starts.push(now) }
@@ -427,6 +429,7 @@ fn check_shown(edit pumps: [Seen], demand: Flow) {
     if is_released != pump.is_released {
       rest = shown.pumps.map(other => if other.hold is none { other.expected_flow } else { 0 })
       expect is_released and not gives_flow and Clock.now() - pump.told_to_run_at >= 2m
+      expect pump.is_known_stopped()
       expect rest.sorted()[..rest.size - 1].sum(flow => flow) >= demand
     }
 

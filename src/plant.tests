@@ -145,8 +145,10 @@ fn Plant.check_shortfall(self) {
 fn Plant.released(self) -> List<Bool> { @bank.pumps.map(pump => pump.is_released()) }
 
 fn Plant.check_release(self, released: Motor) {
-  expect released.is_requested and released.fresh_report(@now)?.running != true
-  expect @now >= released.may_start_until
+  expect released.is_requested and @now >= released.may_start_until
+  if released.known.report is some(report) {
+    expect not report.running and released.known.reported_at >= released.may_start_until
+  }
 
   var flows = List<Flow>()
   for at, is_released in @released() {

@@ -86,6 +86,11 @@ pub fn Pump.is_at_work(self, now: Moment) -> Bool {
     == ((@told_to_run_at is some(at) and (now - at).abs() < 2m)
       or (@is_in_contact(now) and (@report?.running == true or @order is not none)))
 
+  // Time alone never shows that a pump has stopped.
+  claim if not result and @report is some(report) {
+    not report.running and not (@told_to_run_at is some(at) and @reported_at - at < 2m)
+  }
+
   if @told_to_run_at is some(at) and (now - at).abs() < time_to_obey { return true }
   not @is_silent(now) and (@reported_running() or @order is not none)
 }
