@@ -1,7 +1,6 @@
 # Notes
 
 ## Open questions
-- **May a silent pump be released if it was last seen running?** It may, after 5 minutes, or a pump with a dead controller could never be serviced. So a maintainer can be told `released` while it's still turning, and its next report is answered `resting` without a handover. The alternative is to have someone confirm that it has stopped.
 - **May a pump that doesn't stop be counted on again?** It is, 2 minutes after it was first told. If that answer was lost and it heard a later one, it may be told `running` as it slows down, which would skip its rest. The alternative is to wait until it reports stopped, and count a pump that's left on by hand for nothing.
 - **Is a worn pump as good as new after any service?** It's taken to be, so returning it can release the next request at once, even if it wasn't mended. The alternative is to keep its lower flow until it shows a better one.
 - **Who may return a released pump?** Any maintainer. A pump has one request, so if two people asked for it, either can put it back to work while the other is still on it. The alternative is a request for each, all of which must be finished.
@@ -16,6 +15,7 @@
 6. A bank is never left short while a pump that could help stands idle.
 7. A working pump isn't told to stop until the others have taken over the demand.
 8. No pump is released within 2 minutes of being told to run, since a later answer may not have reached it.
+9. No pump is released unless it's known to be stopped, as README.md defines that.
 
 ## Other rules
 - Overhauls are spaced within each bank, so two banks may have one in the same week.
@@ -33,11 +33,11 @@
 - A pump that's overdue for overhaul, or requested for service, is chosen only for exercise or if the others aren't enough.
 - Exercise is a run of 10 minutes, for one pump of a bank at a time, even when the demand is zero. A shorter run doesn't end a pump's idleness.
 - Service requests are met oldest first, but one that can't be met yet doesn't hold up a later one.
-- `ready_at` and `spare_at` suppose that the demand and the reports stay as they are, and that a pump which is stopping or handing over does so at once. So a request can stay `releasing` past its `spare_at`, as while rule 8's 2 minutes pass. `spare_at` allows for later requests that will be met first.
+- `ready_at` and `spare_at` suppose that the demand and the reports stay as they are, and that a pump which is stopping or handing over does so at once. So a request can stay `releasing` past its `spare_at`, until its pump is known to be stopped. `spare_at` allows for later requests that will be met first.
 - `flow_lacking` supposes that no other request takes the flow that's freed. If several are waiting, lowering the demand by that much may release an older one instead.
 - A release can't be canceled, and isn't taken back if the demand rises or another pump fails. The bank's `can_lose_largest` then shows the loss of reserve.
 - Overhaul figures go by the hours last reported, so a pump that runs on in silence can fall due before its `earliest_week`.
 - If an hour meter is replaced, an operator has to set `overhaul_at_hours` to match.
-- Reports and service requests ignore an `idempotency-key`. They're safe to repeat, and an old answer wouldn't be.
+- Reports, service requests and confirmations ignore an `idempotency-key`, since an old answer wouldn't be safe. So a repeated confirmation gets 409 `nothing_to_confirm`.
 - Only the first 200 bytes of a fault's description are kept. An empty one is refused, so leave it out or send null if there's no fault.
 - There may be 1,000 banks of 16 pumps each.

@@ -35,6 +35,7 @@ Flows are in m³/h. Flows and hours have at most two decimal places. Below, PUMP
 | `POST PUMP/reports` | its controller | Takes a report, with `fault` as text while there is one, and answers with `role`, `hold` and `ready_at` |
 | `GET /banks/:bank`, `GET /banks?from=NEXT` | maintainer | Shows roles, shortfalls, overhauls and service requests |
 | `PUT`, `GET`, `DELETE PUMP/service` | maintainer | Makes, shows or cancels a service request |
+| `POST PUMP/service/stopped` | maintainer | Confirms that a silent pump has stopped, and shows its request. Send `{}` |
 | `POST PUMP/service/finish` | maintainer | Returns a released pump. Send `{}`, or `next_overhaul_at_hours` after an overhaul |
 
 **Roles.** `running` means start or keep running, `standby` means stay stopped but expect to be called, and `resting` means stop or stay stopped. A controller collects its role only by reporting, so it should report at least once a minute. It must send one report at a time, and never resend an old one: if an answer is lost, it takes fresh readings for the next. `hold` says why a pump may not run: `released`, `silent`, `faulted`, `stopping`, `rest_period`, `start_limit` or `failed_start`.
@@ -42,6 +43,8 @@ Flows are in m³/h. Flows and hours have at most two decimal places. Below, PUMP
 **Shortfall.** `planned` is the flow and shortfall if every pump follows its role. `measured` is what the controllers report.
 
 **Service.** A request is `waiting`, `releasing` while the pump hands over, and then `released`. Only the last lets work begin, and it doesn't replace isolating the pump. `spare_at` is when the rest can do without it. If waiting isn't enough, `flow_lacking` says how far the demand would have to fall.
+
+**Known to be stopped.** A pump is released only if its latest report says stopped and came at least 2 minutes after any answer of `running`, or if it has never reported. If its controller falls silent before that, the request shows `needs_confirmation`, and someone who has seen the pump stopped can confirm it. That lasts until the pump next reports or the request ends, and waives no other rule. A confirmation that isn't needed gets 409 `nothing_to_confirm`.
 
 **Overhauls.** Each pump shows its `hours_left`, the Monday of the `earliest_week` in which it could fall due (Singapore time), and the pumps that it's `crowded_with`, whose hours left are within a week of its own.
 
@@ -59,7 +62,8 @@ The proofs are about what controllers have reported, by the server's clock. They
 - Proved: a pump with a fault, or one that's released, is never answered `running` or `standby`.
 
 **Releases**
-- Proved for every route, and also checked on every write: when a pump is released, those that could help meet the demand with any one of them lost. So a silent pump counts for nothing, and a worn one for the lower flow on its record. The released pump hasn't been answered `running` in the last 2 minutes, and isn't known to be running or starting. One that has reported can't be removed until it's released.
+- Proved for every route, and also checked on every write: when a pump is released, those that could help meet the demand with any one of them lost. So a silent pump counts for nothing, and a worn one for the lower flow on its record. The released pump hasn't been answered `running` in the last 2 minutes, and is known to be stopped. One that has reported can't be removed until it's released.
+- Proved for every route: a stop is confirmed only while the pump is silent, and its next report ends the confirmation. Just when `needs_confirmation` is shown is only tested.
 - Proved: a report or a request releases only pumps that have been requested, and replaces no request.
 - Proved: a pump that's up to speed counts for no more than it reports, and the flow of a steady run goes on record. A change of settings makes it count for more only if its capacity is raised. Timing a run's first 2 minutes is only tested, and so is that nothing else but a return from service clears the recorded flow.
 

@@ -220,7 +220,7 @@ pub fn Bank.answer_report(edit self, at: Size, report: Report, now: Moment) -> R
   claim if result is :resting and not report.running { not @pumps[at].could_help(now) }
   claim if result is :standby and @has_distinct_names() {
     duty_flow(@pumps, @duty, now) >= @demand.units
-      or any i in 0..@pumps.size { @pumps[i].service != (old self).pumps[i].service }
+      or any i in 0..@pumps.size { @pumps[i].is_released() != (old self).pumps[i].is_released() }
   }
 
   // A working pump is told to stop only if others, which stay on duty, report enough flow.
@@ -232,9 +232,17 @@ pub fn Bank.answer_report(edit self, at: Size, report: Report, now: Moment) -> R
         and flow_from_others((old self).pumps, was.name, @duty, now) >= @demand.units)
   }
 
-  // A report can't make or cancel a request, or return a pump. It can only bring about a release.
+  // A report can't make or cancel a request, or return a pump. It can only end a confirmation,
+  // and bring about a release.
   claim every i, pump in @pumps {
-    if pump.service != (old self).pumps[i].service {
+    was = (old self).pumps[i]
+    pump.service?.made_by == was.service?.made_by
+      and pump.service?.made_at == was.service?.made_at
+      and pump.is_stop_confirmed() == (was.is_stop_confirmed() and i != at)
+  }
+
+  claim every i, pump in @pumps {
+    if pump.service?.released_at != (old self).pumps[i].service?.released_at {
       (old self).pumps[i].service is not none
         and pump.is_released()
         and not pump.is_at_work(now)

@@ -54,6 +54,7 @@ pub spec fn takes_report(was: Pump, pump: Pump, now: Moment) -> Bool {
     and keeps_starts(was.starts, pump.starts, revealed_starts(was, report), now)
     and (not may_be_stopping or pump.order == was.order)
     and (pump.told_to_run_at == was.told_to_run_at or pump.told_to_run_at == now)
+    and not pump.is_stop_confirmed()
 }
 
 pub spec fn is_untouched(was: Pump, pump: Pump) -> Bool {
@@ -65,11 +66,18 @@ pub spec fn is_untouched(was: Pump, pump: Pump) -> Bool {
     and pump.told_to_run_at == was.told_to_run_at
 }
 
+// A person's word can stand in for a silent controller's, but can't overrule a live one's.
+spec fn confirms_only_in_silence(was: Pump, pump: Pump, now: Moment) -> Bool {
+  was.is_stop_confirmed() or not pump.is_stop_confirmed() or not was.is_in_contact(now)
+}
+
 // Whether each pump is new, or carries on the record that it had under that name.
 pub spec fn carries_on(before: [Pump], pumps: [Pump], now: Moment) -> Bool {
   every pump in pumps {
     (every was in before { was.name != pump.name } and pump.report is none) or any was in before {
-      was.name == pump.name and (is_untouched(was, pump) or takes_report(was, pump, now))
+      was.name == pump.name
+        and (is_untouched(was, pump) or takes_report(was, pump, now))
+        and confirms_only_in_silence(was, pump, now)
     }
   }
 }

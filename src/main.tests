@@ -356,6 +356,12 @@ fn set_up_equal(demand: Str, count: Size) -> List<Controller> {
 
 const at_capacity = Report { ..running, flow: 100 }
 
+fn confirm(caller: TestClient, name: Str) -> Reply {
+  caller.post("{service_of(name)}/stopped", `{}`)
+}
+
+fn finish(caller: TestClient, name: Str) -> Reply { caller.post("{service_of(name)}/finish", `{}`) }
+
 test "a pump that fell silent while running is released only on a person's word" {
   with_server(() => {
     var pumps = set_up_equal("300", 3)
@@ -367,9 +373,50 @@ test "a pump that fell silent while running is released only on a person's word"
     expect maintainer().get(path).text_at("stage") == "releasing"
     expect maintainer().get(path).json_at("needs_confirmation") == "true"
 
-    reply = maintainer().post("{path}/stopped", `{}`)
+    reply = confirm(maintainer(), "p0")
     expect reply.status() == 200 and reply.text_at("stage") == "released"
     expect reply.json_at("needs_confirmation") == "false"
+  })
+}
+
+test "a confirmation waives no reserve, and lasts through a crash until the pump reports" {
+  with_server(() => {
+    var pumps = set_up_equal("300", 3)
+    path = service_of("p0")
+    run_for(edit pumps, 2m)
+    _ = set_demand("150")
+    expect confirm(maintainer(), "p0").status() == 404
+    _ = maintainer().put(path, "")
+    early = confirm(maintainer(), "p0")
+    expect early.status() == 409 and early.text_at("error") == "nothing_to_confirm"
+
+    run_for(edit pumps[1..], 5m)
+    reply = confirm(maintainer(), "p0")
+    expect reply.status() == 200 and reply.text_at("stage") == "waiting"
+    expect reply.json_at("flow_lacking") == "50.00"
+    expect reply.json_at("needs_confirmation") == "false"
+    kill()
+    start([])
+    expect maintainer().get(path).body == reply.body
+
+    _ = send(pumps[0].client, at_capacity)
+    run_for(edit pumps[1..], 5m)
+    expect maintainer().get(path).json_at("needs_confirmation") == "true"
+  })
+}
+
+test "a confirmation ends with its request, and its answer isn't replayed" {
+  with_server(() => {
+    expect role(set_up("100", [100])[0], running) == "running"
+    wait(5m)
+    (caller, path) = (maintainer().with_header("idempotency-key", "same"), service_of("p0"))
+    for is_spare in [true, false, true] {
+      _ = set_demand(if is_spare { "0" } else { "100" })
+      expect maintainer().put(path, "").json_at("needs_confirmation") == "true"
+      expect confirm(caller, "p0").text_at("stage") == if is_spare { "released" } else { "waiting" }
+      ended = if is_spare { finish(maintainer(), "p0") } else { maintainer().delete(path) }
+      expect ended.status() == 200
+    }
   })
 }
 
@@ -395,10 +442,17 @@ data Seen {
   starts: List<Moment> = [],
   told_to_run_at: Moment = Moment.epoch(),
   is_requested: Bool = false,
+  is_confirmed: Bool = false,
   is_released: Bool = false,
 }
 
-fn Seen.is_known_stopped(self) -> Bool { not @report.running and @sent_at - @told_to_run_at >= 2m }
+fn Seen.is_known_stopped(self) -> Bool {
+  @is_confirmed or (not @report.running and @sent_at - @told_to_run_at >= 2m)
+}
+
+fn Seen.needs_confirmation(self) -> Bool {
+  @is_requested and not @is_released and Clock.now() - @sent_at >= 5m and not @is_known_stopped()
+}
 
 fn Seen.send_report(edit self, controller: TestClient, is_running: Bool, flow: Flow) {
   now = Clock.now()
@@ -406,6 +460,7 @@ fn Seen.send_report(edit self, controller: TestClient, is_running: Bool, flow: F
   if is_running or @report.running { @turned_at = now }
   @report = Report { ..stopped, running: is_running, starts: stopped.starts + @starts.size, flow }
   @sent_at = now
+  @is_confirmed = false
   told = role(controller, @report)
   if told == "running" { @told_to_run_at = now }
   if told == "resting" { return }
@@ -424,6 +479,7 @@ fn check_shown(edit pumps: [Seen], demand: Flow) {
     if gives_flow { measured += pump.report.flow }
     if view.role is :running { planned += view.expected_flow }
     expect view.report == pump.report and (view.service is not none) == pump.is_requested
+    expect (view.service?.needs_confirmation == true) == pump.needs_confirmation()
 
     is_released = view.service?.stage is some(:released)
     if is_released != pump.is_released {
@@ -451,7 +507,7 @@ test "the routes save and show just what they were sent" (seed: u64) {
       edit pump = pumps[at]
       path = service_of("p{at}")
       flow: Flow = Amount.units(rng.below(30_000))
-      match rng.below(12) {
+      match rng.below(13) {
         0 => {
           demand = flow
           expect set_demand("{demand}").status() == 200
@@ -464,12 +520,13 @@ test "the routes save and show just what they were sent" (seed: u64) {
           status = if pump.is_released { 409 } else if pump.is_requested { 200 } else { 404 }
           expect maintainer().delete(path).status() == status
           pump.is_requested = pump.is_released
+          if status == 200 { pump.is_confirmed = false }
         }
         3 => {
           status = maintainer().post("{path}/finish", `{}`).status()
           expect status == if pump.is_released { 200 } else { 409 }
           if pump.is_released {
-            pump = Seen { ..pump, is_requested: false, is_released: false }
+            pump = Seen { ..pump, is_requested: false, is_confirmed: false, is_released: false }
           }
         }
         4 => {
@@ -477,6 +534,12 @@ test "the routes save and show just what they were sent" (seed: u64) {
           start([])
         }
         5 | 6 => wait(70s)  // No multiple of this is near the end of a rest, or of a report's life.
+        7 => {
+          refusal = if pump.is_requested { 409 } else { 404 }
+          status = if pump.needs_confirmation() { 200 } else { refusal }
+          expect confirm(maintainer(), "p{at}").status() == status
+          if status == 200 { pump.is_confirmed = true }
+        }
         else => pump.send_report(controllers[at], rng.below(3) == 0, flow)
       }
 
@@ -487,6 +550,15 @@ test "the routes save and show just what they were sent" (seed: u64) {
 
 fn set_up_search(name: Str) -> Customer {
   _ = set_demand("0")
+  silent = "{name}-silent"
+  _ = add_pump(silent, 100)
+  _ = send(new_controller(silent), running)
+  _ = maintainer().put(service_of(silent), "")
+  wait(5m)
+  _ = confirm(maintainer(), silent)
+  _ = maintainer().delete(service_of(silent))
+  _ = maintainer().put(service_of(silent), "")
+
   _ = add_pump(name, 100)
   controller = new_controller(name)
   _ = send(controller, stopped)

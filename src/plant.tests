@@ -12,6 +12,7 @@ pub data Motor {
   is_running: Bool = false,
   has_fault: Bool = false,
   is_requested: Bool = false,
+  is_stop_confirmed: Bool = false,
   run_time: Duration = 0s,
   starts: List<Moment> = [],
   stopped_at: Moment = noon,
@@ -80,6 +81,7 @@ fn Motor.note_exchange(edit self, role: Role, now: Moment) {
   @known.report = @report()
   @known.reported_at = now
   @known.stopped_at = @stopped_at
+  @is_stop_confirmed = false
 }
 
 fn Motor.may_start(self, stopped_at: Moment, starts: [Moment], now: Moment) -> Bool {
@@ -90,6 +92,11 @@ fn Motor.may_start(self, stopped_at: Moment, starts: [Moment], now: Moment) -> B
 
 fn Motor.fresh_report(self, now: Moment) -> Report? {
   if now - @known.reported_at < 5m { @known.report } else { none }
+}
+
+fn Motor.is_known_stopped(self) -> Bool {
+  report = @known.report else return true
+  @is_stop_confirmed or (not report.running and @known.reported_at >= @may_start_until)
 }
 
 fn Motor.known_output(self) -> Flow {
@@ -145,10 +152,8 @@ fn Plant.check_shortfall(self) {
 fn Plant.released(self) -> List<Bool> { @bank.pumps.map(pump => pump.is_released()) }
 
 fn Plant.check_release(self, released: Motor) {
-  expect released.is_requested and @now >= released.may_start_until
-  if released.known.report is some(report) {
-    expect not report.running and released.known.reported_at >= released.may_start_until
-  }
+  expect released.is_requested and released.is_known_stopped()
+  expect @now >= released.may_start_until
 
   var flows = List<Flow>()
   for at, is_released in @released() {
@@ -181,9 +186,23 @@ fn Motor.change_output(edit self, edit rng: random.Rng) {
   @output = Amount.units(@settings.capacity.units * percent / 100)
 }
 
+// If a requested pump's controller can't say that it has stopped, someone goes and makes sure.
+fn Plant.confirm_if_needed(edit self, at: Size) {
+  motor = @motors[at]
+  if not motor.is_requested or @bank.pumps[at].is_released() { return }
+  is_needed = motor.fresh_report(@now) is none and not motor.is_known_stopped()
+  expect @bank.pumps[at].needs_confirmation(@now) == is_needed
+  if not is_needed { return }
+
+  if motor.is_running { @switch(at) }
+  @motors[at].is_stop_confirmed = true
+  @bank.pumps[at].confirm_stop()
+  @bank.settle(@now)
+}
+
 fn Plant.take_random_step(edit self, edit rng: random.Rng) {
   at = rng.below(@motors.size)
-  match rng.below(22) {
+  match rng.below(23) {
     0 => @switch(at)  // By hand, or by a trip.
     1 => @motors[at].has_fault = rng.below(4) == 0
     2 => @bank.set_demand(Amount.units(rng.below(13) * 5_000))
@@ -200,6 +219,7 @@ fn Plant.take_random_step(edit self, edit rng: random.Rng) {
     }
     10 => if rng.below(3) == 0 { @change_limits(at, edit rng) }
     11 => if rng.below(3) == 0 { @motors[at].change_output(edit rng) }
+    12 => @confirm_if_needed(at)
     else => @report(at)
   }
 }

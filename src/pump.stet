@@ -52,7 +52,12 @@ pub type Hold = released | silent | faulted | stopping | rest_period | start_lim
 // What a controller has been told to do, and hasn't yet reported doing.
 pub type Order = start(Moment) | stop(Moment)
 
-pub data ServiceRequest { made_by: Text, made_at: Moment, released_at: Moment? = none }
+pub data ServiceRequest {
+  made_by: Text,
+  made_at: Moment,
+  released_at: Moment? = none,
+  is_stop_confirmed: Bool = false,  // By a person, since the pump's latest report.
+}
 
 pub data Pump {
   name: Name,
@@ -79,20 +84,37 @@ pub fn Pump.is_silent(self, now: Moment) -> Bool {
 
 pub fn Pump.reported_running(self) -> Bool { @report is some(report) and report.running }
 
-// Whether it's known to be running, or may be about to start. An answer can be lost, so a later one
-// doesn't take back `running` until the time to obey that is over.
+pub fn Pump.is_stop_confirmed(self) -> Bool { @service?.is_stop_confirmed == true }
+
+// An answer can be lost, so a later one doesn't take back `running`. It takes a report from after
+// the time to obey that to show that the pump hasn't started.
+fn Pump.is_known_stopped(self) -> Bool {
+  report = @report else return true
+  may_have_started = @told_to_run_at is some(at) and @reported_at - at < time_to_obey
+  @is_stop_confirmed() or (not report.running and @order is none and not may_have_started)
+}
+
+// Whether it may be running, or about to start.
 pub fn Pump.is_at_work(self, now: Moment) -> Bool {
-  claim result
-    == ((@told_to_run_at is some(at) and (now - at).abs() < 2m)
-      or (@is_in_contact(now) and (@report?.running == true or @order is not none)))
+  claim if @told_to_run_at is some(at) and (now - at).abs() < 2m {
+    result
+  } else {
+    result != @is_known_stopped()
+  }
 
   // Time alone never shows that a pump has stopped.
-  claim if not result and @report is some(report) {
-    not report.running and not (@told_to_run_at is some(at) and @reported_at - at < 2m)
+  claim if not result and not @is_stop_confirmed() and @report is some(report) {
+    not report.running
+      and @order is none
+      and not (@told_to_run_at is some(at) and @reported_at - at < 2m)
   }
 
   if @told_to_run_at is some(at) and (now - at).abs() < time_to_obey { return true }
-  not @is_silent(now) and (@reported_running() or @order is not none)
+  not @is_known_stopped()
+}
+
+pub fn Pump.needs_confirmation(self, now: Moment) -> Bool {
+  not @is_released() and @is_silent(now) and not @is_known_stopped()
 }
 
 // A stopped pump adds nothing, whatever its flow meter reads.
@@ -317,6 +339,8 @@ pub fn Pump.record(edit self, report: Report, now: Moment) {
   @turned_at = if may_have_turned(@report, report) { now } else { min(@turned_at, now) }
   @follow_run(report, count, now)
   @follow_up_order(report, count, now)
+  @told_to_run_at = @told_to_run_at.map(at => min(at, now))  // in case the clock was set back
+  if edit @service is some(request) { request.is_stop_confirmed = false }
   @report = report
   @reported_at = now
 }
@@ -329,6 +353,10 @@ pub fn Pump.tell(edit self, role: Role, now: Moment) {
     (false, true) => if @order is not some(:stop(_)) { @order = :stop(now) }
     (true, true) | (false, false) => @order = none
   }
+}
+
+pub fn Pump.confirm_stop(edit self) {
+  if edit @service is some(request) { request.is_stop_confirmed = true }
 }
 
 pub fn Pump.release(edit self, now: Moment) {

@@ -27,6 +27,7 @@ pub fn add_routes(edit router: http.Router<Text>) {
   router.write("PUT /banks/:bank_name/pumps/:pump_name/service", request_service)
   router.read("GET /banks/:bank_name/pumps/:pump_name/service", show_service)
   router.write("DELETE /banks/:bank_name/pumps/:pump_name/service", cancel_service)
+  router.write("POST /banks/:bank_name/pumps/:pump_name/service/stopped", confirm_stop)
   router.write("POST /banks/:bank_name/pumps/:pump_name/service/finish", finish_service)
 }
 
@@ -191,6 +192,30 @@ fn cancel_service(by: Maintainer, request: Request, bank_name: Name, pump_name: 
     if bank.pumps[at].is_released() { fail error.conflict(code: "already_released") }
     bank.pumps[at].service = none
     save_and_show(edit state, bank_name, bank, tx.now)
+  })
+}
+
+data Confirmation is Json {}
+
+fn confirm_stop(
+  by: Maintainer,
+  request: Request,
+  bank_name: Name,
+  pump_name: Name,
+  _: Confirmation,
+) -> Response {
+  // As for a request, a stored answer of "released" may no longer be true.
+  database.write(request, rules.caller(by.caller).ignore_idempotency_key(), (state, tx) => {
+    var (bank, at) = find_pump(state, bank_name, pump_name)
+    if bank.pumps[at].service is none { fail error.not_found() }
+    if not bank.pumps[at].needs_confirmation(tx.now) {
+      fail error.conflict(code: "nothing_to_confirm")
+    }
+
+    bank.pumps[at].confirm_stop()
+    bank.settle(tx.now)
+    state.banks.put(bank_name, bank)
+    http.json_of(200, views.of_service(bank, at, tx.now) else panic("it has a request"))
   })
 }
 

@@ -83,8 +83,8 @@ pub fn leaving(pumps: [Pump], demand: Flow, now: Moment) -> List<Size> {
   queue(pumps, demand, now).filter(turn => turn.flow_lacking == 0).map(turn => turn.at)
 }
 
-// Whether `was` had been requested and wasn't known to be running or starting, and `pump` differs
-// from it only in being released now.
+// Whether `was` had been requested and was known to be stopped, and `pump` differs from it only in
+// being released now.
 pub spec fn is_proper_release(was: Pump, pump: Pump, now: Moment) -> Bool {
   request = was.service else return false
   request.released_at is none

@@ -74,12 +74,35 @@ test "a pump that didn't stop is a reserve only for the flow that it reports" {
   expect not bank.pumps[2].is_released() and bank.outlook(2, noon + 2m) == :lacks(20)
 }
 
-test "a silent pump is no reserve, but can be released" {
+test "a silent pump is no reserve, but can be released once its stop is confirmed" {
   var bank = ready_bank(100, [100, 100, 100])
   _ = bank.answer_report(0, running, noon)
   for at in [1, 2] { _ = bank.answer_report(at, stopped, noon + 5m) }
   for at in [2, 0] { bank.request_service(at, "ming", noon + 5m) }
+  expect not bank.pumps.any(pump => pump.is_released())
+  bank.pumps[0].confirm_stop()
+  bank.settle(noon + 5m)
   expect bank.pumps.map(pump => pump.is_released()) == [true, false, false]
+}
+
+test "a silent pump that was last seen stopped, or never reported, needs no confirmation" {
+  var bank = ready_bank(0, [100])
+  bank.pumps.push(new_pump("p1", 100))
+  at = each(0..2)
+  expect not bank.pumps[at].needs_confirmation(noon + 1h)
+  bank.request_service(at, "ming", noon + 1h)
+  expect bank.pumps[at].is_released()
+}
+
+test "a clock that's set back a year neither hastens a release nor puts it off for a year" {
+  var bank = ready_bank(100, [100])
+  expect bank.answer_report(0, stopped, noon + 8760h) == :running
+  bank.set_demand(0)
+  bank.request_service(0, "ming", noon)
+  for time in [0s, 2m - 1ms, 2m] {
+    _ = bank.answer_report(0, stopped, noon + time)
+    expect bank.pumps[0].is_released() == (time == 2m)
+  }
 }
 
 test "a pump that has just been told to start isn't released" {

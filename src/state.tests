@@ -43,6 +43,12 @@ test "a release of a pump that's running or starting isn't saved" {
   expect not may_force_release(bank)
 }
 
+test "a release of a pump that fell silent while running isn't saved" {
+  var bank = ready_bank(100, [100, 100, 100])
+  bank.pumps[0].record(running, noon - 1h)
+  expect not may_force_release(bank)
+}
+
 test "a pump that's in use can't be removed, alone or with its bank" {
   bank = ready_bank(0, [100, 100])
   expect not may_save(bank, ready_bank(0, [100])) and not may_save(bank, none)

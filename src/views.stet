@@ -16,6 +16,7 @@ pub data ServiceView {
   stage: Stage,
   spare_at: Moment?,
   flow_lacking: Amount?,
+  needs_confirmation: Bool,
   requested_by: Text,
   requested_at: Moment,
 }
@@ -58,6 +59,7 @@ pub fn of_service(bank: Bank, at: Size, now: Moment) -> ServiceView? {
     stage: if request.released_at is none { :waiting } else { :released },
     spare_at: request.released_at,
     flow_lacking: none,
+    needs_confirmation: bank.pumps[at].needs_confirmation(now),
     requested_by: request.made_by,
     requested_at: request.made_at,
   }
