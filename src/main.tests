@@ -434,6 +434,29 @@ test "a pump that was told to run isn't released on a report from before its tim
   })
 }
 
+test "a pump that keeps being told to stop isn't told to run until it has stopped and rested" {
+  with_server(() => {
+    controller = set_up_equal("0", 1)[0].client
+    expect role(controller, at_capacity) == "resting"
+    _ = set_demand("100")
+    for _ in 1..=3 {
+      wait(1m)
+      reply = send(controller, at_capacity)
+      expect reply.text_at("role") == "resting" and reply.text_at("hold") == "stopping"
+      shown = maintainer().get("/banks/ro")
+      expect shown.json_at("planned.shortfall") == "100.00"
+      expect shown.json_at("measured.shortfall") == "0.00"
+    }
+
+    wait(1m)
+    advice = send(controller, stopped_again)
+    stopped_at = time.parse(maintainer().get("/banks/ro").text_at("pumps.0.reported_at"))
+      else panic("it isn't a time")
+    expect advice.text_at("hold") == "rest_period"
+    expect advice.text_at("ready_at") == time.format(stopped_at + 10m)
+  })
+}
+
 // What the callers know of a pump, from what they've sent and been answered.
 data Seen {
   report: Report = stopped,
