@@ -204,11 +204,11 @@ pub fn Bank.answer_report(edit self, at: Size, report: Report, now: Moment) -> R
   claim @pumps[at].report == report and history.takes_report((old self).pumps[at], @pumps[at], now)
   claim every i, pump in @pumps { i == at or history.is_untouched((old self).pumps[i], pump) }
 
-  // A pump that's told to stop is on record as told so, now or within its time to obey.
-  claim if report.running and result is not :running {
-    @pumps[at].order is some(:stop(told_at))
-      and (told_at == now
-        or ((now - told_at).abs() < 2m and @pumps[at].order == (old self).pumps[at].order))
+  // A pump is on record as told to stop from the latest time that it was. It may be obeying that
+  // answer for 2 minutes.
+  claim if report.running and result is not :running { @pumps[at].order == :stop(now) }
+  claim if report.running and (old self).pumps[at].order is some(:stop(_)) {
+    result is :resting or (now - (old self).pumps[at].reported_at).abs() >= 2m
   }
 
   // One that's told to run is on record too, which keeps it from being released.

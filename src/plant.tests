@@ -11,6 +11,7 @@ pub data Motor {
   output: Flow,  // What it really gives when it runs.
   is_running: Bool = false,
   has_fault: Bool = false,
+  is_deaf: Bool = false,  // It reports, and misses one answer after another.
   is_requested: Bool = false,
   is_stop_confirmed: Bool = false,
   run_time: Duration = 0s,
@@ -72,12 +73,7 @@ fn Motor.note_exchange(edit self, role: Role, now: Moment) {
   is_up_to_speed = @is_running and now - @known.started_at >= 2m and @known.told_to_stop_at is none
   if is_up_to_speed and not @has_fault { @known.settled_flow = @output }
 
-  @known.told_to_stop_at = match @known.told_to_stop_at {
-    _ if not @is_running or role is :running => none
-    some(at) if now - at < 2m => some(at)
-    else => some(now)
-  }
-
+  @known.told_to_stop_at = if @is_running and role is not :running { now } else { none }
   @known.report = @report()
   @known.reported_at = now
   @known.stopped_at = @stopped_at
@@ -202,7 +198,7 @@ fn Plant.confirm_if_needed(edit self, at: Size) {
 
 fn Plant.take_random_step(edit self, edit rng: random.Rng) {
   at = rng.below(@motors.size)
-  match rng.below(23) {
+  match rng.below(24) {
     0 => @switch(at)  // By hand, or by a trip.
     1 => @motors[at].has_fault = rng.below(4) == 0
     2 => @bank.set_demand(Amount.units(rng.below(13) * 5_000))
@@ -220,7 +216,8 @@ fn Plant.take_random_step(edit self, edit rng: random.Rng) {
     10 => if rng.below(3) == 0 { @change_limits(at, edit rng) }
     11 => if rng.below(3) == 0 { @motors[at].change_output(edit rng) }
     12 => @confirm_if_needed(at)
-    else => @report(at)
+    13 => @motors[at].is_deaf = rng.below(4) == 0
+    else => @report(at, obeys: not @motors[at].is_deaf)
   }
 }
 
