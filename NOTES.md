@@ -1,7 +1,7 @@
 # Notes
 
 ## Open questions
-- **May a pump that doesn't stop be counted on again?** It is, 2 minutes after it was first told. If that answer was lost and it heard a later one, it may be told `running` as it slows down, which would skip its rest. The alternative is to wait until it reports stopped, and count a pump that's left on by hand for nothing.
+- **Is a pump "told to stop" if it had reported stopped, and was answered `resting`?** It's taken to be told only to stay stopped. So if it's then started by hand, it can be answered `running` within 2 minutes. The alternative is to hold it as `stopping`, which would stop any pump that's started by hand during its rest.
 - **Is a worn pump as good as new after any service?** It's taken to be, so returning it can release the next request at once, even if it wasn't mended. The alternative is to keep its lower flow until it shows a better one.
 - **Who may return a released pump?** Any maintainer. A pump has one request, so if two people asked for it, either can put it back to work while the other is still on it. The alternative is a request for each, all of which must be finished.
 - **Should a report with an odd reading be refused?** It is, whole, as for a flow of -0.02 or hours with three decimal places. Any fault in it goes unheard, and the pump's last report stands for up to 5 minutes. The alternative is to round such readings.
@@ -16,6 +16,7 @@
 7. A working pump isn't told to stop until the others have taken over the demand.
 8. No pump is released within 2 minutes of being told to run, since a later answer may not have reached it.
 9. No pump is released unless it's known to be stopped, as README.md defines that.
+10. No pump is told `running` within 2 minutes of being told to stop, unless it has since reported stopped.
 
 ## Other rules
 - Overhauls are spaced within each bank, so two banks may have one in the same week.
@@ -27,7 +28,8 @@
 - A start or a stop is dated by the report that reveals it. The start limit covers any 60 minutes, and includes starts made by hand. Waits follow the server's clock, so setting it forward shortens them.
 - A new pump that's stopped rests from its first report. Unless that report has `starts_last_hour`, all of its starts are taken to be that recent. A start counter that goes back uses up the hour's starts.
 - A pump that hasn't reported for 5 minutes counts for no flow. So after a long outage of the service, a standby that reports first may be started.
-- A controller has 2 minutes to obey, from when it was first told. A pump that doesn't start is charged a start and set aside for 15 minutes. One that doesn't stop may be counted on again, for the flow that it reports.
+- A controller has 2 minutes to start its pump, from when it was first told. A pump that doesn't start is charged a start and set aside for 15 minutes.
+- It has 2 minutes to stop it, from the latest answer of `resting`. So a pump that reports each minute stays `stopping` until it reports stopped, even if it's left on by hand. One that's still running after 2 minutes with no report may be counted on again, for the flow that it reports.
 - After 2 minutes of running, a pump that reports less than its capacity is counted for that flow, unless it has a fault or an order to stop. That lasts until it shows another. Returning it from service or raising its capacity restores its full rating, unless it's still running at the lower flow.
 - The duty pumps are chosen again each hour, when the demand or a setting changes, and when they can no longer do the job. The choice weighs overhauls that are within 336 running hours of each other, surplus flow and extra starts.
 - A pump that's overdue for overhaul, or requested for service, is chosen only for exercise or if the others aren't enough.

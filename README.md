@@ -55,7 +55,7 @@ The proofs are about what controllers have reported, by the server's clock. They
 **Rests and starts**
 - Proved: a stopped pump is never answered `running` or `standby` within its rest period, or when the starts on record for the last hour have reached its limit.
 - Proved for every route: the record doesn't forget. A report adds the starts that it reveals, and keeps the last hour's starts (up to 60, the highest limit), the times that the pump last turned and was last told to run, and an order to stop that it may still be obeying. No other change touches those, except removing the pump.
-- Proved: a running pump that's told to stop is on record as told so.
+- Proved: a running pump that's told to stop isn't answered `running` within 2 minutes of the latest such answer, unless it has since reported stopped.
 - Proved, a report at a time (src/history.stet): such a record covers the motor's whole past, so a restart that's safe by the record really is. That supposes that the clock never goes back, and that reports are true and arrive in order.
 
 **Faults**

@@ -48,11 +48,11 @@ spec fn stood_still(was: Pump, report: Report) -> Bool {
 pub spec fn takes_report(was: Pump, pump: Pump, now: Moment) -> Bool {
   report = pump.report else return false
   may_be_stopping =
-    report.running and was.order is some(:stop(told_at)) and (now - told_at).abs() < 2m
+    report.running and was.order is some(:stop(_)) and (now - was.reported_at).abs() < 2m
   pump.reported_at == now
     and pump.turned_at == (if stood_still(was, report) { min(was.turned_at, now) } else { now })
     and keeps_starts(was.starts, pump.starts, revealed_starts(was, report), now)
-    and (not may_be_stopping or pump.order == was.order)
+    and (not may_be_stopping or pump.order == was.order or pump.order == :stop(now))
     and (pump.told_to_run_at == was.told_to_run_at or pump.told_to_run_at == now)
     and not pump.is_stop_confirmed()
 }

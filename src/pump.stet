@@ -298,7 +298,8 @@ fn Pump.follow_up_order(edit self, report: Report, start_count: Size, now: Momen
       @start_failed_at = now
       @order = none
     }
-    :stop(told_at) => if not report.running or (now - told_at).abs() >= time_to_obey {
+    // It was last given in answer to the last report. In older data, its own time may be earlier.
+    :stop(_) => if not report.running or (now - @reported_at).abs() >= time_to_obey {
       @order = none
     }
   }
@@ -350,7 +351,7 @@ pub fn Pump.tell(edit self, role: Role, now: Moment) {
   if role is :running { @told_to_run_at = now }
   match (role is :running, @reported_running()) {
     (true, false) => if @order is none { @order = :start(now) }
-    (false, true) => if @order is not some(:stop(_)) { @order = :stop(now) }
+    (false, true) => @order = :stop(now)
     (true, true) | (false, false) => @order = none
   }
 }

@@ -27,14 +27,22 @@ test "rest runs from the report of the stop, and not from the order" {
 
 test "a pump that's told to stop isn't counted on again, unless it plainly keeps running" {
   var pump = ready_pump("a", 100)
-  for now in [noon, noon + 1m] {
+  for now in [noon, noon + 1m, noon + 3m - 1ms, noon + 3m] {
     pump.record(running, now)
     expect pump.may_run(now) == (now == noon)
     pump.tell(:resting, now)
   }
 
+  pump.record(running, noon + 5m)
+  expect pump.may_run(noon + 5m)
+}
+
+test "an order to stop that was saved with its first time still counts from its latest" {
+  var pump = ready_pump("a", 100)
+  pump.record(running, noon + 1m)
+  pump.order = :stop(noon)
   pump.record(running, noon + 2m)
-  expect pump.may_run(noon + 2m)
+  expect pump.hold(noon + 2m) == :stopping
 }
 
 test "starts between two reports count for an hour" {
