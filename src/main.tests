@@ -457,6 +457,36 @@ test "a pump that keeps being told to stop isn't told to run until it has stoppe
   })
 }
 
+test "a worn pump that's returned counts for its old flow, until exercise shows a better one" {
+  is_mended = each(true, false)
+  with_server(() => {
+    var pumps = set_up_equal("400", 4)
+    pumps[0].output = 60
+    run_for(edit pumps, 4m)
+    _ = set_demand("180")
+    for name in ["p0", "p1"] { _ = maintainer().put(service_of(name), "") }
+    run_for(edit pumps, 15m)
+    path = service_of("p1")
+    expect maintainer().get(path).json_at("flow_lacking") == "80.00"
+
+    returned = finish(maintainer(), "p0")
+    expect returned.json_at("pumps.0.expected_flow") == "60.00"
+    expect returned.text_at("exercising") == "p0"
+    expect returned.text_at("pumps.1.service.stage") == "waiting"
+    expect returned.json_at("pumps.1.service.flow_lacking") == "20.00"
+
+    if is_mended { pumps[0].output = 100 }
+    run_for(edit pumps, 1m)
+    expect pumps[0].report.running
+    run_for(edit pumps, 2m)
+    expect maintainer().get(path).json_at("flow_lacking") == "20.00"
+    run_for(edit pumps, 1m)
+    shown = maintainer().get("/banks/ro")
+    expect (shown.json_at("pumps.0.expected_flow"), shown.json_at("pumps.1.service.flow_lacking"))
+      == if is_mended { ("100.00", "null") } else { ("60.00", "20.00") }
+  })
+}
+
 // What the callers know of a pump, from what they've sent and been answered.
 data Seen {
   report: Report = stopped,
