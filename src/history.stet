@@ -66,6 +66,12 @@ pub spec fn is_untouched(was: Pump, pump: Pump) -> Bool {
     and pump.told_to_run_at == was.told_to_run_at
 }
 
+// Without a report, only a higher capacity can make a pump count for more.
+spec fn keeps_wear(was: Pump, pump: Pump) -> Bool {
+  pump.settings.capacity > was.settings.capacity
+    or (pump.dependable_flow() <= was.dependable_flow() and pump.settled_flow == was.settled_flow)
+}
+
 // A person's word can stand in for a silent controller's, but can't overrule a live one's.
 spec fn confirms_only_in_silence(was: Pump, pump: Pump, now: Moment) -> Bool {
   was.is_stop_confirmed() or not pump.is_stop_confirmed() or not was.is_in_contact(now)
@@ -76,7 +82,7 @@ pub spec fn carries_on(before: [Pump], pumps: [Pump], now: Moment) -> Bool {
   every pump in pumps {
     (every was in before { was.name != pump.name } and pump.report is none) or any was in before {
       was.name == pump.name
-        and (is_untouched(was, pump) or takes_report(was, pump, now))
+        and ((is_untouched(was, pump) and keeps_wear(was, pump)) or takes_report(was, pump, now))
         and confirms_only_in_silence(was, pump, now)
     }
   }

@@ -211,7 +211,6 @@ fn Plant.take_random_step(edit self, edit rng: random.Rng) {
     9 => if @bank.pumps[at].is_released() {
       @bank.pumps[at].return_from_service(none)
       @motors[at].is_requested = false
-      @motors[at].known.settled_flow = none
     }
     10 => if rng.below(3) == 0 { @change_limits(at, edit rng) }
     11 => if rng.below(3) == 0 { @motors[at].change_output(edit rng) }
