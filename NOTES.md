@@ -2,7 +2,6 @@
 
 ## Open questions
 - **Is a pump "told to stop" if it had reported stopped, and was answered `resting`?** It's taken to be told only to stay stopped. So if it's then started by hand, it can be answered `running` within 2 minutes. The alternative is to hold it as `stopping`, which would stop any pump that's started by hand during its rest.
-- **Is a worn pump as good as new after any service?** It's taken to be, so returning it can release the next request at once, even if it wasn't mended. The alternative is to keep its lower flow until it shows a better one.
 - **Who may return a released pump?** Any maintainer. A pump has one request, so if two people asked for it, either can put it back to work while the other is still on it. The alternative is a request for each, all of which must be finished.
 - **Should a report with an odd reading be refused?** It is, whole, as for a flow of -0.02 or hours with three decimal places. Any fault in it goes unheard, and the pump's last report stands for up to 5 minutes. The alternative is to round such readings.
 
@@ -17,6 +16,7 @@
 8. No pump is released within 2 minutes of being told to run, since a later answer may not have reached it.
 9. No pump is released unless it's known to be stopped, as README.md defines that.
 10. No pump is told `running` within 2 minutes of being told to stop, unless it has since reported stopped.
+11. Returning a pump never raises the flow that it's counted for.
 
 ## Other rules
 - Overhauls are spaced within each bank, so two banks may have one in the same week.
@@ -30,12 +30,14 @@
 - A pump that hasn't reported for 5 minutes counts for no flow. So after a long outage of the service, a standby that reports first may be started.
 - A controller has 2 minutes to start its pump, from when it was first told. A pump that doesn't start is charged a start and set aside for 15 minutes.
 - It has 2 minutes to stop it, from the latest answer of `resting`. So a pump that reports each minute stays `stopping` until it reports stopped, even if it's left on by hand. One that's still running after 2 minutes with no report may be counted on again, for the flow that it reports.
-- After 2 minutes of running, a pump that reports less than its capacity is counted for that flow, unless it has a fault or an order to stop. That lasts until it shows another. Returning it from service or raising its capacity restores its full rating, unless it's still running at the lower flow.
+- After 2 minutes of running, a pump that reports less than its capacity is counted for that flow, unless it has a fault or an order to stop. That lasts until it shows another. Raising its capacity restores its full rating, unless it's still running at the lower flow.
+- A pump that's returned, even from overhaul, keeps its recorded flow. If that's below its capacity, it's due for exercise at once, and until it reports 10 minutes into a run with no fault or order to stop. A change of capacity doesn't excuse it.
 - The duty pumps are chosen again each hour, when the demand or a setting changes, and when they can no longer do the job. The choice weighs overhauls that are within 336 running hours of each other, surplus flow and extra starts.
 - A pump that's overdue for overhaul, or requested for service, is chosen only for exercise or if the others aren't enough.
 - Exercise is a run of 10 minutes, for one pump of a bank at a time, even when the demand is zero. A shorter run doesn't end a pump's idleness.
 - Service requests are met oldest first, but one that can't be met yet doesn't hold up a later one.
 - `ready_at` and `spare_at` suppose that the demand and the reports stay as they are, and that a pump which is stopping or handing over does so at once. So a request can stay `releasing` past its `spare_at`, until its pump is known to be stopped. `spare_at` allows for later requests that will be met first.
+- In a pump's first 2 minutes of running, `spare_at` and `flow_lacking` allow for its new flow only from the end of another pump's hold. So they may change once it's up to speed.
 - `flow_lacking` supposes that no other request takes the flow that's freed. If several are waiting, lowering the demand by that much may release an older one instead.
 - A release can't be canceled, and isn't taken back if the demand rises or another pump fails. The bank's `can_lose_largest` then shows the loss of reserve.
 - Overhaul figures go by the hours last reported, so a pump that runs on in silence can fall due before its `earliest_week`.

@@ -65,7 +65,8 @@ The proofs are about what controllers have reported, by the server's clock. They
 - Proved for every route, and also checked on every write: when a pump is released, those that could help meet the demand with any one of them lost. So a silent pump counts for nothing, and a worn one for the lower flow on its record. The released pump hasn't been answered `running` in the last 2 minutes, and is known to be stopped. One that has reported can't be removed until it's released.
 - Proved for every route: a stop is confirmed only while the pump is silent, and its next report ends the confirmation. Just when `needs_confirmation` is shown is only tested.
 - Proved: a report or a request releases only pumps that have been requested, and replaces no request.
-- Proved: a pump that's up to speed counts for no more than it reports, and the flow of a steady run goes on record. A change of settings makes it count for more only if its capacity is raised. Timing a run's first 2 minutes is only tested, and so is that nothing else but a return from service clears the recorded flow.
+- Proved: a pump that's up to speed counts for no more than it reports, and the flow of a steady run goes on record. Timing a run's first 2 minutes is only tested.
+- Proved for every route: only a pump's own report or a higher capacity changes its recorded flow, or raises its `expected_flow`. So returning it does neither.
 
 **Shortfalls**
 - Proved: each shortfall that's shown is exactly the bank's demand less a flow, or zero if that's enough. The planned flow is the sum of `expected_flow` over the pumps shown as `running`. The measured flow is the sum that running pumps have reported in the last 5 minutes.
@@ -80,7 +81,8 @@ The proofs are about what controllers have reported, by the server's clock. They
 **Only tested**
 - That the best combination is chosen, against trying them all.
 - That `ready_at` and `spare_at` are the first moments at which a pump is ready or released, and that `flow_lacking` is exact. Generated pumps and banks are compared with waiting it out.
-- Exercise, and the spacing of overhauls, over 26 simulated weeks. Spacing isn't guaranteed: see NOTES.md.
+- Exercise, of idle pumps and of those that are returned worn.
+- The spacing of overhauls, over 26 simulated weeks. Spacing isn't guaranteed: see NOTES.md.
 - The rules as simulated motors experience them, with lost replies, faults, wear, switching by hand, and limits that differ and change.
 - That a released pump stays released until it's returned or removed.
 - That each route passes on what it was sent, saves its change and replies with what was decided.

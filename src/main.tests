@@ -479,7 +479,8 @@ test "a worn pump that's returned counts for its old flow, until exercise shows 
     run_for(edit pumps, 1m)
     expect pumps[0].report.running
     run_for(edit pumps, 2m)
-    expect maintainer().get(path).json_at("flow_lacking") == "20.00"
+    expect maintainer().get("/banks/ro").json_at("pumps.0.expected_flow") == "60.00"
+    expect maintainer().get(path).text_at("stage") == "waiting"
     run_for(edit pumps, 1m)
     shown = maintainer().get("/banks/ro")
     expect (shown.json_at("pumps.0.expected_flow"), shown.json_at("pumps.1.service.flow_lacking"))

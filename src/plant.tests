@@ -289,3 +289,20 @@ test "a pump that's seized neither stops the duty pump nor keeps another from it
 
   expect plant.motors[2].run_time == 11m
 }
+
+test "a pump that's returned gets one exercise if it was worn, even after an overhaul" {
+  is_worn = each(true, false)
+  var plant = Plant(100, [100])
+  if is_worn { plant.motors[0].output = 99.99 }
+  plant.run_for(30m)
+  plant.bank.set_demand(0)
+  plant.bank.request_service(0, "ming", plant.now)
+  plant.run_for(2m)
+  expect plant.bank.pumps[0].is_released()
+
+  before = plant.motors[0].run_time
+  plant.bank.pumps[0].return_from_service(if each(true, false) { 9000 } else { none })
+  expect plant.bank.pumps[0].expected_flow() == plant.motors[0].output
+  plant.run_for(2h)
+  expect plant.motors[0].run_time - before == if is_worn { 11m } else { 0s }
+}

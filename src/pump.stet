@@ -74,6 +74,7 @@ pub data Pump {
   worked_at: Moment? = none,       // The end of its last run that was long enough to be exercise.
   settled_flow: Flow? = none,      // What it last gave once it was up to speed.
   told_to_run_at: Moment? = none,  // The last time that it was answered `running`.
+  owes_exercise: Bool = false,     // It came back from service worn, and has had none since.
 }
 
 pub fn Pump.is_released(self) -> Bool { @service?.released_at is not none }
@@ -161,7 +162,7 @@ pub fn Pump.is_overdue(self) -> Bool { @hours_left() is some(left) and left <= 0
 pub fn Pump.idle_time(self, now: Moment) -> Duration { now - (@worked_at else now) }
 
 pub fn Pump.needs_exercise(self, now: Moment) -> Bool {
-  @idle_time(now) >= @settings.exercise_after_hours * 1h
+  @owes_exercise or @idle_time(now) >= @settings.exercise_after_hours * 1h
 }
 
 fn Pump.rest_period(self) -> Duration { Duration.from_seconds(@settings.rest_seconds) }
@@ -282,6 +283,7 @@ fn Pump.follow_run(edit self, report: Report, start_count: Size, now: Moment) {
   run_time = if report.running { now - @started_at } else { 0s }
   if run_time >= time_to_settle and @order is none and report.fault is none {
     @settled_flow = report.flow
+    if run_time >= exercise_time { @owes_exercise = false }
   }
 
   @worked_at = if run_time >= exercise_time { now } else { min(@worked_at else now, now) }
@@ -364,10 +366,11 @@ pub fn Pump.release(edit self, now: Moment) {
   if edit @service is some(request) { request.released_at = request.released_at else now }
 }
 
-// `next_overhaul_at` is given if the service was an overhaul.
+// `next_overhaul_at` is given if the service was an overhaul. Even then, a worn pump has to show
+// that it's mended.
 pub fn Pump.return_from_service(edit self, next_overhaul_at: Hours?) {
   if next_overhaul_at is some(hours) { @settings.overhaul_at_hours = hours }
   @service = none
-  @settled_flow = none
+  if @settled_flow is some(flow) and flow < @settings.capacity { @owes_exercise = true }
   @start_failed_at = none
 }

@@ -117,6 +117,22 @@ test "flow during a fault isn't held against a pump once the fault clears" {
   expect pump.expected_flow() == 100
 }
 
+test "a returned pump stays due through a run that's short, or that it was told to end" {
+  var pump = ready_pump("a", 100)
+  pump.settled_flow = 60
+  pump.record(running, noon)
+  pump.tell(:resting, noon)
+  pump.return_from_service(none)
+  pump.record(running, noon + 10m)
+  expect pump.needs_exercise(noon + 10m)
+
+  for run_time in [0s, 2m, 10m - 1ms, 10m] {
+    now = noon + 1h + run_time
+    pump.record(Report { ..running, starts: 12 }, now)
+    expect pump.needs_exercise(now) == (run_time < 10m)
+  }
+}
+
 test "a report dated far in the future doesn't keep a dead controller counted" {
   expect ready_pump("a", 100).hold(noon - 8760h) == :silent
 }
