@@ -17,7 +17,8 @@ fn with_server(scene: fn()) {
   scenarios.run(
     main,
     settings: [
-      "OPERATOR_TOKENS=olive:operator-test-token", "MAINTAINER_TOKENS=ming:maintainer-test-token",
+      "OPERATOR_TOKENS=olive:operator-test-token",
+      "MAINTAINER_TOKENS=ming:maintainer-test-token,mala:other-maintainer-token",
     ],
     scene,
   )
@@ -29,6 +30,7 @@ fn client(name: Str, token: Str) -> TestClient {
 
 fn operator() -> TestClient { client("olive", "operator-test-token") }
 fn maintainer() -> TestClient { client("ming", "maintainer-test-token") }
+fn other_maintainer() -> TestClient { client("mala", "other-maintainer-token") }
 
 fn set_demand(demand: Str) -> Reply { operator().put("/banks/ro", `{"demand":` + demand + "}") }
 
@@ -485,6 +487,24 @@ test "a worn pump that's returned counts for its old flow, until exercise shows 
     shown = maintainer().get("/banks/ro")
     expect (shown.json_at("pumps.0.expected_flow"), shown.json_at("pumps.1.service.flow_lacking"))
       == if is_mended { ("100.00", "null") } else { ("60.00", "20.00") }
+  })
+}
+
+test "a pump that's released to one maintainer isn't another's to take or return" {
+  with_server(() => {
+    _ = set_up_equal("0", 1)
+    (other, path) = (other_maintainer(), service_of("p0"))
+    expect maintainer().put(path, "").text_at("stage") == "released"
+    for caller in [other, operator()] {
+      reply = caller.put(path, "")
+      expect reply.status() == 409 and reply.text_at("error") == "already_requested"
+    }
+
+    expect other.delete(path).status() == 403
+    expect confirm(other, "p0").status() == 403 and finish(other, "p0").status() == 403
+    expect other.get(path).status() == 200
+    expect maintainer().put(path, "").status() == 200
+    expect finish(operator(), "p0").status() == 200
   })
 }
 
