@@ -9,7 +9,7 @@ import ./state { database }
 // An operator may do all that a maintainer may. A controller may only report for its own pump.
 const controller_role = 0
 const maintainer_role = 1
-const operator_role = 2
+pub const operator_role = 2
 
 pub type Maintainer = verbs.HasRole<Text, maintainer_role>
 pub type Operator = verbs.HasRole<Text, operator_role>

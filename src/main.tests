@@ -508,6 +508,39 @@ test "a pump that's released to one maintainer isn't another's to take or return
   })
 }
 
+test "of several people who request a pump at once, only one is told that it's released" {
+  with_server(() => {
+    _ = set_up("0", [100])
+    (callers, path) = ([maintainer(), other_maintainer(), operator()], service_of("p0"))
+    statuses = simulate(only: [], () => tasks.map_index(3, i => callers[i].put(path, "").status()))
+    maker = operator().get(path).text_at("requested_by")
+    expect statuses == callers.map(caller => if caller.name == maker { 200 } else { 409 })
+  })
+}
+
+test "at every stage, a request answers only to its maker and to operators" {
+  (maker_at, caller_at) = (each(0..3), each(0..3))
+  stage = each("waiting", "releasing", "released")
+  with_server(() => {
+    staff = [maintainer(), other_maintainer(), operator()]
+    (maker, caller, path) = (staff[maker_at], staff[caller_at], service_of("p0"))
+    controller = set_up(if stage == "waiting" { "100" } else { "0" }, [100])[0]
+    if stage == "releasing" { _ = send(controller, running) }
+    wait(5m)
+    expect maker.put(path, "").text_at("stage") == stage
+    expect caller.put(path, "").status() == if caller_at == maker_at { 200 } else { 409 }
+    expect caller.get(path).text_at("requested_by") == maker.name
+
+    replies = [confirm(caller, "p0"), caller.delete(path), finish(caller, "p0")]
+    expect replies.map(reply => reply.status()) == match stage {
+      _ if caller.name != maker.name and caller.name != operator().name => [403, 403, 403]
+      "waiting" => [409, 200, 409]
+      "releasing" => [200, 409, 200]
+      else => [409, 409, 200]
+    }
+  })
+}
+
 // What the callers know of a pump, from what they've sent and been answered.
 data Seen {
   report: Report = stopped,

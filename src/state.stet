@@ -2,6 +2,7 @@
 import error
 import server/saved_state { Tx }
 import server/store
+import ./access
 import ./bank { Bank }
 import ./history
 import ./service
@@ -43,6 +44,19 @@ fn removes_safely(old_bank: Bank, bank: Bank?) -> Bool {
   })
 }
 
+// Whether each request that someone other than `user` made still stands, and isn't newly confirmed.
+fn leaves_others_requests(old_bank: Bank, bank: Bank?, user: Str) -> Bool {
+  old_bank.pumps.all(was => {
+    request = was.service else return true
+    request.made_by == user
+      or (bank is some(kept) and kept.pumps.any(pump => {
+        pump.name == was.name
+          and pump.service?.made_by == request.made_by
+          and (was.is_stop_confirmed() or not pump.is_stop_confirmed())
+      }))
+  })
+}
+
 spec fn keeps_history(before: State, after: State, now: Moment) -> Bool {
   every name: Text {
     if before.banks.row(name) is some(was) and after.banks.row(name) is some(bank) {
@@ -74,6 +88,15 @@ pub State is saved_state.Stored {
     kept_pumps =
       tx.keeps_rule("a pump that has reported is removed only once released", keeps_pumps)
     proved require kept_pumps
+
+    respects_makers = banks.all_changes(before.banks, (_, old_bank, new_bank) => {
+      tx.role >= access.operator_role
+        or leaves_others_requests(old_bank else return true, new_bank, tx.user_id)
+    })
+
+    kept_requests =
+      tx.keeps_rule("only its maker or an operator ends or confirms a request", respects_makers)
+    proved require kept_requests
 
     names_differ = banks.all_changes(before.banks, (_, old_bank, new_bank) => {
       new_bank?.has_distinct_names() != false or old_bank?.has_distinct_names() == false

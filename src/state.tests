@@ -61,3 +61,17 @@ test "a second pump of the same name isn't saved" {
   bank.pumps[1].name = "p0"
   expect not may_save(was, bank)
 }
+
+test "a maintainer can't end, take over or confirm another's request" {
+  maker = each("ming", "mala")
+  var was = ready_bank(100, [100])
+  was.request_service(0, maker, noon)
+  var bank = copy was
+  match each(0..3) {
+    0 => bank.pumps[0].service = none
+    1 => bank.pumps[0].service = ServiceRequest { made_by: "ming", made_at: noon }
+    else => bank.pumps[0].confirm_stop()
+  }
+
+  expect may_save(was, bank) == (maker == "ming")
+}
