@@ -2,7 +2,6 @@
 
 ## Open questions
 - **Is a pump "told to stop" if it had reported stopped, and was answered `resting`?** It's taken to be told only to stay stopped. So if it's then started by hand, it can be answered `running` within 2 minutes. The alternative is to hold it as `stopping`, which would stop any pump that's started by hand during its rest.
-- **Who may return a released pump?** Any maintainer. A pump has one request, so if two people asked for it, either can put it back to work while the other is still on it. The alternative is a request for each, all of which must be finished.
 - **Should a report with an odd reading be refused?** It is, whole, as for a flow of -0.02 or hours with three decimal places. Any fault in it goes unheard, and the pump's last report stands for up to 5 minutes. The alternative is to round such readings.
 
 ## What must always hold
@@ -17,6 +16,7 @@
 9. No pump is released unless it's known to be stopped, as README.md defines that.
 10. No pump is told `running` within 2 minutes of being told to stop, unless it has since reported stopped.
 11. Returning a pump never raises the flow that it's counted for.
+12. Only a request's maker or an operator may cancel, confirm or finish it, and only its maker may repeat it.
 
 ## Other rules
 - Overhauls are spaced within each bank, so two banks may have one in the same week.

@@ -34,15 +34,18 @@ Flows are in m³/h. Flows and hours have at most two decimal places. Below, PUMP
 | `DELETE PUMP`, `DELETE /banks/:bank` | operator | Removes a pump that's released or has never reported, or an empty bank |
 | `POST PUMP/reports` | its controller | Takes a report, with `fault` as text while there is one, and answers with `role`, `hold` and `ready_at` |
 | `GET /banks/:bank`, `GET /banks?from=NEXT` | maintainer | Shows roles, shortfalls, overhauls and service requests |
-| `PUT`, `GET`, `DELETE PUMP/service` | maintainer | Makes, shows or cancels a service request |
-| `POST PUMP/service/stopped` | maintainer | Confirms that a silent pump has stopped, and shows its request. Send `{}` |
-| `POST PUMP/service/finish` | maintainer | Returns a released pump. Send `{}`, or `next_overhaul_at_hours` after an overhaul |
+| `PUT`, `GET PUMP/service` | maintainer | Makes or shows a service request |
+| `DELETE PUMP/service` | its maker, or an operator | Cancels the request |
+| `POST PUMP/service/stopped` | its maker, or an operator | Confirms that a silent pump has stopped, and shows its request. Send `{}` |
+| `POST PUMP/service/finish` | its maker, or an operator | Returns a released pump. Send `{}`, or `next_overhaul_at_hours` after an overhaul |
 
 **Roles.** `running` means start or keep running, `standby` means stay stopped but expect to be called, and `resting` means stop or stay stopped. A controller collects its role only by reporting, so it should report at least once a minute. It must send one report at a time, and never resend an old one: if an answer is lost, it takes fresh readings for the next. `hold` says why a pump may not run: `released`, `silent`, `faulted`, `stopping`, `rest_period`, `start_limit` or `failed_start`.
 
 **Shortfall.** `planned` is the flow and shortfall if every pump follows its role. `measured` is what the controllers report.
 
 **Service.** A request is `waiting`, `releasing` while the pump hands over, and then `released`. Only the last lets work begin, and it doesn't replace isolating the pump. `spare_at` is when the rest can do without it. If waiting isn't enough, `flow_lacking` says how far the demand would have to fall.
+
+A request belongs to the name in `requested_by`, who may repeat it, so give each person a name of their own. Anyone else's request for that pump, even an operator's, gets 409 `already_requested`. Another maintainer who tries to cancel, confirm or finish it gets 403.
 
 **Known to be stopped.** A pump is released only if its latest report says stopped and came at least 2 minutes after any answer of `running`, or if it has never reported. If its controller falls silent before that, the request shows `needs_confirmation`, and someone who has seen the pump stopped can confirm it. That lasts until the pump next reports or the request ends, and waives no other rule. A confirmation that isn't needed gets 409 `nothing_to_confirm`.
 
@@ -65,6 +68,7 @@ The proofs are about what controllers have reported, by the server's clock. They
 - Proved for every route, and also checked on every write: when a pump is released, those that could help meet the demand with any one of them lost. So a silent pump counts for nothing, and a worn one for the lower flow on its record. The released pump hasn't been answered `running` in the last 2 minutes, and is known to be stopped. One that has reported can't be removed until it's released.
 - Proved for every route: a stop is confirmed only while the pump is silent, and its next report ends the confirmation. Just when `needs_confirmation` is shown is only tested.
 - Proved: a report or a request releases only pumps that have been requested, and replaces no request.
+- Proved for every route, and also checked on every write: only a request's maker or an operator ends or confirms it. The 409 for someone else's request is only tested.
 - Proved: a pump that's up to speed counts for no more than it reports, and the flow of a steady run goes on record. Timing a run's first 2 minutes is only tested.
 - Proved for every route: only a pump's own report or a higher capacity changes its recorded flow, or raises its `expected_flow`. So returning it does neither.
 

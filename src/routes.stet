@@ -5,6 +5,7 @@ import json { Json }
 import server/auth
 import server/http { Request, Response, SignedIn }
 import server/rules
+import server/saved_state { Tx }
 import server/verbs { Verbs }
 import ./access { Maintainer, Operator }
 import ./bank { Bank }
@@ -36,6 +37,12 @@ fn find_pump(state: State, bank_name: Str, pump_name: Str) -> (Bank, Size) {
   bank = error.found(state.banks.get(bank_name))
   at = error.found(bank.find(pump_name))
   (bank, at)
+}
+
+// Refuses a change to the pump's request, unless it's by whoever made that, or by an operator.
+fn check_maker(pump: Pump, tx: Tx) {
+  request = pump.service else return
+  if request.made_by != tx.user_id and tx.role < access.operator_role { fail error.forbidden() }
 }
 
 fn save_and_show(
@@ -125,6 +132,7 @@ fn remove_pump(by: Operator, request: Request, bank_name: Name, pump_name: Name)
   database.write(request, by.caller, (state, tx) => {
     var (bank, at) = find_pump(state, bank_name, pump_name)
     pump = bank.pumps.remove(at)
+    check_maker(pump, tx)  // Its request goes with it.
 
     // Otherwise this would be a way around the rule for releases.
     if pump.report is not none and not pump.is_released() {
@@ -172,6 +180,10 @@ fn request_service(by: Maintainer, request: Request, bank_name: Name, pump_name:
   // A stored answer of "released" could send someone to a pump that's back at work.
   database.write(request, rules.caller(by.caller).ignore_idempotency_key(), (state, tx) => {
     var (bank, at) = find_pump(state, bank_name, pump_name)
+    if bank.pumps[at].service is some(earlier) and earlier.made_by != tx.user_id {
+      fail error.conflict(code: "already_requested")
+    }
+
     bank.request_service(at, tx.user_id, tx.now)
     state.banks.put(bank_name, bank)
     http.json_of(200, views.of_service(bank, at, tx.now) else panic("it was just requested"))
@@ -187,6 +199,7 @@ fn cancel_service(by: Maintainer, request: Request, bank_name: Name, pump_name: 
   database.write(request, by.caller, (state, tx) => {
     var (bank, at) = find_pump(state, bank_name, pump_name)
     if bank.pumps[at].service is none { fail error.not_found() }
+    check_maker(bank.pumps[at], tx)
 
     // Someone may already be working on it.
     if bank.pumps[at].is_released() { fail error.conflict(code: "already_released") }
@@ -208,6 +221,7 @@ fn confirm_stop(
   database.write(request, rules.caller(by.caller).ignore_idempotency_key(), (state, tx) => {
     var (bank, at) = find_pump(state, bank_name, pump_name)
     if bank.pumps[at].service is none { fail error.not_found() }
+    check_maker(bank.pumps[at], tx)
     if not bank.pumps[at].needs_confirmation(tx.now) {
       fail error.conflict(code: "nothing_to_confirm")
     }
@@ -230,6 +244,7 @@ fn finish_service(
 ) -> Response {
   database.write(request, by.caller, (state, tx) => {
     var (bank, at) = find_pump(state, bank_name, pump_name)
+    check_maker(bank.pumps[at], tx)
     if not bank.pumps[at].is_released() { fail error.conflict(code: "not_released") }
     bank.pumps[at].return_from_service(body.next_overhaul_at_hours)
     save_and_show(edit state, bank_name, bank, tx.now)
