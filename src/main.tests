@@ -541,6 +541,39 @@ test "at every stage, a request answers only to its maker and to operators" {
   })
 }
 
+// Reports a stopped pump, with its flow and hours written just as they're given.
+fn send_readings(controller: TestClient, flow: Str, hours: Str, fault: Str = "") -> Reply {
+  body = json.object()
+    .put("running", false)
+    .raw("hours", hours)
+    .put("starts", stopped.starts)
+    .raw("flow", flow)
+    .put("fault", fault)
+  controller.post("/banks/ro/pumps/{controller.name}/reports", body.finish())
+}
+
+fn shown_report() -> Report? {
+  json.decode<BankView>(maintainer().get("/banks/ro").body).pumps[0].report
+}
+
+test "a fault is heard although its report has a negative flow, or too many places" {
+  with_server(() => {
+    controller = set_up_equal("100", 1)[0].client
+    reply = send_readings(controller, "-0.02", "5200.519", "seal")
+    expect reply.status() == 200
+    expect reply.text_at("role") == "resting" and reply.text_at("hold") == "faulted"
+    sound = Report { ..stopped, hours: 5200.51, starts_last_hour: none }
+    expect shown_report() == Report { ..sound, fault: "seal" }
+
+    _ = send_readings(controller, "1e-05", "5200.519")
+    expect shown_report() == sound
+    _ = send_readings(controller, "96.25999999999999", "5200.519")
+    expect shown_report() == Report { ..sound, flow: 96.25 }
+    expect send_readings(controller, "0", "-1").status() == 400
+    expect set_demand("99.999").status() == 400
+  })
+}
+
 // What the callers know of a pump, from what they've sent and been answered.
 data Seen {
   report: Report = stopped,
