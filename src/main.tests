@@ -8,7 +8,7 @@ import server/request_search
 import server/scenarios { Reply, TestClient, anonymous, as_user, kill, start, wait }
 import ./fixtures { running, stopped }
 import ./pump { Report }
-import ./units { Amount, Flow }
+import ./units { Amount, Flow, Hours }
 import ./views { BankView }
 
 with scenarios
@@ -571,6 +571,46 @@ test "a fault is heard although its report has a negative flow, or too many plac
     expect shown_report() == Report { ..sound, flow: 96.25 }
     expect send_readings(controller, "0", "-1").status() == 400
     expect set_demand("99.999").status() == 400
+  })
+}
+
+// Writes a number that's at least `amount`, and less than a hundredth over it, in any of the ways
+// that a controller might.
+fn spell_reading(amount: Amount, sign: Str, edit rng: random.Rng) -> Text {
+  extra = ["", "9".repeat(rng.below(40)), "0".repeat(rng.below(40)) + "1", "{rng.below(1000)}"]
+  tail = extra[rng.below(4)]
+  places = if rng.below(2) == 0 { 2 + tail.size } else { rng.below(50) }
+  padded = "{amount.units}{tail}"
+  digits = padded[padded.skip(0, "0")..].pad_start(places + 1, '0')
+
+  var number: Text = sign + digits
+  if places > 0 { number.insert(number.size - places, ".") }
+  power = places - 2 - tail.size
+  if power != 0 {
+    power_sign = if power < 0 { "-" } else { ["", "+"][rng.below(2)] }
+    number.add(["e", "E"][rng.below(2)] + power_sign + power.abs().zero_pad(rng.below(6)))
+  }
+
+  if rng.below(5) == 0 { json.quote(number) } else { number }
+}
+
+test "readings are rounded down however they're written, and the fault is heard" (
+  flow: Flow,
+  hours: Hours,
+  seed: u64,
+) {
+  with_server(() => {
+    controller = set_up("100", [100])[0]
+    var rng = random.new(seed)
+    for fault in ["E1", "", "E2", "E3", "", "E4"] {
+      sign = ["", "", "-"][rng.below(3)]
+      flow_text = spell_reading(flow, sign, edit rng)
+      reply = send_readings(controller, flow_text, spell_reading(hours, "", edit rng), fault)
+      expect (reply.json_at("hold") == `"faulted"`) == (fault != "")
+      shown = shown_report() else panic("it has reported")
+      expect shown.hours == hours and (shown.fault else "") == fault
+      expect shown.flow == if sign == "-" { 0 } else { flow }
+    }
   })
 }
 
