@@ -2,7 +2,6 @@
 
 ## Open questions
 - **Is a pump "told to stop" if it had reported stopped, and was answered `resting`?** It's taken to be told only to stay stopped. So if it's then started by hand, it can be answered `running` within 2 minutes. The alternative is to hold it as `stopping`, which would stop any pump that's started by hand during its rest.
-- **Should a report with an odd reading be refused?** It is, whole, as for a flow of -0.02 or hours with three decimal places. Any fault in it goes unheard, and the pump's last report stands for up to 5 minutes. The alternative is to round such readings.
 
 ## What must always hold
 1. No pump is told to restart before its rest period ends.
@@ -43,5 +42,6 @@
 - Overhaul figures go by the hours last reported, so a pump that runs on in silence can fall due before its `earliest_week`.
 - If an hour meter is replaced, an operator has to set `overhaul_at_hours` to match.
 - Reports, service requests and confirmations ignore an `idempotency-key`, since an old answer wouldn't be safe. So a repeated confirmation gets 409 `nothing_to_confirm`.
-- Only the first 200 bytes of a fault's description are kept. An empty one is refused, so leave it out or send null if there's no fault.
+- Only the first 200 bytes of a fault's description are kept.
+- A report's flow and hours may be up to 10,000,000 once they're rounded. Negative hours are refused, even -0.001.
 - There may be 1,000 banks of 16 pumps each.

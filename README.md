@@ -24,7 +24,7 @@ The pump is told `running`. The bank is short by 50.00 as planned and 53.75 as m
 
 ## The API
 
-Flows are in m³/h. Flows and hours have at most two decimal places. Below, PUMP is `/banks/:bank/pumps/:pump`. An operator may also do all that a maintainer may.
+Flows are in m³/h. The flows and hours that staff send have at most two decimal places. Below, PUMP is `/banks/:bank/pumps/:pump`. An operator may also do all that a maintainer may.
 
 | Route | Who | What it does |
 |-|-|-|
@@ -40,6 +40,8 @@ Flows are in m³/h. Flows and hours have at most two decimal places. Below, PUMP
 | `POST PUMP/service/finish` | its maker, or an operator | Returns a released pump. Send `{}`, or `next_overhaul_at_hours` after an overhaul |
 
 **Roles.** `running` means start or keep running, `standby` means stay stopped but expect to be called, and `resting` means stop or stay stopped. A controller collects its role only by reporting, so it should report at least once a minute. It must send one report at a time, and never resend an old one: if an answer is lost, it takes fresh readings for the next. `hold` says why a pump may not run: `released`, `silent`, `faulted`, `stopping`, `rest_period`, `start_limit` or `failed_start`.
+
+**Readings.** A report's `flow` and `hours` are rounded down to two decimal places, however many they have, and may have an exponent. A negative flow is taken as 0, and an empty `fault` means none. Any other bad report is refused whole.
 
 **Shortfall.** `planned` is the flow and shortfall if every pump follows its role. `measured` is what the controllers report.
 
@@ -89,5 +91,6 @@ The proofs are about what controllers have reported, by the server's clock. They
 - The spacing of overhauls, over 26 simulated weeks. Spacing isn't guaranteed: see NOTES.md.
 - The rules as simulated motors experience them, with lost replies, faults, wear, switching by hand, and limits that differ and change.
 - That a released pump stays released until it's returned or removed.
+- That readings are rounded down exactly, however they're written.
 - That each route passes on what it was sent, saves its change and replies with what was decided.
 - Permissions, simultaneous callers, crashes and disk failures.

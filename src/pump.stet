@@ -7,7 +7,6 @@ import ./history
 import ./units { Amount, Flow, Hours, Name }
 
 const highest_start_limit = 60
-const longest_saved_fault = 200  // in bytes
 const silent_after = 5m
 const time_to_obey = 2m
 const time_to_settle = 2m
@@ -37,11 +36,6 @@ pub data Report is Json {
   flow: Flow,
   fault: Fault?,
   starts_last_hour: StartCount? = none,  // Only needed in a first report.
-}
-
-// A fault has to be acted on however long its description is, but only the start of that is saved.
-pub fn Report.shortened(self) -> Report {
-  Report { ..self, fault: @fault.map(text => Fault(text.first_bytes(longest_saved_fault))) }
 }
 
 pub type Role = running | standby | resting

@@ -10,7 +10,8 @@ import server/verbs { Verbs }
 import ./access { Maintainer, Operator }
 import ./bank { Bank }
 import ./choice { max_pumps }
-import ./pump { Hold, Pump, Report, Role, Settings }
+import ./pump { Hold, Pump, Role, Settings }
+import ./readings { SentReport }
 import ./state { State, database }
 import ./units { Flow, Hours, Name }
 import ./views { BankView, ServiceView }
@@ -162,14 +163,14 @@ fn take_report(
   request: Request,
   bank_name: Name,
   pump_name: Name,
-  report: Report,
+  sent: SentReport,
 ) -> Response {
   if caller.id != access.controller_id(bank_name, pump_name) { fail error.forbidden() }
 
   // A stored answer of "running" could restart a pump that has since stopped or been released.
   database.write(request, rules.caller(caller).ignore_idempotency_key(), (state, tx) => {
     var (bank, at) = find_pump(state, bank_name, pump_name)
-    role = bank.answer_report(at, report.shortened(), tx.now)
+    role = bank.answer_report(at, sent.to_report(), tx.now)
     state.banks.put(bank_name, bank)
     pump = bank.pumps[at]
     http.json_of(200, Advice { role, hold: pump.hold(tx.now), ready_at: pump.ready_at(tx.now) })

@@ -22,7 +22,7 @@ def call(method, path, body=None, token=OPERATOR, status=200):
     began = time.monotonic()
     connection = http.client.HTTPConnection("127.0.0.1", int(os.environ["PORT"]), timeout=60)
     headers = {"authorization": f"Bearer {token}", "content-type": "application/json"}
-    connection.request(method, path, None if body is None else json.dumps(body), headers)
+    connection.request(method, path, json.dumps(body) if isinstance(body, dict) else body, headers)
     reply = connection.getresponse()
     text = reply.read()
     connection.close()
@@ -35,8 +35,9 @@ def fill(bank, recent_starts):
     """Gives a bank 16 pumps that are all needed, and all requested for service."""
     settings = {"capacity": 625_000, "rest_seconds": 0, "max_starts_per_hour": 60,
                 "overhaul_at_hours": 10_000_000}
-    report = {"running": False, "hours": 0, "starts": 10**12, "flow": 0,
-              "starts_last_hour": recent_starts}
+    reading = "9" * 32_700 + "e-32702"  # Two of these nearly fill a body, and each rounds to 0.
+    report = (f'{{"running": false, "hours": {reading}, "starts": {10**12}, "flow": {reading}, '
+              f'"starts_last_hour": {recent_starts}}}')
     for number in range(16):
         pump = f"/banks/{bank:04}/pumps/{number:040}"
         call("POST", pump, settings, status=201)
