@@ -1,21 +1,23 @@
 # Notes
 
 ## Open questions
-- **Is a pump "told to stop" if it had reported stopped, and was answered `resting`?** It's taken to be told only to stay stopped. So if it's then started by hand, it can be answered `running` within 2 minutes. The alternative is to hold it as `stopping`, which would stop any pump that's started by hand during its rest.
+- **Should the schedule ticket's case 6 say 234 minutes, and not 474?** It gives a job of 474 minutes a `spare_at` of Wednesday 03:00. That stretch runs to 10:59, and takes in the 750 from 07:00 with only 400 to meet it, which rule 3 forbids. So the answer is Wednesday 22:00. The longest job that fits at 03:00 is 234 minutes, and 474 would fit from Tuesday 23:00.
+- **Do "all waits" in `flow_lacking` include another request's `not_before`?** They're taken to be the pumps' holds and the request's own `not_before`. So a job that's booked for next month doesn't add to what another lacks this week.
 
 ## What must always hold
 1. No pump is told to restart before its rest period ends.
 2. No pump is told to start beyond its hourly start limit.
-3. A pump is released for service only if the rest can meet demand with their largest one lost.
+3. No pump is released unless the rest, with their largest lost, can meet every demand that's then planned for its stretch.
 4. A pump that's released for service, or has a fault, is never told to run.
-5. Any flow shortfall is stated exactly.
+5. Any flow shortfall is stated exactly, against the demand in force at that moment.
 6. A bank is never left short while a pump that could help stands idle.
-7. A working pump isn't told to stop until the others have taken over the demand.
+7. A working pump isn't told to stop until the others have taken over the highest demand from now through `lead_minutes` ahead.
 8. No pump is released within 2 minutes of being told to run, since a later answer may not have reached it.
 9. No pump is released unless it's known to be stopped, as README.md defines that.
-10. No pump is told `running` within 2 minutes of being told to stop, unless it has since reported stopped.
+10. No pump is told `running` within 2 minutes of being told to stop, unless it has since reported stopped. Only a pump that reported running counts as told to stop.
 11. Returning a pump never raises the flow that it's counted for.
 12. Only a request's maker or an operator may cancel, confirm or finish it, and only its maker may repeat it.
+13. No pump is released before its `not_before`.
 
 ## Other rules
 - Overhauls are spaced within each bank, so two banks may have one in the same week.
@@ -31,14 +33,19 @@
 - It has 2 minutes to stop it, from the latest answer of `resting`. So a pump that reports each minute stays `stopping` until it reports stopped, even if it's left on by hand. One that's still running after 2 minutes with no report may be counted on again, for the flow that it reports.
 - After 2 minutes of running, a pump that reports less than its capacity is counted for that flow, unless it has a fault or an order to stop. That lasts until it shows another. Raising its capacity restores its full rating, unless it's still running at the lower flow.
 - A pump that's returned, even from overhaul, keeps its recorded flow. If that's below its capacity, it's due for exercise at once, and until it reports 10 minutes into a run with no fault or order to stop. A change of capacity doesn't excuse it.
-- The duty pumps are chosen again each hour, when the demand or a setting changes, and when they can no longer do the job. The choice weighs overhauls that are within 336 running hours of each other, surplus flow and extra starts.
-- A pump that's overdue for overhaul, or requested for service, is chosen only for exercise or if the others aren't enough.
+- The duty pumps are chosen again each hour, when a setting or the demand that they're chosen for changes, and when they can no longer do the job. The choice weighs overhauls that are within 336 running hours of each other, surplus flow and extra starts.
+- A pump that's overdue for overhaul, or requested for service and past any `not_before`, is chosen only for exercise or if the others aren't enough.
 - Exercise is a run of 10 minutes, for one pump of a bank at a time, even when the demand is zero. A shorter run doesn't end a pump's idleness.
 - Service requests are met oldest first, but one that can't be met yet doesn't hold up a later one.
-- `ready_at` and `spare_at` suppose that the demand and the reports stay as they are, and that a pump which is stopping or handing over does so at once. So a request can stay `releasing` past its `spare_at`, until its pump is known to be stopped. `spare_at` allows for later requests that will be met first.
-- In a pump's first 2 minutes of running, `spare_at` and `flow_lacking` allow for its new flow only from the end of another pump's hold. So they may change once it's up to speed.
+- A later request that would take flow from an older one's stretch is `waiting` until that's released, even if its `spare_at` has come. It's released no sooner than the bank's next report or change.
+- A pump is released only when a report or a change reaches its bank, and its stretch is judged from then. So a job that only just fits at its `spare_at` can miss its turn while the pump hands over.
+- `ready_at` and `spare_at` suppose that the demand follows its schedule, or stays as it is without one, that the reports stay as they are, and that a pump which is stopping or handing over does so at once. So a request can stay `releasing` past its `spare_at`, until its pump is known to be stopped. `spare_at` allows for later requests that will be met first.
+- In a pump's first 2 minutes of running, `spare_at` and `flow_lacking` allow for its new flow only from the end of another pump's hold, a step or a `not_before`. So they may change once it's up to speed.
 - `flow_lacking` supposes that no other request takes the flow that's freed. If several are waiting, lowering the demand by that much may release an older one instead.
 - A release can't be canceled, and isn't taken back if the demand rises or another pump fails. The bank's `can_lose_largest` then shows the loss of reserve.
+- Setting a schedule, even the same one again, ends a demand that was set by hand. One that's set by hand just as a step begins replaces that step's. If the clock is set back to an earlier step, the schedule applies.
+- A step's `at` is written as two digits, a colon and two digits, and its `days` may not name a day twice. `next_step` is the next to begin, even if its demand is the same.
+- A request's body of `{}` clears both terms. A `not_before` may be in the past.
 - Overhaul figures go by the hours last reported, so a pump that runs on in silence can fall due before its `earliest_week`.
 - If an hour meter is replaced, an operator has to set `overhaul_at_hours` to match.
 - Reports, service requests and confirmations ignore an `idempotency-key`, since an old answer wouldn't be safe. So a repeated confirmation gets 409 `nothing_to_confirm`.
