@@ -1,6 +1,9 @@
-// Pumps and reports that several files' tests share.
+// Pumps, reports and schedules that several files' tests share.
+import random
+import time
 import ./bank { Bank }
 import ./pump { Capacity, Pump, Report, Settings }
+import ./schedule { ClockTime, Day, Schedule, Step }
 import ./units { Amount, Flow, Name }
 
 pub const noon = Moment.from_seconds(1_803_902_400)  // Monday 2027-03-01, in UTC
@@ -45,4 +48,36 @@ pub fn ready_bank(demand: Flow, capacities: [Capacity]) -> Bank {
   }
 
   ready
+}
+
+// Reads a time in Singapore, in the week of `noon`, such as "tue 07:00" or "mon 21:59:59".
+pub fn local(text: Str) -> Moment {
+  day = Day.from_name(text[..3]) else panic("it isn't a day")
+  clock = if text.size == 9 { text[4..] + ":00" } else { text[4..] }
+  time.parse("2027-03-0{day.number + 1}T{clock}+08:00") else panic("it isn't a time")
+}
+
+// Returns a schedule whose steps are on quarter hours, with demands of up to 600.
+pub fn random_schedule(edit rng: random.Rng) -> Schedule {
+  var steps = List<Step>()
+  for _ in 0..[1, 2, 4, 48][rng.below(4)] {
+    at = ClockTime { minute: 15 * rng.below(96) }
+    var days = Day.all.filter(day => not steps.any(step => step.at == at and step.days.has(day)))
+    if days.is_empty() { continue }
+    rng.shuffle(edit days)
+    days.truncate(1 + rng.below(10))
+    steps.push(Step { at, demand: Amount.units(5_000 * rng.below(13)), days })
+  }
+
+  Schedule { steps, lead_minutes: [0, 1, 5, 60][rng.below(4)] }
+}
+
+// A slow model, which reads the calendar: the demand of a step that begins in this minute.
+pub fn step_beginning(schedule: Schedule, moment: Moment) -> Flow? {
+  clock = time.time_of_day(moment + 8h)
+  date = time.date(moment + 8h)
+  schedule.steps.first_where(step => {
+    step.at.minute == clock.hour * 60 + clock.minute
+      and step.days.has(Day.all[time.days_between(date.monday(), date)])
+  })?.demand
 }

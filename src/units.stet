@@ -12,3 +12,6 @@ pub type Name = Text
 
 // A reading of a pump's hour meter, or a length of running time.
 pub type Hours = Amount where 0 <= it <= 10_000_000
+
+// How far the plant's clocks are ahead of UTC, all year.
+pub const singapore_offset = 8h

@@ -5,14 +5,12 @@
 // Pumps that are too close are pushed apart by running the one in front and sparing the one behind.
 import time
 import ./pump { Pump }
-import ./units { Amount, Name }
+import ./units { Amount, Name, singapore_offset }
 
 const week: Amount = 168
 
 // More than a week, since the push fades as the gap opens, and has other costs to overcome.
 const wanted_gap: Amount = 336
-
-const singapore_offset = 8h
 
 // Returns what it costs to run this pump: the hours by which it's too close behind other pumps,
 // less those by which others are too close behind it.

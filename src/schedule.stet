@@ -1,0 +1,99 @@
+// A weekly schedule of demand, in Singapore time.
+import json { Json }
+import ./units { Flow, singapore_offset }
+
+const minutes_in_day = 1_440
+pub const minutes_in_week = 10_080
+
+// Steps begin on the minute, so times are counted in whole minutes from a Monday's midnight.
+pub type Minute = Int where -(1 << 40) <= it <= 1 << 40
+
+const monday_to_epoch = 72h  // 1970 began on a Thursday.
+
+pub fn minute_of(time: Moment) -> Minute {
+  (time.micros() + (singapore_offset + monday_to_epoch).micros()).floor_div(1m.micros())
+}
+
+pub table Day | number: Int {
+  mon         | 0
+  tue         | 1
+  wed         | 2
+  thu         | 3
+  fri         | 4
+  sat         | 5
+  sun         | 6
+}
+
+pub type Days = List<Day>
+  where it.size >= 1 and every i in 0..it.size {
+    every j in 0..i { it[i] != it[j] }
+  }, "must list one or more days, each once"
+
+pub type MinuteOfDay = Int where 0 <= it < minutes_in_day
+pub data ClockTime { minute: MinuteOfDay }
+
+pub ClockTime is Shown, FromText {
+  misfit = "must be a time from 00:00 to 23:59"
+  fn text(self) -> Text { "{(@minute / 60).zero_pad(2)}:{(@minute % 60).zero_pad(2)}" }
+  fn read(text: Str) -> ClockTime? {
+    if text.size != 5 or text[2] != ':' { return none }
+    (hour, minute) = (try text.bytes[..2].parse_digits(10), try text.bytes[3..].parse_digits(10))
+    if hour >= 24 or minute >= 60 { return none }
+    ClockTime { minute: Int(hour) * 60 + Int(minute) }
+  }
+}
+
+pub data Step {
+  at: ClockTime,
+  demand: Flow,
+  days: Days = [:mon, :tue, :wed, :thu, :fri, :sat, :sun],
+}
+
+fn Step.clashes_with(self, other: Step) -> Bool {
+  @at == other.at and @days.any(day => other.days.has(day))
+}
+
+pub type Steps = List<Step>
+  where 1 <= it.size <= 48 and every i in 0..it.size {
+    every j in 0..i { not it[i].clashes_with(it[j]) }
+  }, "must be 1 to 48 steps, no two at the same minute of the week"
+
+pub type LeadMinutes = Int where 0 <= it <= 60
+
+pub data Schedule is Json { steps: Steps, lead_minutes: LeadMinutes = 5 }
+
+fn Step.minute_of_week(self, day: Day) -> Int { day.number * minutes_in_day + @at.minute }
+
+// How long ago it last began, which is 0 if it begins in this minute.
+fn Step.minutes_since(self, now: Minute) -> Int {
+  var least = minutes_in_week - 1
+  for day in @days {
+    least = min(least, (now - @minute_of_week(day)).floor_mod(minutes_in_week))
+  }
+
+  least
+}
+
+// How soon it next begins, after this minute.
+pub fn Step.minutes_until(self, now: Minute) -> Int {
+  var least = minutes_in_week
+  for day in @days {
+    least = min(least, minutes_in_week - (now - @minute_of_week(day)).floor_mod(minutes_in_week))
+  }
+
+  least
+}
+
+// Returns the minute in which the latest step began, and its demand.
+pub fn Schedule.latest_step(self, now: Minute) -> (Int, Flow) {
+  step = @steps.min_by(step => step.minutes_since(now)) else panic("it has a step")
+  (now - step.minutes_since(now), step.demand)
+}
+
+pub data NextStep { at: Moment, demand: Flow }
+
+pub fn Schedule.next_step(self, now: Moment) -> NextStep {
+  minute = minute_of(now)
+  step = @steps.min_by(step => step.minutes_until(minute)) else panic("it has a step")
+  NextStep { at: now.round_down(1m) + step.minutes_until(minute) * 1m, demand: step.demand }
+}
