@@ -1,5 +1,7 @@
 // A bank of pumps that share one demand: which are on duty, and what each is told.
+import server/store
 import ./choice { Candidate, max_pumps }
+import ./demand { Demand }
 import ./history
 import ./pump { Pump, Report, Role, ServiceRequest, Settings }
 import ./service
@@ -13,12 +15,32 @@ const review_every = 1h
 const start_cost = 48
 
 pub data Bank {
-  demand: Flow,
+  demand: Demand,
   pumps: List<Pump> = [],
   duty: List<Name> = [],
   exercising: Name? = none,
   chosen_at: Moment? = none,  // None if the duty pumps have to be chosen again.
+  chosen_for: Flow = 0,       // The demand that they were chosen to meet.
 } where pumps.size <= max_pumps
+
+pub Bank is store.Row {
+  version = 2
+  fn upgrade(take old: BankV1) -> Bank {
+    BankV1 { demand, pumps, duty, exercising, chosen_at } = take old
+    Bank { demand: :steady(demand), pumps, duty, exercising, chosen_at, chosen_for: demand }
+  }
+}
+
+// A bank as it was saved before there were schedules.
+data BankV1 {
+  demand: Flow,
+  pumps: List<Pump> = [],
+  duty: List<Name> = [],
+  exercising: Name? = none,
+  chosen_at: Moment? = none,
+} where pumps.size <= max_pumps
+
+pub BankV1 is store.Row
 
 pub fn Bank.find(self, name: Str) -> Size? { @pumps.find_where(pump => pump.name == name) }
 
@@ -30,11 +52,6 @@ pub fn Bank.has_distinct_names(self) -> Bool {
 
 pub fn Bank.has_released(self, name: Str) -> Bool {
   @pumps.any(pump => pump.name == name and pump.is_released())
-}
-
-pub fn Bank.set_demand(edit self, demand: Flow) {
-  if demand != @demand { @chosen_at = none }
-  @demand = demand
 }
 
 pub fn Bank.set_settings(edit self, at: Size, settings: Settings) {
@@ -52,9 +69,9 @@ pub fn Bank.set_settings(edit self, at: Size, settings: Settings) {
   @chosen_at = none
 }
 
-fn Bank.duty_still_works(self, usable: [Pump]) -> Bool {
+fn Bank.duty_still_works(self, usable: [Pump], demand: Flow) -> Bool {
   working = usable.filter(pump => @duty.has(pump.name))
-  working.size == @duty.size and working.sum(pump => pump.expected_flow()) >= @demand
+  working.size == @duty.size and working.sum(pump => pump.expected_flow()) >= demand
 }
 
 fn Bank.candidate(self, pump: Pump) -> Candidate {
@@ -79,48 +96,51 @@ spec fn duty_flow(pumps: [Pump], duty: [Name], now: Moment) -> Int {
 }
 
 pub spec fn Bank.duty_does_its_best(self, now: Moment) -> Bool {
-  duty_flow(@pumps, @duty, now) >= @demand.units
+  duty_flow(@pumps, @duty, now) >= @demand.at(now).units
     or every pump in @pumps { @duty.has(pump.name) or not pump.could_help(now) }
 }
 
 // Brings the choice of duty pumps up to date.
 pub fn Bank.review(edit self, now: Moment) {
-  claim identical(@pumps, old @pumps) and @demand == old @demand
+  claim identical(@pumps, old @pumps) and identical(@demand, old @demand)
   claim if @has_distinct_names() { @duty_does_its_best(now) }
 
-  positions = service.leaving(@pumps, @demand, now)
+  demand = @demand.at(now)
+  positions = service.leaving(@pumps, demand, now)
   leaving = positions.map(at => @pumps[at].name)
   usable = @pumps.filter(pump => pump.may_run(now) and not leaving.has(pump.name))
   prove if @has_distinct_names() and not positions.is_empty() {
-    usable.sum(pump => pump.dependable_flow()) >= @demand
+    usable.sum(pump => pump.dependable_flow()) >= demand
   } by {
     prove every at in 0..@pumps.size {
       leaving.has(@pumps[at].name) == positions.any(each => each == at)
     }
 
-    prove @pumps.sum(pump => if leaving.has(pump.name) { 0 } else { pump.reserve(now) }) >= @demand
+    prove @pumps.sum(pump => if leaving.has(pump.name) { 0 } else { pump.reserve(now) }) >= demand
   }
 
   exercising = @pump_to_exercise(usable, now)
   is_recent = @chosen_at is some(at) and at <= now < at + review_every
-  if is_recent and exercising == @exercising and @duty_still_works(usable) { return }
+  is_same_job = demand == @chosen_for and exercising == @exercising
+  if is_recent and is_same_job and @duty_still_works(usable, demand) { return }
 
   @exercising = exercising
-  @duty = @best_duty(usable)
+  @duty = @best_duty(usable, demand)
   @chosen_at = now
+  @chosen_for = demand
 }
 
 // The pump that's being exercised is always on duty, and the others are chosen around it.
-fn Bank.best_duty(self, usable: [Pump]) -> List<Name> {
-  claim if usable.sum(pump => pump.dependable_flow()) >= @demand {
-    usable.sum(pump => if result.has(pump.name) { pump.dependable_flow() } else { 0 }) >= @demand
+fn Bank.best_duty(self, usable: [Pump], demand: Flow) -> List<Name> {
+  claim if usable.sum(pump => pump.dependable_flow()) >= demand {
+    usable.sum(pump => if result.has(pump.name) { pump.dependable_flow() } else { 0 }) >= demand
   } else {
     every pump in usable { result.has(pump.name) }
   }
 
   fixed = usable.filter(pump => @exercising == pump.name)
   others = usable.filter(pump => @exercising != pump.name)
-  wanted = @demand - fixed.sum(pump => pump.expected_flow())
+  wanted = demand - fixed.sum(pump => pump.expected_flow())
   candidates = others.map(pump => @candidate(pump))
   prove candidates.sum(each => each.flow) == others.sum(pump => pump.dependable_flow())
   prove usable.sum(pump => pump.dependable_flow())
@@ -145,7 +165,7 @@ fn Bank.best_duty(self, usable: [Pump]) -> List<Name> {
   }
 
   prove fixed.sum(pump => if duty.has(pump.name) { pump.dependable_flow() } else { 0 })
-    == @demand - wanted
+    == demand - wanted
   prove usable.sum(pump => if duty.has(pump.name) { pump.dependable_flow() } else { 0 })
     == fixed.sum(pump => if duty.has(pump.name) { pump.dependable_flow() } else { 0 })
       + others.sum(pump => if duty.has(pump.name) { pump.dependable_flow() } else { 0 })
@@ -154,7 +174,7 @@ fn Bank.best_duty(self, usable: [Pump]) -> List<Name> {
 
 fn Bank.duty_has_taken_over(self, now: Moment) -> Bool {
   working = @pumps.filter(pump => @duty.has(pump.name) and pump.may_run(now))
-  working.sum(pump => pump.confirmed_flow()) >= @demand
+  working.sum(pump => pump.confirmed_flow()) >= @demand.at(now)
 }
 
 pub fn Bank.role(self, pump: Pump, now: Moment) -> Role {
@@ -167,7 +187,7 @@ pub fn Bank.role(self, pump: Pump, now: Moment) -> Role {
       other.reported_flow()
     } else {
       0
-    }) >= @demand and not @duty.has(pump.name)
+    }) >= @demand.at(now) and not @duty.has(pump.name)
   }
 
   claim if @duty.has(pump.name) and pump.may_run(now) { result is :running }
@@ -189,7 +209,7 @@ spec fn flow_from_others(pumps: [Pump], name: Name, duty: [Name], now: Moment) -
 // any other way, so a role never rests on old facts about that pump.
 pub fn Bank.answer_report(edit self, at: Size, report: Report, now: Moment) -> Role {
   require at < @pumps.size
-  claim @pumps.size == old @pumps.size and @demand == old @demand
+  claim @pumps.size == old @pumps.size and identical(@demand, old @demand)
   claim every i, pump in @pumps {
     pump.name == (old self).pumps[i].name and pump.settings == (old self).pumps[i].settings
   }
@@ -219,7 +239,7 @@ pub fn Bank.answer_report(edit self, at: Size, report: Report, now: Moment) -> R
   // A stopped pump that could help is left idle only if the plan needs no more flow.
   claim if result is :resting and not report.running { not @pumps[at].could_help(now) }
   claim if result is :standby and @has_distinct_names() {
-    duty_flow(@pumps, @duty, now) >= @demand.units
+    duty_flow(@pumps, @duty, now) >= @demand.at(now).units
       or any i in 0..@pumps.size { @pumps[i].is_released() != (old self).pumps[i].is_released() }
   }
 
@@ -229,7 +249,7 @@ pub fn Bank.answer_report(edit self, at: Size, report: Report, now: Moment) -> R
     was.is_released()
       or was.order is some(:stop(_))
       or (not @duty.has(was.name)
-        and flow_from_others((old self).pumps, was.name, @duty, now) >= @demand.units)
+        and flow_from_others((old self).pumps, was.name, @duty, now) >= @demand.at(now).units)
   }
 
   // A report can't make or cancel a request, or return a pump. It can only end a confirmation,
@@ -246,7 +266,7 @@ pub fn Bank.answer_report(edit self, at: Size, report: Report, now: Moment) -> R
       (old self).pumps[i].service is not none
         and pump.is_released()
         and not pump.is_at_work(now)
-        and service.survives_any_loss(@pumps, @demand, now)
+        and service.survives_any_loss(@pumps, @demand.at(now), now)
     }
   }
 
@@ -257,28 +277,28 @@ pub fn Bank.answer_report(edit self, at: Size, report: Report, now: Moment) -> R
   prove flow_from_others(@pumps, @pumps[at].name, @duty, now)
     == flow_from_others((old self).pumps, @pumps[at].name, @duty, now)
   prove if report.running and @pumps[at].may_run(now) and role is not :running {
-    flow_from_others(@pumps, @pumps[at].name, @duty, now) >= @demand.units
+    flow_from_others(@pumps, @pumps[at].name, @duty, now) >= @demand.at(now).units
   }
 
   @pumps[at].tell(role, now)
   prove if role is :standby and @has_distinct_names() {
-    duty_flow(@pumps, @duty, now) >= @demand.units
+    duty_flow(@pumps, @duty, now) >= @demand.at(now).units
   } by {
-    prove duty_flow(reviewed.pumps, @duty, now) >= @demand.units
+    prove duty_flow(reviewed.pumps, @duty, now) >= @demand.at(now).units
   }
 
   // This comes last, so that a pump that has just been told to stop doesn't count as a reserve.
-  service.release_due(edit @pumps, @demand, now)
+  service.release_due(edit @pumps, @demand.at(now), now)
   if @pumps[at].may_run(now) { role } else { :resting }
 }
 
 // Acts on a change that staff have made.
 pub fn Bank.settle(edit self, now: Moment) {
-  claim service.only_releases(old @pumps, @pumps, now) and @demand == old @demand
+  claim service.only_releases(old @pumps, @pumps, now) and identical(@demand, old @demand)
   claim if (old self).has_distinct_names() { @has_distinct_names() }
-  claim identical(@pumps, old @pumps) or service.survives_any_loss(@pumps, @demand, now)
+  claim identical(@pumps, old @pumps) or service.survives_any_loss(@pumps, @demand.at(now), now)
 
-  service.release_due(edit @pumps, @demand, now)
+  service.release_due(edit @pumps, @demand.at(now), now)
   @review(now)
 }
 
@@ -315,7 +335,7 @@ pub spec fn Supply.is_exact(self, demand: Flow) -> Bool {
 
 // What the bank gives if every pump follows its role.
 pub fn Bank.planned(self, now: Moment) -> Supply {
-  claim result.is_exact(@demand)
+  claim result.is_exact(@demand.at(now))
   claim result.flow
     == @pumps.sum(pump => if @role(pump, now) is :running { pump.expected_flow() } else { 0 })
 
@@ -324,12 +344,12 @@ pub fn Bank.planned(self, now: Moment) -> Supply {
   }
 
   running = @pumps.filter(pump => @role(pump, now) is :running)
-  supply(running.sum(pump => pump.expected_flow()), @demand)
+  supply(running.sum(pump => pump.expected_flow()), @demand.at(now))
 }
 
 // What the bank gives according to its controllers.
 pub fn Bank.measured(self, now: Moment) -> Supply {
-  claim result.is_exact(@demand)
+  claim result.is_exact(@demand.at(now))
   claim result.flow == @pumps.sum(pump => {
     if pump.report is some(report) and report.running and (now - pump.reported_at).abs() < 5m {
       report.flow
@@ -339,5 +359,5 @@ pub fn Bank.measured(self, now: Moment) -> Supply {
   })
 
   in_contact = @pumps.filter(pump => not pump.is_silent(now))
-  supply(in_contact.sum(pump => pump.reported_flow()), @demand)
+  supply(in_contact.sum(pump => pump.reported_flow()), @demand.at(now))
 }

@@ -21,7 +21,7 @@ test "a pump that's already running is kept, if it fits about as well" {
 test "a pump runs on until its replacement gives the flow" {
   var bank = ready_bank(400, [400, 100])
   expect bank.answer_report(0, running, noon) == :running
-  bank.set_demand(90)
+  bank.demand = :steady(90)
   expect bank.answer_report(1, stopped, noon) == :running
   expect bank.answer_report(1, Report { ..running, flow: 20 }, noon) == :running
   expect bank.answer_report(0, running, noon) == :running
@@ -48,9 +48,9 @@ test "measured flow leaves out pumps that are stopped or silent" {
 test "a mistyped demand that's put right before the next report stops nothing" {
   var bank = ready_bank(100, [100])
   _ = bank.answer_report(0, running, noon)
-  bank.set_demand(0)
+  bank.demand = :steady(0)
   expect bank.roles(noon) == [:resting]
-  bank.set_demand(100)
+  bank.demand = :steady(100)
   expect bank.answer_report(0, running, noon) == :running
 }
 

@@ -41,7 +41,7 @@ pub fn ready_pump(name: Name, capacity: Capacity) -> Pump {
 
 // Returns a bank of ready pumps, named p0, p1 and so on, whose overhauls are far apart.
 pub fn ready_bank(demand: Flow, capacities: [Capacity]) -> Bank {
-  var ready = Bank { demand }
+  var ready = Bank { demand: :steady(demand) }
   for at, capacity in capacities {
     ready.pumps.push(ready_pump("p{at}", capacity))
     ready.pumps[at].settings.overhaul_at_hours += Amount.units(100_000 * at)

@@ -5,8 +5,8 @@ import tasks
 import time
 import server/access_test { Customer }
 import server/request_search
-import server/scenarios { Reply, TestClient, anonymous, as_user, kill, start, wait }
-import ./fixtures { running, stopped }
+import server/scenarios { Reply, TestClient, anonymous, as_user, kill, move_clock, start, wait }
+import ./fixtures { local, running, stopped }
 import ./pump { Report }
 import ./units { Amount, Flow, Hours }
 import ./views { BankView }
@@ -728,8 +728,100 @@ test "the routes save and show just what they were sent" (seed: u64) {
   })
 }
 
+const daily = `{"steps":[{"at":"07:00","demand":750},{"at":"22:00","demand":350}]}`
+
+fn set_schedule(body: Str) -> Reply { operator().put("/banks/ro/schedule", body) }
+fn shown_bank() -> Reply { maintainer().get("/banks/ro") }
+fn stamp(when: Str) -> Text { time.format(local(when)) }
+
+// Nothing is called in between.
+fn skip_to(when: Str) { move_clock(local(when) - Clock.now()) }
+
+fn demand_at(when: Str) -> Text {
+  skip_to(when)
+  shown_bank().json_at("demand")
+}
+
+test "the demand follows a schedule, and one that's set by hand lasts until the next step" {
+  with_server(() => {
+    skip_to("mon 12:00")
+    expect set_schedule(daily).status() == 404
+    _ = set_demand("100")
+    reply = set_schedule(daily)
+    expect reply.status() == 200 and reply.json_at("demand") == "750.00"
+    expect reply.text_at("next_step.at") == "2027-03-01T14:00:00.000Z"
+    expect reply.json_at("next_step.demand") == "350.00"
+    expect reply.int_at("schedule.lead_minutes") == 5
+    expect reply.json_at("schedule.steps.0")
+      == `{"at":"07:00","demand":750.00,"days":["mon","tue","wed","thu","fri","sat","sun"]}`
+    expect demand_at("mon 21:59:59") == "750.00" and demand_at("mon 22:00:00") == "350.00"
+
+    skip_to("mon 23:00")
+    _ = set_demand("500")
+    kill()
+    start([])
+    expect shown_bank().json_at("demand") == "500.00" and demand_at("tue 06:59") == "500.00"
+    expect demand_at("tue 07:00") == "750.00" and demand_at("tue 22:00") == "350.00"
+
+    skip_to("tue 23:00")
+    removed = operator().delete("/banks/ro/schedule")
+    expect removed.status() == 200 and removed.json_at("demand") == "350.00"
+    expect demand_at("wed 12:00") == "350.00"
+    for field in ["schedule", "next_step"] { expect shown_bank().json_at(field) == "null" }
+    expect operator().delete("/banks/ro/schedule").status() == 404
+  })
+}
+
+test "a demand that's set by hand outlasts the schedule's removal, but not its replacement" {
+  with_server(() => {
+    skip_to("mon 22:00")
+    _ = set_demand("100")
+    _ = set_schedule(daily)
+    expect set_demand("500").json_at("demand") == "500.00"
+    expect set_schedule(daily).json_at("demand") == "350.00"
+    _ = set_demand("500")
+    expect operator().delete("/banks/ro/schedule").json_at("demand") == "500.00"
+  })
+}
+
+fn hundred_at(times: [Text]) -> Text {
+  `{"steps":[` + times.map(at => `{"demand":100,"at":"` + at + `"}`).join(",") + "]}"
+}
+
+test "a bad schedule, or a maintainer's, changes nothing" {
+  with_server(() => {
+    skip_to("mon 12:00")
+    _ = set_demand("0")
+    times = List.filled_by(49, minute => "07:{minute.zero_pad(2)}")
+    expect set_schedule(hundred_at(times[..48])).status() == 200
+    good = set_schedule(
+      `{"steps":[{"at":"09:00","demand":200,"days":["tue"]},`
+        + `{"at":"18:00","demand":100,"days":["fri"]}]}`
+    )
+    expect good.json_at("demand") == "100.00"
+
+    bad: List<Text> = [
+      hundred_at([]),
+      hundred_at(times),
+      hundred_at(["24:00"]),
+      `{"steps":[{"at":"07:00","demand":1,"days":[]}]}`,
+      `{"steps":[{"at":"07:00","demand":1,"days":["mon","mon"]}]}`,
+      `{"steps":[{"at":"07:00","demand":99.999}]}`,
+      `{"steps":[{"at":"07:00","demand":1}],"lead_minutes":61}`,
+      `{"steps":[{"at":"07:00","demand":1},{"at":"07:00","demand":2,"days":["sat"]}]}`,
+    ]
+    for body in bad { expect set_schedule(body).status() == 400 }
+    expect maintainer().put("/banks/ro/schedule", daily).status() == 403
+    expect maintainer().delete("/banks/ro/schedule").status() == 403
+    expect shown_bank().body == good.body
+  })
+}
+
 fn set_up_search(name: Str) -> Customer {
   _ = set_demand("0")
+  _ = set_schedule(daily)
+  _ = operator().delete("/banks/ro/schedule")
+  _ = set_schedule(`{"steps":[{"at":"07:00","demand":0}]}`)
   silent = "{name}-silent"
   _ = add_pump(silent, 100)
   _ = send(new_controller(silent), running)

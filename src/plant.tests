@@ -34,7 +34,7 @@ pub data Known {
 pub data Plant { bank: Bank, motors: List<Motor>, now: Moment = noon }
 
 pub fn Plant.new(demand: Flow, capacities: [Capacity]) -> Plant {
-  var bank = Bank { demand }
+  var bank = Bank { demand: :steady(demand) }
   for at, capacity in capacities { bank.pumps.push(new_pump("p{at}", capacity)) }
   Plant {
     bank,
@@ -140,9 +140,10 @@ fn Plant.check_shortfall(self) {
     if @motors[at].fresh_report(@now) is some(report) { measured += report.flow }
   }
 
-  expect bank.planned(@now).shortfall == if flow < bank.demand { bank.demand - flow } else { 0 }
-  expect bank.measured(@now).shortfall == bank.demand - min(measured, bank.demand)
-  expect flow >= bank.demand or not has_standby
+  demand = bank.demand.at(@now)
+  expect bank.planned(@now).shortfall == if flow < demand { demand - flow } else { 0 }
+  expect bank.measured(@now).shortfall == demand - min(measured, demand)
+  expect flow >= demand or not has_standby
 }
 
 fn Plant.released(self) -> List<Bool> { @bank.pumps.map(pump => pump.is_released()) }
@@ -158,7 +159,7 @@ fn Plant.check_release(self, released: Motor) {
 
   flows.sort()
   _ = flows.pop()
-  expect flows.sum(flow => flow) >= @bank.demand
+  expect flows.sum(flow => flow) >= @bank.demand.at(@now)
 
   // Each pump is broken in turn, in a copy of the bank, which has to leave no shortfall.
   for at, motor in @motors {
@@ -201,7 +202,7 @@ fn Plant.take_random_step(edit self, edit rng: random.Rng) {
   match rng.below(24) {
     0 => @switch(at)  // By hand, or by a trip.
     1 => @motors[at].has_fault = rng.below(4) == 0
-    2 => @bank.set_demand(Amount.units(rng.below(13) * 5_000))
+    2 => @bank.demand = :steady(Amount.units(rng.below(13) * 5_000))
     3 => @report(at, obeys: false)
     4..=7 => @wait(rng.below(7) * 15s)
     8 => if rng.below(3) == 0 {
@@ -246,13 +247,17 @@ test "the flow never dips during a change of pumps" (seed: u64, is_varied: Bool)
   }
 
   for _ in 0..100 {
-    if rng.below(3) == 0 { plant.bank.set_demand(Amount.units(rng.below(18) * 5_000)) }
+    if rng.below(3) == 0 {
+      plant.bank.demand = :steady(Amount.units(rng.below(18) * 5_000))
+    }
+
     var order = [0, 1, 2, 3]
     rng.shuffle(edit order)
     for at in order {
       before = plant.motors.sum(motor => motor.report().flow)
       plant.report(at)
-      expect plant.motors.sum(motor => motor.report().flow) >= min(before, plant.bank.demand)
+      expect plant.motors.sum(motor => motor.report().flow)
+        >= min(before, plant.bank.demand.at(plant.now))
     }
 
     plant.wait(1m)
@@ -295,7 +300,7 @@ test "a pump that's returned gets one exercise if it was worn, even after an ove
   var plant = Plant(100, [100])
   if is_worn { plant.motors[0].output = 99.99 }
   plant.run_for(30m)
-  plant.bank.set_demand(0)
+  plant.bank.demand = :steady(0)
   plant.bank.request_service(0, "ming", plant.now)
   plant.run_for(2m)
   expect plant.bank.pumps[0].is_released()

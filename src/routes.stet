@@ -12,6 +12,7 @@ import ./bank { Bank }
 import ./choice { max_pumps }
 import ./pump { Hold, Pump, Role, Settings }
 import ./readings { SentReport }
+import ./schedule { Schedule }
 import ./state { State, database }
 import ./units { Flow, Hours, Name }
 import ./views { BankView, ServiceView }
@@ -21,6 +22,8 @@ pub fn add_routes(edit router: http.Router<Text>) {
   router.read("GET /banks/:bank_name", show_bank)
   router.write("PUT /banks/:bank_name", set_demand)
   router.write("DELETE /banks/:bank_name", remove_bank)
+  router.write("PUT /banks/:bank_name/schedule", set_schedule)
+  router.write("DELETE /banks/:bank_name/schedule", remove_schedule)
   router.write("POST /banks/:bank_name/pumps/:pump_name", add_pump)
   router.write("PATCH /banks/:bank_name/pumps/:pump_name", change_pump)
   router.write("DELETE /banks/:bank_name/pumps/:pump_name", remove_pump)
@@ -78,15 +81,32 @@ fn show_bank(_: Maintainer, bank_name: Name) -> BankView {
   views.of_bank(bank_name, bank, Clock.now())
 }
 
-data Demand is Json { demand: Flow }
+data NewDemand is Json { demand: Flow }
 
 // Creates the bank if it's new.
-fn set_demand(by: Operator, request: Request, bank_name: Name, body: Demand) -> Response {
+fn set_demand(by: Operator, request: Request, bank_name: Name, body: NewDemand) -> Response {
   database.write(request, by.caller, (state, tx) => {
     status: u16 = if state.banks.has(bank_name) { 200 } else { 201 }
-    var bank = state.banks.get(bank_name) else Bank { demand: body.demand }
-    bank.set_demand(body.demand)
+    var bank = state.banks.get(bank_name) else Bank { demand: :steady(body.demand) }
+    bank.demand.set_by_hand(body.demand, tx.now)
     save_and_show(edit state, bank_name, bank, tx.now, status)
+  })
+}
+
+fn set_schedule(by: Operator, request: Request, bank_name: Name, schedule: Schedule) -> Response {
+  database.write(request, by.caller, (state, tx) => {
+    var bank = error.found(state.banks.get(bank_name))
+    bank.demand = :scheduled(schedule, none)
+    save_and_show(edit state, bank_name, bank, tx.now)
+  })
+}
+
+fn remove_schedule(by: Operator, request: Request, bank_name: Name) -> Response {
+  database.write(request, by.caller, (state, tx) => {
+    var bank = error.found(state.banks.get(bank_name))
+    if bank.demand is :steady(_) { fail error.not_found() }
+    bank.demand = :steady(bank.demand.at(tx.now))
+    save_and_show(edit state, bank_name, bank, tx.now)
   })
 }
 

@@ -3,7 +3,9 @@ import ./bank { Bank }
 import ./fixtures { new_pump, noon, ready_bank, running, stopped }
 import ./pump { Report, ServiceRequest, Settings }
 
-fn Bank.outlook(self, at: Size, now: Moment) -> Outlook { outlook(@pumps, at, @demand, now) }
+fn Bank.outlook(self, at: Size, now: Moment) -> Outlook {
+  outlook(@pumps, at, @demand.at(now), now)
+}
 
 test "a pump is released exactly if the rest can do without their largest" {
   (at, demand) = (each(0..4), each(0..9))
@@ -67,7 +69,7 @@ test "a pump that didn't stop is a reserve only for the flow that it reports" {
   var bank = ready_bank(0, [100, 100, 100])
   report = Report { ..running, flow: 60 }
   expect bank.answer_report(0, report, noon) == :resting
-  bank.set_demand(80)
+  bank.demand = :steady(80)
   expect bank.answer_report(1, stopped, noon + 1m) == :running
   bank.request_service(2, "ming", noon + 1m)
   expect bank.answer_report(0, report, noon + 2m) == :running
@@ -97,7 +99,7 @@ test "a silent pump that was last seen stopped, or never reported, needs no conf
 test "a clock that's set back a year neither hastens a release nor puts it off for a year" {
   var bank = ready_bank(100, [100])
   expect bank.answer_report(0, stopped, noon + 8760h) == :running
-  bank.set_demand(0)
+  bank.demand = :steady(0)
   bank.request_service(0, "ming", noon)
   for time in [0s, 2m - 1ms, 2m] {
     _ = bank.answer_report(0, stopped, noon + time)
@@ -128,7 +130,7 @@ test "a pump whose start is called off, or that trips, isn't released while it m
 test "a released pump stays out in a shortfall, until it's returned" {
   var bank = ready_bank(0, [100])
   bank.request_service(0, "ming", noon)
-  bank.set_demand(100)
+  bank.demand = :steady(100)
   expect bank.answer_report(0, stopped, noon) == :resting and bank.planned(noon).shortfall == 100
   bank.pumps[0].return_from_service(none)
   expect bank.answer_report(0, stopped, noon) == :running
@@ -214,10 +216,10 @@ test "the oldest request is met if the demand falls by what it lacks, and by no 
   at = bank.find(oldest.name) else panic("it's in the bank")
   :lacks(flow) = bank.outlook(at, now) else panic("every rest has ended")
 
-  enough = bank.demand - flow
+  enough = bank.demand.at(now) - flow
   for demand in [enough + 0.01, enough] {
     var lowered = copy bank
-    lowered.set_demand(demand)
+    lowered.demand = :steady(demand)
     lowered.settle(now)
     expect lowered.pumps[at].is_released() == (demand == enough)
   }

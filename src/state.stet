@@ -31,7 +31,8 @@ fn releases_safely(old_bank: Bank?, bank: Bank, now: Moment) -> Bool {
   bank.pumps.all(pump => {
     is_new = pump.is_released() and not (old_bank is some(was) and was.has_released(pump.name))
     not is_new
-      or (not pump.is_at_work(now) and service.can_lose_largest(bank.pumps, bank.demand, now))
+      or (not pump.is_at_work(now)
+        and service.can_lose_largest(bank.pumps, bank.demand.at(now), now))
   })
 }
 

@@ -3,6 +3,7 @@ import json { Json }
 import time
 import ./bank { Bank, Supply }
 import ./pump { Hold, Pump, Report, Role, Settings }
+import ./schedule { NextStep, Schedule }
 import ./service
 import ./units { Amount, Flow, Name }
 import ./wear
@@ -41,6 +42,8 @@ pub PumpView is Json { writes_null = true }
 pub data BankView {
   name: Text,
   demand: Flow,
+  schedule: Schedule?,
+  next_step: NextStep?,
   planned: Supply,
   measured: Supply,
   can_lose_largest: Bool,
@@ -65,7 +68,7 @@ pub fn of_service(bank: Bank, at: Size, now: Moment) -> ServiceView? {
   }
 
   if view.stage is :released { return view }
-  match service.outlook(bank.pumps, at, bank.demand, now) {
+  match service.outlook(bank.pumps, at, bank.demand.at(now), now) {
     :spare_at(time) => view.spare_at = time
     :lacks(flow) => view.flow_lacking = flow
   }
@@ -114,7 +117,7 @@ fn of_pump(bank: Bank, at: Size, now: Moment) -> PumpView {
 // Rests may have ended and pumps fallen silent since the bank was saved, so it's reviewed first.
 pub fn of_bank(name: Str, take bank: Bank, now: Moment) -> BankView {
   claim result.planned.is_exact(result.demand) and result.measured.is_exact(result.demand)
-  claim result.demand == (old bank).demand and result.pumps.size == (old bank).pumps.size
+  claim result.demand == (old bank).demand.at(now) and result.pumps.size == (old bank).pumps.size
   claim every at, shown in result.pumps { shown.is_true_to((old bank).pumps[at], now) }
 
   // Each flow is what a reader gets by adding up the pumps that are shown.
@@ -133,10 +136,12 @@ pub fn of_bank(name: Str, take bank: Bank, now: Moment) -> BankView {
   bank.review(now)
   BankView {
     name,
-    demand: bank.demand,
+    demand: bank.demand.at(now),
+    schedule: bank.demand.schedule(),
+    next_step: bank.demand.schedule()?.next_step(now),
     planned: bank.planned(now),
     measured: bank.measured(now),
-    can_lose_largest: service.can_lose_largest(bank.pumps, bank.demand, now),
+    can_lose_largest: service.can_lose_largest(bank.pumps, bank.demand.at(now), now),
     exercising: bank.exercising,
     pumps: List.filled_by(bank.pumps.size, at => of_pump(bank, at, now)),
   }
