@@ -96,7 +96,7 @@ spec fn duty_flow(pumps: [Pump], duty: [Name], now: Moment) -> Int {
 }
 
 pub spec fn Bank.duty_does_its_best(self, now: Moment) -> Bool {
-  duty_flow(@pumps, @duty, now) >= @demand.at(now).units
+  duty_flow(@pumps, @duty, now) >= @demand.for_duty(now).units
     or every pump in @pumps { @duty.has(pump.name) or not pump.could_help(now) }
 }
 
@@ -105,7 +105,7 @@ pub fn Bank.review(edit self, now: Moment) {
   claim identical(@pumps, old @pumps) and identical(@demand, old @demand)
   claim if @has_distinct_names() { @duty_does_its_best(now) }
 
-  demand = @demand.at(now)
+  demand = @demand.for_duty(now)
   positions = service.leaving(@pumps, demand, now)
   leaving = positions.map(at => @pumps[at].name)
   usable = @pumps.filter(pump => pump.may_run(now) and not leaving.has(pump.name))
@@ -174,7 +174,7 @@ fn Bank.best_duty(self, usable: [Pump], demand: Flow) -> List<Name> {
 
 fn Bank.duty_has_taken_over(self, now: Moment) -> Bool {
   working = @pumps.filter(pump => @duty.has(pump.name) and pump.may_run(now))
-  working.sum(pump => pump.confirmed_flow()) >= @demand.at(now)
+  working.sum(pump => pump.confirmed_flow()) >= @demand.for_duty(now)
 }
 
 pub fn Bank.role(self, pump: Pump, now: Moment) -> Role {
@@ -187,7 +187,7 @@ pub fn Bank.role(self, pump: Pump, now: Moment) -> Role {
       other.reported_flow()
     } else {
       0
-    }) >= @demand.at(now) and not @duty.has(pump.name)
+    }) >= @demand.for_duty(now) and not @duty.has(pump.name)
   }
 
   claim if @duty.has(pump.name) and pump.may_run(now) { result is :running }
@@ -239,7 +239,7 @@ pub fn Bank.answer_report(edit self, at: Size, report: Report, now: Moment) -> R
   // A stopped pump that could help is left idle only if the plan needs no more flow.
   claim if result is :resting and not report.running { not @pumps[at].could_help(now) }
   claim if result is :standby and @has_distinct_names() {
-    duty_flow(@pumps, @duty, now) >= @demand.at(now).units
+    duty_flow(@pumps, @duty, now) >= @demand.for_duty(now).units
       or any i in 0..@pumps.size { @pumps[i].is_released() != (old self).pumps[i].is_released() }
   }
 
@@ -249,7 +249,7 @@ pub fn Bank.answer_report(edit self, at: Size, report: Report, now: Moment) -> R
     was.is_released()
       or was.order is some(:stop(_))
       or (not @duty.has(was.name)
-        and flow_from_others((old self).pumps, was.name, @duty, now) >= @demand.at(now).units)
+        and flow_from_others((old self).pumps, was.name, @duty, now) >= @demand.for_duty(now).units)
   }
 
   // A report can't make or cancel a request, or return a pump. It can only end a confirmation,
@@ -277,18 +277,18 @@ pub fn Bank.answer_report(edit self, at: Size, report: Report, now: Moment) -> R
   prove flow_from_others(@pumps, @pumps[at].name, @duty, now)
     == flow_from_others((old self).pumps, @pumps[at].name, @duty, now)
   prove if report.running and @pumps[at].may_run(now) and role is not :running {
-    flow_from_others(@pumps, @pumps[at].name, @duty, now) >= @demand.at(now).units
+    flow_from_others(@pumps, @pumps[at].name, @duty, now) >= @demand.for_duty(now).units
   }
 
   @pumps[at].tell(role, now)
   prove if role is :standby and @has_distinct_names() {
-    duty_flow(@pumps, @duty, now) >= @demand.at(now).units
+    duty_flow(@pumps, @duty, now) >= @demand.for_duty(now).units
   } by {
-    prove duty_flow(reviewed.pumps, @duty, now) >= @demand.at(now).units
+    prove duty_flow(reviewed.pumps, @duty, now) >= @demand.for_duty(now).units
   }
 
   // This comes last, so that a pump that has just been told to stop doesn't count as a reserve.
-  service.release_due(edit @pumps, @demand.at(now), now)
+  service.release_due(edit @pumps, @demand.for_duty(now), now)
   if @pumps[at].may_run(now) { role } else { :resting }
 }
 
@@ -298,7 +298,7 @@ pub fn Bank.settle(edit self, now: Moment) {
   claim if (old self).has_distinct_names() { @has_distinct_names() }
   claim identical(@pumps, old @pumps) or service.survives_any_loss(@pumps, @demand.at(now), now)
 
-  service.release_due(edit @pumps, @demand.at(now), now)
+  service.release_due(edit @pumps, @demand.for_duty(now), now)
   @review(now)
 }
 

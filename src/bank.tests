@@ -1,4 +1,4 @@
-import ./fixtures { noon, ready_bank, running, stopped }
+import ./fixtures { day_and_night, local, noon, ready_bank, running, stopped }
 
 fn Bank.roles(edit self, now: Moment) -> List<Role> {
   @review(now)
@@ -73,4 +73,23 @@ test "a worn pump that's stopped, and is given a higher capacity, is counted for
   _ = bank.answer_report(0, Report { ..stopped, starts: 11 }, noon + 3m)
   bank.set_settings(0, Settings { ..bank.pumps[0].settings, capacity: 120 })
   expect bank.pumps[0].expected_flow() == 120
+}
+
+test "a pump runs on until the others give what the next step needs, and no longer than it's needed" {
+  var bank = ready_bank(0, [100, 200])
+  bank.demand = day_and_night(200, 100)
+  early = local("tue 06:55")
+  expect bank.answer_report(0, running, early - 1s) == :running
+  expect bank.answer_report(1, stopped, early - 1s) == :standby
+  expect bank.answer_report(1, Report { ..running, flow: 199.99 }, early) == :running
+  expect bank.answer_report(0, running, early) == :running
+  expect bank.answer_report(1, running, early) == :running
+  expect bank.answer_report(0, running, early) == :resting
+
+  for at, report in [Report { ..stopped, starts: 11 }, running] {
+    for when in ["tue 21:50", "tue 21:59"] { _ = bank.answer_report(at, report, local(when)) }
+  }
+
+  expect bank.roles(local("tue 21:59:59")) == [:standby, :running]
+  expect bank.roles(local("tue 22:00")) == [:running, :running]
 }

@@ -1,10 +1,10 @@
 // What a bank has to supply, and when. It's worked out from the time, so it follows its schedule
 // whether or not anyone calls.
-import ./schedule { Schedule, minute_of }
+import ./schedule { Minute, Schedule, minute_of }
 import ./units { Flow }
 
 // A demand that was set by hand, in place of the step that began in this minute.
-pub data Override { step_began: Int, demand: Flow }
+pub data Override { step_began: Minute, demand: Flow }
 
 pub type Demand = steady(Flow) | scheduled(Schedule, Override?)
 
@@ -21,6 +21,33 @@ pub fn Demand.at(self, time: Moment) -> Flow {
     }
   }
 }
+
+fn is_within(minutes_ahead: Int, length: Int?) -> Bool {
+  minutes_ahead > 0 and not (length is some(last) and minutes_ahead > last)
+}
+
+// The highest demand from `start` through `minutes` and the lead later, or ever if that's none.
+pub fn Demand.highest(self, start: Moment, minutes: u16?) -> Flow {
+  var highest = @at(start)
+  :scheduled(schedule, override) = self else return highest
+  first = minute_of(start)
+  length = minutes.map(length => Int(length) + schedule.lead_minutes)
+  for step in schedule.steps {
+    if step.demand > highest and is_within(step.minutes_until(first), length) {
+      highest = step.demand
+    }
+  }
+
+  // This can only lie ahead if the clock has been set back.
+  if override is some(by_hand) and is_within(by_hand.step_began - first, length) {
+    highest = max(highest, by_hand.demand)
+  }
+
+  highest
+}
+
+// What the duty pumps have to give, so that the water is there when a step begins.
+pub fn Demand.for_duty(self, now: Moment) -> Flow { @highest(now, 0) }
 
 pub fn Demand.set_by_hand(edit self, demand: Flow, now: Moment) {
   claim @at(now) == demand

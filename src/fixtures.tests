@@ -2,6 +2,7 @@
 import random
 import time
 import ./bank { Bank }
+import ./demand { Demand }
 import ./pump { Capacity, Pump, Report, Settings }
 import ./schedule { ClockTime, Day, Schedule, Step }
 import ./units { Amount, Flow, Name }
@@ -55,6 +56,12 @@ pub fn local(text: Str) -> Moment {
   day = Day.from_name(text[..3]) else panic("it isn't a day")
   clock = if text.size == 9 { text[4..] + ":00" } else { text[4..] }
   time.parse("2027-03-0{day.number + 1}T{clock}+08:00") else panic("it isn't a time")
+}
+
+pub fn day_and_night(by_day: Flow, by_night: Flow) -> Demand {
+  morning = Step { at: ClockTime { minute: 7 * 60 }, demand: by_day }
+  evening = Step { at: ClockTime { minute: 22 * 60 }, demand: by_night }
+  :scheduled(Schedule { steps: [morning, evening] }, none)
 }
 
 // Returns a schedule whose steps are on quarter hours, with demands of up to 600.

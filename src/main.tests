@@ -734,8 +734,10 @@ fn set_schedule(body: Str) -> Reply { operator().put("/banks/ro/schedule", body)
 fn shown_bank() -> Reply { maintainer().get("/banks/ro") }
 fn stamp(when: Str) -> Text { time.format(local(when)) }
 
-// Nothing is called in between.
-fn skip_to(when: Str) { move_clock(local(when) - Clock.now()) }
+// The clock moves by whole milliseconds, so this aims not to fall short.
+fn set_clock(to: Moment) { move_clock(to - Clock.now().round_down(1ms)) }
+
+fn skip_to(when: Str) { set_clock(local(when)) }
 
 fn demand_at(when: Str) -> Text {
   skip_to(when)
@@ -814,6 +816,49 @@ test "a bad schedule, or a maintainer's, changes nothing" {
     expect maintainer().put("/banks/ro/schedule", daily).status() == 403
     expect maintainer().delete("/banks/ro/schedule").status() == 403
     expect shown_bank().body == good.body
+  })
+}
+
+// Skips to half an hour before that time if it's further off. Then the pumps report each minute.
+fn run_until(edit pumps: [Controller], when: Str) {
+  end = local(when)
+  while Clock.now() < end {
+    set_clock(max(Clock.now().round_down(1m) + 1m, end - 30m))
+    for edit pump in pumps { pump.report_and_obey() }
+  }
+}
+
+// Sets up a bank early on Monday. Its pumps rest for 10 minutes, and may start 4 times an hour.
+fn set_up_monday(capacities: [Int], schedule: Str?) -> List<Controller> {
+  skip_to("mon 05:00")
+  var pumps = set_up_equal("350", capacities.size)
+  for at, capacity in capacities {
+    _ = operator().patch("/banks/ro/pumps/p{at}", json.object().put("capacity", capacity).finish())
+    pumps[at].output = Amount.units(100 * capacity)
+  }
+
+  if schedule is some(body) { expect set_schedule(body).status() == 200 }
+  pumps
+}
+
+fn daily_with(by_day: Str, by_night: Str) -> Text {
+  daily.replace("750", by_day).replace("350", by_night)
+}
+
+test "pumps start ahead of a step, and the shortfall goes by the present demand" {
+  with_server(() => {
+    var pumps = set_up_monday([100, 100], daily_with("250", "100"))
+    run_until(edit pumps, "mon 06:54")
+    expect pumps.map(pump => role(pump.client, pump.report)).sorted() == ["running", "standby"]
+    run_until(edit pumps, "mon 06:55")
+    expect pumps.all(pump => pump.report.running) and shown_bank().json_at("demand") == "100.00"
+    run_until(edit pumps, "mon 06:59")
+    expect shown_bank().json_at("planned.shortfall") == "0.00"
+    expect shown_bank().json_at("can_lose_largest") == "true"
+    skip_to("mon 07:00")
+    expect shown_bank().json_at("planned.shortfall") == "50.00"
+    expect shown_bank().json_at("measured.shortfall") == "50.00"
+    expect shown_bank().json_at("can_lose_largest") == "false"
   })
 }
 

@@ -85,7 +85,7 @@ pub fn Step.minutes_until(self, now: Minute) -> Int {
 }
 
 // Returns the minute in which the latest step began, and its demand.
-pub fn Schedule.latest_step(self, now: Minute) -> (Int, Flow) {
+pub fn Schedule.latest_step(self, now: Minute) -> (Minute, Flow) {
   step = @steps.min_by(step => step.minutes_since(now)) else panic("it has a step")
   (now - step.minutes_since(now), step.demand)
 }

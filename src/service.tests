@@ -4,7 +4,7 @@ import ./fixtures { new_pump, noon, ready_bank, running, stopped }
 import ./pump { Report, ServiceRequest, Settings }
 
 fn Bank.outlook(self, at: Size, now: Moment) -> Outlook {
-  outlook(@pumps, at, @demand.at(now), now)
+  outlook(@pumps, at, @demand.for_duty(now), now)
 }
 
 test "a pump is released exactly if the rest can do without their largest" {

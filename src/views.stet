@@ -68,7 +68,7 @@ pub fn of_service(bank: Bank, at: Size, now: Moment) -> ServiceView? {
   }
 
   if view.stage is :released { return view }
-  match service.outlook(bank.pumps, at, bank.demand.at(now), now) {
+  match service.outlook(bank.pumps, at, bank.demand.for_duty(now), now) {
     :spare_at(time) => view.spare_at = time
     :lacks(flow) => view.flow_lacking = flow
   }
