@@ -3,7 +3,7 @@ import server/store
 import ./choice { Candidate, max_pumps }
 import ./demand { Demand }
 import ./history
-import ./pump { Pump, Report, Role, ServiceRequest, Settings }
+import ./pump { Pump, Report, Role, ServiceRequest, Settings, Terms }
 import ./service
 import ./units { Amount, Flow, Name }
 import ./wear
@@ -50,8 +50,8 @@ pub fn Bank.has_distinct_names(self) -> Bool {
   }
 }
 
-pub fn Bank.has_released(self, name: Str) -> Bool {
-  @pumps.any(pump => pump.name == name and pump.is_released())
+pub fn Bank.has_released(self, name: Str, terms: Terms?) -> Bool {
+  @pumps.any(pump => pump.name == name and pump.is_released() and pump.service?.terms == terms)
 }
 
 pub fn Bank.set_settings(edit self, at: Size, settings: Settings) {
@@ -74,14 +74,14 @@ fn Bank.duty_still_works(self, usable: [Pump], demand: Flow) -> Bool {
   working.size == @duty.size and working.sum(pump => pump.expected_flow()) >= demand
 }
 
-fn Bank.candidate(self, pump: Pump) -> Candidate {
+fn Bank.candidate(self, pump: Pump, now: Moment) -> Candidate {
   claim result.flow == pump.dependable_flow()
 
   needs_start = not pump.reported_running() and not @duty.has(pump.name)
   Candidate {
     flow: pump.expected_flow(),
     cost: wear.cost(pump, @pumps) + if needs_start { start_cost } else { 0 },
-    is_last_resort: pump.is_overdue() or pump.service is not none,
+    is_last_resort: pump.is_overdue() or pump.is_wanted_for_service(now),
   }
 }
 
@@ -106,7 +106,7 @@ pub fn Bank.review(edit self, now: Moment) {
   claim if @has_distinct_names() { @duty_does_its_best(now) }
 
   demand = @demand.for_duty(now)
-  positions = service.leaving(@pumps, demand, now)
+  positions = service.leaving(@pumps, @demand, now)
   leaving = positions.map(at => @pumps[at].name)
   usable = @pumps.filter(pump => pump.may_run(now) and not leaving.has(pump.name))
   prove if @has_distinct_names() and not positions.is_empty() {
@@ -125,13 +125,13 @@ pub fn Bank.review(edit self, now: Moment) {
   if is_recent and is_same_job and @duty_still_works(usable, demand) { return }
 
   @exercising = exercising
-  @duty = @best_duty(usable, demand)
+  @duty = @best_duty(usable, demand, now)
   @chosen_at = now
   @chosen_for = demand
 }
 
 // The pump that's being exercised is always on duty, and the others are chosen around it.
-fn Bank.best_duty(self, usable: [Pump], demand: Flow) -> List<Name> {
+fn Bank.best_duty(self, usable: [Pump], demand: Flow, now: Moment) -> List<Name> {
   claim if usable.sum(pump => pump.dependable_flow()) >= demand {
     usable.sum(pump => if result.has(pump.name) { pump.dependable_flow() } else { 0 }) >= demand
   } else {
@@ -141,7 +141,7 @@ fn Bank.best_duty(self, usable: [Pump], demand: Flow) -> List<Name> {
   fixed = usable.filter(pump => @exercising == pump.name)
   others = usable.filter(pump => @exercising != pump.name)
   wanted = demand - fixed.sum(pump => pump.expected_flow())
-  candidates = others.map(pump => @candidate(pump))
+  candidates = others.map(pump => @candidate(pump, now))
   prove candidates.sum(each => each.flow) == others.sum(pump => pump.dependable_flow())
   prove usable.sum(pump => pump.dependable_flow())
     == fixed.sum(pump => pump.expected_flow()) + others.sum(pump => pump.dependable_flow())
@@ -258,6 +258,7 @@ pub fn Bank.answer_report(edit self, at: Size, report: Report, now: Moment) -> R
     was = (old self).pumps[i]
     pump.service?.made_by == was.service?.made_by
       and pump.service?.made_at == was.service?.made_at
+      and pump.service?.terms == was.service?.terms
       and pump.is_stop_confirmed() == (was.is_stop_confirmed() and i != at)
   }
 
@@ -266,7 +267,8 @@ pub fn Bank.answer_report(edit self, at: Size, report: Report, now: Moment) -> R
       (old self).pumps[i].service is not none
         and pump.is_released()
         and not pump.is_at_work(now)
-        and service.survives_any_loss(@pumps, @demand.at(now), now)
+        and pump.is_wanted_for_service(now)
+        and service.survives_any_loss(@pumps, service.stretch_demand(pump, @demand, now), now)
     }
   }
 
@@ -288,7 +290,7 @@ pub fn Bank.answer_report(edit self, at: Size, report: Report, now: Moment) -> R
   }
 
   // This comes last, so that a pump that has just been told to stop doesn't count as a reserve.
-  service.release_due(edit @pumps, @demand.for_duty(now), now)
+  service.release_due(edit @pumps, @demand, now)
   if @pumps[at].may_run(now) { role } else { :resting }
 }
 
@@ -296,14 +298,15 @@ pub fn Bank.answer_report(edit self, at: Size, report: Report, now: Moment) -> R
 pub fn Bank.settle(edit self, now: Moment) {
   claim service.only_releases(old @pumps, @pumps, now) and identical(@demand, old @demand)
   claim if (old self).has_distinct_names() { @has_distinct_names() }
-  claim identical(@pumps, old @pumps) or service.survives_any_loss(@pumps, @demand.at(now), now)
+  claim service.covers_new_releases(old @pumps, @pumps, @demand, now)
 
-  service.release_due(edit @pumps, @demand.for_duty(now), now)
+  service.release_due(edit @pumps, @demand, now)
   @review(now)
 }
 
-// Asking again keeps the first request's place in the queue.
-pub fn Bank.request_service(edit self, at: Size, made_by: Str, now: Moment) {
+// Asking again keeps the first request's place in the queue. Any terms replace its own, until the
+// pump is released.
+pub fn Bank.request_service(edit self, at: Size, made_by: Str, now: Moment, terms: Terms? = none) {
   require at < @pumps.size
   claim if (old self).has_distinct_names() { @has_distinct_names() }
   claim @pumps.size == old @pumps.size and @pumps[at].service is not none
@@ -311,13 +314,26 @@ pub fn Bank.request_service(edit self, at: Size, made_by: Str, now: Moment) {
   // No other pump is requested, and no request is replaced.
   claim every i, pump in @pumps {
     was = (old self).pumps[i]
-    (i == at and was.service is none)
+    (i == at and (was.service is none or terms is not none) and not was.is_released())
       or identical(pump, was)
       or service.is_proper_release(was, pump, now)
   }
 
+  claim if (old self).pumps[at].service is some(earlier) {
+    @pumps[at].service?.made_by == earlier.made_by
+      and @pumps[at].service?.made_at == earlier.made_at
+  }
+
+  claim if terms is some(given) and not (old self).pumps[at].is_released() {
+    @pumps[at].service?.terms == given
+  }
+
   if @pumps[at].service is none {
     @pumps[at].service = ServiceRequest { made_by, made_at: now }
+  }
+
+  if edit @pumps[at].service is some(request) and request.released_at is none {
+    request.terms = terms else request.terms
   }
 
   @settle(now)

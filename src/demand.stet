@@ -27,11 +27,11 @@ fn is_within(minutes_ahead: Int, length: Int?) -> Bool {
 }
 
 // The highest demand from `start` through `minutes` and the lead later, or ever if that's none.
-pub fn Demand.highest(self, start: Moment, minutes: u16?) -> Flow {
+pub fn Demand.highest(self, start: Moment, minutes: Size?) -> Flow {
   var highest = @at(start)
   :scheduled(schedule, override) = self else return highest
   first = minute_of(start)
-  length = minutes.map(length => Int(length) + schedule.lead_minutes)
+  length = minutes.map(length => length + schedule.lead_minutes)
   for step in schedule.steps {
     if step.demand > highest and is_within(step.minutes_until(first), length) {
       highest = step.demand

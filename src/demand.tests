@@ -21,7 +21,7 @@ test "the highest demand of a stretch is the highest of any of its minutes" (see
   for minutes in 0..=10_200 {
     highest = max(highest, demand.at(start + minutes * 1m))
     if minutes >= schedule.lead_minutes and (minutes < 600 or minutes % 15 == 0) {
-      expect demand.highest(start, u16(minutes - schedule.lead_minutes)) == highest
+      expect demand.highest(start, minutes - schedule.lead_minutes) == highest
     }
   }
 

@@ -862,6 +862,98 @@ test "pumps start ahead of a step, and the shortfall goes by the present demand"
   })
 }
 
+const unequal = [400, 300, 250, 150]
+
+fn request(name: Str, terms: Str) -> Reply { maintainer().put(service_of(name), terms) }
+fn stage_of(name: Str) -> Text { maintainer().get(service_of(name)).text_at("stage") }
+
+fn moment_at(reply: Reply, field: Str) -> Moment {
+  time.parse(reply.text_at(field)) else panic("it isn't a time")
+}
+
+test "bad terms neither make a request nor change one" {
+  with_server(() => {
+    _ = set_up("100", [100, 100])
+    before = request("p1", `{"minutes":43200}`)
+    bad = [
+      `{"minutes":0}`,
+      `{"minutes":1.5}`,
+      `{"minutes":43201}`,
+      `{"not_before":"soon"}`,
+      `{"hours":1}`,
+      `{`,
+    ]
+    for name in ["p0", "p1"] {
+      for terms in bad { expect request(name, terms).status() == 400 }
+    }
+
+    expect maintainer().get(service_of("p0")).status() == 404
+    expect maintainer().get(service_of("p1")).body == before.body
+    expect request("p1", `{}`).json_at("minutes") == "null"
+  })
+}
+
+test "a job is released for the night, and stays released when it's overdue" {
+  with_server(() => {
+    var pumps = set_up_monday(unequal, daily)
+    run_until(edit pumps, "mon 12:00")
+    expect request("p0", `{"minutes":480}`).json_at("due_back") == "null"
+    run_until(edit pumps, "mon 21:59")
+    expect stage_of("p0") == "waiting"
+    run_until(edit pumps, "mon 22:30")
+    released = maintainer().get(service_of("p0"))
+    due_back = moment_at(released, "due_back")
+    expect released.text_at("stage") == "released"
+    expect due_back == moment_at(released, "spare_at") + 8h
+
+    for terms in [`{"minutes":600}`, `{}`] {
+      refused = request("p0", terms)
+      expect refused.status() == 409 and refused.text_at("error") == "already_released"
+    }
+
+    for terms in [`{"minutes":480}`, ""] { expect request("p0", terms).body == released.body }
+    set_clock(due_back + 1s)
+    expect maintainer().get(service_of("p0")).json_at("overdue") == "true"
+    run_until(edit pumps, "tue 07:00")
+    expect stage_of("p0") == "released" and shown_bank().json_at("planned.shortfall") == "50.00"
+    expect set_schedule(daily_with("900", "900")).text_at("pumps.0.service.stage") == "released"
+  })
+}
+
+test "a short job waits for an older one that's handing over, and whose stretch needs its pump" {
+  with_server(() => {
+    var pumps = set_up_monday([100, 100, 100, 100, 100], daily_with("300", "100"))
+    run_until(edit pumps, "mon 23:00")
+    expect pumps.count(pump => pump.report.running) == 1
+    first = pumps.filter(pump => pump.report.running)[0].client.name
+    second = pumps.filter(pump => not pump.report.running)[each(0..4)].client.name
+    expect request(first, "").text_at("stage") == "releasing"
+    skip_to("mon 23:00:01")
+    expect request(second, `{"minutes":60}`).text_at("stage") == "waiting"
+
+    for minute in 1..=15 { run_until(edit pumps, "mon 23:{minute.zero_pad(2)}") }
+    expect stage_of(first) == "released" and stage_of(second) == "released"
+    expect moment_at(request(first, ""), "spare_at") <= moment_at(request(second, ""), "spare_at")
+  })
+}
+
+test "a job waits for its not_before, unless it's repeated without one" {
+  with_server(() => {
+    var pumps = set_up_monday(unequal, none)
+    run_until(edit pumps, "mon 12:00")
+    expect not pumps[3].report.running
+    waiting = request("p3", `{"minutes":90,"not_before":"2027-03-01T13:00:00+08:00"}`)
+    expect waiting.text_at("stage") == "waiting" and waiting.json_at("due_back") == "null"
+    for field in ["spare_at", "not_before"] { expect waiting.text_at(field) == stamp("mon 13:00") }
+
+    run_until(edit pumps, "mon 12:30")
+    released = request("p3", `{"minutes":90}`)
+    expect released.text_at("stage") == "released" and released.json_at("not_before") == "null"
+    expect moment_at(released, "due_back").round_down(1s) == local("mon 14:00")
+    expect released.text_at("requested_at") == waiting.text_at("requested_at")
+  })
+}
+
 fn set_up_search(name: Str) -> Customer {
   _ = set_demand("0")
   _ = set_schedule(daily)
@@ -879,7 +971,7 @@ fn set_up_search(name: Str) -> Customer {
   _ = add_pump(name, 100)
   controller = new_controller(name)
   _ = send(controller, stopped)
-  _ = maintainer().put(service_of(name), "")
+  _ = maintainer().put(service_of(name), `{"minutes":60}`)
   Customer { people: [operator(), maintainer(), controller] }
 }
 

@@ -46,12 +46,20 @@ pub type Hold = released | silent | faulted | stopping | rest_period | start_lim
 // What a controller has been told to do, and hasn't yet reported doing.
 pub type Order = start(Moment) | stop(Moment)
 
+pub type JobMinutes = Int where 1 <= it <= 43_200
+
+// What a maintainer says about a job. One without `minutes` is taken never to end.
+pub data Terms is Json { minutes: JobMinutes? = none, not_before: Moment? = none }
+
 pub data ServiceRequest {
   made_by: Text,
   made_at: Moment,
   released_at: Moment? = none,
   is_stop_confirmed: Bool = false,  // By a person, since the pump's latest report.
+  terms: Terms = Terms {},
 }
+
+pub fn ServiceRequest.due_back(self) -> Moment? { (try @released_at) + (try @terms.minutes) * 1m }
 
 pub data Pump {
   name: Name,
@@ -72,6 +80,12 @@ pub data Pump {
 }
 
 pub fn Pump.is_released(self) -> Bool { @service?.released_at is not none }
+
+// Until its `not_before`, a request has no effect on the bank.
+pub fn Pump.is_wanted_for_service(self, now: Moment) -> Bool {
+  request = @service else return false
+  now >= (request.terms.not_before else now)
+}
 
 pub fn Pump.is_silent(self, now: Moment) -> Bool {
   @report is none or (now - @reported_at).abs() >= silent_after

@@ -10,7 +10,7 @@ import server/verbs { Verbs }
 import ./access { Maintainer, Operator }
 import ./bank { Bank }
 import ./choice { max_pumps }
-import ./pump { Hold, Pump, Role, Settings }
+import ./pump { Hold, Pump, Role, Settings, Terms }
 import ./readings { SentReport }
 import ./schedule { Schedule }
 import ./state { State, database }
@@ -197,7 +197,16 @@ fn take_report(
   })
 }
 
-fn request_service(by: Maintainer, request: Request, bank_name: Name, pump_name: Name) -> Response {
+fn request_service(
+  by: Maintainer,
+  request: Request,
+  bank_name: Name,
+  pump_name: Name,
+  body: http.Body,
+  sent: http.Later<Terms>,
+) -> Response {
+  terms = if body.bytes.is_empty() { none } else { some(sent.read()) }
+
   // A stored answer of "released" could send someone to a pump that's back at work.
   database.write(request, rules.caller(by.caller).ignore_idempotency_key(), (state, tx) => {
     var (bank, at) = find_pump(state, bank_name, pump_name)
@@ -205,7 +214,13 @@ fn request_service(by: Maintainer, request: Request, bank_name: Name, pump_name:
       fail error.conflict(code: "already_requested")
     }
 
-    bank.request_service(at, tx.user_id, tx.now)
+    if bank.pumps[at].is_released()
+        and terms is not none
+        and terms != bank.pumps[at].service?.terms {
+      fail error.conflict(code: "already_released")
+    }
+
+    bank.request_service(at, tx.user_id, tx.now, terms)
     state.banks.put(bank_name, bank)
     http.json_of(200, views.of_service(bank, at, tx.now) else panic("it was just requested"))
   })

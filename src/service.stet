@@ -1,4 +1,5 @@
 // Decides when a pump can be spared for service.
+import ./demand { Demand }
 import ./pump { Pump, ServiceRequest }
 import ./units { Amount, Flow }
 
@@ -33,6 +34,11 @@ fn firm_flow_without(flows: [Flow], at: Size) -> Amount {
   firm_flow(rest)
 }
 
+// The highest demand in the stretch of the pump's job, if that began now.
+pub fn stretch_demand(pump: Pump, demand: Demand, now: Moment) -> Flow {
+  demand.highest(now, pump.service?.terms.minutes)
+}
+
 // A waiting pump's position in its bank, and how much more firm flow it would take to spare it.
 data Turn { at: Size, flow_lacking: Amount }
 
@@ -41,31 +47,45 @@ spec fn is_spared(turns: [Turn], at: Int) -> Bool {
 }
 
 // Goes through the requests, oldest first. Each that can be met keeps its place while the pump
-// hands over, and each that can't lets later ones pass.
-fn queue(pumps: [Pump], demand: Flow, now: Moment) -> List<Turn> {
+// hands over, along with the flow that its stretch needs, and each that can't lets later ones pass.
+fn queue(pumps: [Pump], demand: Demand, now: Moment) -> List<Turn> {
   claim if any turn in result { turn.flow_lacking == 0 } {
     range_list(0, pumps.size)
         .sum(at => if is_spared(result, at) { 0 } else { pumps[at].reserve(now) })
-      >= demand
+      >= demand.for_duty(now)
   }
 
   var waiting = List<(Moment, Size)>()
   for at, pump in pumps {
-    if pump.service is some(request) and not pump.is_released() {
+    if pump.service is some(request)
+        and not pump.is_released()
+        and pump.is_wanted_for_service(now) {
       waiting.push((request.made_at, at))
     }
   }
 
   var flows = available_flows(pumps, now), turns = List<Turn>()
+  var kept: Flow = 0, kept_for_handovers: Flow = 0
   for (_, at) in waiting.sorted() {
     invariant every i in 0..pumps.size {
       flows[i] == if is_spared(turns, i) { 0 } else { pumps[i].reserve(now) }
     }
 
-    invariant if any turn in turns { turn.flow_lacking == 0 } { flows.sum(flow => flow) >= demand }
+    invariant if any turn in turns { turn.flow_lacking == 0 } {
+      flows.sum(flow => flow) >= demand.for_duty(now)
+    }
 
-    flow_lacking = max(demand - firm_flow_without(flows, at), 0)
-    if flow_lacking == 0 { flows[at] = 0 }
+    (needed, firm) = (stretch_demand(pumps[at], demand, now), firm_flow_without(flows, at))
+    flow_lacking = max(max(needed, kept_for_handovers) - firm, 0)
+    if flow_lacking == 0 {
+      // An older one that has stopped needs this pump only until it's released, which is at once.
+      // So the rest of the queue waits for that, and keeps its order.
+      if firm < kept { break }
+      flows[at] = 0
+      kept = max(kept, needed)
+      if pumps[at].is_at_work(now) { kept_for_handovers = max(kept_for_handovers, needed) }
+    }
+
     turns.push(Turn { at, flow_lacking })
   }
 
@@ -73,12 +93,12 @@ fn queue(pumps: [Pump], demand: Flow, now: Moment) -> List<Turn> {
 }
 
 // Returns the positions of the requested pumps that can be spared, and are released once they stop.
-pub fn leaving(pumps: [Pump], demand: Flow, now: Moment) -> List<Size> {
+pub fn leaving(pumps: [Pump], demand: Demand, now: Moment) -> List<Size> {
   // So keeping them off duty never leaves the bank short.
   claim result.is_empty()
     or range_list(0, pumps.size)
         .sum(at => if result.any(each => each == at) { 0 } else { pumps[at].reserve(now) })
-      >= demand
+      >= demand.for_duty(now)
 
   queue(pumps, demand, now).filter(turn => turn.flow_lacking == 0).map(turn => turn.at)
 }
@@ -89,6 +109,7 @@ pub spec fn is_proper_release(was: Pump, pump: Pump, now: Moment) -> Bool {
   request = was.service else return false
   request.released_at is none
     and not was.is_at_work(now)
+    and not (request.terms.not_before is some(earliest) and now < earliest)
     and identical(pump, Pump { ..was, service: ServiceRequest { ..request, released_at: now } })
 }
 
@@ -103,31 +124,50 @@ fn release_if_safe(edit pumps: [Pump], at: Size, demand: Flow, now: Moment) {
   claim identical(pumps, old pumps) or survives_any_loss(pumps, demand, now)
   claim only_releases(old pumps, pumps, now)
 
-  if pumps[at].is_at_work(now) { return }
+  if pumps[at].is_at_work(now) or not pumps[at].is_wanted_for_service(now) { return }
   if firm_flow_without(available_flows(pumps, now), at) < demand { return }
   pumps[at].release(now)
 }
 
-pub fn release_due(edit pumps: [Pump], demand: Flow, now: Moment) {
-  claim identical(pumps, old pumps) or survives_any_loss(pumps, demand, now)
+// Whether the pumps that remain can cover the stretch of each that's been released since `before`.
+pub spec fn covers_new_releases(
+  before: [Pump],
+  pumps: [Pump],
+  demand: Demand,
+  now: Moment,
+) -> Bool {
+  pumps.size == before.size and every at in 0..pumps.size {
+    before[at].is_released() == pumps[at].is_released()
+      or survives_any_loss(pumps, stretch_demand(pumps[at], demand, now), now)
+  }
+}
+
+pub fn release_due(edit pumps: [Pump], demand: Demand, now: Moment) {
+  claim covers_new_releases(old pumps, pumps, demand, now)
   claim only_releases(old pumps, pumps, now)
 
-  for at in leaving(pumps, demand, now) { release_if_safe(edit pumps, at, demand, now) }
+  var needed: Flow = 0
+  for at in leaving(pumps, demand, now) {
+    needed = max(needed, stretch_demand(pumps[at], demand, now))
+    release_if_safe(edit pumps, at, needed, now)
+  }
 }
 
 // When a waiting pump can be spared, or how much flow is lacking if waiting isn't enough.
 pub type Outlook = spare_at(Moment) | lacks(Amount)
 
 // This supposes that the demand and the reports stay as they are, so only the ends of rests matter.
-pub fn outlook(pumps: [Pump], at: Size, demand: Flow, now: Moment) -> Outlook {
+pub fn outlook(pumps: [Pump], at: Size, demand: Demand, now: Moment) -> Outlook {
   var times = pumps.filter_map(pump => pump.ready_at(now)), flow_lacking: Amount = 0
   times.push(now)
+  times.extend(pumps.filter_map(pump => pump.service?.terms.not_before).filter(time => time > now))
   var ahead = copy pumps
   for time in times.sorted() {
     turns = queue(ahead.map(pump => pump.projected(now, time)), demand, time)
-    turn = turns.first_where(turn => turn.at == at) else panic("the pump isn't waiting for service")
-    flow_lacking = turn.flow_lacking
-    if flow_lacking == 0 { return :spare_at(time) }
+    if turns.first_where(turn => turn.at == at) is some(turn) {
+      flow_lacking = turn.flow_lacking
+      if flow_lacking == 0 { return :spare_at(time) }
+    }
 
     // A later request that passes this one keeps its pump, since a release isn't taken back.
     for other in turns {

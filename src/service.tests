@@ -1,11 +1,9 @@
 import random
 import ./bank { Bank }
-import ./fixtures { new_pump, noon, ready_bank, running, stopped }
-import ./pump { Report, ServiceRequest, Settings }
+import ./fixtures { day_and_night, local, new_pump, noon, ready_bank, running, stopped }
+import ./pump { Capacity, Report, ServiceRequest, Settings, Terms }
 
-fn Bank.outlook(self, at: Size, now: Moment) -> Outlook {
-  outlook(@pumps, at, @demand.for_duty(now), now)
-}
+fn Bank.outlook(self, at: Size, now: Moment) -> Outlook { outlook(@pumps, at, @demand, now) }
 
 test "a pump is released exactly if the rest can do without their largest" {
   (at, demand) = (each(0..4), each(0..9))
@@ -148,6 +146,71 @@ test "a request isn't promised a reserve that a later one will have used" {
   bank.request_service(1, "ming", noon + 1s)
   expect bank.outlook(1, noon + 1s) == :spare_at(noon + 1m)
   expect bank.outlook(0, noon + 1s) == :lacks(50)
+}
+
+fn Bank.released(self) -> List<Bool> { @pumps.map(pump => pump.is_released()) }
+
+// Returns a bank of stopped pumps that are all in contact at that time.
+fn scheduled_bank(demand: Demand, capacities: [Capacity], now: Moment) -> Bank {
+  var bank = ready_bank(0, capacities)
+  bank.demand = demand
+  for edit pump in bank.pumps { pump.record(stopped, now) }
+  bank
+}
+
+test "a stretch takes in the step that begins at its very end" {
+  (now, fits) = each((local("mon 22:00:59") + 999_999us, true), (local("mon 22:01"), false))
+  var bank = scheduled_bank(day_and_night(750, 350), [400, 300, 250, 150], now)
+  bank.request_service(0, "ming", now, Terms { minutes: 534 })
+  expect bank.pumps[0].is_released() == fits
+}
+
+test "until its not_before, a pump is chosen for duty as if it weren't requested" {
+  var bank = ready_bank(100, [100, 150, 150])
+  bank.request_service(0, "ming", noon, Terms { not_before: noon + 1m })
+  expect bank.duty == ["p0"]
+  bank.settle(noon + 1m - 1us)
+  expect bank.duty == ["p0"] and not bank.pumps[0].is_released()
+  bank.settle(noon + 1m)
+  expect bank.pumps[0].is_released()
+}
+
+test "a request whose stretch stops fitting during its handover waits again" {
+  now = local("tue 05:54")
+  var bank = scheduled_bank(day_and_night(200, 100), [100, 100, 100], now)
+  expect bank.answer_report(0, running, now) == :running
+  bank.request_service(0, "ming", now, Terms { minutes: 60 })
+  expect leaving(bank.pumps, bank.demand, now) == [0]
+  expect leaving(bank.pumps, bank.demand, now + 1m).is_empty()
+  _ = bank.answer_report(0, Report { ..stopped, starts: 11 }, now + 2m)
+  expect not bank.pumps[0].is_released()
+}
+
+test "a later request passes one that's handing over only if it leaves what that one needs" {
+  now = local("mon 23:00")
+  var bank = scheduled_bank(day_and_night(300, 100), [100, 100, 100, 100, 100, 50], now)
+  expect bank.answer_report(0, running, now) == :running
+  bank.request_service(0, "ming", now)
+  for at in [4, 5] {
+    bank.request_service(at, "ming", now + at * 1s, Terms { minutes: 60 })
+  }
+
+  expect bank.released() == [false, false, false, false, false, true]
+}
+
+test "requests that fit at the same step are met in order, each with its stretch covered" {
+  evening = local("mon 21:59")
+  var bank = scheduled_bank(day_and_night(300, 230), [100, 100, 100, 100, 100, 50], evening)
+  bank.demand.set_by_hand(1_000, evening)
+  bank.request_service(0, "ming", evening)
+  for at in [4, 5] {
+    bank.request_service(at, "ming", evening + at * 1s, Terms { minutes: 60 })
+  }
+
+  bank.settle(evening + 1m)
+  expect bank.released() == [true, false, false, false, false, false]
+  bank.settle(evening + 1m)
+  expect bank.released() == [true, false, false, false, true, false]
 }
 
 // Every rest and start in `waiting_bank` ends at a multiple of this.

@@ -29,10 +29,11 @@ const max_banks = 1_000
 
 fn releases_safely(old_bank: Bank?, bank: Bank, now: Moment) -> Bool {
   bank.pumps.all(pump => {
-    is_new = pump.is_released() and not (old_bank is some(was) and was.has_released(pump.name))
-    not is_new
-      or (not pump.is_at_work(now)
-        and service.can_lose_largest(bank.pumps, bank.demand.at(now), now))
+    was_released = old_bank is some(was) and was.has_released(pump.name, pump.service?.terms)
+    if not pump.is_released() or was_released { return true }
+    not pump.is_at_work(now)
+      and pump.is_wanted_for_service(now)
+      and service.can_lose_largest(bank.pumps, service.stretch_demand(pump, bank.demand, now), now)
   })
 }
 
@@ -78,8 +79,10 @@ pub State is saved_state.Stored {
       releases_safely(old_bank, new_bank else return true, tx.now)
     })
 
-    kept_is_safe =
-      tx.keeps_rule("a release takes an idle pump, and the rest can lose their largest", is_safe)
+    kept_is_safe = tx.keeps_rule(
+      "a release takes an idle pump, isn't early, and leaves a reserve for its stretch",
+      is_safe,
+    )
     proved require kept_is_safe
 
     keeps_pumps = banks.all_changes(before.banks, (_, old_bank, new_bank) => {

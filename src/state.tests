@@ -1,5 +1,5 @@
-import ./fixtures { noon, ready_bank, running, stopped }
-import ./pump { Report, ServiceRequest }
+import ./fixtures { day_and_night, noon, ready_bank, running, stopped }
+import ./pump { Report, ServiceRequest, Terms }
 
 // Returns whether the rules would let a route replace or remove a bank.
 fn may_save(was: Bank, bank: Bank?) -> Bool {
@@ -12,15 +12,37 @@ fn may_save(was: Bank, bank: Bank?) -> Bool {
 }
 
 // Returns whether the rules let a route release p0 without asking service.stet.
-fn may_force_release(was: Bank) -> Bool {
+fn may_force_release(was: Bank, terms: Terms = Terms {}) -> Bool {
   var bank = copy was
-  bank.pumps[0].service = ServiceRequest { made_by: "ming", made_at: noon, released_at: noon }
+  bank.pumps[0].service = ServiceRequest {
+    made_by: "ming",
+    made_at: noon,
+    released_at: noon,
+    terms,
+  }
+
   may_save(was, bank)
 }
 
 test "a release that leaves no reserve isn't saved" {
   expect may_force_release(ready_bank(100, [100, 100, 100]))
   expect not may_force_release(ready_bank(100.01, [100, 100, 100]))
+}
+
+test "a release that leaves no reserve later in its stretch isn't saved, nor is a longer stretch" {
+  var bank = ready_bank(0, [100, 100, 100])
+  bank.demand = day_and_night(100, 100.01)  // It's 20:00 in Singapore.
+  expect may_force_release(bank, Terms { minutes: 114 })
+  expect not may_force_release(bank, Terms { minutes: 115 }) and not may_force_release(bank)
+
+  bank.request_service(0, "ming", noon, Terms { minutes: 114 })
+  expect bank.pumps[0].is_released() and not may_force_release(bank, Terms { minutes: 115 })
+}
+
+test "a release before its not_before isn't saved" {
+  bank = ready_bank(0, [100])
+  expect may_force_release(bank, Terms { not_before: noon })
+  expect not may_force_release(bank, Terms { not_before: noon + 1us })
 }
 
 test "a release that counts on a silent, worn, faulted or resting pump isn't saved" {

@@ -2,7 +2,7 @@
 import json { Json }
 import time
 import ./bank { Bank, Supply }
-import ./pump { Hold, Pump, Report, Role, Settings }
+import ./pump { Hold, JobMinutes, Pump, Report, Role, Settings }
 import ./schedule { NextStep, Schedule }
 import ./service
 import ./units { Amount, Flow, Name }
@@ -20,6 +20,10 @@ pub data ServiceView {
   needs_confirmation: Bool,
   requested_by: Text,
   requested_at: Moment,
+  minutes: JobMinutes?,
+  not_before: Moment?,
+  due_back: Moment?,
+  overdue: Bool,
 }
 
 pub ServiceView is Json { writes_null = true }
@@ -65,10 +69,14 @@ pub fn of_service(bank: Bank, at: Size, now: Moment) -> ServiceView? {
     needs_confirmation: bank.pumps[at].needs_confirmation(now),
     requested_by: request.made_by,
     requested_at: request.made_at,
+    minutes: request.terms.minutes,
+    not_before: request.terms.not_before,
+    due_back: request.due_back(),
+    overdue: request.due_back() is some(due) and now > due,
   }
 
   if view.stage is :released { return view }
-  match service.outlook(bank.pumps, at, bank.demand.for_duty(now), now) {
+  match service.outlook(bank.pumps, at, bank.demand, now) {
     :spare_at(time) => view.spare_at = time
     :lacks(flow) => view.flow_lacking = flow
   }
