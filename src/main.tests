@@ -930,6 +930,7 @@ test "a short job waits for an older one that's handing over, and whose stretch 
     expect request(first, "").text_at("stage") == "releasing"
     skip_to("mon 23:00:01")
     expect request(second, `{"minutes":60}`).text_at("stage") == "waiting"
+    expect request(second, "").json_at("flow_lacking") == "null"
 
     for minute in 1..=15 { run_until(edit pumps, "mon 23:{minute.zero_pad(2)}") }
     expect stage_of(first) == "released" and stage_of(second) == "released"
@@ -951,6 +952,60 @@ test "a job waits for its not_before, unless it's repeated without one" {
     expect released.text_at("stage") == "released" and released.json_at("not_before") == "null"
     expect moment_at(released, "due_back").round_down(1s) == local("mon 14:00")
     expect released.text_at("requested_at") == waiting.text_at("requested_at")
+  })
+}
+
+fn forecast(reply: Reply) -> (Text, Text, Text) {
+  (reply.text_at("stage"), reply.json_at("spare_at"), reply.json_at("flow_lacking"))
+}
+
+fn waits_until(when: Str) -> (Text, Text, Text) { ("waiting", json.quote(stamp(when)), "null") }
+
+test "a job that would run into the morning lacks flow, and a shorter one is given the night" {
+  with_server(() => {
+    var pumps = set_up_monday(unequal, daily)
+    run_until(edit pumps, "mon 12:00")
+    first = request("p0", "")
+    expect forecast(first) == ("waiting", "null", "350.00")
+    run_until(edit pumps, "mon 22:30")
+    run_until(edit pumps, "mon 23:00")
+    expect stage_of("p0") == "waiting"
+
+    run_until(edit pumps, "tue 12:00")
+    expect forecast(request("p0", `{"minutes":535}`)) == forecast(first)
+    expect forecast(request("p0", `{"minutes":534}`)) == waits_until("tue 22:00")
+    repeated = request("p0", "")
+    expect repeated.int_at("minutes") == 534
+    expect moment_at(repeated, "requested_at").round_down(1s) == local("mon 12:00")
+  })
+}
+
+fn request_from(name: Str, minutes: Int, when: Str) -> Reply {
+  request(name, json.object().put("minutes", minutes).put("not_before", stamp(when)).finish())
+}
+
+test "a job is given the first time that it fits, in a week whose weekend is quiet" {
+  with_server(() => {
+    weekdays = daily.replace("750", `750,"days":["mon","tue","wed","thu","fri"]`)
+    var pumps = set_up_monday(unequal, weekdays)
+    run_until(edit pumps, "mon 12:00")
+    expect forecast(request("p0", `{"minutes":2880}`)) == waits_until("fri 22:00")
+    expect forecast(request_from("p0", 480, "wed 03:00")) == waits_until("wed 22:00")
+
+    // The ticket has 03:00 for 474 minutes, but that stretch takes in 07:00. See NOTES.md.
+    expect forecast(request_from("p0", 474, "wed 03:00")) == waits_until("wed 22:00")
+    expect forecast(request_from("p0", 474, "tue 23:00")) == waits_until("tue 23:00")
+    expect forecast(request_from("p0", 235, "wed 03:00")) == waits_until("wed 22:00")
+    expect forecast(request_from("p0", 234, "wed 03:00")) == waits_until("wed 03:00")
+
+    expect forecast(request_from("p0", 480, "sat 09:00")) == waits_until("sat 09:00")
+    for when in ["mon 22:30", "wed 03:30", "fri 22:30", "sat 08:59"] {
+      run_until(edit pumps, when)
+      expect stage_of("p0") == "waiting"
+    }
+
+    run_until(edit pumps, "sat 09:30")
+    expect stage_of("p0") == "released"
   })
 }
 

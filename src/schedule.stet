@@ -74,13 +74,14 @@ fn Step.minutes_since(self, now: Minute) -> Int {
   least
 }
 
-// How soon it next begins, after this minute.
+// How soon it next begins on that day, after this minute.
+fn Step.minutes_until_day(self, day: Day, now: Minute) -> Int {
+  minutes_in_week - (now - @minute_of_week(day)).floor_mod(minutes_in_week)
+}
+
 pub fn Step.minutes_until(self, now: Minute) -> Int {
   var least = minutes_in_week
-  for day in @days {
-    least = min(least, minutes_in_week - (now - @minute_of_week(day)).floor_mod(minutes_in_week))
-  }
-
+  for day in @days { least = min(least, @minutes_until_day(day, now)) }
   least
 }
 
@@ -96,4 +97,12 @@ pub fn Schedule.next_step(self, now: Moment) -> NextStep {
   minute = minute_of(now)
   step = @steps.min_by(step => step.minutes_until(minute)) else panic("it has a step")
   NextStep { at: now.round_down(1m) + step.minutes_until(minute) * 1m, demand: step.demand }
+}
+
+// Returns each time that a step begins in the week after `start`, in no order.
+pub fn Schedule.steps_in_week_after(self, start: Moment) -> List<Moment> {
+  minute = minute_of(start)
+  @steps.flat_map(step => {
+    step.days.map(day => start.round_down(1m) + step.minutes_until_day(day, minute) * 1m)
+  })
 }

@@ -153,27 +153,54 @@ pub fn release_due(edit pumps: [Pump], demand: Demand, now: Moment) {
   }
 }
 
-// When a waiting pump can be spared, or how much flow is lacking if waiting isn't enough.
-pub type Outlook = spare_at(Moment) | lacks(Amount)
+// Whether a waiting pump can be spared already, or else when, or how much flow is lacking if
+// waiting isn't enough.
+pub type Outlook = releasing | spare_at(Moment) | lacks(Amount)
 
-// This supposes that the demand and the reports stay as they are, so only the ends of rests matter.
-pub fn outlook(pumps: [Pump], at: Size, demand: Demand, now: Moment) -> Outlook {
-  var times = pumps.filter_map(pump => pump.ready_at(now)), flow_lacking: Amount = 0
-  times.push(now)
-  times.extend(pumps.filter_map(pump => pump.service?.terms.not_before).filter(time => time > now))
+// The moments at which a job can come to fit: the end of a wait, or the start of a step. A job that
+// doesn't fit in the week after a wait won't fit until the next one ends, since the weeks repeat.
+fn turning_points(wait_ends: [Moment], demand: Demand) -> List<Moment> {
+  var times = copy wait_ends
+  if demand.schedule() is some(schedule) {
+    for end in wait_ends { times.append(schedule.steps_in_week_after(end)) }
+  }
+
+  times.sort()
+  times.dedup()
+  times
+}
+
+// Returns the outlook of each pump that's waiting. This supposes that the reports stay as they are,
+// and that a pump hands over at once.
+pub fn outlooks(pumps: [Pump], demand: Demand, now: Moment) -> List<Outlook?> {
+  var outlooks = List<Outlook?>.filled(pumps.size, none)
+  requests = pumps.filter_map(pump => if pump.is_released() { none } else { pump.service })
+  if requests.is_empty() { return outlooks }
+
+  hold_ends = pumps.filter_map(pump => pump.ready_at(now)) + [now]
+  last_hold_end = hold_ends.max() else now
+  bookings = requests.filter_map(request => request.terms.not_before).filter(time => time > now)
   var ahead = copy pumps
-  for time in times.sorted() {
-    turns = queue(ahead.map(pump => pump.projected(now, time)), demand, time)
-    if turns.first_where(turn => turn.at == at) is some(turn) {
-      flow_lacking = turn.flow_lacking
-      if flow_lacking == 0 { return :spare_at(time) }
-    }
+  for time in turning_points(hold_ends + bookings, demand) {
+    // A release frees the flow that was kept for its stretch, so the queue is then tried again.
+    var is_first_try = true
+    loop {
+      turns = queue(ahead.map(pump => pump.projected(now, time)), demand, time)
+      for turn in turns {
+        edit outlook = outlooks[turn.at]
+        if turn.flow_lacking == 0 {
+          outlook = if time == now and is_first_try { :releasing } else { :spare_at(time) }
+          ahead[turn.at].release(time)  // It isn't counted on to come back.
+        } else if time >= last_hold_end {
+          is_easiest = not (outlook is some(:lacks(least)) and least <= turn.flow_lacking)
+          if is_easiest { outlook = :lacks(turn.flow_lacking) }
+        }
+      }
 
-    // A later request that passes this one keeps its pump, since a release isn't taken back.
-    for other in turns {
-      if other.flow_lacking == 0 { ahead[other.at].release(time) }
+      if turns.all(turn => turn.flow_lacking > 0) { break }
+      is_first_try = false
     }
   }
 
-  :lacks(flow_lacking)
+  outlooks
 }

@@ -1,9 +1,14 @@
 import random
 import ./bank { Bank }
-import ./fixtures { day_and_night, local, new_pump, noon, ready_bank, running, stopped }
+import ./fixtures {
+  day_and_night, local, new_pump, noon, random_schedule, ready_bank, running, stopped,
+}
+import ./schedule { Schedule }
 import ./pump { Capacity, Report, ServiceRequest, Settings, Terms }
 
-fn Bank.outlook(self, at: Size, now: Moment) -> Outlook { outlook(@pumps, at, @demand, now) }
+fn Bank.outlook(self, at: Size, now: Moment) -> Outlook {
+  outlooks(@pumps, @demand, now)[at] else panic("it isn't waiting")
+}
 
 test "a pump is released exactly if the rest can do without their largest" {
   (at, demand) = (each(0..4), each(0..9))
@@ -18,7 +23,7 @@ test "a running pump hands over first, and a later request doesn't take its plac
   bank.request_service(0, "ming", noon)
   now = noon + 1s
   for at in [1, 2] { bank.request_service(at, "ming", now) }
-  expect bank.outlook(0, now) == :spare_at(now) and bank.outlook(2, now) == :lacks(100)
+  expect bank.outlook(0, now) == :releasing and bank.outlook(2, now) == :lacks(100)
   expect bank.answer_report(1, stopped, now) == :running
   expect bank.answer_report(0, running, now) == :running
   expect bank.answer_report(1, running, now) == :running
@@ -213,6 +218,28 @@ test "requests that fit at the same step are met in order, each with its stretch
   expect bank.released() == [true, false, false, false, true, false]
 }
 
+test "a job that's years off is given its first step, and doesn't add to what another lacks" {
+  var bank = scheduled_bank(day_and_night(750, 350), [400, 300, 250, 150], noon)
+  years = 52_000 * 168h
+  bank.request_service(3, "ming", noon, Terms { minutes: 60, not_before: noon + years })
+  bank.request_service(0, "ming", noon + 1s)
+  expect bank.outlook(3, noon + 1s) == :spare_at(local("mon 22:00") + years)
+  expect bank.outlook(0, noon + 1s) == :lacks(350)
+}
+
+test "a job lacks what its easiest stretch does, among those that begin once the holds have ended" {
+  var bank = scheduled_bank(day_and_night(750, 500), [400, 300, 250, 150], noon)
+  bank.request_service(0, "ming", noon, Terms { minutes: 60 })
+  expect bank.outlook(0, noon) == :lacks(100)
+  bank.demand.set_by_hand(450, noon)
+  expect bank.outlook(0, noon) == :lacks(50)
+
+  // The hand-set demand ends at 22:00, which is before this pump's rest does.
+  bank.pumps[0].settings.rest_seconds = 3 * 3_600
+  bank.pumps[0].record(Report { ..stopped, starts: 11 }, noon)
+  expect bank.outlook(0, noon) == :lacks(100)
+}
+
 // Every rest and start in `waiting_bank` ends at a multiple of this.
 const tick = 1m
 
@@ -286,4 +313,70 @@ test "the oldest request is met if the demand falls by what it lacks, and by no 
     lowered.settle(now)
     expect lowered.pumps[at].is_released() == (demand == enough)
   }
+}
+
+// Returns stopped pumps, of which some are resting and some are requested, with any terms.
+fn pumps_with_jobs(edit rng: random.Rng) -> List<Pump> {
+  var pumps = List<Pump>()
+  for number in 0..6 {
+    var pump = new_pump("p{number}", Amount.units(5_000 * (1 + rng.below(4))))
+    pump.settings.rest_seconds = 900 * [0, 0, 1, rng.below(100)][rng.below(4)]
+    pump.record(stopped, noon)
+    if number == 0 or rng.below(2) == 0 {
+      var terms = Terms {}
+      if rng.below(4) > 0 {
+        terms.minutes = 1 + rng.below([30, 600, 11_000][rng.below(3)])
+      }
+
+      if rng.below(3) == 0 { terms.not_before = noon + (rng.below(200) - 10) * 15m }
+      pump.service = ServiceRequest { made_by: "ming", made_at: noon - rng.below(3) * tick, terms }
+    }
+
+    pumps.push(pump)
+  }
+
+  pumps
+}
+
+// Returns when each pump is released, if the bank is left for longer than a week after every wait.
+fn wait_it_out(take pumps: List<Pump>, demand: Demand) -> List<Moment?> {
+  for quarter in 0..10 * 96 {
+    for now in [max(noon + quarter * 15m - 1us, noon), noon + quarter * 15m] {
+      for edit pump in pumps { pump.record(stopped, now) }
+      while not leaving(pumps, demand, now).is_empty() { release_due(edit pumps, demand, now) }
+    }
+  }
+
+  pumps.map(pump => pump.service?.released_at)
+}
+
+test "under a schedule, each job is released at the time that's given, or never" (seed: u64) {
+  var rng = random.new(seed), demand = Demand.scheduled(random_schedule(edit rng), none)
+  if rng.below(3) == 0 {
+    demand.set_by_hand(Amount.units(5_000 * rng.below(13)), noon)
+  }
+
+  pumps = pumps_with_jobs(edit rng)
+  promised = outlooks(pumps, demand, noon).map(outlook => match outlook {
+    some(:releasing) => some(noon)
+    some(:spare_at(time)) => some(time)
+    some(:lacks(_)) | none => none
+  })
+
+  expect wait_it_out(pumps, demand) == promised
+}
+
+fn lowered(schedule: Schedule, by: Amount) -> Demand {
+  var steps = copy schedule.steps
+  for at in 0..steps.size { steps[at].demand = max(steps[at].demand - by, 0) }
+  :scheduled(Schedule { ..schedule, steps }, none)
+}
+
+test "a lone job is met if the schedule falls by what it lacks, and by no less" (seed: u64) {
+  var rng = random.new(seed), pumps = pumps_with_jobs(edit rng)[..3].map(pump => copy pump)
+  for edit pump in pumps[1..] { pump.service = none }
+  schedule = random_schedule(edit rng)
+  some(:lacks(flow)) = outlooks(pumps, lowered(schedule, 0), noon)[0] else return
+  expect wait_it_out(pumps, lowered(schedule, flow))[0] is not none
+  expect wait_it_out(pumps, lowered(schedule, flow - 0.01))[0] is none
 }

@@ -4,7 +4,7 @@ import time
 import ./bank { Bank, Supply }
 import ./pump { Hold, JobMinutes, Pump, Report, Role, Settings }
 import ./schedule { NextStep, Schedule }
-import ./service
+import ./service { Outlook }
 import ./units { Amount, Flow, Name }
 import ./wear
 
@@ -61,12 +61,18 @@ pub fn of_service(bank: Bank, at: Size, now: Moment) -> ServiceView? {
   require at < bank.pumps.size
   claim (result?.stage is some(:released)) == bank.pumps[at].is_released()
 
-  request = try bank.pumps[at].service
+  of_request(bank.pumps[at], service.outlooks(bank.pumps, bank.demand, now)[at], now)
+}
+
+fn of_request(pump: Pump, outlook: Outlook?, now: Moment) -> ServiceView? {
+  claim (result?.stage is some(:released)) == pump.is_released()
+
+  request = try pump.service
   var view = ServiceView {
     stage: if request.released_at is none { :waiting } else { :released },
     spare_at: request.released_at,
     flow_lacking: none,
-    needs_confirmation: bank.pumps[at].needs_confirmation(now),
+    needs_confirmation: pump.needs_confirmation(now),
     requested_by: request.made_by,
     requested_at: request.made_at,
     minutes: request.terms.minutes,
@@ -76,12 +82,15 @@ pub fn of_service(bank: Bank, at: Size, now: Moment) -> ServiceView? {
   }
 
   if view.stage is :released { return view }
-  match service.outlook(bank.pumps, at, bank.demand, now) {
+  match outlook else panic("every waiting pump has an outlook") {
+    :releasing => {
+      view.stage = :releasing
+      view.spare_at = now
+    }
     :spare_at(time) => view.spare_at = time
     :lacks(flow) => view.flow_lacking = flow
   }
 
-  if view.spare_at == now { view.stage = :releasing }
   view
 }
 
@@ -99,7 +108,7 @@ spec fn PumpView.measured_flow(self, now: Moment) -> Flow {
   if is_fresh and @report is some(report) and report.running { report.flow } else { 0 }
 }
 
-fn of_pump(bank: Bank, at: Size, now: Moment) -> PumpView {
+fn of_pump(bank: Bank, at: Size, outlook: Outlook?, now: Moment) -> PumpView {
   require at < bank.pumps.size
   claim result.is_true_to(bank.pumps[at], now) and result.role == bank.role(bank.pumps[at], now)
 
@@ -115,7 +124,7 @@ fn of_pump(bank: Bank, at: Size, now: Moment) -> PumpView {
       earliest_week: wear.earliest_week(hours_left, now),
       crowded_with: wear.crowded_with(pump, bank.pumps),
     }),
-    service: of_service(bank, at, now),
+    service: of_request(pump, outlook, now),
     settings: pump.settings,
     report: pump.report,
     reported_at: pump.report.map(_ => pump.reported_at),
@@ -142,6 +151,7 @@ pub fn of_bank(name: Str, take bank: Bank, now: Moment) -> BankView {
   }
 
   bank.review(now)
+  outlooks = service.outlooks(bank.pumps, bank.demand, now)
   BankView {
     name,
     demand: bank.demand.at(now),
@@ -151,6 +161,6 @@ pub fn of_bank(name: Str, take bank: Bank, now: Moment) -> BankView {
     measured: bank.measured(now),
     can_lose_largest: service.can_lose_largest(bank.pumps, bank.demand.at(now), now),
     exercising: bank.exercising,
-    pumps: List.filled_by(bank.pumps.size, at => of_pump(bank, at, now)),
+    pumps: List.filled_by(bank.pumps.size, at => of_pump(bank, at, outlooks[at], now)),
   }
 }
