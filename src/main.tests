@@ -1009,6 +1009,26 @@ test "a job is given the first time that it fits, in a week whose weekend is qui
   })
 }
 
+test "a release that races a new schedule is judged by whichever demand it finds" {
+  with_server(() => {
+    skip_to("mon 23:00")
+    _ = set_up("100", [100, 100, 100])
+    replies = simulate(only: [], () => {
+      tasks.map_index(3, i => if i == 0 {
+        set_schedule(daily_with("200", "100"))
+      } else {
+        request("p{i}", "")
+      })
+    })
+
+    released_first =
+      json.decode<BankView>(replies[0].body).pumps.map(pump => pump.hold is some(:released))
+    expect json.decode<BankView>(shown_bank().body).pumps.map(pump => pump.hold is some(:released))
+      == released_first
+    expect released_first.count(is_released => is_released) <= 1
+  })
+}
+
 fn set_up_search(name: Str) -> Customer {
   _ = set_demand("0")
   _ = set_schedule(daily)

@@ -2,8 +2,9 @@
 // against that, without using any of the service's own bookkeeping.
 import random
 import ./bank { Bank }
-import ./fixtures { new_pump, noon }
-import ./pump { Capacity, Report, Role, Settings }
+import ./fixtures { new_pump, noon, step_beginning }
+import ./pump { Capacity, Report, Role, Settings, Terms }
+import ./schedule { ClockTime, Schedule, Step }
 import ./units { Amount, Flow }
 
 pub data Motor {
@@ -13,6 +14,7 @@ pub data Motor {
   has_fault: Bool = false,
   is_deaf: Bool = false,  // It reports, and misses one answer after another.
   is_requested: Bool = false,
+  terms: Terms = Terms {},
   is_stop_confirmed: Bool = false,
   run_time: Duration = 0s,
   starts: List<Moment> = [],
@@ -31,13 +33,20 @@ pub data Known {
   settled_flow: Flow? = none,
 }
 
-pub data Plant { bank: Bank, motors: List<Motor>, now: Moment = noon }
+pub data Plant {
+  bank: Bank,
+  motors: List<Motor>,
+  demand: Flow,  // It's changed as each step begins, as an operator would have done.
+  schedule: Schedule? = none,
+  now: Moment = noon,
+}
 
 pub fn Plant.new(demand: Flow, capacities: [Capacity]) -> Plant {
   var bank = Bank { demand: :steady(demand) }
   for at, capacity in capacities { bank.pumps.push(new_pump("p{at}", capacity)) }
   Plant {
     bank,
+    demand,
     motors: bank.pumps.map(pump => Motor {
       settings: pump.settings,
       output: pump.settings.capacity,
@@ -45,7 +54,51 @@ pub fn Plant.new(demand: Flow, capacities: [Capacity]) -> Plant {
   }
 }
 
+pub fn Plant.set_demand(edit self, demand: Flow) {
+  @demand = demand
+  @bank.demand.set_by_hand(demand, @now)
+}
+
+// Its steps are crowded into the hours that a run lasts, which begin at 20:00.
+fn Plant.set_random_schedule(edit self, edit rng: random.Rng) {
+  steps = List.filled_by(1 + rng.below(12), number => Step {
+    at: ClockTime { minute: 20 * 60 + 12 * number + rng.below(12) },
+    demand: Amount.units(rng.below(13) * 5_000),
+  })
+
+  schedule = Schedule { steps, lead_minutes: [0, 1, 5, 20][rng.below(4)] }
+  var began = @now
+  while step_beginning(schedule, began) is none { began -= 1m }
+  @demand = step_beginning(schedule, began) else panic("one begins then")
+  @schedule = schedule
+  @bank.demand = :scheduled(schedule, none)
+}
+
+fn Plant.remove_schedule(edit self) {
+  @schedule = none
+  @bank.demand = :steady(@demand)
+}
+
+// Looks at each minute from now through that many and the lead later.
+fn Plant.highest_demand(self, minutes: Int) -> Flow {
+  schedule = @schedule else return @demand
+  var highest = @demand
+  for ahead in 1..=minutes + schedule.lead_minutes {
+    if step_beginning(schedule, @now + ahead * 1m) is some(demand) {
+      highest = max(highest, demand)
+    }
+  }
+
+  highest
+}
+
 pub fn Plant.wait(edit self, time: Duration) {
+  if @schedule is some(schedule) {
+    for ahead in 1..=(@now + time - @now.round_down(1m)) / 1m {
+      @demand = step_beginning(schedule, @now + ahead * 1m) else @demand
+    }
+  }
+
   @now += time
   for edit motor in @motors {
     if motor.is_running { motor.run_time += time }
@@ -124,7 +177,7 @@ pub fn Plant.report(edit self, at: Size, obeys: Bool = true) {
     }
   }
 
-  if role is :standby { expect @bank.planned(@now).shortfall == 0 }
+  if role is :standby { expect @bank.planned(@now).flow >= @highest_demand(0) }
   if role is :running { @motors[at].may_start_until = @now + 2m }
   @motors[at].note_exchange(role, @now)
   if obeys and (role is :running) != @motors[at].is_running { @switch(at) }
@@ -140,17 +193,16 @@ fn Plant.check_shortfall(self) {
     if @motors[at].fresh_report(@now) is some(report) { measured += report.flow }
   }
 
-  demand = bank.demand.at(@now)
-  expect bank.planned(@now).shortfall == if flow < demand { demand - flow } else { 0 }
-  expect bank.measured(@now).shortfall == demand - min(measured, demand)
-  expect flow >= demand or not has_standby
+  expect bank.planned(@now).shortfall == if flow < @demand { @demand - flow } else { 0 }
+  expect bank.measured(@now).shortfall == @demand - min(measured, @demand)
+  expect flow >= @highest_demand(0) or not has_standby
 }
 
 fn Plant.released(self) -> List<Bool> { @bank.pumps.map(pump => pump.is_released()) }
 
 fn Plant.check_release(self, released: Motor) {
   expect released.is_requested and released.is_known_stopped()
-  expect @now >= released.may_start_until
+  expect @now >= released.may_start_until and @now >= (released.terms.not_before else noon)
 
   var flows = List<Flow>()
   for at, is_released in @released() {
@@ -159,7 +211,7 @@ fn Plant.check_release(self, released: Motor) {
 
   flows.sort()
   _ = flows.pop()
-  expect flows.sum(flow => flow) >= @bank.demand.at(@now)
+  expect flows.sum(flow => flow) >= @highest_demand(released.terms.minutes else 10_080)
 
   // Each pump is broken in turn, in a copy of the bank, which has to leave no shortfall.
   for at, motor in @motors {
@@ -197,21 +249,34 @@ fn Plant.confirm_if_needed(edit self, at: Size) {
   @bank.settle(@now)
 }
 
-fn Plant.take_random_step(edit self, edit rng: random.Rng) {
+fn Plant.request_random_job(edit self, at: Size, edit rng: random.Rng) {
+  var terms = Terms {}
+  if rng.below(3) > 0 { terms.minutes = 1 + rng.below(40) }
+  if rng.below(3) == 0 { terms.not_before = @now + (rng.below(60) - 5) * 15s }
+  sent = if rng.below(3) == 0 { none } else { some(terms) }
+  if sent is not none and not @bank.pumps[at].is_released() { @motors[at].terms = terms }
+  @bank.request_service(at, "ming", @now, sent)
+  @motors[at].is_requested = true
+}
+
+fn Plant.take_random_step(edit self, has_schedules: Bool, edit rng: random.Rng) {
   at = rng.below(@motors.size)
   match rng.below(24) {
     0 => @switch(at)  // By hand, or by a trip.
     1 => @motors[at].has_fault = rng.below(4) == 0
-    2 => @bank.demand = :steady(Amount.units(rng.below(13) * 5_000))
+    2 => match if has_schedules { rng.below(20) } else { 0 } {
+      0..=3 => @set_demand(Amount.units(rng.below(13) * 5_000))
+      4 | 5 => @set_random_schedule(edit rng)
+      6 => @remove_schedule()
+      else => {}
+    }
     3 => @report(at, obeys: false)
     4..=7 => @wait(rng.below(7) * 15s)
-    8 => if rng.below(3) == 0 {
-      @bank.request_service(at, "ming", @now)
-      @motors[at].is_requested = true
-    }
+    8 => if rng.below(3) == 0 { @request_random_job(at, edit rng) }
     9 => if @bank.pumps[at].is_released() {
       @bank.pumps[at].return_from_service(none)
       @motors[at].is_requested = false
+      @motors[at].terms = Terms {}
     }
     10 => if rng.below(3) == 0 { @change_limits(at, edit rng) }
     11 => if rng.below(3) == 0 { @motors[at].change_output(edit rng) }
@@ -223,12 +288,14 @@ fn Plant.take_random_step(edit self, edit rng: random.Rng) {
 
 test "the rules hold through lost replies, faults, wear, new limits and switching by hand" (
   seed: u64,
+  has_schedules: Bool,
 ) {
   var plant = Plant(300, [100, 200, 200, 350, 300]), rng = random.new(seed)
   for at in 0..plant.motors.size { plant.change_limits(at, edit rng) }
+  if has_schedules { plant.set_random_schedule(edit rng) }
   for _ in 0..1_000 {
     was_released = plant.released()
-    plant.take_random_step(edit rng)
+    plant.take_random_step(has_schedules, edit rng)
     for at, is_released in plant.released() {
       if is_released and not was_released[at] { plant.check_release(plant.motors[at]) }
     }
@@ -237,7 +304,11 @@ test "the rules hold through lost replies, faults, wear, new limits and switchin
   }
 }
 
-test "the flow never dips during a change of pumps" (seed: u64, is_varied: Bool) {
+test "the flow never dips during a change of pumps" (
+  seed: u64,
+  is_varied: Bool,
+  has_schedule: Bool,
+) {
   var plant = Plant(300, [100, 200, 200, 350]), rng = random.new(seed)
   if is_varied {
     for at in 0..plant.motors.size {
@@ -246,18 +317,16 @@ test "the flow never dips during a change of pumps" (seed: u64, is_varied: Bool)
     }
   }
 
+  if has_schedule { plant.set_random_schedule(edit rng) }
   for _ in 0..100 {
-    if rng.below(3) == 0 {
-      plant.bank.demand = :steady(Amount.units(rng.below(18) * 5_000))
-    }
+    if rng.below(3) == 0 { plant.set_demand(Amount.units(rng.below(18) * 5_000)) }
 
     var order = [0, 1, 2, 3]
     rng.shuffle(edit order)
     for at in order {
       before = plant.motors.sum(motor => motor.report().flow)
       plant.report(at)
-      expect plant.motors.sum(motor => motor.report().flow)
-        >= min(before, plant.bank.demand.at(plant.now))
+      expect plant.motors.sum(motor => motor.report().flow) >= min(before, plant.highest_demand(0))
     }
 
     plant.wait(1m)
@@ -300,7 +369,7 @@ test "a pump that's returned gets one exercise if it was worn, even after an ove
   var plant = Plant(100, [100])
   if is_worn { plant.motors[0].output = 99.99 }
   plant.run_for(30m)
-  plant.bank.demand = :steady(0)
+  plant.set_demand(0)
   plant.bank.request_service(0, "ming", plant.now)
   plant.run_for(2m)
   expect plant.bank.pumps[0].is_released()

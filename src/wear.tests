@@ -46,7 +46,7 @@ fn overhaul_weeks(capacities: [Capacity], by_day: Flow, by_night: Flow) -> List<
   for edit pump in plant.bank.pumps { pump.settings.overhaul_at_hours = 1200 }
   while plant.now < noon + 26 * 168h {
     elapsed = plant.now - noon
-    plant.bank.demand = :steady(if (elapsed / 12h) % 2 == 0 { by_day } else { by_night })
+    plant.set_demand(if (elapsed / 12h) % 2 == 0 { by_day } else { by_night })
     for at in 0..capacities.size {
       plant.report(at)
       edit pump = plant.bank.pumps[at]
