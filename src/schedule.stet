@@ -3,7 +3,8 @@ import json { Json }
 import ./units { Flow, singapore_offset }
 
 const minutes_in_day = 1_440
-pub const minutes_in_week = 10_080
+const minutes_in_week = 10_080
+pub const week = minutes_in_week * 1m
 
 // Steps begin on the minute, so times are counted in whole minutes from a Monday's midnight.
 pub type Minute = Int where -(1 << 40) <= it <= 1 << 40

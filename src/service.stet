@@ -1,6 +1,7 @@
 // Decides when a pump can be spared for service.
 import ./demand { Demand }
 import ./pump { Pump, ServiceRequest }
+import ./schedule { week }
 import ./units { Amount, Flow }
 
 // What each pump could give at once. One that's resting is no reserve yet.
@@ -182,6 +183,12 @@ pub fn outlooks(pumps: [Pump], demand: Demand, now: Moment) -> List<Outlook?> {
   bookings = requests.filter_map(request => request.terms.not_before).filter(time => time > now)
   var ahead = copy pumps
   for time in turning_points(hold_ends + bookings, demand) {
+    // Leaving out the requests that will never be met saves most of the work.
+    for edit pump in ahead {
+      waited_until = max(pump.service?.terms.not_before else now, last_hold_end)
+      if not pump.is_released() and time > waited_until + week { pump.service = none }
+    }
+
     // A release frees the flow that was kept for its stretch, so the queue is then tried again.
     var is_first_try = true
     loop {

@@ -1,10 +1,11 @@
 #!/usr/bin/env python3
-"""Runs the built server with all the banks that it allows, and a page of the costliest ones."""
+"""Runs the built server with all the banks that it allows, and two pages of the costliest ones."""
 import http.client
 import json
 import os
 import subprocess
 import time
+from datetime import datetime, timedelta, timezone
 from decimal import Decimal
 
 OPERATOR, MAINTAINER = "operator-script-token", "maintainer-script-token"
@@ -47,6 +48,18 @@ def fill(bank, recent_starts):
         assert call("PUT", f"{pump}/service", token=MAINTAINER)["stage"] == "waiting"
 
 
+def book(bank):
+    """Gives a full bank 336 steps a week, and jobs that never fit, each from a different week."""
+    steps = [{"at": f"{number // 2:02}:{number % 2 * 30:02}", "demand": 9_999_000 + number}
+             for number in range(48)]
+    call("PUT", f"/banks/{bank:04}/schedule", {"steps": steps, "lead_minutes": 60})
+    for number in range(16):
+        terms = {"minutes": 43_200 if number % 2 else 1}
+        if number > 0:
+            terms["not_before"] = (datetime.now(timezone.utc) + timedelta(weeks=2 * number)).isoformat()
+        call("PUT", f"/banks/{bank:04}/pumps/{number:040}/service", terms, MAINTAINER)
+
+
 server = start()
 try:
     for bank in range(1001):
@@ -56,12 +69,22 @@ try:
     for bank in range(19):
         fill(bank, 60)
     fill(19, 59)
+    for bank in range(20, 40):
+        fill(bank, 60)
+        book(bank)
 
     server.kill()
     server.wait()
     server = start()
-    shortfalls = [bank["planned"]["shortfall"] for bank in call("GET", "/banks")["banks"]]
+    page = call("GET", "/banks")
+    shortfalls = [bank["planned"]["shortfall"] for bank in page["banks"]]
     assert shortfalls == [Decimal("9999999.99")] * 19 + [0], shortfalls
+
+    # A short job's easiest stretch takes in the lowest three steps, and the rest give 14 x 625,000.
+    page = call("GET", f"/banks?from={page['next']}")
+    lacking = [[pump["service"]["flow_lacking"] for pump in bank["pumps"]] for bank in page["banks"]]
+    assert lacking == [[1_249_002, 1_249_047] * 8] * 20, lacking
+    assert call("DELETE", "/banks/0039/schedule")["schedule"] is None
 
     server.terminate()
     assert server.wait(20) == 0
