@@ -83,6 +83,8 @@ pub fn Pump.is_released(self) -> Bool { @service?.released_at is not none }
 
 // Until its `not_before`, a request has no effect on the bank.
 pub fn Pump.is_wanted_for_service(self, now: Moment) -> Bool {
+  claim if @service?.terms.not_before is some(earliest) and now < earliest { not result }
+
   request = @service else return false
   now >= (request.terms.not_before else now)
 }

@@ -65,14 +65,19 @@ pub data Schedule is Json { steps: Steps, lead_minutes: LeadMinutes = 5 }
 
 fn Step.minute_of_week(self, day: Day) -> Int { day.number * minutes_in_day + @at.minute }
 
+pub spec fn Step.begins_in(self, minute: Int) -> Bool {
+  any day in @days { minute.floor_mod(10_080) == day.number * 1_440 + @at.minute }
+}
+
 // How long ago it last began, which is 0 if it begins in this minute.
 fn Step.minutes_since(self, now: Minute) -> Int {
-  var least = minutes_in_week - 1
-  for day in @days {
-    least = min(least, (now - @minute_of_week(day)).floor_mod(minutes_in_week))
+  claim 0 <= result < minutes_in_week and @begins_in(now - result)
+  claim every minute: Int {
+    if now - result < minute <= now { not @begins_in(minute) }
   }
 
-  least
+  ages = @days.map(day => (now - @minute_of_week(day)).floor_mod(minutes_in_week))
+  ages.min() else panic("it has a day")
 }
 
 // How soon it next begins on that day, after this minute.
@@ -81,13 +86,27 @@ fn Step.minutes_until_day(self, day: Day, now: Minute) -> Int {
 }
 
 pub fn Step.minutes_until(self, now: Minute) -> Int {
-  var least = minutes_in_week
-  for day in @days { least = min(least, @minutes_until_day(day, now)) }
-  least
+  claim 0 < result <= minutes_in_week and @begins_in(now + result)
+  claim every minute: Int {
+    if now < minute < now + result { not @begins_in(minute) }
+  }
+
+  @days.map(day => @minutes_until_day(day, now)).min() else panic("it has a day")
 }
 
 // Returns the minute in which the latest step began, and its demand.
 pub fn Schedule.latest_step(self, now: Minute) -> (Minute, Flow) {
+  claim result.0 <= now and any step in @steps { step.begins_in(result.0) }
+  claim every step in @steps {
+    if step.begins_in(result.0) { step.demand == result.1 }
+  }
+
+  claim every step in @steps {
+    every minute: Int {
+      if result.0 < minute <= now { not step.begins_in(minute) }
+    }
+  }
+
   step = @steps.min_by(step => step.minutes_since(now)) else panic("it has a step")
   (now - step.minutes_since(now), step.demand)
 }

@@ -37,6 +37,13 @@ fn firm_flow_without(flows: [Flow], at: Size) -> Amount {
 
 // The highest demand in the stretch of the pump's job, if that began now.
 pub fn stretch_demand(pump: Pump, demand: Demand, now: Moment) -> Flow {
+  claim result >= demand.for_duty(now)
+  claim if pump.service is some(request) {
+    every time: Moment {
+      if demand.is_in_stretch(time, now, request.terms.minutes) { demand.at(time) <= result }
+    }
+  }
+
   demand.highest(now, pump.service?.terms.minutes)
 }
 
@@ -124,6 +131,7 @@ fn release_if_safe(edit pumps: [Pump], at: Size, demand: Flow, now: Moment) {
   require at < pumps.size
   claim identical(pumps, old pumps) or survives_any_loss(pumps, demand, now)
   claim only_releases(old pumps, pumps, now)
+  claim every i in 0..pumps.size { i == at or identical(pumps[i], (old pumps)[i]) }
 
   if pumps[at].is_at_work(now) or not pumps[at].is_wanted_for_service(now) { return }
   if firm_flow_without(available_flows(pumps, now), at) < demand { return }
@@ -149,6 +157,15 @@ pub fn release_due(edit pumps: [Pump], demand: Demand, now: Moment) {
 
   var needed: Flow = 0
   for at in leaving(pumps, demand, now) {
+    invariant only_releases(old pumps, pumps, now)
+    invariant every i in 0..pumps.size {
+      if (old pumps)[i].is_released() != pumps[i].is_released() {
+        stretch_demand(pumps[i], demand, now) <= needed
+      }
+    }
+
+    invariant covers_new_releases(old pumps, pumps, demand, now)
+
     needed = max(needed, stretch_demand(pumps[at], demand, now))
     release_if_safe(edit pumps, at, needed, now)
   }
