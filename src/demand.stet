@@ -50,19 +50,6 @@ pub spec fn Demand.is_met_by(self, flow: Flow, start: Moment, minutes: Size?) ->
 proof fn Demand.is_met_throughout(self, flow: Flow, start: Moment, minutes: Size?, time: Moment) {
   require @is_met_by(flow, start, minutes), @is_in_stretch(time, start, minutes)
   claim @at(time) <= flow
-
-  :scheduled(schedule, _) = self else return
-  (first, last) = (minute_of(start), minute_of(time))
-  prove first <= last
-    and not (minutes is some(length) and last - first > length + schedule.lead_minutes)
-  (began, _) = schedule.latest_step(last)
-  if began <= first {
-    prove schedule.latest_step(first) == schedule.latest_step(last)
-  } else {
-    prove every step in schedule.steps {
-      if step.begins_in(began) { step.minutes_until(first) <= began - first }
-    }
-  }
 }
 
 // The highest demand from `start` through `minutes` and the lead later, or ever if that's none.
@@ -82,15 +69,7 @@ pub fn Demand.highest(self, start: Moment, minutes: Size?) -> Flow {
   :scheduled(schedule, override) = self else return highest
   first = minute_of(start)
   length = minutes.map(length => length + schedule.lead_minutes)
-  for at, step in schedule.steps {
-    invariant highest >= @at(start) and every each in schedule.steps[..at] {
-      each.demand <= highest or not is_within(each.minutes_until(first), length)
-    }
-
-    invariant highest == @at(start) or any each in schedule.steps {
-      each.demand == highest and is_within(each.minutes_until(first), length)
-    }
-
+  for step in schedule.steps {
     if step.demand > highest and is_within(step.minutes_until(first), length) {
       highest = step.demand
     }

@@ -157,7 +157,6 @@ pub fn release_due(edit pumps: [Pump], demand: Demand, now: Moment) {
 
   var needed: Flow = 0
   for at in leaving(pumps, demand, now) {
-    invariant only_releases(old pumps, pumps, now)
     invariant every i in 0..pumps.size {
       if (old pumps)[i].is_released() != pumps[i].is_released() {
         stretch_demand(pumps[i], demand, now) <= needed
