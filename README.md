@@ -1,6 +1,6 @@
 # Duty and Standby Pumps
 
-An HTTP service that recommends which pumps of a water recycling plant should run. For each bank it picks a combination that meets the demand, exercises idle pumps, and steers wear so that overhauls fall in different weeks. It tells maintainers when a pump can be spared.
+An HTTP service that recommends which pumps of a water recycling plant should run. For each bank it picks a combination that meets the demand, which can follow a weekly schedule, exercises idle pumps, and steers wear so that overhauls fall in different weeks. It tells maintainers when a pump can be spared.
 
 ## Run it
 
@@ -29,12 +29,13 @@ Flows are in m³/h. The flows and hours that staff send have at most two decimal
 | Route | Who | What it does |
 |-|-|-|
 | `PUT /banks/:bank` | operator | Sets `demand`, and creates the bank if it's new |
+| `PUT`, `DELETE /banks/:bank/schedule` | operator | Sets or replaces its schedule, or removes that and keeps the present demand |
 | `POST PUMP`, `PATCH PUMP` | operator | Adds a pump, or changes its settings: those above, and `exercise_after_hours` (168 by default) |
 | `POST PUMP/key` | operator | Issues the controller's key, and revokes its last one |
 | `DELETE PUMP`, `DELETE /banks/:bank` | operator | Removes a pump that's released or has never reported, or an empty bank |
 | `POST PUMP/reports` | its controller | Takes a report, with `fault` as text while there is one, and answers with `role`, `hold` and `ready_at` |
-| `GET /banks/:bank`, `GET /banks?from=NEXT` | maintainer | Shows roles, shortfalls, overhauls and service requests |
-| `PUT`, `GET PUMP/service` | maintainer | Makes or shows a service request |
+| `GET /banks/:bank`, `GET /banks?from=NEXT` | maintainer | Shows the demand, `schedule` and `next_step`, roles, shortfalls, overhauls and service requests |
+| `PUT`, `GET PUMP/service` | maintainer | Makes, repeats or shows a service request. A body may give `minutes` and `not_before` |
 | `DELETE PUMP/service` | its maker, or an operator | Cancels the request |
 | `POST PUMP/service/stopped` | its maker, or an operator | Confirms that a silent pump has stopped, and shows its request. Send `{}` |
 | `POST PUMP/service/finish` | its maker, or an operator | Returns a released pump. Send `{}`, or `next_overhaul_at_hours` after an overhaul |
@@ -43,9 +44,19 @@ Flows are in m³/h. The flows and hours that staff send have at most two decimal
 
 **Readings.** A report's `flow` and `hours` are rounded down to two decimal places, however many they have, and may have an exponent. A negative flow is taken as 0, and an empty `fault` means none. Any other bad report is refused whole.
 
-**Shortfall.** `planned` is the flow and shortfall if every pump follows its role. `measured` is what the controllers report.
+**Schedules.** A schedule has 1 to 48 steps in Singapore time, no two at the same minute of the week, and repeats weekly:
 
-**Service.** A request is `waiting`, `releasing` while the pump hands over, and then `released`. Only the last lets work begin, and it doesn't replace isolating the pump. `spare_at` is when the rest can do without it. If waiting isn't enough, `flow_lacking` says how far the demand would have to fall.
+    {"steps": [{"at": "07:00", "demand": 750, "days": ["mon", "tue"]}, {"at": "22:00", "demand": 350}], "lead_minutes": 5}
+
+`days` defaults to all, and `lead_minutes` (0 to 60) to 5. The demand is that of the latest step to have begun, and one that's set by hand lasts until the next. Duty pumps are chosen, and handovers judged, for the highest demand from now through `lead_minutes` ahead.
+
+**Shortfall.** `planned` is the flow and shortfall if every pump follows its role. `measured` is what the controllers report. Both go by the present demand, as does `can_lose_largest`.
+
+**Service.** A request is `waiting`, `releasing` while the pump hands over, and then `released`. Only the last lets work begin, and it doesn't replace isolating the pump. `spare_at` is the first moment at which the job fits, however far ahead. If there's none, `flow_lacking` says how far the demand would have to fall in the easiest stretch, once all waits have ended.
+
+A job's *stretch* runs from its release through its `minutes` (1 to 43,200) plus `lead_minutes` later, both ends included. Without `minutes` it never ends. The job fits if the rest, as they stand and with their largest lost, can meet the highest demand in that stretch. Before its `not_before`, a timestamp, a request has no effect on the bank. Requests are met oldest first, and while one is handing over, a later one can't take flow that its stretch needs.
+
+Repeating a request with a body replaces both terms and keeps its place, and with no body changes nothing. Once it's released, different terms get 409 `already_released`. A released job with `minutes` shows `due_back`, and is `overdue` once that has passed. The pump stays released until it's returned, even then, or if the schedule changes.
 
 A request belongs to the name in `requested_by`, who may repeat it, so give each person a name of their own. Anyone else's request for that pump, even an operator's, gets 409 `already_requested`. Another maintainer who tries to cancel, confirm or finish it gets 403.
 
@@ -66,30 +77,36 @@ The proofs are about what controllers have reported, by the server's clock. They
 **Faults**
 - Proved: a pump with a fault, or one that's released, is never answered `running` or `standby`.
 
+**Schedules**
+- Proved: the step that's taken to be in force is the latest to have begun, and a demand that's set by hand is in force at once. That it lasts until the next step, and that steps fall at the right times in Singapore, are only tested.
+- Proved: the demand that a job or the duty pumps are judged by is at least the demand at every moment of the stretch or the lead, as it's then planned. That it's no higher than it need be is only tested.
+
 **Releases**
-- Proved for every route, and also checked on every write: when a pump is released, those that could help meet the demand with any one of them lost. So a silent pump counts for nothing, and a worn one for the lower flow on its record. The released pump hasn't been answered `running` in the last 2 minutes, and is known to be stopped. One that has reported can't be removed until it's released.
+- Proved for every route, and also checked on every write: when a pump is released, those that could help meet every demand that's then planned for its stretch, with any one of them lost, and its `not_before` has come. So a silent pump counts for nothing, and a worn one for the lower flow on its record. The released pump hasn't been answered `running` in the last 2 minutes, and is known to be stopped. One that has reported can't be removed until it's released.
 - Proved for every route: a stop is confirmed only while the pump is silent, and its next report ends the confirmation. Just when `needs_confirmation` is shown is only tested.
-- Proved: a report or a request releases only pumps that have been requested, and replaces no request.
+- Proved: a report or a request releases only pumps that have been requested, and changes no request's maker or place in the queue. A report changes no terms, and a repeated request changes only its own, and only before the release.
 - Proved for every route, and also checked on every write: only a request's maker or an operator ends or confirms it. The 409 for someone else's request is only tested.
 - Proved: a pump that's up to speed counts for no more than it reports, and the flow of a steady run goes on record. Timing a run's first 2 minutes is only tested.
 - Proved for every route: only a pump's own report or a higher capacity changes its recorded flow, or raises its `expected_flow`. So returning it does neither.
 
 **Shortfalls**
-- Proved: each shortfall that's shown is exactly the bank's demand less a flow, or zero if that's enough. The planned flow is the sum of `expected_flow` over the pumps shown as `running`. The measured flow is the sum that running pumps have reported in the last 5 minutes.
+- Proved: each shortfall that's shown is exactly the demand at that moment less a flow, or zero if that's enough. The planned flow is the sum of `expected_flow` over the pumps shown as `running`. The measured flow is the sum that running pumps have reported in the last 5 minutes.
 - Proved: the search for a combination finds one that meets the demand whenever there is one.
-- Proved: if a planned shortfall is shown, every pump that could help is shown as `running`. A stopped pump that could help is never answered `resting`, and is answered `standby` only if the duty pumps are enough. That last is only tested for a report that also brings about a release. These rest on a bank's pumps having different names, which every route is proved to keep.
+- Proved: if a planned shortfall is shown, every pump that could help is shown as `running`. A stopped pump that could help is never answered `resting`, and is answered `standby` only if the duty pumps are enough through the lead. That last is only tested for a report that also brings about a release. These rest on a bank's pumps having different names, which every route is proved to keep.
 
 **Handovers**
-- Proved: a running pump with no hold is told to stop only if other pumps, which stay on duty, report enough flow.
+- Proved: a running pump with no hold is told to stop only if other pumps, which stay on duty, report enough flow for the highest demand through the lead.
 
 **Checked at run time,** and not proved: the limits of 1,000 banks and 16 pumps.
 
 **Only tested**
 - That the best combination is chosen, against trying them all.
 - That `ready_at` and `spare_at` are the first moments at which a pump is ready or released, and that `flow_lacking` is exact. Generated pumps and banks are compared with waiting it out.
+- That requests are met oldest first, and that a later one leaves what an older one's stretch needs.
+- `next_step`, `due_back` and `overdue`, and that a pump is chosen for duty as usual before its `not_before`.
 - Exercise, of idle pumps and of those that are returned worn.
 - The spacing of overhauls, over 26 simulated weeks. Spacing isn't guaranteed: see NOTES.md.
-- The rules as simulated motors experience them, with lost replies, faults, wear, switching by hand, and limits that differ and change.
+- The rules as simulated motors experience them, with lost replies, faults, wear, switching by hand, schedules, jobs, and limits that differ and change.
 - That a released pump stays released until it's returned or removed.
 - That readings are rounded down exactly, however they're written.
 - That each route passes on what it was sent, saves its change and replies with what was decided.
