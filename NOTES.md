@@ -1,8 +1,8 @@
 # Notes
 
 ## Open questions
-- **Should the schedule ticket's case 6 say 234 minutes, and not 474?** It gives a job of 474 minutes a `spare_at` of Wednesday 03:00. That stretch runs to 10:59, and takes in the 750 from 07:00 with only 400 to meet it, which rule 3 forbids. So the answer is Wednesday 22:00. The longest job that fits at 03:00 is 234 minutes, and 474 would fit from Tuesday 23:00.
-- **Do "all waits" in `flow_lacking` include another request's `not_before`?** They're taken to be the pumps' holds and the request's own `not_before`. So a job that's booked for next month doesn't add to what another lacks this week.
+- **Should a test hold up its pump's service?** It's taken not to, as with any exercise. A pump that can be spared is handed over and released even in mid-test, and its test waits until it's returned or the request is canceled.
+- **Has an exercise "begun" before its pump is told to start?** It's taken to begin when a report or a change names it in `exercising`. So a test that's asked for just after that waits for it, though the pump may not be running yet.
 
 ## What must always hold
 1. No pump is told to restart before its rest period ends.
@@ -18,6 +18,9 @@
 11. Returning a pump never raises the flow that it's counted for.
 12. Only a request's maker or an operator may cancel, confirm or finish it, and only its maker may repeat it.
 13. No pump is released before its `not_before`.
+14. A test that was accepted stays until it's done or canceled, or its pump is removed.
+15. `last_test` only ever shows a flow that the pump itself reported, at least 10 minutes into a run.
+16. Only an operator may ask for a test, or cancel one.
 
 ## Other rules
 - Overhauls are spaced within each bank, so two banks may have one in the same week.
@@ -36,11 +39,15 @@
 - The duty pumps are chosen again each hour, when a setting or the demand that they're chosen for changes, and when they can no longer do the job. The choice weighs overhauls that are within 336 running hours of each other, surplus flow and extra starts.
 - A pump that's overdue for overhaul, or requested for service and past any `not_before`, is chosen only for exercise or if the others aren't enough.
 - Exercise is a run of 10 minutes, for one pump of a bank at a time, even when the demand is zero. A shorter run doesn't end a pump's idleness.
+- A test waives no hold. It waits while its pump has one, and lets later tests and exercise pass. If a hold cuts its run short, it's tried again once that ends and any run that has begun meanwhile is over.
+- A pump that keeps running on duty completes its test where it stands, even while an older test is waiting or under way. One that's asked for during the pump's own exercise carries on from that, ahead of older tests.
+- If the clock is set back to before a test was asked for, `test_requested_at` becomes the time of the pump's next report.
 - A service request that can't be met yet doesn't hold up a later one.
 - A later request that would take flow from an older one's stretch is `waiting` until that's released, even if its `spare_at` has come. It's released no sooner than the bank's next report or change.
 - A pump is released only when a report or a change reaches its bank, and its stretch is judged from then. So a job that only just fits at its `spare_at` can miss its turn while the pump hands over.
 - `ready_at` and `spare_at` suppose that the demand follows its schedule, or stays as it is without one, that the reports stay as they are, and that a pump which is stopping or handing over does so at once. So a request can stay `releasing` past its `spare_at`, until its pump is known to be stopped. `spare_at` allows for later requests that will be met first.
 - In a pump's first 2 minutes of running, `spare_at` and `flow_lacking` allow for its new flow only from the end of another pump's hold, a step or a `not_before`. So they may change once it's up to speed.
+- The waits that `flow_lacking` takes to have ended are the pumps' holds and the request's own `not_before`, and not other requests'. So a job that's booked for next month doesn't add to what another lacks this week.
 - `flow_lacking` supposes that no other request takes the flow that's freed. If several are waiting, lowering the demand by that much may release an older one instead.
 - A release can't be canceled, and isn't taken back if the demand rises or another pump fails. The bank's `can_lose_largest` then shows the loss of reserve.
 - Setting a schedule, even the same one again, ends a demand that was set by hand. One that's set by hand just as a step begins replaces that step's. If the clock is set back to an earlier step, the schedule applies.

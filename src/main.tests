@@ -992,7 +992,7 @@ test "a job is given the first time that it fits, in a week whose weekend is qui
     expect forecast(request("p0", `{"minutes":2880}`)) == waits_until("fri 22:00")
     expect forecast(request_from("p0", 480, "wed 03:00")) == waits_until("wed 22:00")
 
-    // The ticket has 03:00 for 474 minutes, but that stretch takes in 07:00. See NOTES.md.
+    // From 03:00, the stretch of any job of over 234 minutes takes in 07:00.
     expect forecast(request_from("p0", 474, "wed 03:00")) == waits_until("wed 22:00")
     expect forecast(request_from("p0", 474, "tue 23:00")) == waits_until("tue 23:00")
     expect forecast(request_from("p0", 235, "wed 03:00")) == waits_until("wed 22:00")
