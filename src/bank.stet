@@ -85,10 +85,18 @@ fn Bank.candidate(self, pump: Pump, now: Moment) -> Candidate {
   }
 }
 
-// Pumps are exercised one at a time, longest idle first, and one that has begun gets to finish.
+// Pumps are exercised one at a time, and one that has begun gets to finish. Test runs come next,
+// oldest first, and then the longest idle.
 fn Bank.pump_to_exercise(self, usable: [Pump], now: Moment) -> Name? {
   due = usable.filter(pump => pump.needs_exercise(now))
-  due.max_by(pump => (@exercising == pump.name, pump.idle_time(now)))?.name
+  due.max_by(
+    pump => (
+      @exercising == pump.name,
+      pump.test_requested_at is not none,
+      now - (pump.test_requested_at else now),
+      pump.idle_time(now),
+    )
+  )?.name
 }
 
 spec fn duty_flow(pumps: [Pump], duty: [Name], now: Moment) -> Int {

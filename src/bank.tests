@@ -93,3 +93,88 @@ test "a pump runs on until the others give what the next step needs, and no long
   expect bank.roles(local("tue 21:59:59")) == [:standby, :running]
   expect bank.roles(local("tue 22:00")) == [:running, :running]
 }
+
+fn Bank.ask_for_test(edit self, at: Size, now: Moment) {
+  @pumps[at].request_test(now)
+  @settle(now)
+}
+
+test "test runs go oldest first, after an exercise that has begun and before one that hasn't" {
+  var bank = ready_bank(0, [100, 100, 100, 100])
+  bank.pumps[0].worked_at = noon - 300h
+  bank.pumps[1].worked_at = noon - 200h
+  bank.settle(noon)
+  (older, newer) = each((2, 3), (3, 2))
+  bank.ask_for_test(older, noon + 1s)
+  bank.ask_for_test(newer, noon + 2s)
+
+  var now = noon + 1m
+  for next in [0, older, newer, 1] {
+    expect bank.exercising == "p{next}" and bank.duty == ["p{next}"]
+    for _ in 0..=10 {
+      for at in 0..4 {
+        _ = bank.answer_report(at, if at == next { running } else { stopped }, now)
+      }
+
+      now += 1m
+    }
+  }
+
+  expect bank.exercising is none
+}
+
+test "a test waits out its pump's hold, and doesn't cut short a later one that has passed it" {
+  var bank = ready_bank(0, [100, 100])
+  rested = Report { ..stopped, starts: 11 }
+  _ = bank.answer_report(0, rested, noon)
+  bank.ask_for_test(0, noon)
+  expect bank.exercising is none and bank.answer_report(0, rested, noon) == :resting
+  bank.ask_for_test(1, noon + 1s)
+  for minute in 1..=11 {
+    now = noon + minute * 1m
+    expect (bank.answer_report(1, running, now) is :running) == (minute < 11)
+    expect (bank.answer_report(0, rested, now) is :running) == (minute == 11)
+  }
+}
+
+test "a test that's asked for during its pump's exercise carries on from that" {
+  var bank = ready_bank(0, [100, 100])
+  bank.pumps[0].owes_exercise = true
+  _ = bank.answer_report(0, running, noon)
+  bank.ask_for_test(1, noon + 1m)
+  bank.ask_for_test(0, noon + 2m)
+  for minute in 3..=12 {
+    _ = bank.answer_report(1, stopped, noon + minute * 1m)
+    _ = bank.answer_report(0, running, noon + minute * 1m)
+    expect bank.exercising == if minute < 12 { "p0" } else { "p1" }
+  }
+}
+
+test "a duty pump completes its test where it stands, while an older one is under way" {
+  var bank = ready_bank(400, [400, 100])
+  _ = bank.answer_report(0, running, noon)
+  bank.ask_for_test(1, noon)
+  bank.ask_for_test(0, noon + 1s)
+  for minute in 2..=11 {
+    for at in 0..2 {
+      expect bank.answer_report(at, running, noon + minute * 1m) == :running
+    }
+  }
+
+  expect bank.exercising == "p1" and bank.pumps[0].last_test?.at == noon + 11m
+}
+
+test "a test doesn't hold up its pump's service, and goes ahead when that's over" {
+  var bank = ready_bank(0, [100])
+  bank.ask_for_test(0, noon)
+  expect bank.answer_report(0, running, noon) == :running
+  bank.request_service(0, "ming", noon)
+  expect bank.exercising is none and bank.answer_report(0, running, noon + 1m) == :resting
+
+  rested = Report { ..stopped, starts: 11 }
+  for now in [noon + 2m, noon + 1h] { expect bank.answer_report(0, rested, now) == :resting }
+  expect bank.pumps[0].is_released()
+  bank.pumps[0].return_from_service(none)
+  expect bank.answer_report(0, rested, noon + 1h) == :running
+  expect bank.pumps[0].test_requested_at == noon
+}

@@ -61,6 +61,9 @@ pub data ServiceRequest {
 
 pub fn ServiceRequest.due_back(self) -> Moment? { (try @released_at) + (try @terms.minutes) * 1m }
 
+// The time and flow of the report that completed a test run.
+pub data TestResult { at: Moment, flow: Flow }
+
 pub data Pump {
   name: Name,
   settings: Settings,
@@ -77,6 +80,9 @@ pub data Pump {
   settled_flow: Flow? = none,      // What it last gave once it was up to speed.
   told_to_run_at: Moment? = none,  // The last time that it was answered `running`.
   owes_exercise: Bool = false,     // It came back from service worn, and has had none since.
+  // None unless a test run is still to be done.
+  test_requested_at: Moment? = none,
+  last_test: TestResult? = none,
 }
 
 pub fn Pump.is_released(self) -> Bool { @service?.released_at is not none }
@@ -172,7 +178,9 @@ pub fn Pump.is_overdue(self) -> Bool { @hours_left() is some(left) and left <= 0
 pub fn Pump.idle_time(self, now: Moment) -> Duration { now - (@worked_at else now) }
 
 pub fn Pump.needs_exercise(self, now: Moment) -> Bool {
-  @owes_exercise or @idle_time(now) >= @settings.exercise_after_hours * 1h
+  @owes_exercise
+    or @test_requested_at is not none
+    or @idle_time(now) >= @settings.exercise_after_hours * 1h
 }
 
 fn Pump.rest_period(self) -> Duration { Duration.from_seconds(@settings.rest_seconds) }
@@ -288,12 +296,21 @@ fn Pump.add_starts(edit self, count: Size, now: Moment) {
   @starts = copy starts.last_items(highest_start_limit)
 }
 
+// Takes a report that ends an exercise. A test also has to have lasted that long since the asking.
+fn Pump.finish_exercise(edit self, report: Report, now: Moment) {
+  @owes_exercise = false
+  if @test_requested_at is some(at) and now - at >= exercise_time {
+    @test_requested_at = none
+    @last_test = TestResult { at: now, flow: report.flow }
+  }
+}
+
 fn Pump.follow_run(edit self, report: Report, start_count: Size, now: Moment) {
   @started_at = if start_count > 0 { now } else { min(@started_at, now) }
   run_time = if report.running { now - @started_at } else { 0s }
   if run_time >= time_to_settle and @order is none and report.fault is none {
     @settled_flow = report.flow
-    if run_time >= exercise_time { @owes_exercise = false }
+    if run_time >= exercise_time { @finish_exercise(report, now) }
   }
 
   @worked_at = if run_time >= exercise_time { now } else { min(@worked_at else now, now) }
@@ -352,7 +369,11 @@ pub fn Pump.record(edit self, report: Report, now: Moment) {
   @turned_at = if may_have_turned(@report, report) { now } else { min(@turned_at, now) }
   @follow_run(report, count, now)
   @follow_up_order(report, count, now)
-  @told_to_run_at = @told_to_run_at.map(at => min(at, now))  // in case the clock was set back
+
+  // These are in case the clock was set back.
+  @told_to_run_at = @told_to_run_at.map(at => min(at, now))
+  @test_requested_at = @test_requested_at.map(at => min(at, now))
+
   if edit @service is some(request) { request.is_stop_confirmed = false }
   @report = report
   @reported_at = now
@@ -366,6 +387,11 @@ pub fn Pump.tell(edit self, role: Role, now: Moment) {
     (false, true) => @order = :stop(now)
     (true, true) | (false, false) => @order = none
   }
+}
+
+// Asking again keeps the first time, and so its place in the queue.
+pub fn Pump.request_test(edit self, now: Moment) {
+  @test_requested_at = @test_requested_at else now
 }
 
 pub fn Pump.confirm_stop(edit self) {

@@ -133,6 +133,49 @@ test "a returned pump stays due through a run that's short, or that it was told 
   }
 }
 
+test "a test is done 10 minutes after the later of the asking and the start" {
+  (asked, started) = each((noon, noon + 3m), (noon + 3m, noon), (noon + 3m, noon + 3m))
+  var pump = ready_pump("a", 100)
+  pump.record(running, started)
+  pump.request_test(asked)
+  pump.record(running, noon + 13m - 1us)
+  pump.request_test(noon + 13m - 1us)
+  expect pump.test_requested_at == asked and pump.last_test is none
+
+  // The result is the flow as reported, even if that's none at all, or over its capacity.
+  flow: Flow = if each(true, false) { 0 } else { 120.25 }
+  pump.record(Report { ..running, flow }, noon + 13m)
+  expect pump.test_requested_at is none and pump.expected_flow() == min(flow, 100)
+  pump.record(running, noon + 14m)
+  expect pump.last_test == TestResult { at: noon + 13m, flow }
+}
+
+test "a test isn't done by a pump that has stopped, restarted, faulted or been told to stop" {
+  var pump = ready_pump("a", 100), report = running
+  pump.request_test(noon)
+  pump.record(running, noon)
+  pump.record(running, noon + 9m)
+  match each(0..5) {
+    0 => report.running = false
+    1 => report.starts += 1
+    2 => report.starts = 0
+    3 => report.fault = "hot bearing"
+    else => pump.tell(:resting, noon + 9m)
+  }
+
+  pump.record(report, noon + 10m)
+  expect pump.test_requested_at == noon and pump.last_test is none
+}
+
+test "a clock that ran a year fast doesn't keep a pump on test for a year" {
+  var pump = ready_pump("a", 100)
+  pump.request_test(noon + 8760h)
+  for run_time in [0s, 10m - 1ms, 10m] {
+    pump.record(running, noon + run_time)
+    expect (pump.last_test is not none) == (run_time == 10m)
+  }
+}
+
 test "a report dated far in the future doesn't keep a dead controller counted" {
   expect ready_pump("a", 100).hold(noon - 8760h) == :silent
 }
