@@ -7,7 +7,7 @@ import server/access_test { Customer }
 import server/request_search
 import server/scenarios { Reply, TestClient, anonymous, as_user, kill, move_clock, start, wait }
 import ./fixtures { local, running, stopped }
-import ./pump { Report }
+import ./pump { Report, TestResult }
 import ./units { Amount, Flow, Hours }
 import ./views { BankView }
 
@@ -1029,6 +1029,252 @@ test "a release that races a new schedule is judged by whichever demand it finds
   })
 }
 
+fn test_of(name: Str) -> Text { "/banks/ro/pumps/{name}/test" }
+
+fn ask_for_test(name: Str, when: Str) -> Reply {
+  skip_to(when)
+  operator().post(test_of(name), `{}`)
+}
+
+// The pumps report each minute. A request takes a few milliseconds, so each round is 10 ms later in
+// its minute than the last, and ten rounds never span a hair less than 10 minutes.
+fn report_until(edit pumps: [Controller], when: Str) {
+  began = local("mon 11:50")
+  expect Clock.now() >= began
+  while Clock.now() < local(when) {
+    minute = Clock.now().round_down(1m) + 1m
+    set_clock(minute + (minute - began) / 1m * 10ms)
+    for edit pump in pumps { pump.report_and_obey() }
+  }
+}
+
+// What a pump shows of its tests, with the times to the second.
+data Tests { requested_at: Moment? = none, last: TestResult? = none }
+
+fn test_state(bank: Reply, at: Size) -> Tests {
+  shown = json.decode<BankView>(bank.body).pumps[at]
+  Tests {
+    requested_at: shown.test_requested_at.map(asked => asked.round_down(1s)),
+    last: shown.last_test.map(last => TestResult { ..last, at: last.at.round_down(1s) }),
+  }
+}
+
+const untested = Tests {}
+
+fn asked_at(when: Str) -> Tests { Tests { requested_at: local(when) } }
+
+fn tested_at(when: Str, flow: Flow) -> Tests {
+  Tests { last: TestResult { at: local(when), flow } }
+}
+
+fn which_run(pumps: [Controller]) -> List<Text> {
+  pumps.filter(pump => pump.report.running).map(pump => pump.client.name)
+}
+
+// Sets up three pumps of 400 that have met this demand for hours, up to that time.
+fn set_up_three(demand: Str, until: Str = "mon 12:00") -> List<Controller> {
+  var pumps = set_up_monday([400, 400, 400], none)
+  _ = set_demand(demand)
+  for when in ["mon 06:00", until] { run_until(edit pumps, when) }
+  pumps
+}
+
+test "a standby is started for its test, which is done 10 minutes into its run" {
+  with_server(() => {
+    var pumps = set_up_three("380")
+    expect which_run(pumps) == ["p0"]
+    reply = ask_for_test("p1", "mon 12:00:30")
+    expect reply.status() == 200 and reply.text_at("exercising") == "p1"
+    expect test_state(reply, 1) == asked_at("mon 12:00:30")
+    report_until(edit pumps, "mon 12:01")
+    expect which_run(pumps) == ["p0", "p1"]
+    report_until(edit pumps, "mon 12:11")
+    expect test_state(shown_bank(), 1) == asked_at("mon 12:00:30")
+    report_until(edit pumps, "mon 12:12")
+    expect test_state(shown_bank(), 1) == tested_at("mon 12:12", 400)
+    expect shown_bank().json_at("pumps.1.last_test")
+      == json.object()
+        .put("at", shown_bank().text_at("pumps.1.reported_at"))
+        .raw("flow", "400.00")
+        .finish()
+    expect shown_bank().json_at("exercising") == "null"
+  })
+}
+
+test "a test clears a pump whose meter read zero, and so frees another for service" {
+  with_server(() => {
+    var pumps = set_up_three("800", "mon 08:00")
+    pumps[1].output = 0
+    pumps[1].report.flow = 0
+    run_until(edit pumps, "mon 08:04")
+    _ = set_demand("380")
+    for when in ["mon 08:30", "mon 12:00"] { run_until(edit pumps, when) }
+    expect which_run(pumps) == ["p0"] and shown_bank().json_at("pumps.1.expected_flow") == "0.00"
+    expect forecast(request("p2", "")) == ("waiting", "null", "380.00")
+
+    pumps[1].output = 400
+    _ = ask_for_test("p1", "mon 12:00:30")
+    report_until(edit pumps, "mon 12:30")
+    expect shown_bank().json_at("pumps.1.expected_flow") == "400.00"
+    expect stage_of("p2") == "released"
+  })
+}
+
+test "a pump that's running is tested where it stands, 10 minutes after the asking" {
+  with_server(() => {
+    var pumps = set_up_three("380", "mon 11:00")
+    pumps[0].output = 385
+    run_until(edit pumps, "mon 12:00")
+    _ = ask_for_test("p0", "mon 12:00:30")
+    for minute in 1..=11 {
+      expect test_state(shown_bank(), 0) == asked_at("mon 12:00:30")
+      report_until(edit pumps, "mon 12:{minute.zero_pad(2)}")
+      expect which_run(pumps) == ["p0"]
+    }
+
+    expect test_state(shown_bank(), 0) == tested_at("mon 12:11", 385)
+  })
+}
+
+test "tests go oldest first, and asking again changes nothing" {
+  with_server(() => {
+    var pumps = set_up_three("0")
+    _ = ask_for_test("p2", "mon 12:00:10")
+    _ = ask_for_test("p1", "mon 12:00:20")
+    again = ask_for_test("p2", "mon 12:00:30")
+    expect again.status() == 200 and test_state(again, 2) == asked_at("mon 12:00:10")
+    for minute in 1..=11 {
+      report_until(edit pumps, "mon 12:{minute.zero_pad(2)}")
+      expect which_run(pumps) == ["p2"] and role(pumps[1].client, stopped) == "standby"
+    }
+
+    report_until(edit pumps, "mon 12:30")
+    expect test_state(shown_bank(), 2) == tested_at("mon 12:12", 400)
+    expect test_state(shown_bank(), 1) == tested_at("mon 12:24", 400)
+    expect which_run(pumps).is_empty()
+  })
+}
+
+test "a test follows the exercise that has begun, and goes ahead of the next" {
+  with_server(() => {
+    var pumps = set_up_three("0", "mon 11:56")
+    for name in ["p1", "p2"] {
+      _ = operator().patch("/banks/ro/pumps/{name}", `{"exercise_after_hours":6}`)
+    }
+
+    report_until(edit pumps, "mon 12:00")
+    _ = ask_for_test("p0", "mon 12:00:30")
+    for minute in 1..=25 {
+      report_until(edit pumps, "mon 12:{minute.zero_pad(2)}")
+      expect shown_bank().text_at("exercising") == match minute {
+        1..=7 => "p1"
+        8..=19 => "p0"
+        else => "p2"
+      }
+    }
+
+    report_until(edit pumps, "mon 12:40")
+    expect shown_bank().json_at("exercising") == "null"
+    expect [0, 1, 2].map(at => test_state(shown_bank(), at))
+      == [tested_at("mon 12:20", 400), untested, untested]
+  })
+}
+
+test "a test outlasts a crash, and its pump stops when it's canceled" {
+  with_server(() => {
+    var pumps = set_up_three("0")
+    _ = ask_for_test("p1", "mon 12:00:30")
+    report_until(edit pumps, "mon 12:03")
+    skip_to("mon 12:03:30")
+    kill()
+    start([])
+    expect test_state(shown_bank(), 1) == asked_at("mon 12:00:30")
+
+    report_until(edit pumps, "mon 12:05")
+    skip_to("mon 12:05:30")
+    reply = operator().delete(test_of("p1"))
+    expect reply.status() == 200 and reply.json_at("exercising") == "null"
+    for field in ["test_requested_at", "last_test"] {
+      expect reply.json_at("pumps.1.{field}") == "null"
+    }
+
+    skip_to("mon 12:06")
+    expect which_run(pumps) == ["p1"] and role(pumps[1].client, pumps[1].report) == "resting"
+    expect operator().delete(test_of("p1")).status() == 404
+  })
+}
+
+test "only an operator asks for a test or cancels one, and only of a pump that exists" {
+  with_server(() => {
+    controller = set_up_three("380")[1].client
+    before = ask_for_test("p1", "mon 12:00:30")
+    for caller in [maintainer(), controller] {
+      expect caller.post(test_of("p2"), `{}`).status() == 403
+      expect caller.delete(test_of("p1")).status() == 403
+    }
+
+    for path in [test_of("p3"), "/banks/uf/pumps/p1/test"] {
+      expect operator().post(path, `{}`).status() == 404 and operator().delete(path).status() == 404
+    }
+
+    expect operator().post(test_of("p2"), `{"minutes":5}`).status() == 400
+    expect shown_bank().body == before.body
+  })
+}
+
+test "a result stays through a later test that's canceled, and goes with its pump" {
+  with_server(() => {
+    var pumps = set_up_three("0")
+    _ = ask_for_test("p2", "mon 12:00:30")
+    report_until(edit pumps, "mon 12:30")
+    done = tested_at("mon 12:12", 400)
+    expect test_state(ask_for_test("p2", "mon 12:31"), 2)
+      == Tests { ..done, requested_at: local("mon 12:31") }
+    expect test_state(operator().delete(test_of("p2")), 2) == done
+
+    expect request("p2", "").text_at("stage") == "released"
+    expect ask_for_test("p2", "mon 12:32").json_at("exercising") == "null"
+    expect operator().delete("/banks/ro/pumps/p2").status() == 200
+    expect test_state(add_pump("p2", 400), 2) == untested
+  })
+}
+
+test "of tests that are asked for at once, all are kept and one begins" {
+  with_server(() => {
+    controllers = set_up("0", [100, 100, 100])
+    named = simulate(only: [], () => {
+      tasks.map_index(3, i => operator().post(test_of("p{i}"), `{}`).text_at("exercising"))
+    })
+
+    expect named.all(name => name == named[0])
+    for at, controller in controllers {
+      expect test_state(shown_bank(), at) != untested
+      expect role(controller, stopped)
+        == if controller.name == named[0] { "running" } else { "standby" }
+    }
+  })
+}
+
+test "a cancel that races the report which would complete the test either wins or gets 404" {
+  with_server(() => {
+    controller = set_up("100", [100])[0]
+    _ = send(controller, at_capacity)
+    _ = operator().post(test_of("p0"), `{}`)
+    wait(10m)
+    replies = simulate(only: [], () => {
+      tasks.map_index(2, i => if i == 0 {
+        operator().delete(test_of("p0"))
+      } else {
+        send(controller, at_capacity)
+      })
+    })
+
+    tests = test_state(shown_bank(), 0)
+    expect tests.requested_at is none
+      and replies[0].status() == if tests.last is none { 200 } else { 404 }
+  })
+}
+
 fn set_up_search(name: Str) -> Customer {
   _ = set_demand("0")
   _ = set_schedule(daily)
@@ -1046,6 +1292,9 @@ fn set_up_search(name: Str) -> Customer {
   _ = add_pump(name, 100)
   controller = new_controller(name)
   _ = send(controller, stopped)
+  _ = operator().post(test_of(name), `{}`)
+  _ = operator().delete(test_of(name))
+  _ = operator().post(test_of(name), `{}`)
   _ = maintainer().put(service_of(name), `{"minutes":60}`)
   Customer { people: [operator(), maintainer(), controller] }
 }

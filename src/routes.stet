@@ -34,6 +34,8 @@ pub fn add_routes(edit router: http.Router<Text>) {
   router.write("DELETE /banks/:bank_name/pumps/:pump_name/service", cancel_service)
   router.write("POST /banks/:bank_name/pumps/:pump_name/service/stopped", confirm_stop)
   router.write("POST /banks/:bank_name/pumps/:pump_name/service/finish", finish_service)
+  router.write("POST /banks/:bank_name/pumps/:pump_name/test", request_test)
+  router.write("DELETE /banks/:bank_name/pumps/:pump_name/test", cancel_test)
 }
 
 // Returns a copy of the bank, and the pump's position in it.
@@ -283,6 +285,31 @@ fn finish_service(
     check_maker(bank.pumps[at], tx)
     if not bank.pumps[at].is_released() { fail error.conflict(code: "not_released") }
     bank.pumps[at].return_from_service(body.next_overhaul_at_hours)
+    save_and_show(edit state, bank_name, bank, tx.now)
+  })
+}
+
+data NewTest is Json {}
+
+fn request_test(
+  by: Operator,
+  request: Request,
+  bank_name: Name,
+  pump_name: Name,
+  _: NewTest,
+) -> Response {
+  database.write(request, by.caller, (state, tx) => {
+    var (bank, at) = find_pump(state, bank_name, pump_name)
+    bank.pumps[at].request_test(tx.now)
+    save_and_show(edit state, bank_name, bank, tx.now)
+  })
+}
+
+fn cancel_test(by: Operator, request: Request, bank_name: Name, pump_name: Name) -> Response {
+  database.write(request, by.caller, (state, tx) => {
+    var (bank, at) = find_pump(state, bank_name, pump_name)
+    if bank.pumps[at].test_requested_at is none { fail error.not_found() }
+    bank.pumps[at].test_requested_at = none
     save_and_show(edit state, bank_name, bank, tx.now)
   })
 }

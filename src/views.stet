@@ -2,7 +2,7 @@
 import json { Json }
 import time
 import ./bank { Bank, Supply }
-import ./pump { Hold, JobMinutes, Pump, Report, Role, Settings }
+import ./pump { Hold, JobMinutes, Pump, Report, Role, Settings, TestResult }
 import ./schedule { NextStep, Schedule }
 import ./service { Outlook }
 import ./units { Amount, Flow, Name }
@@ -36,6 +36,8 @@ pub data PumpView {
   expected_flow: Flow,
   overhaul: Overhaul?,
   service: ServiceView?,
+  test_requested_at: Moment?,
+  last_test: TestResult?,
   settings: Settings,
   report: Report?,
   reported_at: Moment?,
@@ -125,6 +127,8 @@ fn of_pump(bank: Bank, at: Size, outlook: Outlook?, now: Moment) -> PumpView {
       crowded_with: wear.crowded_with(pump, bank.pumps),
     }),
     service: of_request(pump, outlook, now),
+    test_requested_at: pump.test_requested_at,
+    last_test: pump.last_test,
     settings: pump.settings,
     report: pump.report,
     reported_at: pump.report.map(_ => pump.reported_at),
