@@ -3,9 +3,9 @@
 import random
 import ./bank { Bank }
 import ./fixtures { new_pump, noon, step_beginning }
-import ./pump { Capacity, Report, Role, Settings, Terms }
+import ./pump { Capacity, Report, Role, Settings, Terms, TestResult }
 import ./schedule { ClockTime, Schedule, Step }
-import ./units { Amount, Flow }
+import ./units { Amount, Flow, Name }
 
 pub data Motor {
   settings: Settings,
@@ -16,6 +16,8 @@ pub data Motor {
   is_requested: Bool = false,
   terms: Terms = Terms {},
   is_stop_confirmed: Bool = false,
+  test_asked_at: Moment? = none,
+  last_test: TestResult? = none,
   run_time: Duration = 0s,
   starts: List<Moment> = [],
   stopped_at: Moment = noon,
@@ -125,6 +127,13 @@ fn Motor.note_exchange(edit self, role: Role, now: Moment) {
   if @known.report?.starts != @starts.size { @known.started_at = now }
   is_up_to_speed = @is_running and now - @known.started_at >= 2m and @known.told_to_stop_at is none
   if is_up_to_speed and not @has_fault { @known.settled_flow = @output }
+  if is_up_to_speed and not @has_fault and @test_asked_at is some(asked_at) {
+    if now >= max(asked_at, @known.started_at) + 10m {
+      expect now - @starts[@starts.size - 1] >= 10m
+      @last_test = TestResult { at: now, flow: @output }
+      @test_asked_at = none
+    }
+  }
 
   @known.told_to_stop_at = if @is_running and role is not :running { now } else { none }
   @known.report = @report()
@@ -198,6 +207,24 @@ fn Plant.check_shortfall(self) {
   expect flow >= @highest_demand(0) or not has_standby
 }
 
+fn Plant.check_tests(self, was_exercising: Name?) {
+  var bank = copy @bank
+  bank.review(@now)
+  for at, pump in bank.pumps {
+    motor = @motors[at]
+    expect pump.test_requested_at == motor.test_asked_at and pump.last_test == motor.last_test
+    if bank.exercising == pump.name { expect bank.role(pump, @now) is :running }
+
+    // A test that could go ahead waits only for a run that had begun, or for an older test.
+    asked_at = motor.test_asked_at else continue
+    if motor.is_requested or not pump.may_run(@now) { continue }
+    ahead =
+      bank.find(bank.exercising else panic("a test is waiting")) else panic("it's in the bank")
+    expect bank.exercising == was_exercising
+      or (@motors[ahead].test_asked_at is some(other) and other <= asked_at)
+  }
+}
+
 fn Plant.released(self) -> List<Bool> { @bank.pumps.map(pump => pump.is_released()) }
 
 fn Plant.check_release(self, released: Motor) {
@@ -259,6 +286,20 @@ fn Plant.request_random_job(edit self, at: Size, edit rng: random.Rng) {
   @motors[at].is_requested = true
 }
 
+fn Plant.ask_for_test(edit self, at: Size) {
+  if @motors[at].test_asked_at is none { @motors[at].test_asked_at = @now }
+  @bank.pumps[at].request_test(@now)
+  @bank.settle(@now)
+}
+
+fn Plant.ask_for_or_cancel_test(edit self, edit rng: random.Rng) {
+  at = rng.below(@motors.size)
+  if rng.below(4) > 0 { return @ask_for_test(at) }
+  @motors[at].test_asked_at = none
+  @bank.pumps[at].test_requested_at = none
+  @bank.settle(@now)
+}
+
 fn Plant.take_random_step(edit self, has_schedules: Bool, edit rng: random.Rng) {
   at = rng.below(@motors.size)
   match rng.below(24) {
@@ -289,18 +330,26 @@ fn Plant.take_random_step(edit self, has_schedules: Bool, edit rng: random.Rng) 
 test "the rules hold through lost replies, faults, wear, new limits and switching by hand" (
   seed: u64,
   has_schedules: Bool,
+  has_tests: Bool,
 ) {
   var plant = Plant(300, [100, 200, 200, 350, 300]), rng = random.new(seed)
   for at in 0..plant.motors.size { plant.change_limits(at, edit rng) }
   if has_schedules { plant.set_random_schedule(edit rng) }
   for _ in 0..1_000 {
     was_released = plant.released()
-    plant.take_random_step(has_schedules, edit rng)
+    was_exercising = plant.bank.exercising
+    if has_tests and rng.below(40) == 0 {
+      plant.ask_for_or_cancel_test(edit rng)
+    } else {
+      plant.take_random_step(has_schedules, edit rng)
+    }
+
     for at, is_released in plant.released() {
       if is_released and not was_released[at] { plant.check_release(plant.motors[at]) }
     }
 
     plant.check_shortfall()
+    plant.check_tests(was_exercising)
   }
 }
 
@@ -308,6 +357,7 @@ test "the flow never dips during a change of pumps" (
   seed: u64,
   is_varied: Bool,
   has_schedule: Bool,
+  has_tests: Bool,
 ) {
   var plant = Plant(300, [100, 200, 200, 350]), rng = random.new(seed)
   if is_varied {
@@ -320,6 +370,7 @@ test "the flow never dips during a change of pumps" (
   if has_schedule { plant.set_random_schedule(edit rng) }
   for _ in 0..100 {
     if rng.below(3) == 0 { plant.set_demand(Amount.units(rng.below(18) * 5_000)) }
+    if has_tests and rng.below(8) == 0 { plant.ask_for_or_cancel_test(edit rng) }
 
     var order = [0, 1, 2, 3]
     rng.shuffle(edit order)
@@ -379,4 +430,24 @@ test "a pump that's returned gets one exercise if it was worn, even after an ove
   expect plant.bank.pumps[0].expected_flow() == plant.motors[0].output
   plant.run_for(2h)
   expect plant.motors[0].run_time - before == if is_worn { 11m } else { 0s }
+}
+
+test "every test is done in the end, whatever the demand, the limits and the wear" (seed: u64) {
+  var plant = Plant(0, [100, 200, 200, 350]), rng = random.new(seed)
+  for at in 0..plant.motors.size {
+    plant.change_limits(at, edit rng)
+    plant.motors[at].change_output(edit rng)
+  }
+
+  for at in 0..plant.motors.size {
+    plant.set_demand(Amount.units(rng.below(18) * 5_000))
+    plant.run_for(rng.below(30) * 1m)
+    plant.ask_for_test(at)
+  }
+
+  // That's time for the longest rest, and for a run of each pump.
+  plant.run_for(90m + 5 * 13m)
+  for at, pump in plant.bank.pumps {
+    expect pump.test_requested_at is none and pump.last_test?.flow == plant.motors[at].output
+  }
 }

@@ -60,6 +60,16 @@ def book(bank):
         call("PUT", f"/banks/{bank:04}/pumps/{number:040}/service", terms, MAINTAINER)
 
 
+def try_all(bank, exercising):
+    """Asks for a test of each pump of a full bank, last first, and cancels the oldest.
+
+    `exercising` is the pump that's named before and after that."""
+    paths = [f"/banks/{bank:04}/pumps/{number:040}/test" for number in reversed(range(16))]
+    for path in paths:
+        assert call("POST", path, {})["exercising"] == exercising[0]
+    assert call("DELETE", paths[0])["exercising"] == exercising[1]
+
+
 server = start()
 try:
     for bank in range(1001):
@@ -72,6 +82,8 @@ try:
     for bank in range(20, 40):
         fill(bank, 60)
         book(bank)
+    try_all(19, [f"{15:040}", f"{14:040}"])
+    try_all(39, [None, None])
 
     server.kill()
     server.wait()
@@ -79,6 +91,8 @@ try:
     page = call("GET", "/banks")
     shortfalls = [bank["planned"]["shortfall"] for bank in page["banks"]]
     assert shortfalls == [Decimal("9999999.99")] * 19 + [0], shortfalls
+    asked = [pump["test_requested_at"] is not None for pump in page["banks"][19]["pumps"]]
+    assert asked == [True] * 15 + [False], asked
 
     # A short job's easiest stretch takes in the lowest three steps, and the rest give 14 x 625,000.
     page = call("GET", f"/banks?from={page['next']}")
