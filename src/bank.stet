@@ -231,6 +231,9 @@ pub fn Bank.answer_report(edit self, at: Size, report: Report, now: Moment) -> R
 
   claim @pumps[at].report == report and history.takes_report((old self).pumps[at], @pumps[at], now)
   claim every i, pump in @pumps { i == at or history.is_untouched((old self).pumps[i], pump) }
+  claim every i, pump in @pumps {
+    i == at or pump.test_requested_at == (old self).pumps[i].test_requested_at
+  }
 
   // A pump is on record as told to stop from the latest time that it was. It may be obeying that
   // answer for 2 minutes.

@@ -1,6 +1,6 @@
 // What a pump's record has to remember from one change to the next. The rest period and the start
 // limit are judged by that record, so they mean nothing if it can forget. None of this runs.
-import ./pump { Pump, Report }
+import ./pump { Pump, Report, TestResult }
 
 // No pump may have a higher start limit, so a count that has reached this needn't go on.
 const enough_starts = 60
@@ -43,6 +43,26 @@ spec fn stood_still(was: Pump, report: Report) -> Bool {
     and last.hours == report.hours
 }
 
+spec fn completes_test(was: Pump, report: Report, now: Moment) -> Bool {
+  asked_at = was.test_requested_at else return false
+  is_sound = report.running and report.fault is none and was.order is none
+  is_long_run = revealed_starts(was, report) == 0 and now - was.started_at >= 10m
+  is_sound and is_long_run and now - asked_at >= 10m
+}
+
+// A run is timed from the report that reveals its start. A report either completes a test, or
+// leaves it to be done.
+spec fn follows_test(was: Pump, pump: Pump, report: Report, now: Moment) -> Bool {
+  started_at = if revealed_starts(was, report) > 0 { now } else { min(was.started_at, now) }
+  pump.started_at == started_at
+    and if completes_test(was, report, now) {
+      pump.test_requested_at is none and pump.last_test == TestResult { at: now, flow: report.flow }
+    } else {
+      pump.test_requested_at == was.test_requested_at.map(at => min(at, now))
+        and pump.last_test == was.last_test
+    }
+}
+
 // Whether `pump` has just reported, and has on record both what `was` had and what the report
 // shows.
 pub spec fn takes_report(was: Pump, pump: Pump, now: Moment) -> Bool {
@@ -55,6 +75,7 @@ pub spec fn takes_report(was: Pump, pump: Pump, now: Moment) -> Bool {
     and (not may_be_stopping or pump.order == was.order or pump.order == :stop(now))
     and (pump.told_to_run_at == was.told_to_run_at or pump.told_to_run_at == now)
     and not pump.is_stop_confirmed()
+    and follows_test(was, pump, report, now)
 }
 
 pub spec fn is_untouched(was: Pump, pump: Pump) -> Bool {
@@ -64,6 +85,8 @@ pub spec fn is_untouched(was: Pump, pump: Pump) -> Bool {
     and pump.starts == was.starts
     and pump.order == was.order
     and pump.told_to_run_at == was.told_to_run_at
+    and pump.started_at == was.started_at
+    and pump.last_test == was.last_test
 }
 
 // Without a report, only a higher capacity can make a pump count for more.
@@ -80,10 +103,23 @@ spec fn confirms_only_in_silence(was: Pump, pump: Pump, now: Moment) -> Bool {
 // Whether each pump is new, or carries on the record that it had under that name.
 pub spec fn carries_on(before: [Pump], pumps: [Pump], now: Moment) -> Bool {
   every pump in pumps {
-    (every was in before { was.name != pump.name } and pump.report is none) or any was in before {
+    is_blank = pump.report is none and pump.last_test is none
+    (every was in before { was.name != pump.name } and is_blank) or any was in before {
       was.name == pump.name
         and ((is_untouched(was, pump) and keeps_wear(was, pump)) or takes_report(was, pump, now))
         and confirms_only_in_silence(was, pump, now)
+    }
+  }
+}
+
+// Whether each pump that had a test to do still has it, unless that pump has just reported.
+pub spec fn keeps_tests(before: [Pump], pumps: [Pump], now: Moment) -> Bool {
+  every pump in pumps {
+    every was in before { was.name != pump.name } or any was in before {
+      was.name == pump.name
+        and (was.test_requested_at is none
+          or pump.test_requested_at == was.test_requested_at
+          or takes_report(was, pump, now))
     }
   }
 }

@@ -5,6 +5,7 @@ import server/store
 import ./access
 import ./bank { Bank }
 import ./history
+import ./pump { Pump }
 import ./service
 
 pub data KeyIndexes { pub hash: store.Index<Text> }
@@ -57,6 +58,27 @@ fn leaves_others_requests(old_bank: Bank, bank: Bank?, user: Str) -> Bool {
           and (was.is_stop_confirmed() or not pump.is_stop_confirmed())
       }))
   })
+}
+
+// Whether a change does nothing but cancel one pump's test, and make any releases that are due.
+spec fn only_cancels_test(was: Bank, bank: Bank, now: Moment) -> Bool {
+  identical(bank.demand, was.demand)
+    and bank.pumps.size == was.pumps.size
+    and any at in 0..was.pumps.size {
+      every i, pump in was.pumps {
+        expected = if i == at { Pump { ..pump, test_requested_at: none } } else { pump }
+        identical(bank.pumps[i], expected)
+          or service.is_proper_release(expected, bank.pumps[i], now)
+      }
+    }
+}
+
+spec fn keeps_tests(before: State, after: State, now: Moment) -> Bool {
+  every name: Text {
+    if before.banks.row(name) is some(was) and after.banks.row(name) is some(bank) {
+      history.keeps_tests(was.pumps, bank.pumps, now) or only_cancels_test(was, bank, now)
+    }
+  }
 }
 
 spec fn keeps_history(before: State, after: State, now: Moment) -> Bool {
@@ -117,6 +139,7 @@ pub State is saved_state.Stored {
 
     if not tx.skips_proof {
       proved require keeps_history(before, after, tx.now)
+      proved require keeps_tests(before, after, tx.now)
     }
   }
 }

@@ -101,6 +101,8 @@ spec fn PumpView.is_true_to(self, pump: Pump, now: Moment) -> Bool {
     and @report == pump.report
     and (@report is none or @reported_at == pump.reported_at)
     and @expected_flow == pump.dependable_flow()
+    and @test_requested_at == pump.test_requested_at
+    and @last_test == pump.last_test
     and (@hold is none) == pump.could_help(now)
     and (@role is :resting or @hold is none)
 }
