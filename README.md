@@ -1,6 +1,6 @@
 # Duty and Standby Pumps
 
-An HTTP service that recommends which pumps of a water recycling plant should run. For each bank it picks a combination that meets the demand, which can follow a weekly schedule, exercises idle pumps, and steers wear so that overhauls fall in different weeks. It tells maintainers when a pump can be spared.
+An HTTP service that recommends which pumps of a water recycling plant should run. For each bank it picks a combination that meets the demand, which can follow a weekly schedule, exercises idle pumps, tests a pump on request, and steers wear so that overhauls fall in different weeks. It tells maintainers when a pump can be spared.
 
 ## Run it
 
@@ -32,9 +32,10 @@ Flows are in m³/h. The flows and hours that staff send have at most two decimal
 | `PUT`, `DELETE /banks/:bank/schedule` | operator | Sets or replaces its schedule, or removes that and keeps the present demand |
 | `POST PUMP`, `PATCH PUMP` | operator | Adds a pump, or changes its settings: those above, and `exercise_after_hours` (168 by default) |
 | `POST PUMP/key` | operator | Issues the controller's key, and revokes its last one |
+| `POST`, `DELETE PUMP/test` | operator | Asks for a test run (send `{}`) or cancels it, and shows the bank. With nothing to cancel it's 404 |
 | `DELETE PUMP`, `DELETE /banks/:bank` | operator | Removes a pump that's released or has never reported, or an empty bank |
 | `POST PUMP/reports` | its controller | Takes a report, with `fault` as text while there is one, and answers with `role`, `hold` and `ready_at` |
-| `GET /banks/:bank`, `GET /banks?from=NEXT` | maintainer | Shows the demand, `schedule` and `next_step`, roles, shortfalls, overhauls and service requests |
+| `GET /banks/:bank`, `GET /banks?from=NEXT` | maintainer | Shows the demand, `schedule` and `next_step`, roles, shortfalls, overhauls, tests and service requests |
 | `PUT`, `GET PUMP/service` | maintainer | Makes, repeats or shows a service request. A body may give `minutes` and `not_before` |
 | `DELETE PUMP/service` | its maker, or an operator | Cancels the request |
 | `POST PUMP/service/stopped` | its maker, or an operator | Confirms that a silent pump has stopped, and shows its request. Send `{}` |
@@ -62,6 +63,10 @@ A request belongs to the name in `requested_by`, who may repeat it, so give each
 
 **Known to be stopped.** A pump is released only if its latest report says stopped and came at least 2 minutes after any answer of `running`, or if it has never reported. If its controller falls silent before that, the request shows `needs_confirmation`, and someone who has seen the pump stopped can confirm it. That lasts until the pump next reports or the request ends, and waives no other rule. A confirmation that isn't needed gets 409 `nothing_to_confirm`.
 
+**Test runs.** A test run is an exercise on request, so the pump is put on duty whatever the demand, and the bank names it in `exercising`. It waits while the pump has a `hold`, or is handing over for service. Tests go oldest first, after an exercise that has begun and before any other. Asking again changes nothing.
+
+A test is done at the first report that's at least 10 minutes into a run and 10 minutes after the asking, with no fault or order to stop. So a running pump is tested where it stands. Its flow goes on record as in any run. Each pump shows `test_requested_at` while a test is still to be done, and `last_test`, with the `at` and `flow` of the report that completed its latest. Canceling leaves `last_test` as it was.
+
 **Overhauls.** Each pump shows its `hours_left`, the Monday of the `earliest_week` in which it could fall due (Singapore time), and the pumps that it's `crowded_with`, whose hours left are within a week of its own.
 
 ## What's proved, and what's only tested
@@ -86,8 +91,13 @@ The proofs are about what controllers have reported, by the server's clock. They
 - Proved for every route: a stop is confirmed only while the pump is silent, and its next report ends the confirmation. Just when `needs_confirmation` is shown is only tested.
 - Proved: a report or a request releases only pumps that have been requested, and changes no request's maker or place in the queue. A report changes no terms, and a repeated request changes only its own, and only before the release.
 - Proved for every route, and also checked on every write: only a request's maker or an operator ends or confirms it. The 409 for someone else's request is only tested.
-- Proved: a pump that's up to speed counts for no more than it reports, and the flow of a steady run goes on record. Timing a run's first 2 minutes is only tested.
+- Proved: a pump that's up to speed counts for no more than it reports, and the flow of a steady run goes on record. A run is timed from the report that reveals its start.
 - Proved for every route: only a pump's own report or a higher capacity changes its recorded flow, or raises its `expected_flow`. So returning it does neither.
+
+**Test runs**
+- Proved for every route: a test stays until the pump's own report completes it, the pump is removed, or a change cancels it and does nothing else but any releases that are due. That only an operator's `DELETE` does that is only tested.
+- Proved: a report completes a test just when it's 10 minutes into a run and 10 minutes after the asking, with no fault or order outstanding.
+- Proved for every route: `last_test` starts out null, and changes only to the time and flow of such a report. The bank shows it and `test_requested_at` as they're on record.
 
 **Shortfalls**
 - Proved: each shortfall that's shown is exactly the demand at that moment less a flow, or zero if that's enough. The planned flow is the sum of `expected_flow` over the pumps shown as `running`. The measured flow is the sum that running pumps have reported in the last 5 minutes.
@@ -105,8 +115,9 @@ The proofs are about what controllers have reported, by the server's clock. They
 - That requests are met oldest first, and that a later one leaves what an older one's stretch needs.
 - `next_step`, `due_back` and `overdue`, and that a pump is chosen for duty as usual before its `not_before`.
 - Exercise, of idle pumps and of those that are returned worn.
+- That a pump is put on duty for its test, that tests go in their order, and that each is done in the end.
 - The spacing of overhauls, over 26 simulated weeks. Spacing isn't guaranteed: see NOTES.md.
-- The rules as simulated motors experience them, with lost replies, faults, wear, switching by hand, schedules, jobs, and limits that differ and change.
+- The rules as simulated motors experience them, with lost replies, faults, wear, switching by hand, schedules, jobs, test runs, and limits that differ and change.
 - That a released pump stays released until it's returned or removed.
 - That readings are rounded down exactly, however they're written.
 - That each route passes on what it was sent, saves its change and replies with what was decided.
