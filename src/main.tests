@@ -1260,7 +1260,7 @@ test "a cancel that races the report which would complete the test either wins o
     controller = set_up("100", [100])[0]
     _ = send(controller, at_capacity)
     _ = operator().post(test_of("p0"), `{}`)
-    wait(10m)
+    move_clock(10m)
     replies = simulate(only: [], () => {
       tasks.map_index(2, i => if i == 0 {
         operator().delete(test_of("p0"))
