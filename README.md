@@ -71,47 +71,53 @@ A test is done at the first report that's at least 10 minutes into a run and 10 
 
 ## What's proved, and what's only tested
 
-The proofs are about what controllers have reported, by the server's clock. They cover calls that return, and assume that the store works. Below, a pump *could help* if it has no `hold`. It's proved just when that is, though which hold is named is only tested.
+The proofs are about what controllers have reported, by the server's clock. They cover calls that return, and assume that the store works. It's only tested that each route checks who is calling, reads what it was sent, saves its change and replies with what was decided.
+
+Below, a pump *could help* if it has no `hold`. It's proved that holds follow from the pump's record. It's only tested that a failed start goes on record, that `stopping` ends, and which hold is named.
+
+A pump *counts for* its `expected_flow`, which is its capacity unless it has shown a lower flow. It can show one only from 2 minutes into a run. So a pump that keeps restarting, or whose `failed_start` has run out, can count for flow that it doesn't give: see REVIEWS.md.
 
 **Rests and starts**
-- Proved: a stopped pump is never answered `running` or `standby` within its rest period, or when the starts on record for the last hour have reached its limit.
-- Proved for every route: the record doesn't forget. A report adds the starts that it reveals, and keeps the last hour's starts (up to 60, the highest limit), the times that the pump last turned and was last told to run, and an order to stop that it may still be obeying. No other change touches those, except removing the pump.
+- Proved: a stopped pump is never answered `running` or `standby` within its rest period, or when the starts on record for the last hour have reached its limit. A pump that restarts between reports, and always reports running, isn't held to either rule.
+- Proved for every route: until a pump is removed, its record keeps the last hour's starts (up to 60), when it last turned, when it was last told to run, and any order to stop that it may still be obeying. Only its reports change those, and each adds the starts that it reveals.
 - Proved: a running pump that's told to stop isn't answered `running` within 2 minutes of the latest such answer, unless it has since reported stopped.
-- Proved, a report at a time (src/history.stet): such a record covers the motor's whole past, so a restart that's safe by the record really is. That supposes that the clock never goes back, and that reports are true and arrive in order.
+- Proved: a restart that's safe by the record is safe for the real motor. That supposes that the clock never goes back, and that reports are true and arrive in order.
 
 **Faults**
 - Proved: a pump with a fault, or one that's released, is never answered `running` or `standby`.
 
 **Schedules**
-- Proved: the step that's taken to be in force is the latest to have begun, and a demand that's set by hand is in force at once. That it lasts until the next step, and that steps fall at the right times in Singapore, are only tested.
+- Proved: the step that's taken to be in force is the latest to have begun, and a demand that's set by hand is in force at once. It's only tested that the bank otherwise takes that step's demand, that one set by hand lasts until the next step, and that steps fall at the right times in Singapore.
 - Proved: the demand that a job or the duty pumps are judged by is at least the demand at every moment of the stretch or the lead, as it's then planned. That it's no higher than it need be is only tested.
 
 **Releases**
-- Proved for every route, and also checked on every write: when a pump is released, those that could help meet every demand that's then planned for its stretch, with any one of them lost, and its `not_before` has come. So a silent pump counts for nothing, and a worn one for the lower flow on its record. The released pump hasn't been answered `running` in the last 2 minutes, and is known to be stopped. One that has reported can't be removed until it's released.
+- Proved for every route, and also checked on every write: when a pump is released, those that could help count for enough to meet every demand that's then planned for its stretch, with any one of them lost.
+- Proved and checked in the same way: a pump is released only when its `not_before` has come, it's known to be stopped, and it hasn't been answered `running` in the last 2 minutes. One that has reported can't be removed until it's released.
 - Proved for every route: a stop is confirmed only while the pump is silent, and its next report ends the confirmation. Just when `needs_confirmation` is shown is only tested.
 - Proved: a report or a request releases only pumps that have been requested, and changes no request's maker or place in the queue. A report changes no terms, and a repeated request changes only its own, and only before the release.
 - Proved for every route, and also checked on every write: only a request's maker or an operator ends or confirms it. The 409 for someone else's request is only tested.
-- Proved: a pump that's up to speed counts for no more than it reports, and the flow of a steady run goes on record. A run is timed from the report that reveals its start.
+- Proved: from 2 minutes into a run, a pump with no fault or order to stop counts for no more than it reports, and that flow goes on record. A run is timed from the report that reveals its start.
 - Proved for every route: only a pump's own report or a higher capacity changes its recorded flow, or raises its `expected_flow`. So returning it does neither.
 
 **Test runs**
-- Proved for every route: a test stays until the pump's own report completes it, the pump is removed, or a change cancels it and does nothing else but any releases that are due. That only an operator's `DELETE` does that is only tested.
-- Proved: a report completes a test just when it's 10 minutes into a run and 10 minutes after the asking, with no fault or order outstanding.
+- Proved for every route: a test stays until it's done or canceled, or its pump is removed. It's only tested that nothing but an operator's `DELETE` cancels it.
+- Proved: a report completes a test just when it's 10 minutes into a run and 10 minutes after `test_requested_at`, with no fault or order to stop. That this is the time of the first asking is only tested.
 - Proved for every route: `last_test` starts out null, and changes only to the time and flow of such a report. The bank shows it and `test_requested_at` as they're on record.
 
 **Shortfalls**
 - Proved: each shortfall that's shown is exactly the demand at that moment less a flow, or zero if that's enough. The planned flow is the sum of `expected_flow` over the pumps shown as `running`. The measured flow is the sum that running pumps have reported in the last 5 minutes.
 - Proved: the search for a combination finds one that meets the demand whenever there is one.
-- Proved: if a planned shortfall is shown, every pump that could help is shown as `running`. A stopped pump that could help is never answered `resting`, and is answered `standby` only if the duty pumps are enough through the lead. That last is only tested for a report that also brings about a release. These rest on a bank's pumps having different names, which every route is proved to keep.
+- Proved: if a planned shortfall is shown, every pump that could help is shown as `running`. A measured shortfall has no such promise, and can last while a standby is idle.
+- Proved: a stopped pump that could help is never answered `resting`. It's answered `standby` only if the duty pumps count for enough through the lead, though that's only tested when the same report brings about a release.
 
 **Handovers**
-- Proved: a running pump with no hold is told to stop only if other pumps, which stay on duty, report enough flow for the highest demand through the lead.
+- Proved: a running pump with no hold is told to stop only if other pumps, which stay on duty, report enough flow for the highest demand through the lead. It may still be resting when a later step needs it.
 
 **Checked at run time,** and not proved: the limits of 1,000 banks and 16 pumps.
 
 **Only tested**
 - That the best combination is chosen, against trying them all.
-- That `ready_at` and `spare_at` are the first moments at which a pump is ready or released, and that `flow_lacking` is exact. Generated pumps and banks are compared with waiting it out.
+- That `ready_at` and `spare_at` are the first moments at which a pump is ready or released, and that `flow_lacking` is exact. Generated pumps and banks are compared with waiting it out, while their reports stay the same. In a working bank, a job can miss its `spare_at` night after night: see REVIEWS.md.
 - That requests are met oldest first, and that a later one leaves what an older one's stretch needs.
 - `next_step`, `due_back` and `overdue`, and that a pump is chosen for duty as usual before its `not_before`.
 - Exercise, of idle pumps and of those that are returned worn.
@@ -120,5 +126,4 @@ The proofs are about what controllers have reported, by the server's clock. They
 - The rules as simulated motors experience them, with lost replies, faults, wear, switching by hand, schedules, jobs, test runs, and limits that differ and change.
 - That a released pump stays released until it's returned or removed.
 - That readings are rounded down exactly, however they're written.
-- That each route passes on what it was sent, saves its change and replies with what was decided.
-- Permissions, simultaneous callers, crashes and disk failures.
+- Simultaneous callers, crashes and disk failures.
