@@ -1275,6 +1275,21 @@ test "a cancel that races the report which would complete the test either wins o
   })
 }
 
+test "a fault counts against a pump after a crash too" {
+  with_server(() => {
+    var pumps = set_up_three("380")
+    _ = send(pumps[1].client, Report { ..stopped, fault: "tripped" })
+    kill()
+    start([])
+    _ = operator().patch("/banks/ro/pumps/p1", `{"exercise_after_hours":1}`)
+    report_until(edit pumps, "mon 12:05")
+    expect which_run(pumps) == ["p0"]
+    _ = ask_for_test("p1", "mon 12:05:30")
+    report_until(edit pumps, "mon 12:16")
+    expect which_run(pumps) == ["p0", "p1"]
+  })
+}
+
 fn set_up_search(name: Str) -> Customer {
   _ = set_demand("0")
   _ = set_schedule(daily)

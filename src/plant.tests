@@ -107,7 +107,7 @@ pub fn Plant.wait(edit self, time: Duration) {
   }
 }
 
-fn Plant.switch(edit self, at: Size) {
+pub fn Plant.switch(edit self, at: Size) {
   edit motor = @motors[at]
   if motor.is_running { motor.stopped_at = @now } else { motor.starts.push(@now) }
   motor.is_running = not motor.is_running
@@ -286,7 +286,7 @@ fn Plant.request_random_job(edit self, at: Size, edit rng: random.Rng) {
   @motors[at].is_requested = true
 }
 
-fn Plant.ask_for_test(edit self, at: Size) {
+pub fn Plant.ask_for_test(edit self, at: Size) {
   if @motors[at].test_asked_at is none { @motors[at].test_asked_at = @now }
   @bank.pumps[at].request_test(@now)
   @bank.settle(@now)

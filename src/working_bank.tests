@@ -1,0 +1,116 @@
+// Hours, days and weeks in the life of a bank whose controllers report on each minute, and obey.
+import ./fixtures { local }
+import ./plant { Plant }
+import ./pump { Capacity, RestSeconds }
+import ./units { Amount, Flow }
+
+const a = 0
+const b = 1
+
+// Returns a plant whose pumps may start 4 times an hour, and whose overhauls are far apart.
+fn new_plant(demand: Flow, capacities: [Capacity], rest: RestSeconds, now: Moment) -> Plant {
+  var plant = Plant(demand, capacities)
+  plant.now = now
+  for at in 0..capacities.size {
+    edit motor = plant.motors[at]
+    motor.stopped_at = now
+    motor.settings.rest_seconds = rest
+    motor.settings.max_starts_per_hour = 4
+    motor.settings.overhaul_at_hours = Amount.units(200_000 * (at + 1))
+    plant.bank.set_settings(at, motor.settings)
+  }
+
+  plant
+}
+
+fn Plant.wait_for_next_minute(edit self) { @wait(@now.round_down(1m) + 1m - @now) }
+
+fn Plant.report_all(edit self) {
+  for at in 0..@motors.size { @report(at) }
+}
+
+fn Plant.run_until(edit self, end: Moment) {
+  while @now.round_down(1m) + 1m <= end {
+    @wait_for_next_minute()
+    @report_all()
+  }
+
+  @wait(end - @now)
+}
+
+fn Plant.which_run(self) -> List<Bool> { @motors.map(motor => motor.is_running) }
+
+// Returns pumps of 400 at 12:00:30 on Monday. The first has met a demand of 380 for hours.
+fn usual_plant(count: Size = 3) -> Plant {
+  var plant = new_plant(380, List.filled(count, 400), 600, local("mon 08:00"))
+  plant.run_until(local("mon 12:00:30"))
+  expect plant.which_run() == List.filled_by(count, at => at == a)
+  plant
+}
+
+fn Plant.make_due_for_exercise(edit self, at: Size) { @bank.pumps[at].worked_at = @now - 168h }
+
+// The motor trips 5 minutes into each run, and then has a fault for 3.
+fn Plant.trip_when_due(edit self, at: Size) {
+  motor = @motors[at]
+  if motor.is_running and @now - motor.starts[motor.starts.size - 1] >= 5m {
+    @switch(at)
+    @motors[at].has_fault = true
+  } else if @now - motor.stopped_at >= 3m {
+    @motors[at].has_fault = false
+  }
+}
+
+test "the only sound pump isn't stopped again for one that keeps tripping" {
+  var plant = usual_plant(2), stops = 0, dry_minutes = 0
+  if each(true, false) {
+    plant.make_due_for_exercise(b)
+  } else {
+    plant.motors[a].output = 600
+    plant.motors[a].settings.capacity = 600
+    plant.bank.set_settings(a, plant.motors[a].settings)
+  }
+
+  for _ in 0..72h / 1m {
+    plant.wait_for_next_minute()
+    plant.trip_when_due(b)
+    was_running = plant.motors[a].is_running
+    plant.report_all()
+    if was_running and not plant.motors[a].is_running { stops += 1 }
+    if not plant.which_run().has(true) { dry_minutes += 1 }
+  }
+
+  expect stops <= 1 and dry_minutes <= 10
+
+  // It's tried again once a day.
+  expect 3 <= plant.motors[b].starts.size <= 4
+}
+
+// Runs until the pump has reported a fault once, at the next minute.
+fn Plant.report_one_fault(edit self, at: Size) {
+  @motors[at].has_fault = true
+  @run_until(@now.round_down(1m) + 1m)
+  @motors[at].has_fault = false
+}
+
+test "the duty pump runs on through the test of one that has had a fault" {
+  var plant = usual_plant()
+  plant.report_one_fault(b)
+  plant.run_until(local("mon 12:05:30"))
+  plant.ask_for_test(b)
+  for minute in 6..=17 {
+    plant.run_until(local("mon 12:00") + minute * 1m)
+    expect plant.which_run() == [true, minute < 17, false]
+  }
+
+  expect plant.bank.pumps[b].last_test?.at == local("mon 12:17")
+}
+
+test "a pump that has had a fault is called on when there's no other" {
+  var plant = usual_plant(2)
+  plant.report_one_fault(b)
+  plant.run_until(local("mon 12:04"))
+  plant.motors[a].has_fault = true
+  plant.run_until(local("mon 12:05"))
+  expect plant.which_run() == [false, true]
+}
