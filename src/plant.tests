@@ -33,6 +33,8 @@ pub data Known {
   stopped_at: Moment = noon,
   told_to_stop_at: Moment? = none,
   settled_flow: Flow? = none,
+  is_suspect: Bool = false,
+  faulted_at: Moment? = none,  // Since it was last returned.
 }
 
 pub data Plant {
@@ -127,6 +129,12 @@ fn Motor.note_exchange(edit self, role: Role, now: Moment) {
   if @known.report?.starts != @starts.size { @known.started_at = now }
   is_up_to_speed = @is_running and now - @known.started_at >= 2m and @known.told_to_stop_at is none
   if is_up_to_speed and not @has_fault { @known.settled_flow = @output }
+  if is_up_to_speed and now - @known.started_at >= 10m { @known.is_suspect = false }
+  if @has_fault {
+    @known.is_suspect = true
+    @known.faulted_at = now
+  }
+
   if is_up_to_speed and not @has_fault and @test_asked_at is some(asked_at) {
     if now >= max(asked_at, @known.started_at) + 10m {
       expect now - @starts[@starts.size - 1] >= 10m
@@ -175,6 +183,41 @@ fn Motor.known_reserve(self, now: Moment) -> Flow {
   @known_output()
 }
 
+fn Motor.had_recent_fault(self, now: Moment) -> Bool {
+  @known.faulted_at is some(at) and now - at < 24h
+}
+
+// Whether it's running, with nothing to keep it from running on.
+fn Plant.is_working(self, at: Size) -> Bool {
+  motor = @motors[at]
+  is_stopping = motor.known.told_to_stop_at is some(told_at) and @now - told_at < 2m
+  motor.is_running and not motor.has_fault and not is_stopping and not @bank.pumps[at].is_released()
+}
+
+// Judges an order to stop a working pump.
+fn Plant.check_stop(self, stopped: Size) {
+  var sound_flow: Amount = 0
+  for at, motor in @motors {
+    if at == stopped or motor.known.is_suspect { continue }
+    if motor.known.told_to_stop_at is none { sound_flow += motor.fresh_report(@now)?.flow else 0 }
+  }
+
+  expect sound_flow >= @highest_demand(0)
+}
+
+// Judges an order to start a pump.
+fn Plant.check_start(self, started: Motor) {
+  if not started.had_recent_fault(@now) or started.test_asked_at is not none { return }
+
+  var other_flow: Amount = 0
+  for at, motor in @motors {
+    if motor.had_recent_fault(@now) or motor.is_requested { continue }
+    if @bank.pumps[at].may_run(@now) { other_flow += motor.known_output() }
+  }
+
+  expect other_flow < @highest_demand(0)
+}
+
 pub fn Plant.report(edit self, at: Size, obeys: Bool = true) {
   role = @bank.answer_report(at, @motors[at].report(), @now)
   motor = @motors[at]
@@ -187,6 +230,8 @@ pub fn Plant.report(edit self, at: Size, obeys: Bool = true) {
   }
 
   if role is :standby { expect @bank.planned(@now).flow >= @highest_demand(0) }
+  if role is :running and not motor.is_running { @check_start(motor) }
+  if role is not :running and @is_working(at) { @check_stop(at) }
   if role is :running { @motors[at].may_start_until = @now + 2m }
   @motors[at].note_exchange(role, @now)
   if obeys and (role is :running) != @motors[at].is_running { @switch(at) }
@@ -318,6 +363,7 @@ fn Plant.take_random_step(edit self, has_schedules: Bool, edit rng: random.Rng) 
       @bank.pumps[at].return_from_service(none)
       @motors[at].is_requested = false
       @motors[at].terms = Terms {}
+      @motors[at].known.faulted_at = none
     }
     10 => if rng.below(3) == 0 { @change_limits(at, edit rng) }
     11 => if rng.below(3) == 0 { @motors[at].change_output(edit rng) }
