@@ -1,8 +1,7 @@
 # Notes
 
 ## Open questions
-- **Should a test hold up its pump's service?** It's taken not to, as with any exercise. A pump that can be spared is handed over and released even in mid-test, and its test waits until it's returned or the request is canceled.
-- **Has an exercise "begun" before its pump is told to start?** It's taken to begin when a report or a change names it in `exercising`. So a test that's asked for just after that waits for it, though the pump may not be running yet.
+- **Which runs first, if a pump that had a fault in the last 24 hours or one that needs service has to?** Each is to run only if the others aren't enough. The one that's overdue or requested is taken to go first, since it's likelier to give water.
 
 ## What must always hold
 1. No pump is told to restart before its rest period ends.
@@ -21,6 +20,7 @@
 14. A test that was accepted stays until it's done or canceled, or its pump is removed.
 15. `last_test` only ever shows a flow that the pump itself reported, at least 10 minutes into a run.
 16. Only an operator may ask for a test, or cancel one.
+17. No working pump is stopped on the strength of a suspect pump's flow.
 
 ## Other rules
 - Overhauls are spaced within each bank, so two banks may have one in the same week.
@@ -38,6 +38,10 @@
 - A pump that's returned, even from overhaul, keeps its recorded flow. If that's below its capacity, it's due for exercise at once, and until it reports 10 minutes into a run with no fault or order to stop. A change of capacity doesn't excuse it.
 - The duty pumps are chosen again each hour, when a setting or the demand that they're chosen for changes, and when they can no longer do the job. The choice weighs overhauls that are within 336 running hours of each other, surplus flow and extra starts.
 - A pump that's overdue for overhaul, or requested for service and past any `not_before`, is chosen only for exercise or if the others aren't enough.
+- A test doesn't hold up its pump's service. A pump that can be spared is handed over and released even in mid-test, and its test waits until it's returned or the request is canceled.
+- An exercise has begun once a report or a change names it in `exercising`, though the pump may not be running yet.
+- A pump that had a fault in the last 24 hours is taken off duty as soon as the others are enough. Any exercise that it's due waits until those hours are over.
+- Returning a pump doesn't stop it being suspect. In data from before faults were remembered, only a fault in a pump's latest report counts.
 - Exercise is a run of 10 minutes, for one pump of a bank at a time, even when the demand is zero. A shorter run doesn't end a pump's idleness.
 - A test waives no hold. It waits while its pump has one, and lets later tests and exercise pass. If a hold cuts its run short, it's tried again once that ends and any run that has begun meanwhile is over.
 - A pump that keeps running on duty completes its test where it stands, even while an older test is waiting or under way. One that's asked for during the pump's own exercise carries on from that, ahead of older tests.

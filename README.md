@@ -63,6 +63,10 @@ A request belongs to the name in `requested_by`, who may repeat it, so give each
 
 **Known to be stopped.** A pump is released only if its latest report says stopped and came at least 2 minutes after any answer of `running`, or if it has never reported. If its controller falls silent before that, the request shows `needs_confirmation`, and someone who has seen the pump stopped can confirm it. That lasts until the pump next reports or the request ends, and waives no other rule. A confirmation that isn't needed gets 409 `nothing_to_confirm`.
 
+**Faults.** A pump that reports a fault is *suspect* until it reports 10 minutes into a run with no fault or order to stop. No working pump is stopped on the strength of its flow. For 24 hours after its latest report of a fault, unless it's returned from service meanwhile, it's chosen only for a test or if the others aren't enough.
+
+Nobody can foresee a trip, so a first one can still leave the bank short while another pump rests. So can one that comes over 10 minutes into a run, or that isn't reported as a fault. A suspect pump still counts as a reserve for a release.
+
 **Test runs.** A test run is an exercise on request, so the pump is put on duty whatever the demand, and the bank names it in `exercising`. It waits while the pump has a `hold`, or is handing over for service. Tests go oldest first, after an exercise that has begun and before any other. Asking again changes nothing.
 
 A test is done at the first report that's at least 10 minutes into a run and 10 minutes after the asking, with no fault or order to stop. So a running pump is tested where it stands. Its flow goes on record as in any run. Each pump shows `test_requested_at` while a test is still to be done, and `last_test`, with the `at` and `flow` of the report that completed its latest. Canceling leaves `last_test` as it was.

@@ -14,6 +14,11 @@ const review_every = 1h
 // What it costs to choose a pump that would have to start, in the hours of `wear.cost`.
 const start_cost = 48
 
+// The reasons to run a pump only if the others aren't enough. Each outweighs a whole bank of the
+// one before.
+const needs_service_weight = 1
+const recent_fault_weight = needs_service_weight * (max_pumps + 1)
+
 pub data Bank {
   demand: Demand,
   pumps: List<Pump> = [],
@@ -24,10 +29,33 @@ pub data Bank {
 } where pumps.size <= max_pumps
 
 pub Bank is store.Row {
+  version = 3
+  fn upgrade(take old: BankV2) -> Bank {
+    BankV2 { demand, pumps, duty, exercising, chosen_at, chosen_for } = take old
+    var bank = Bank { demand, pumps, duty, exercising, chosen_at, chosen_for }
+    for edit pump in bank.pumps {
+      if pump.report?.fault is not none { pump.note_fault(pump.reported_at) }
+    }
+
+    bank
+  }
+}
+
+// A bank as it was saved before its pumps remembered their faults.
+data BankV2 {
+  demand: Demand,
+  pumps: List<Pump> = [],
+  duty: List<Name> = [],
+  exercising: Name? = none,
+  chosen_at: Moment? = none,
+  chosen_for: Flow = 0,
+} where pumps.size <= max_pumps
+
+pub BankV2 is store.Row {
   version = 2
-  fn upgrade(take old: BankV1) -> Bank {
+  fn upgrade(take old: BankV1) -> BankV2 {
     BankV1 { demand, pumps, duty, exercising, chosen_at } = take old
-    Bank { demand: :steady(demand), pumps, duty, exercising, chosen_at, chosen_for: demand }
+    BankV2 { demand: :steady(demand), pumps, duty, exercising, chosen_at, chosen_for: demand }
   }
 }
 
@@ -74,6 +102,28 @@ fn Bank.duty_still_works(self, usable: [Pump], demand: Flow) -> Bool {
   working.size == @duty.size and working.sum(pump => pump.expected_flow()) >= demand
 }
 
+fn reluctance(pump: Pump, now: Moment) -> Int {
+  var total = 0
+  if pump.is_overdue() or pump.is_wanted_for_service(now) { total += needs_service_weight }
+  if pump.had_recent_fault(now) { total += recent_fault_weight }
+  total
+}
+
+// Whether a duty pump is a last resort that's no longer needed. One that only needs service can
+// wait for the hourly choice.
+fn Bank.can_relieve_last_resort(self, usable: [Pump], demand: Flow, now: Moment) -> Bool {
+  usable.any(pump => {
+    if not @duty.has(pump.name) or @exercising == pump.name { return false }
+    limit = reluctance(pump, now)
+    if limit <= needs_service_weight { return false }
+    relief = usable.filter(other => {
+      other.name != pump.name and (@duty.has(other.name) or reluctance(other, now) < limit)
+    })
+
+    relief.sum(other => other.expected_flow()) >= demand
+  })
+}
+
 fn Bank.candidate(self, pump: Pump, now: Moment) -> Candidate {
   claim result.flow == pump.dependable_flow()
 
@@ -81,7 +131,7 @@ fn Bank.candidate(self, pump: Pump, now: Moment) -> Candidate {
   Candidate {
     flow: pump.expected_flow(),
     cost: wear.cost(pump, @pumps) + if needs_start { start_cost } else { 0 },
-    is_last_resort: pump.is_overdue() or pump.is_wanted_for_service(now),
+    reluctance: reluctance(pump, now),
   }
 }
 
@@ -130,7 +180,8 @@ pub fn Bank.review(edit self, now: Moment) {
   exercising = @pump_to_exercise(usable, now)
   is_recent = @chosen_at is some(at) and at <= now < at + review_every
   is_same_job = demand == @chosen_for and exercising == @exercising
-  if is_recent and is_same_job and @duty_still_works(usable, demand) { return }
+  is_current = is_recent and is_same_job and @duty_still_works(usable, demand)
+  if is_current and not @can_relieve_last_resort(usable, demand, now) { return }
 
   @exercising = exercising
   @duty = @best_duty(usable, demand, now)
@@ -180,8 +231,10 @@ fn Bank.best_duty(self, usable: [Pump], demand: Flow, now: Moment) -> List<Name>
   duty
 }
 
+// A suspect pump may trip again, so its flow is left out.
 fn Bank.duty_has_taken_over(self, now: Moment) -> Bool {
-  working = @pumps.filter(pump => @duty.has(pump.name) and pump.may_run(now))
+  working =
+    @pumps.filter(pump => @duty.has(pump.name) and pump.may_run(now) and not pump.is_suspect)
   working.sum(pump => pump.confirmed_flow()) >= @demand.for_duty(now)
 }
 

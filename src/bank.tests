@@ -178,3 +178,31 @@ test "a test doesn't hold up its pump's service, and goes ahead when that's over
   expect bank.answer_report(0, rested, noon + 1h) == :running
   expect bank.pumps[0].test_requested_at == noon
 }
+
+test "a pump that has had a fault comes after overdue ones, and is relieved as soon as it can be" {
+  var bank = ready_bank(100, [100, 50, 50])
+  bank.pumps[0].note_fault(noon)
+  for edit pump in bank.pumps[1..] { pump.settings.overhaul_at_hours = stopped.hours }
+  _ = bank.answer_report(2, Report { ..stopped, starts: 11 }, noon)
+  expect bank.roles(noon + 2m - 1us) == [:running, :standby, :resting]
+  expect bank.roles(noon + 2m) == [:standby, :running, :running]
+}
+
+test "a pump runs on for service too, until a suspect replacement has had a full run" {
+  var bank = ready_bank(100, [100, 100, 100])
+  for edit pump in bank.pumps[1..] { pump.is_suspect = true }
+  _ = bank.answer_report(0, running, noon)
+  bank.request_service(0, "ming", noon)
+  for minute in 0..=10 {
+    now = noon + minute * 1m
+    for at, report in [running, stopped] { _ = bank.answer_report(at + 1, report, now) }
+    expect (bank.answer_report(0, running, now) is :running) == (minute < 10)
+  }
+}
+
+test "a fault in older data is remembered" {
+  var pumps = ready_bank(0, [100, 100]).pumps
+  pumps[1].report = Report { ..stopped, fault: "tripped" }
+  bank = Bank.upgrade(BankV2 { demand: :steady(0), pumps })
+  expect bank.pumps.map(pump => (pump.is_suspect, pump.faulted_at)) == [(false, none), (true, noon)]
+}

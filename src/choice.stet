@@ -8,7 +8,8 @@ pub const max_pumps = 16
 // What a combination would cost if all of its flow were surplus, in the units of `Candidate.cost`.
 const surplus_cost = 200
 
-pub data Candidate { flow: Flow, cost: Int, is_last_resort: Bool = false }
+// The combination with the least `reluctance` in all is chosen, whatever its cost.
+pub data Candidate { flow: Flow, cost: Int, reluctance: Int = 0 }
 
 // A combination. Bit i of `members` is set if it has candidate i.
 data Combination {
@@ -16,7 +17,7 @@ data Combination {
   flow: Amount = 0,
   smallest: Flow? = none,
   cost: Int = 0,
-  last_resorts: Int = 0,
+  reluctance: Int = 0,
 }
 
 fn Combination.plus(self, index: Size, candidate: Candidate) -> Combination {
@@ -27,7 +28,7 @@ fn Combination.plus(self, index: Size, candidate: Candidate) -> Combination {
     flow: @flow + candidate.flow,
     smallest: min(@smallest else candidate.flow, candidate.flow),
     cost: @cost + candidate.cost,
-    last_resorts: @last_resorts + if candidate.is_last_resort { 1 } else { 0 },
+    reluctance: @reluctance + candidate.reluctance,
   }
 }
 
@@ -35,7 +36,7 @@ fn Combination.plus(self, index: Size, candidate: Candidate) -> Combination {
 fn Combination.rank(self, demand: Amount) -> (Int, Int, Amount)? {
   if @flow < demand or @flow - (try @smallest) >= demand { return none }
   surplus = @flow - demand
-  (@last_resorts, @cost + surplus_cost * surplus.units / @flow.units, surplus)
+  (@reluctance, @cost + surplus_cost * surplus.units / @flow.units, surplus)
 }
 
 pub spec fn picked_flow(candidates: [Candidate], picks: [Bool]) -> Int {

@@ -15,7 +15,7 @@ test "a tie goes to the first" { expect choose(sized([100, 100]), 100) == [true,
 
 test "a last resort runs only when it's needed, however cheap it is" {
   candidates = [
-    Candidate { flow: 100, cost: -9000, is_last_resort: true },
+    Candidate { flow: 100, cost: -9000, reluctance: 1 },
     Candidate { flow: 100, cost: 0 },
   ]
 
@@ -23,22 +23,23 @@ test "a last resort runs only when it's needed, however cheap it is" {
 }
 
 type Small = Int where 0 <= it <= 9
+type Reluctance = Int where 0 <= it <= 2
 
 // Returns none for a combination that falls short or has a needless pump.
 fn plain_rank(members: [Candidate], demand: Int) -> (Int, Int)? {
   total = members.sum(member => member.flow.units)
   if total < demand or members.any(member => total - member.flow.units >= demand) { return none }
   cost = members.sum(member => member.cost) + 200 * (total - demand) / total
-  (members.count(member => member.is_last_resort), cost)
+  (members.sum(member => member.reluctance), cost)
 }
 
 test "no combination beats the one that's chosen" (
-  pumps: [(Small, i8, Bool); 6],
+  pumps: [(Small, i8, Reluctance); 6],
   a: Small,
   b: Small,
 ) {
-  candidates = pumps.map(((flow, cost, is_last_resort)) => {
-    Candidate { flow: Amount.units(flow), cost, is_last_resort }
+  candidates = pumps.map(((flow, cost, reluctance)) => {
+    Candidate { flow: Amount.units(flow), cost, reluctance }
   })
 
   demand = 1 + a + 3 * b

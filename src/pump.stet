@@ -12,6 +12,7 @@ const time_to_obey = 2m
 const time_to_settle = 2m
 const exercise_time = 10m
 const retry_start_after = 15m
+const avoid_after_fault = 24h
 
 pub type Capacity = Flow where it > 0
 pub type RestSeconds = Int where 0 <= it <= 604_800
@@ -83,6 +84,8 @@ pub data Pump {
   // None unless a test run is still to be done.
   test_requested_at: Moment? = none,
   last_test: TestResult? = none,
+  is_suspect: Bool = false,    // It has reported a fault, and hasn't had a full run since.
+  faulted_at: Moment? = none,  // Its latest report of a fault, unless it's been returned since.
 }
 
 pub fn Pump.is_released(self) -> Bool { @service?.released_at is not none }
@@ -177,10 +180,14 @@ pub fn Pump.is_overdue(self) -> Bool { @hours_left() is some(left) and left <= 0
 
 pub fn Pump.idle_time(self, now: Moment) -> Duration { now - (@worked_at else now) }
 
+pub fn Pump.had_recent_fault(self, now: Moment) -> Bool {
+  @faulted_at is some(at) and now - at < avoid_after_fault
+}
+
 pub fn Pump.needs_exercise(self, now: Moment) -> Bool {
-  @owes_exercise
-    or @test_requested_at is not none
-    or @idle_time(now) >= @settings.exercise_after_hours * 1h
+  if @test_requested_at is not none { return true }
+  if @had_recent_fault(now) { return false }
+  @owes_exercise or @idle_time(now) >= @settings.exercise_after_hours * 1h
 }
 
 fn Pump.rest_period(self) -> Duration { Duration.from_seconds(@settings.rest_seconds) }
@@ -299,10 +306,16 @@ fn Pump.add_starts(edit self, count: Size, now: Moment) {
 // Takes a report that ends an exercise. A test also has to have lasted that long since the asking.
 fn Pump.finish_exercise(edit self, report: Report, now: Moment) {
   @owes_exercise = false
+  @is_suspect = false
   if @test_requested_at is some(at) and now - at >= exercise_time {
     @test_requested_at = none
     @last_test = TestResult { at: now, flow: report.flow }
   }
+}
+
+pub fn Pump.note_fault(edit self, now: Moment) {
+  @is_suspect = true
+  @faulted_at = now
 }
 
 fn Pump.follow_run(edit self, report: Report, start_count: Size, now: Moment) {
@@ -369,10 +382,12 @@ pub fn Pump.record(edit self, report: Report, now: Moment) {
   @turned_at = if may_have_turned(@report, report) { now } else { min(@turned_at, now) }
   @follow_run(report, count, now)
   @follow_up_order(report, count, now)
+  if report.fault is not none { @note_fault(now) }
 
   // These are in case the clock was set back.
   @told_to_run_at = @told_to_run_at.map(at => min(at, now))
   @test_requested_at = @test_requested_at.map(at => min(at, now))
+  @faulted_at = @faulted_at.map(at => min(at, now))
 
   if edit @service is some(request) { request.is_stop_confirmed = false }
   @report = report
@@ -409,4 +424,5 @@ pub fn Pump.return_from_service(edit self, next_overhaul_at: Hours?) {
   @service = none
   if @settled_flow is some(flow) and flow < @settings.capacity { @owes_exercise = true }
   @start_failed_at = none
+  @faulted_at = none
 }

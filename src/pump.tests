@@ -220,3 +220,24 @@ test "a held pump is ready at the time that's given, and no sooner" (seed: u64) 
     now += [0, 0, 30, 110][rng.below(4)] * tick
   }
 }
+
+test "a pump is suspect until a full run, and avoided for a day unless it's returned" {
+  var pump = ready_pump("a", 100)
+  for time in [noon - 1h, noon] { pump.record(Report { ..stopped, fault: "tripped" }, time) }
+  is_returned = each(true, false)
+  if is_returned { pump.return_from_service(none) }
+  for run_time in [0s, 2m, 10m - 1ms, 10m] {
+    pump.record(running, noon + 1h + run_time)
+    expect pump.is_suspect == (run_time < 10m)
+  }
+
+  expect pump.had_recent_fault(noon + 24h - 1us) == not is_returned
+  expect not pump.had_recent_fault(noon + 24h)
+}
+
+test "a clock that ran a year fast doesn't keep a pump avoided for a year" {
+  var pump = ready_pump("a", 100)
+  pump.record(Report { ..stopped, fault: "tripped" }, noon + 8760h)
+  pump.record(stopped, noon)
+  expect pump.had_recent_fault(noon) and not pump.had_recent_fault(noon + 24h)
+}
