@@ -1315,5 +1315,6 @@ fn set_up_search(name: Str) -> Customer {
 }
 
 test "no sequence of requests breaks a rule or causes a panic" (seed: request_search.Seed) {
+  set_time_limit(120s)
   request_search.run(with_server, seed, set_up_search)
 }
