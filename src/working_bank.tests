@@ -1,11 +1,13 @@
 // Hours, days and weeks in the life of a bank whose controllers report on each minute, and obey.
 import ./fixtures { local }
 import ./plant { Plant }
-import ./pump { Capacity, RestSeconds }
+import ./pump { Capacity, RestSeconds, Terms }
 import ./units { Amount, Flow }
+import ./views
 
 const a = 0
 const b = 1
+const c = 2
 
 // Returns a plant whose pumps may start 4 times an hour, and whose overhauls are far apart.
 fn new_plant(demand: Flow, capacities: [Capacity], rest: RestSeconds, now: Moment) -> Plant {
@@ -26,7 +28,7 @@ fn new_plant(demand: Flow, capacities: [Capacity], rest: RestSeconds, now: Momen
 fn Plant.wait_for_next_minute(edit self) { @wait(@now.round_down(1m) + 1m - @now) }
 
 fn Plant.report_all(edit self) {
-  for at in 0..@motors.size { @report(at) }
+  for at in 0..@motors.size { @report(at, obeys: not @motors[at].is_deaf) }
 }
 
 fn Plant.run_until(edit self, end: Moment) {
@@ -113,4 +115,51 @@ test "a pump that has had a fault is called on when there's no other" {
   plant.motors[a].has_fault = true
   plant.run_until(local("mon 12:05"))
   expect plant.which_run() == [false, true]
+}
+
+fn Plant.request(edit self, at: Size, terms: Terms = Terms {}) {
+  @bank.request_service(at, "ming", @now, terms)
+  @motors[at].is_requested = true
+}
+
+// Returns a request's stage, `spare_at` and `flow_lacking`.
+fn Plant.forecast(self, at: Size) -> (views.Stage, Moment?, Amount?) {
+  shown = views.of_service(@bank, at, @now) else panic("it was requested")
+  (shown.stage, shown.spare_at, shown.flow_lacking)
+}
+
+test "a pump that keeps restarting counts for the flow that it reports" {
+  var plant = usual_plant()
+  restarts_every = each(1, 2)
+  plant.motors[a].output = 50
+  for minute in 1..=17 {
+    plant.wait_for_next_minute()
+    if plant.motors[a].is_running and (minute - 1) % restarts_every == 0 {
+      for _ in 0..2 { plant.switch(a) }
+    }
+
+    plant.report_all()
+    expect plant.bank.pumps[a].expected_flow() == 50 and plant.motors[b].is_running
+  }
+
+  plant.wait(30s)
+  plant.request(c)
+  expect plant.forecast(c) == (:waiting, none, 330)
+}
+
+test "a pump that won't start is no reserve until it has run" {
+  var plant = usual_plant()
+  plant.motors[b].is_deaf = true
+  plant.ask_for_test(b)
+  plant.run_until(local("mon 12:03"))
+  expect plant.bank.pumps[b].expected_flow() == 0
+  plant.run_until(local("mon 12:05:30"))
+  plant.request(c)
+  expect plant.forecast(c) == (:waiting, none, 380)
+  plant.run_until(local("mon 13:00"))
+  expect plant.forecast(c) == (:waiting, none, 380)
+
+  plant.motors[b].is_deaf = false
+  plant.run_until(local("mon 13:30"))
+  expect plant.bank.pumps[b].expected_flow() == 400 and plant.bank.pumps[c].is_released()
 }
