@@ -30,7 +30,9 @@ pub data Known {
   report: Report? = none,
   reported_at: Moment = noon,
   started_at: Moment = noon,
+  running_since: Moment = noon,  // Each report from then on has said that it's running.
   stopped_at: Moment = noon,
+  told_to_start_at: Moment? = none,
   told_to_stop_at: Moment? = none,
   settled_flow: Flow? = none,
   is_suspect: Bool = false,
@@ -125,9 +127,22 @@ fn Motor.report(self) -> Report {
   }
 }
 
+fn Motor.note_start(edit self, role: Role, now: Moment) {
+  if @known.report?.running != true { @known.running_since = now }
+  if @known.report?.starts != @starts.size {
+    @known.started_at = now
+  } else if @known.told_to_start_at is some(told_at) {
+    if now - told_at < 2m and role is :running { return }
+    if now - told_at >= 2m { @known.settled_flow = 0 }
+  }
+
+  @known.told_to_start_at = if role is :running and not @is_running { now } else { none }
+}
+
 fn Motor.note_exchange(edit self, role: Role, now: Moment) {
-  if @known.report?.starts != @starts.size { @known.started_at = now }
-  is_up_to_speed = @is_running and now - @known.started_at >= 2m and @known.told_to_stop_at is none
+  @note_start(role, now)
+  is_up_to_speed =
+    @is_running and now - @known.running_since >= 2m and @known.told_to_stop_at is none
   if is_up_to_speed and not @has_fault { @known.settled_flow = @output }
   if is_up_to_speed and now - @known.started_at >= 10m { @known.is_suspect = false }
   if @has_fault {
@@ -166,7 +181,8 @@ fn Motor.is_known_stopped(self) -> Bool {
 }
 
 fn Motor.known_output(self) -> Flow {
-  is_up_to_speed = @known.report?.running == true and @known.reported_at - @known.started_at >= 2m
+  is_up_to_speed =
+    @known.report?.running == true and @known.reported_at - @known.running_since >= 2m
   latest = if is_up_to_speed { @known.report?.flow } else { @known.settled_flow }
   if latest is some(flow) and flow < @settings.capacity { return flow }
   @settings.capacity
@@ -234,6 +250,10 @@ pub fn Plant.report(edit self, at: Size, obeys: Bool = true) {
   if role is not :running and @is_working(at) { @check_stop(at) }
   if role is :running { @motors[at].may_start_until = @now + 2m }
   @motors[at].note_exchange(role, @now)
+  if @bank.pumps[at].may_run(@now) {
+    expect @bank.pumps[at].expected_flow() == @motors[at].known_output()
+  }
+
   if obeys and (role is :running) != @motors[at].is_running { @switch(at) }
 }
 
@@ -347,7 +367,7 @@ fn Plant.ask_for_or_cancel_test(edit self, edit rng: random.Rng) {
 
 fn Plant.take_random_step(edit self, has_schedules: Bool, edit rng: random.Rng) {
   at = rng.below(@motors.size)
-  match rng.below(24) {
+  match rng.below(25) {
     0 => @switch(at)  // By hand, or by a trip.
     1 => @motors[at].has_fault = rng.below(4) == 0
     2 => match if has_schedules { rng.below(20) } else { 0 } {
@@ -369,6 +389,7 @@ fn Plant.take_random_step(edit self, has_schedules: Bool, edit rng: random.Rng) 
     11 => if rng.below(3) == 0 { @motors[at].change_output(edit rng) }
     12 => @confirm_if_needed(at)
     13 => @motors[at].is_deaf = rng.below(4) == 0
+    14 => for _ in 0..2 { @switch(at) }  // Its reports will show only that its starts went up.
     else => @report(at, obeys: not @motors[at].is_deaf)
   }
 }
