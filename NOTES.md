@@ -21,6 +21,7 @@
 15. `last_test` only ever shows a flow that the pump itself reported, at least 10 minutes into a run.
 16. Only an operator may ask for a test, or cancel one.
 17. No working pump is stopped on the strength of a suspect pump's flow.
+18. A pump with no hold that has reported running for 2 minutes on end counts for no more than it reports.
 
 ## Other rules
 - Overhauls are spaced within each bank, so two banks may have one in the same week.
@@ -32,9 +33,9 @@
 - A start or a stop is dated by the report that reveals it. The start limit covers any 60 minutes, and includes starts made by hand. Waits follow the server's clock, so setting it forward shortens them.
 - A new pump that's stopped rests from its first report. Unless that report has `starts_last_hour`, all of its starts are taken to be that recent. A start counter that goes back uses up the hour's starts.
 - A pump that hasn't reported for 5 minutes counts for no flow. So after a long outage of the service, a standby that reports first may be started.
-- A controller has 2 minutes to start its pump, from when it was first told. A pump that doesn't start is charged a start and set aside for 15 minutes.
+- A controller has 2 minutes to start its pump, from when it was first told. A pump that doesn't start is charged a start, set aside for 15 minutes and counted for a flow of 0, until it shows another or its capacity is raised.
 - It has 2 minutes to stop it, from the latest answer of `resting`. So a pump that reports each minute stays `stopping` until it reports stopped, even if it's left on by hand. One that's still running after 2 minutes with no report may be counted on again, for the flow that it reports.
-- After 2 minutes of running, a pump that reports less than its capacity is counted for that flow, unless it has a fault or an order to stop. That lasts until it shows another. Raising its capacity restores its full rating, unless it's still running at the lower flow.
+- Once it has reported running for 2 minutes on end, even if its `starts` go up, a pump that reports less than its capacity is counted for that flow, unless it has a fault or an order to stop. That lasts until it shows another. Raising its capacity restores its full rating, unless it's still running at the lower flow.
 - A pump that's returned, even from overhaul, keeps its recorded flow. If that's below its capacity, it's due for exercise at once, and until it reports 10 minutes into a run with no fault or order to stop. A change of capacity doesn't excuse it.
 - The duty pumps are chosen again each hour, when a setting or the demand that they're chosen for changes, and when they can no longer do the job. The choice weighs overhauls that are within 336 running hours of each other, surplus flow and extra starts.
 - A pump that's overdue for overhaul, or requested for service and past any `not_before`, is chosen only for exercise or if the others aren't enough.

@@ -79,7 +79,7 @@ The proofs are about what controllers have reported, by the server's clock. They
 
 Below, a pump *could help* if it has no `hold`. It's proved that holds follow from the pump's record. It's only tested that a failed start goes on record, that `stopping` ends, and which hold is named.
 
-A pump *counts for* its `expected_flow`, which is its capacity unless it has shown a lower flow. It can show one only from 2 minutes into a run. So a pump that keeps restarting, or whose `failed_start` has run out, can count for flow that it doesn't give: see REVIEWS.md.
+A pump *counts for* its `expected_flow`, which is its capacity unless it has shown a lower flow. It shows one by reporting running for 2 minutes on end, even if its `starts` go up, and a failed start shows a flow of 0. So a pump can still count for flow that it can't give, if it hasn't been tried or always cuts out sooner than that. A test or an exercise takes 10 minutes from the latest start, so a pump that keeps restarting never finishes one.
 
 **Rests and starts**
 - Proved: a stopped pump is never answered `running` or `standby` within its rest period, or when the starts on record for the last hour have reached its limit. A pump that restarts between reports, and always reports running, isn't held to either rule.

@@ -34,6 +34,7 @@ pub Bank is store.Row {
     BankV2 { demand, pumps, duty, exercising, chosen_at, chosen_for } = take old
     var bank = Bank { demand, pumps, duty, exercising, chosen_at, chosen_for }
     for edit pump in bank.pumps {
+      pump.running_since = pump.started_at
       if pump.report?.fault is not none { pump.note_fault(pump.reported_at) }
     }
 
@@ -41,7 +42,7 @@ pub Bank is store.Row {
   }
 }
 
-// A bank as it was saved before its pumps remembered their faults.
+// A bank as it was saved before its pumps had `is_suspect`, `faulted_at` and `running_since`.
 data BankV2 {
   demand: Demand,
   pumps: List<Pump> = [],

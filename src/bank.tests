@@ -200,9 +200,12 @@ test "a pump runs on for service too, until a suspect replacement has had a full
   }
 }
 
-test "a fault in older data is remembered" {
+test "a fault and a run in older data are remembered" {
   var pumps = ready_bank(0, [100, 100]).pumps
+  pumps[0].record(Report { ..running, flow: 10 }, noon)
+  pumps[0].running_since = Moment.epoch()
   pumps[1].report = Report { ..stopped, fault: "tripped" }
   bank = Bank.upgrade(BankV2 { demand: :steady(0), pumps })
   expect bank.pumps.map(pump => (pump.is_suspect, pump.faulted_at)) == [(false, none), (true, noon)]
+  expect bank.pumps[0].expected_flow() == 100
 }

@@ -10,7 +10,7 @@ spec fn count_since(starts: [Moment], since: Moment) -> Int {
 }
 
 // The starts that a pump may have made since its last report.
-spec fn revealed_starts(was: Pump, report: Report) -> Int {
+pub spec fn revealed_starts(was: Pump, report: Report) -> Int {
   at_least = if report.running and was.report?.running != true { 1 } else { 0 }
   last = was.report else return max(report.starts_last_hour else report.starts, at_least)
   if report.starts < last.starts {

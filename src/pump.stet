@@ -77,8 +77,10 @@ pub data Pump {
   order: Order? = none,
   start_failed_at: Moment? = none,
   started_at: Moment = Moment.epoch(),
+  // If it's running, each report from then on has said so, though it may have restarted unseen.
+  running_since: Moment = Moment.epoch(),
   worked_at: Moment? = none,       // The end of its last run that was long enough to be exercise.
-  settled_flow: Flow? = none,      // What it last gave once it was up to speed.
+  settled_flow: Flow? = none,      // What it last gave at full speed, or 0 if it failed to start.
   told_to_run_at: Moment? = none,  // The last time that it was answered `running`.
   owes_exercise: Bool = false,     // It came back from service worn, and has had none since.
   // None unless a test run is still to be done.
@@ -147,7 +149,7 @@ pub spec fn Pump.dependable_flow(self) -> Flow {
     and report.running
     and report.fault is none
     and @order is not some(:stop(_))
-    and @reported_at - @started_at >= 2m
+    and @reported_at - @running_since >= 2m
   shown = if is_steady { @report?.flow } else { @settled_flow }
   if shown is some(flow) and flow < @settings.capacity { flow } else { @settings.capacity }
 }
@@ -156,7 +158,7 @@ pub spec fn Pump.dependable_flow(self) -> Flow {
 fn Pump.latest_flow(self) -> Flow? {
   report = @report else return @settled_flow
   may_be_slowing = report.fault is not none or @order is some(:stop(_))
-  is_up_to_speed = report.running and @reported_at - @started_at >= time_to_settle
+  is_up_to_speed = report.running and @reported_at - @running_since >= time_to_settle
   if is_up_to_speed and not may_be_slowing { report.flow } else { @settled_flow }
 }
 
@@ -242,7 +244,7 @@ pub fn Pump.available_flow(self, now: Moment) -> Flow {
   claim result == @reserve(now)
 
   // Whatever else is on record, a pump that's up to speed isn't trusted for more than it reports.
-  claim if @report is some(report) and report.running and @reported_at - @started_at >= 2m {
+  claim if @report is some(report) and report.running and @reported_at - @running_since >= 2m {
     result <= report.flow
   }
 
@@ -320,9 +322,10 @@ pub fn Pump.note_fault(edit self, now: Moment) {
 
 fn Pump.follow_run(edit self, report: Report, start_count: Size, now: Moment) {
   @started_at = if start_count > 0 { now } else { min(@started_at, now) }
+  @running_since = if @reported_running() { min(@running_since, now) } else { now }
   run_time = if report.running { now - @started_at } else { 0s }
-  if run_time >= time_to_settle and @order is none and report.fault is none {
-    @settled_flow = report.flow
+  if report.running and @order is none and report.fault is none {
+    if now - @running_since >= time_to_settle { @settled_flow = report.flow }
     if run_time >= exercise_time { @finish_exercise(report, now) }
   }
 
@@ -338,6 +341,7 @@ fn Pump.follow_up_order(edit self, report: Report, start_count: Size, now: Momen
     } else if (now - told_at).abs() >= time_to_obey {
       @add_starts(1, now)  // The motor may have tried.
       @start_failed_at = now
+      @settled_flow = 0
       @order = none
     }
     // It was last given in answer to the last report. In older data, its own time may be earlier.
@@ -348,9 +352,13 @@ fn Pump.follow_up_order(edit self, report: Report, start_count: Size, now: Momen
 }
 
 spec fn Pump.shows_steady_run(self, report: Report, now: Moment) -> Bool {
-  is_same_run =
-    @report is some(last) and last.running and report.running and report.starts == last.starts
-  is_same_run and now - @started_at >= 2m and @order is none and report.fault is none
+  is_still_running = @report?.running == true and report.running
+  is_still_running and now - @running_since >= 2m and @order is none and report.fault is none
+}
+
+spec fn Pump.shows_failed_start(self, report: Report, now: Moment) -> Bool {
+  is_late = @order is some(:start(told_at)) and (now - told_at).abs() >= 2m
+  is_late and history.revealed_starts(self, report) == 0
 }
 
 pub fn Pump.record(edit self, report: Report, now: Moment) {
@@ -370,9 +378,11 @@ pub fn Pump.record(edit self, report: Report, now: Moment) {
       >= min(report.starts - last.starts, @settings.max_starts_per_hour)
   }
 
-  // The flow of a steady run is noted, and stays on record until there's another.
+  // The flow of a steady run or a failed start is noted, and stays on record until there's another.
   claim if (old self).shows_steady_run(report, now) {
     @settled_flow == report.flow
+  } else if (old self).shows_failed_start(report, now) {
+    @settled_flow == 0 and @start_failed_at == now
   } else {
     @settled_flow == old @settled_flow
   }

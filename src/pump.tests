@@ -241,3 +241,24 @@ test "a clock that ran a year fast doesn't keep a pump avoided for a year" {
   pump.record(stopped, noon)
   expect pump.had_recent_fault(noon) and not pump.had_recent_fault(noon + 24h)
 }
+
+test "a run's flow goes on record after 2 minutes of reports, through any restarts" {
+  var pump = ready_pump("a", 100)
+  for restarts, run_time in [0s, 1m, 2m - 1us, 2m] {
+    pump.record(Report { ..running, starts: 11 + restarts, flow: 50 }, noon + run_time)
+    expect pump.expected_flow() == if run_time < 2m { 100 } else { 50 }
+  }
+
+  // A report that it's stopped begins the count again.
+  pump.record(Report { ..stopped, starts: 14 }, noon + 3m)
+  pump.record(Report { ..running, starts: 15, flow: 10 }, noon + 6m)
+  expect pump.expected_flow() == 50
+}
+
+test "a failed start's flow of 0 outlasts its hold and a return, like any other" {
+  var pump = ready_pump("a", 100)
+  pump.tell(:running, noon)
+  for now in [noon + 2m, noon + 1h] { pump.record(stopped, now) }
+  pump.return_from_service(none)
+  expect pump.may_run(noon + 1h) and pump.expected_flow() == 0 and pump.needs_exercise(noon + 1h)
+}
