@@ -72,7 +72,10 @@ fn Plant.set_random_schedule(edit self, edit rng: random.Rng) {
     demand: Amount.units(rng.below(13) * 5_000),
   })
 
-  schedule = Schedule { steps, lead_minutes: [0, 1, 5, 20][rng.below(4)] }
+  @set_schedule(Schedule { steps, lead_minutes: [0, 1, 5, 20][rng.below(4)] })
+}
+
+pub fn Plant.set_schedule(edit self, schedule: Schedule) {
   var began = @now
   while step_beginning(schedule, began) is none { began -= 1m }
   @demand = step_beginning(schedule, began) else panic("one begins then")

@@ -1,5 +1,5 @@
 // Hours, days and weeks in the life of a bank whose controllers report on each minute, and obey.
-import ./fixtures { local }
+import ./fixtures { day_and_night, local }
 import ./plant { Plant }
 import ./pump { Capacity, RestSeconds, Terms }
 import ./units { Amount, Flow }
@@ -162,4 +162,38 @@ test "a pump that won't start is no reserve until it has run" {
   plant.motors[b].is_deaf = false
   plant.run_until(local("mon 13:30"))
   expect plant.bank.pumps[b].expected_flow() == 400 and plant.bank.pumps[c].is_released()
+}
+
+// Returns a plant at 02:00 on Monday, whose demand changes at 07:00 and 22:00.
+fn scheduled_plant(
+  by_day: Flow,
+  by_night: Flow,
+  capacities: [Capacity],
+  rest: RestSeconds,
+) -> Plant {
+  var plant = new_plant(0, capacities, rest, local("mon 00:00"))
+  plant.set_schedule(day_and_night(by_day, by_night).schedule() else panic("it has one"))
+  plant.run_until(local("mon 02:00"))
+  plant
+}
+
+test "a test or an exercise just before a step doesn't leave the bank short" {
+  var plant = scheduled_plant(1_100, 380, [400, 400, 400], 1_800)
+  plant.run_until(local("mon 06:00") + each(15..=50) * 1m)
+  expect plant.which_run() == [true, false, false]
+  if each(true, false) { plant.ask_for_test(b) } else { plant.make_due_for_exercise(b) }
+  plant.run_until(plant.now + 1m)
+  expect plant.motors[b].is_running
+  for minute in 0..=60 {
+    plant.run_until(local("mon 07:00") + minute * 1m)
+    expect plant.bank.measured(plant.now).shortfall == 0
+  }
+}
+
+test "a test that's long before a step leaves no extra pump running" {
+  var plant = scheduled_plant(1_100, 380, [400, 400, 400], 1_800)
+  plant.run_until(local("mon 03:00"))
+  plant.ask_for_test(b)
+  plant.run_until(local("mon 03:30"))
+  expect plant.which_run().count(is_running => is_running) == 1
 }
