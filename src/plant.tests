@@ -202,6 +202,15 @@ fn Motor.known_reserve(self, now: Moment) -> Flow {
   @known_output()
 }
 
+// The same for a later time, by which any order to stop will have been obeyed.
+fn Motor.known_reserve_at(self, later: Moment, now: Moment) -> Flow {
+  report = @fresh_report(now) else return 0
+  if report.running and @known.told_to_stop_at is none { return @known_output() }
+  stopped_at = @known.told_to_stop_at else @known.stopped_at
+  if not @may_start(stopped_at, @starts[..report.starts], later) { return 0 }
+  if report.running { @settings.capacity } else { @known_output() }
+}
+
 fn Motor.had_recent_fault(self, now: Moment) -> Bool {
   @known.faulted_at is some(at) and now - at < 24h
 }
@@ -222,6 +231,26 @@ fn Plant.check_stop(self, stopped: Size) {
   }
 
   expect sound_flow >= @highest_demand(0)
+  if not @motors[stopped].is_requested { @check_steps_without(stopped) }
+}
+
+// Looks at each minute until the motor could restart, for a step whose lead begins then.
+fn Plant.check_steps_without(self, stopped: Size) {
+  schedule = @schedule else return
+  var time = @now.round_down(1m) + 1m
+  while not @motors[stopped].may_start(@now, @motors[stopped].starts, time) {
+    if step_beginning(schedule, time + schedule.lead_minutes * 1m) is some(demand) {
+      var other_flow: Amount = 0
+      for at, motor in @motors {
+        if at == stopped or motor.known.is_suspect or @bank.pumps[at].is_released() { continue }
+        other_flow += motor.known_reserve_at(time, @now)
+      }
+
+      expect other_flow >= demand
+    }
+
+    time += 1m
+  }
 }
 
 // Judges an order to start a pump.
@@ -458,6 +487,28 @@ fn Plant.run_for(edit self, time: Duration) {
   for _ in 0..time / 1m {
     for at in 0..@motors.size { @report(at) }
     @wait(1m)
+  }
+}
+
+test "a sound bank that's large enough meets every step, whatever its limits and tests" (
+  seed: u64,
+) {
+  var plant = Plant(0, [100, 200, 200, 150]), rng = random.new(seed)
+  plant.now = noon - 2h
+  for at in 0..plant.motors.size {
+    plant.motors[at].stopped_at = plant.now
+    plant.change_limits(at, edit rng)
+  }
+
+  plant.set_random_schedule(edit rng)
+  plant.run_for(2h)  // That's time for the longest rest.
+  for _ in 0..150 {
+    if rng.below(15) == 0 { plant.ask_for_or_cancel_test(edit rng) }
+    var order = [0, 1, 2, 3]
+    rng.shuffle(edit order)
+    for at in order { plant.report(at) }
+    expect plant.motors.sum(motor => motor.report().flow) >= plant.highest_demand(0)
+    plant.wait(1m)
   }
 }
 
