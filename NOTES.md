@@ -22,6 +22,7 @@
 16. Only an operator may ask for a test, or cancel one.
 17. No working pump is stopped on the strength of a suspect pump's flow.
 18. A pump with no hold that has reported running for 2 minutes on end counts for no more than it reports.
+19. Except to hand over for service, no working pump is stopped if a planned step needs it before it could restart.
 
 ## Other rules
 - Overhauls are spaced within each bank, so two banks may have one in the same week.
@@ -55,6 +56,7 @@
 - The waits that `flow_lacking` takes to have ended are the pumps' holds and the request's own `not_before`, and not other requests'. So a job that's booked for next month doesn't add to what another lacks this week.
 - `flow_lacking` supposes that no other request takes the flow that's freed. If several are waiting, lowering the demand by that much may release an older one instead.
 - A release can't be canceled, and isn't taken back if the demand rises or another pump fails. The bank's `can_lose_largest` then shows the loss of reserve.
+- In judging whether a step needs a pump, any that's told to stop is taken to use its 2 minutes to obey before it rests. The others count only if they could run when the step's lead begins, and not if they're suspect, faulted, silent, handing over or released, even if they're due back by then.
 - Setting a schedule, even the same one again, ends a demand that was set by hand. One that's set by hand just as a step begins replaces that step's. If the clock is set back to an earlier step, the schedule applies.
 - A step's `at` is written as two digits, a colon and two digits, and its `days` may not name a day twice. `next_step` is the next to begin, even if its demand is the same.
 - A request's body of `{}` clears both terms. A `not_before` may be in the past.

@@ -51,6 +51,8 @@ Flows are in m³/h. The flows and hours that staff send have at most two decimal
 
 `days` defaults to all, and `lead_minutes` (0 to 60) to 5. The demand is that of the latest step to have begun, and one that's set by hand lasts until the next. Duty pumps are chosen, and handovers judged, for the highest demand from now through `lead_minutes` ahead.
 
+A working pump keeps running if a coming step couldn't be met without it, and its rest or start limit would keep it from restarting when that step's lead begins. A test or an exercise then goes ahead beside it. That doesn't hold up a handover for service. Nor can it allow for a schedule or a demand that's set after the stop, a pump that fails later, or a controller that takes over 2 minutes to report its stop.
+
 **Shortfall.** `planned` is the flow and shortfall if every pump follows its role. `measured` is what the controllers report. Both go by the present demand, as does `can_lose_largest`.
 
 **Service.** A request is `waiting`, `releasing` while the pump hands over, and then `released`. Only the last lets work begin, and it doesn't replace isolating the pump. `spare_at` is the first moment at which the job fits, however far ahead. If there's none, `flow_lacking` says how far the demand would have to fall in the easiest stretch, once all waits have ended.

@@ -239,6 +239,25 @@ fn Bank.duty_has_taken_over(self, now: Moment) -> Bool {
   working.sum(pump => pump.confirmed_flow()) >= @demand.for_duty(now)
 }
 
+// Whether stopping a pump would leave too little for a step whose lead begins before it could
+// restart. Holds only end as time passes, so it's enough to look at each step's next lead.
+fn Bank.is_needed_for_step(self, pump: Pump, now: Moment) -> Bool {
+  schedule = @demand.schedule() else return false
+  leaving = service.leaving(@pumps, @demand, now).map(at => @pumps[at].name)
+  if leaving.has(pump.name) { return false }
+
+  others = @pumps.filter(other => {
+    other.name != pump.name and not other.is_suspect and not leaving.has(other.name)
+  })
+
+  schedule.steps.any(step => {
+    lead = schedule.next_lead(step, now)
+    not pump.could_restart_at(now, lead)
+      and others.sum(other => if other.could_run_at(now, lead) { other.expected_flow() } else { 0 })
+        < step.demand
+  })
+}
+
 pub fn Bank.role(self, pump: Pump, now: Moment) -> Role {
   // A standby may be called on at any moment, so it has to be as safe to start as a duty pump.
   claim if result is not :resting { pump.is_safe_to_run(now) }
@@ -257,7 +276,8 @@ pub fn Bank.role(self, pump: Pump, now: Moment) -> Role {
   if not pump.may_run(now) { return :resting }
   if @duty.has(pump.name) { return :running }
   if not pump.reported_running() { return :standby }
-  if @duty_has_taken_over(now) { :resting } else { :running }
+  if not @duty_has_taken_over(now) or @is_needed_for_step(pump, now) { return :running }
+  :resting
 }
 
 spec fn flow_from_others(pumps: [Pump], name: Name, duty: [Name], now: Moment) -> Int {

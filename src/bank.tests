@@ -209,3 +209,53 @@ test "a fault and a run in older data are remembered" {
   expect bank.pumps.map(pump => (pump.is_suspect, pump.faulted_at)) == [(false, none), (true, noon)]
   expect bank.pumps[0].expected_flow() == 100
 }
+
+// Returns a bank in which p1 has just taken over from p0, and the lead of a step begins at 06:55.
+fn bank_before_step(by_day: Flow, now: Moment) -> Bank {
+  var bank = ready_bank(0, [100, 100, 100])
+  bank.demand = day_and_night(by_day, 100)
+  for at, report in [running, running, stopped] { bank.pumps[at].record(report, now) }
+  bank.ask_for_test(1, now)
+  bank
+}
+
+test "a pump runs on if it couldn't stop and rest before the lead of a step that needs it" {
+  (late, extra) = (each(0s, 1us), Amount.units(each(0, 1)))
+  now = local("tue 06:51") + late
+  var bank = bank_before_step(200 + extra, now)
+  expect (bank.answer_report(0, running, now) is :running) == (late > 0s and extra > 0)
+}
+
+test "a pump runs on if it would have no start left for a step that needs it" {
+  late = each(0s, 1us)
+  now = local("tue 06:00")
+  var bank = bank_before_step(300, now)
+  bank.pumps[0].starts = List.filled(3, local("tue 05:55") + late)
+  expect (bank.answer_report(0, running, now) is :running) == (late > 0s)
+}
+
+test "a step isn't left to a pump that's suspect, silent, still resting or stopping" {
+  now = local("tue 06:52")
+  var bank = bank_before_step(200, now)
+  edit other = bank.pumps[2]
+  match each(0..4) {
+    0 => other.is_suspect = true
+    1 => other.reported_at = now - 5m
+    2 => other.settings.rest_seconds = 604_800
+    else => {
+      other.record(running, now)
+      other.tell(:resting, now)
+    }
+  }
+
+  expect bank.answer_report(0, running, now) == :running
+}
+
+test "a pump hands over for a job that ends before a step, though it won't have rested by then" {
+  now = local("tue 06:00")
+  var bank = bank_before_step(300, now)
+  bank.pumps[0].settings.rest_seconds = 7_200
+  expect bank.answer_report(0, running, now) == :running
+  bank.request_service(0, "ming", now, Terms { minutes: 30 })
+  expect bank.answer_report(0, running, now) == :resting
+}

@@ -230,14 +230,32 @@ pub fn Pump.hold(self, now: Moment) -> Hold? {
   if @is_silent(now) { return :silent }
   if @report?.fault is not none { return :faulted }
   if @order is some(:stop(_)) { return :stopping }
-  if @reported_running() { return none }
-  if now - @turned_at < @rest_period() { return :rest_period }
-  if @starts_in_last_hour(now) >= @settings.max_starts_per_hour { return :start_limit }
-  if @start_failed_at is some(at) and at <= now < at + retry_start_after { return :failed_start }
+  if @reported_running() { none } else { @hold_on_start(@turned_at, now) }
+}
+
+// What would keep it from starting at `time`, if it had been stopped since `turned_at`.
+fn Pump.hold_on_start(self, turned_at: Moment, time: Moment) -> Hold? {
+  if time - turned_at < @rest_period() { return :rest_period }
+  if @starts_in_last_hour(time) >= @settings.max_starts_per_hour { return :start_limit }
+  if @start_failed_at is some(at) and at <= time < at + retry_start_after { return :failed_start }
   none
 }
 
 pub fn Pump.may_run(self, now: Moment) -> Bool { @hold(now) is none }
+
+// Whether it could start at `later`, if it's told to stop now and takes all of its time to obey.
+pub fn Pump.could_restart_at(self, now: Moment, later: Moment) -> Bool {
+  @hold_on_start(now + time_to_obey, later) is none
+}
+
+// Whether it could run at `later`, if it isn't given a new order to stop.
+pub fn Pump.could_run_at(self, now: Moment, later: Moment) -> Bool {
+  match @hold(now) else return true {
+    :released | :silent | :faulted => false
+    :stopping => @could_restart_at(now, later)
+    :rest_period | :start_limit | :failed_start => @hold_on_start(@turned_at, later) is none
+  }
+}
 
 pub fn Pump.available_flow(self, now: Moment) -> Flow {
   claim result <= @settings.capacity and (result == 0 or @is_safe_to_run(now))

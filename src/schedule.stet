@@ -119,6 +119,11 @@ pub fn Schedule.next_step(self, now: Moment) -> NextStep {
   NextStep { at: now.round_down(1m) + step.minutes_until(minute) * 1m, demand: step.demand }
 }
 
+// Returns when the lead of one of its steps next begins, after `now`.
+pub fn Schedule.next_lead(self, step: Step, now: Moment) -> Moment {
+  now.round_down(1m) + step.minutes_until(minute_of(now) + @lead_minutes) * 1m
+}
+
 // Returns each time that a step begins in the week after `start`, in no order.
 pub fn Schedule.steps_in_week_after(self, start: Moment) -> List<Moment> {
   minute = minute_of(start)
