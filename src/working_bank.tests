@@ -197,3 +197,38 @@ test "a test that's long before a step leaves no extra pump running" {
   plant.run_until(local("mon 03:30"))
   expect plant.which_run().count(is_running => is_running) == 1
 }
+
+fn Plant.run_in_order(edit self, order: [Size], end: Moment) {
+  while @now < end {
+    @wait_for_next_minute()
+    for at in order { @report(at) }
+  }
+}
+
+test "a standby's job for the night is released at its time, whoever reports first" {
+  var plant = scheduled_plant(750, 350, [400, 400, 400], 3_600)
+  plant.run_until(local("mon 12:00:30"))
+  expect plant.which_run() == [true, true, false]
+  plant.request(c, Terms { minutes: 480 })
+  expect plant.forecast(c) == (:waiting, local("mon 22:00"), none)
+
+  order: [Size; 3] = each([a, b, c], [a, c, b], [b, a, c], [b, c, a], [c, a, b], [c, b, a])
+  plant.run_in_order(order, local("mon 22:01"))
+  expect plant.forecast(c) == (:released, local("mon 22:00"), none)
+  plant.run_in_order(order, local("mon 22:05"))
+  expect plant.which_run().count(is_running => is_running) == 1
+}
+
+test "a duty pump's job for the night is released once it has handed over" {
+  var plant = scheduled_plant(900, 390, [400, 300, 250, 150], 1_800)
+  plant.run_until(local("mon 12:00:30"))
+  expect plant.which_run() == [true, true, true, false]
+  plant.request(b, Terms { minutes: 510 })
+  expect plant.forecast(b) == (:waiting, local("mon 22:00"), none)
+
+  order: [Size; 4] = each([0, 1, 2, 3], [3, 2, 1, 0])
+  plant.run_in_order(order, local("mon 22:05"))
+  expect plant.bank.pumps[b].is_released()
+  plant.run_in_order(order, local("mon 22:15"))
+  expect plant.bank.measured(plant.now).flow == 400
+}
