@@ -1,4 +1,5 @@
 // Hours, days and weeks in the life of a bank whose controllers report on each minute, and obey.
+import random
 import ./fixtures { day_and_night, local }
 import ./plant { Plant }
 import ./pump { Capacity, RestSeconds, Terms }
@@ -164,6 +165,10 @@ test "a pump that won't start is no reserve until it has run" {
   expect plant.bank.pumps[b].expected_flow() == 400 and plant.bank.pumps[c].is_released()
 }
 
+fn Plant.follow_day_and_night(edit self, by_day: Flow, by_night: Flow) {
+  @set_schedule(day_and_night(by_day, by_night).schedule() else panic("it has one"))
+}
+
 // Returns a plant at 02:00 on Monday, whose demand changes at 07:00 and 22:00.
 fn scheduled_plant(
   by_day: Flow,
@@ -172,7 +177,7 @@ fn scheduled_plant(
   rest: RestSeconds,
 ) -> Plant {
   var plant = new_plant(0, capacities, rest, local("mon 00:00"))
-  plant.set_schedule(day_and_night(by_day, by_night).schedule() else panic("it has one"))
+  plant.follow_day_and_night(by_day, by_night)
   plant.run_until(local("mon 02:00"))
   plant
 }
@@ -231,4 +236,33 @@ test "a duty pump's job for the night is released once it has handed over" {
   expect plant.bank.pumps[b].is_released()
   plant.run_in_order(order, local("mon 22:15"))
   expect plant.bank.measured(plant.now).flow == 400
+}
+
+test "each job that's promised a step is released, in whatever order the pumps report" (seed: u64) {
+  var rng = random.new(seed)
+  for _ in 0..10 {
+    capacities =
+      List<Capacity>.filled_by(3 + rng.below(5), _ => Amount.units(5_000 * (1 + rng.below(8))))
+    total = capacities.sum(capacity => capacity.units)
+    var plant = new_plant(0, capacities, [60, 600, 1_800][rng.below(3)], local("mon 21:20"))
+    by_day = Amount.units(total * (40 + rng.below(61)) / 100)
+    plant.follow_day_and_night(by_day, Amount.units(total * rng.below(50) / 100))
+    plant.run_until(local("mon 21:59:30"))
+
+    var order = List<Size>.filled_by(capacities.size, at => at)
+    rng.shuffle(edit order)
+    jobs = copy order[..1 + rng.below(3)]
+    for at in jobs {
+      plant.wait(1s)
+      plant.request(at, Terms { minutes: if rng.below(4) == 0 { none } else { 60 } })
+    }
+
+    promised = jobs.filter(at => plant.forecast(at).1 is some(time) and time <= local("mon 22:00"))
+    for _ in 0..15 {
+      rng.shuffle(edit order)
+      plant.run_in_order(order, plant.now + 1s)
+    }
+
+    expect promised.all(at => plant.bank.pumps[at].is_released())
+  }
 }
