@@ -2,6 +2,7 @@
 
 ## Open questions
 - **Which runs first, if a pump that had a fault in the last 24 hours or one that needs service has to?** Each is to run only if the others aren't enough. The one that's overdue or requested is taken to go first, since it's likelier to give water.
+- **May an older request take the turn of a later one that's handing over?** It's taken to, since requests are met oldest first. So if the older one comes to fit, or stops waiting for a third, the later one may have to wait again. Only then can the order of reports decide which jobs are released.
 
 ## What must always hold
 1. No pump is told to restart before its rest period ends.
@@ -50,6 +51,7 @@
 - If the clock is set back to before a test was asked for, `test_requested_at` becomes the time of the pump's next report.
 - A service request that can't be met yet doesn't hold up a later one.
 - A later request that would take flow from an older one's stretch is `waiting` until that's released, even if its `spare_at` has come. It's released no sooner than the bank's next report or change.
+- Pumps are kept running for a job that fits even while it waits for an older one, and for a silent pump's job if that pump is known to be stopped, since the same report can then release it.
 - A pump is released only when a report or a change reaches its bank, and its stretch is judged from then. So a job that only just fits at its `spare_at` can miss its turn while the pump hands over.
 - `ready_at` and `spare_at` suppose that the demand follows its schedule, or stays as it is without one, that the reports stay as they are, and that a pump which is stopping or handing over does so at once. So a request can stay `releasing` past its `spare_at`, until its pump is known to be stopped. `spare_at` allows for later requests that will be met first.
 - In a pump's first 2 minutes of running, `spare_at` and `flow_lacking` allow for its new flow only from the end of another pump's hold, a step or a `not_before`. So they may change once it's up to speed.

@@ -59,6 +59,8 @@ A working pump keeps running if a coming step couldn't be met without it, and it
 
 A job's *stretch* runs from its release through its `minutes` (1 to 43,200) plus `lead_minutes` later, both ends included. Without `minutes` it never ends. The job fits if the rest, as they stand and with their largest lost, can meet the highest demand in that stretch. Before its `not_before`, a timestamp, a request has no effect on the bank. Requests are met oldest first, and while one is handing over, a later one can't take flow that its stretch needs.
 
+From the moment that a job fits until its pump is released, no working pump that the release needs is stopped, unless the request shows `needs_confirmation`. That doesn't cover a stop before the job fits, as between a step and a later `not_before`. A job can also lose its turn to an older one that had been waiting, to a fault, to a change of demand, or by ceasing to fit while its pump hands over.
+
 Repeating a request with a body replaces both terms and keeps its place, and with no body changes nothing. Once it's released, different terms get 409 `already_released`. A released job with `minutes` shows `due_back`, and is `overdue` once that has passed. The pump stays released until it's returned, even then, or if the schedule changes.
 
 A request belongs to the name in `requested_by`, who may repeat it, so give each person a name of their own. Anyone else's request for that pump, even an operator's, gets 409 `already_requested`. Another maintainer who tries to cancel, confirm or finish it gets 403.
@@ -123,7 +125,8 @@ A pump *counts for* its `expected_flow`, which is its capacity unless it has sho
 
 **Only tested**
 - That the best combination is chosen, against trying them all.
-- That `ready_at` and `spare_at` are the first moments at which a pump is ready or released, and that `flow_lacking` is exact. Generated pumps and banks are compared with waiting it out, while their reports stay the same. In a working bank, a job can miss its `spare_at` night after night: see REVIEWS.md.
+- That `ready_at` and `spare_at` are the first moments at which a pump is ready or released, and that `flow_lacking` is exact. Generated pumps and banks are compared with waiting it out, while their reports stay the same.
+- That no pump is stopped which a release needs. In generated working banks, each job that fits at a step is released, in any order of reports, unless an older one takes its turn.
 - That requests are met oldest first, and that a later one leaves what an older one's stretch needs.
 - `next_step`, `due_back` and `overdue`, and that a pump is chosen for duty as usual before its `not_before`.
 - Exercise, of idle pumps and of those that are returned worn.

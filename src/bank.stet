@@ -276,8 +276,10 @@ pub fn Bank.role(self, pump: Pump, now: Moment) -> Role {
   if not pump.may_run(now) { return :resting }
   if @duty.has(pump.name) { return :running }
   if not pump.reported_running() { return :standby }
-  if not @duty_has_taken_over(now) or @is_needed_for_step(pump, now) { return :running }
-  :resting
+  is_needed = not @duty_has_taken_over(now)
+    or @is_needed_for_step(pump, now)
+    or service.is_needed_for_release(@pumps, pump.name, @demand, now)
+  if is_needed { :running } else { :resting }
 }
 
 spec fn flow_from_others(pumps: [Pump], name: Name, duty: [Name], now: Moment) -> Int {

@@ -111,6 +111,32 @@ pub fn leaving(pumps: [Pump], demand: Demand, now: Moment) -> List<Size> {
   queue(pumps, demand, now).filter(turn => turn.flow_lacking == 0).map(turn => turn.at)
 }
 
+// Returns the positions of the pumps whose jobs fit, with those that only wait for an older one.
+fn fitting(take pumps: List<Pump>, demand: Demand, now: Moment) -> List<Size> {
+  var positions = List<Size>()
+  loop {
+    next = leaving(pumps, demand, now)
+    if next.is_empty() { return positions }
+    for at in next { pumps[at].release(now) }
+    positions.append(next)
+  }
+}
+
+// Whether stopping a running pump would cost a job its turn. One that waits for a person to confirm
+// a stop may wait for ever, so no pump is kept running for that.
+pub fn is_needed_for_release(pumps: [Pump], name: Str, demand: Demand, now: Moment) -> Bool {
+  jobs = fitting(pumps, demand, now).filter(at => not pumps[at].needs_confirmation(now))
+  if jobs.is_empty() { return false }
+
+  var stopped = copy pumps
+  for edit pump in stopped {
+    if pump.name == name { pump.tell(:resting, now) }
+  }
+
+  still_fitting = fitting(stopped, demand, now)
+  jobs.any(at => not still_fitting.has(at))
+}
+
 // Whether `was` had been requested and was known to be stopped, and `pump` differs from it only in
 // being released now.
 pub spec fn is_proper_release(was: Pump, pump: Pump, now: Moment) -> Bool {

@@ -4,7 +4,7 @@ import ./fixtures {
   day_and_night, local, new_pump, noon, random_schedule, ready_bank, running, stopped,
 }
 import ./schedule { Schedule }
-import ./pump { Capacity, Report, ServiceRequest, Settings, Terms }
+import ./pump { Capacity, Report, Role, ServiceRequest, Settings, Terms }
 
 fn Bank.outlook(self, at: Size, now: Moment) -> Outlook {
   outlooks(@pumps, @demand, now)[at] else panic("it isn't waiting")
@@ -379,4 +379,37 @@ test "a lone job is met if the schedule falls by what it lacks, and by no less" 
   some(:lacks(flow)) = outlooks(pumps, lowered(schedule, 0), noon)[0] else return
   expect wait_it_out(pumps, lowered(schedule, flow))[0] is not none
   expect wait_it_out(pumps, lowered(schedule, flow - 0.01))[0] is none
+}
+
+test "a pump is kept running for a release just if that needs it" {
+  (count, expected) = each((3, Role.running), (4, Role.resting))
+  var bank = ready_bank(100, List.filled(count, 100))
+  for edit pump in bank.pumps[..3] { pump.record(running, noon) }
+  bank.request_service(2, "ming", noon)
+  expect bank.answer_report(1, running, noon) == expected
+  expect bank.answer_report(2, running, noon) == :resting
+  _ = bank.answer_report(2, Report { ..stopped, starts: 11 }, noon + 1m)
+  expect bank.pumps[2].is_released() and bank.answer_report(1, running, noon + 1m) == :resting
+}
+
+test "no pump is kept running for a silent one's release, unless that's known to be stopped" {
+  (evening, last_report) = (local("mon 21:59"), each(stopped, running))
+  var bank = scheduled_bank(day_and_night(200, 100), [100, 100, 100], evening - 1h)
+  bank.pumps[2].record(last_report, evening - 1h)
+  for at in 0..2 { _ = bank.answer_report(at, running, evening) }
+  bank.request_service(2, "ming", evening, Terms { minutes: 60 })
+  role = bank.answer_report(1, running, evening + 1m)
+  expect (role is :running, bank.pumps[2].is_released())
+    == (not last_report.running, not last_report.running)
+}
+
+test "a pump is kept running for a job that fits, and only waits for an older one" {
+  now = local("mon 23:00")
+  var bank = scheduled_bank(day_and_night(300, 230), [100, 100, 100, 100, 100, 50], now)
+  for at in [0, 1, 2, 3, 5] { bank.pumps[at].record(running, now) }
+  bank.pumps[5].settings.overhaul_at_hours = running.hours  // so that it's off duty
+  bank.pumps[0].service = ServiceRequest { made_by: "ming", made_at: now - 1s }
+  bank.request_service(4, "ming", now, Terms { minutes: 60 })
+  expect leaving(bank.pumps, bank.demand, now) == [0] and not bank.duty.has("p5")
+  expect bank.answer_report(5, running, now) == :running
 }

@@ -238,7 +238,7 @@ test "a duty pump's job for the night is released once it has handed over" {
   expect plant.bank.measured(plant.now).flow == 400
 }
 
-test "each job that's promised a step is released, in whatever order the pumps report" (seed: u64) {
+test "each job that fits at a step is released, in whatever order the pumps report" (seed: u64) {
   var rng = random.new(seed)
   for _ in 0..10 {
     capacities =
@@ -257,12 +257,19 @@ test "each job that's promised a step is released, in whatever order the pumps r
       plant.request(at, Terms { minutes: if rng.below(4) == 0 { none } else { 60 } })
     }
 
-    promised = jobs.filter(at => plant.forecast(at).1 is some(time) and time <= local("mon 22:00"))
+    plant.wait_for_next_minute()
+    forecasts = jobs.map(at => plant.forecast(at))
     for _ in 0..15 {
       rng.shuffle(edit order)
       plant.run_in_order(order, plant.now + 1s)
     }
 
-    expect promised.all(at => plant.bank.pumps[at].is_released())
+    for age, (stage, spare_at, _) in forecasts {
+      is_released = plant.bank.pumps[jobs[age]].is_released()
+      if spare_at is some(time) and time <= local("mon 22:00") { expect is_released }
+
+      // Requests are met oldest first, so one that had to wait may take the turn of a later one.
+      if is_released and stage is :waiting { break }
+    }
   }
 }
