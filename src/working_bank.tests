@@ -3,7 +3,7 @@ import random
 import ./fixtures { day_and_night, local }
 import ./plant { Plant }
 import ./pump { Capacity, RestSeconds, Terms }
-import ./units { Amount, Flow }
+import ./units { Amount, Flow, Hours }
 import ./views
 
 const a = 0
@@ -272,4 +272,38 @@ test "each job that fits at a step is released, in whatever order the pumps repo
       if is_released and stage is :waiting { break }
     }
   }
+}
+
+// Runs stopped pumps with these hours left, from a Monday's midnight. Each is requested when it
+// falls due, and returned 8 hours after its release. Returns the week in which each one fell due.
+fn due_weeks(demand: Flow, hours_left: [Hours], weeks: Int, report_every: Duration) -> List<Int> {
+  began = local("mon 00:00")
+  var plant = new_plant(0, List.filled(hours_left.size, 400), 600, began - 10m), due = List<Int>()
+  for at, hours in hours_left { plant.bank.pumps[at].settings.overhaul_at_hours = hours }
+  plant.report_all()
+  plant.run_until(began)
+  plant.set_demand(demand)
+  while plant.now < began + weeks * 168h {
+    for at in 0..hours_left.size {
+      plant.report(at)
+      pump = plant.bank.pumps[at]
+      if pump.is_overdue() and pump.service is none {
+        due.push((plant.now - began) / 168h)
+        plant.request(at)
+      } else if pump.service?.released_at is some(released) and plant.now - released >= 8h {
+        plant.bank.pumps[at].return_from_service(pump.report.map(report => report.hours + 8_000))
+        plant.motors[at].is_requested = false
+        plant.bank.settle(plant.now)
+      }
+    }
+
+    plant.wait(report_every)
+  }
+
+  due
+}
+
+test "pumps that are nearly due take a week each" {
+  expect due_weeks(380, [10, 40, 70, 5_000], 4, 1m) == [0, 1, 2]
+  expect due_weeks(380, [50, 50, 50], 4, 1m) == [0, 1, 2]
 }
