@@ -274,36 +274,56 @@ test "each job that fits at a step is released, in whatever order the pumps repo
   }
 }
 
-// Runs stopped pumps with these hours left, from a Monday's midnight. Each is requested when it
-// falls due, and returned 8 hours after its release. Returns the week in which each one fell due.
-fn due_weeks(demand: Flow, hours_left: [Hours], weeks: Int, report_every: Duration) -> List<Int> {
-  began = local("mon 00:00")
-  var plant = new_plant(0, List.filled(hours_left.size, 400), 600, began - 10m), due = List<Int>()
+// Returns stopped pumps with these hours left, which are first needed at Monday's midnight.
+fn wearing_plant(hours_left: [Hours]) -> Plant {
+  var plant = new_plant(0, List.filled(hours_left.size, 400), 600, local("mon 00:00") - 10m)
   for at, hours in hours_left { plant.bank.pumps[at].settings.overhaul_at_hours = hours }
   plant.report_all()
-  plant.run_until(began)
-  plant.set_demand(demand)
-  while plant.now < began + weeks * 168h {
-    for at in 0..hours_left.size {
-      plant.report(at)
-      pump = plant.bank.pumps[at]
+  plant.run_until(local("mon 00:00"))
+  plant.set_demand(380)
+  plant
+}
+
+// Each pump is requested when it falls due, and returned 8 hours after its release. Returns the
+// week in which each one fell due.
+fn Plant.due_weeks(take self, weeks: Int, report_every: Duration) -> List<Int> {
+  began = @now
+  var due = List<Int>()
+  while @now < began + weeks * 168h {
+    for at in 0..@motors.size {
+      @report(at)
+      pump = @bank.pumps[at]
       if pump.is_overdue() and pump.service is none {
-        due.push((plant.now - began) / 168h)
-        plant.request(at)
-      } else if pump.service?.released_at is some(released) and plant.now - released >= 8h {
-        plant.bank.pumps[at].return_from_service(pump.report.map(report => report.hours + 8_000))
-        plant.motors[at].is_requested = false
-        plant.bank.settle(plant.now)
+        due.push((@now - began) / 168h)
+        @request(at)
+      } else if pump.service?.released_at is some(released) and @now - released >= 8h {
+        @bank.pumps[at].return_from_service(pump.report.map(report => report.hours + 8_000))
+        @motors[at].is_requested = false
+        @bank.settle(@now)
       }
     }
 
-    plant.wait(report_every)
+    @wait(report_every)
   }
 
   due
 }
 
 test "pumps that are nearly due take a week each" {
-  expect due_weeks(380, [10, 40, 70, 5_000], 4, 1m) == [0, 1, 2]
-  expect due_weeks(380, [50, 50, 50], 4, 1m) == [0, 1, 2]
+  expect wearing_plant([10, 40, 70, 5_000]).due_weeks(4, 1m) == [0, 1, 2]
+  expect wearing_plant([50, 50, 50]).due_weeks(4, 1m) == [0, 1, 2]
+}
+
+test "no two pumps fall due in a week, while one with hours to spare would do" (seed: u64) {
+  var rng = random.new(seed)
+  var hours_left =
+    List<Hours>.filled_by(2 + rng.below(3), _ => Amount.units(100 + rng.below(20_000)))
+  hours_left.push(5_000)
+  rng.shuffle(edit hours_left)
+  var plant = wearing_plant(hours_left)
+
+  // An exercise is allowed to use up a spared pump's last minutes.
+  for edit pump in plant.bank.pumps { pump.settings.exercise_after_hours = 1_000 }
+  weeks = plant.due_weeks(2, 4m)
+  expect not weeks.is_empty() and Set.of(weeks).keys() == weeks
 }
