@@ -1,7 +1,7 @@
 # Notes
 
 ## Open questions
-- **Which runs first, if a pump that had a fault in the last 24 hours or one that needs service has to?** Each is to run only if the others aren't enough. The one that's overdue or requested is taken to go first, since it's likelier to give water.
+- **Which last resort runs first?** Three kinds of pump are each to run only if the others aren't enough. One that's overdue or requested is taken to go first, then one that's spared for the week, and last one that had a fault in the last 24 hours. So an overdue pump that isn't serviced may run on for the rest of its week, to spare another.
 - **May an older request take the turn of a later one that's handing over?** It's taken to, since requests are met oldest first. So if the older one comes to fit, or stops waiting for a third, the later one may have to wait again. Only then can the order of reports decide which jobs are released.
 
 ## What must always hold
@@ -27,6 +27,8 @@
 
 ## Other rules
 - Overhauls are spaced within each bank, so two banks may have one in the same week.
+- A pump falls due at the report or the change that first leaves it with no hours, even if that's its first report or a mistyped setting. One that's overdue in data from before pumps were spared falls due at its bank's next report or change.
+- A spared pump is taken off duty as soon as the others are enough. It stays spared even when too little of the week is left for it to fall due, unless it has fallen due after all or is given 168 hours or more. Setting the clock to another week ends the sparing.
 - No needless pump runs just to space overhauls. So pumps that are only useful together, or are always needed, can fall due in one week, which `crowded_with` warns of.
 - Pumps are fixed-speed, with flows that add up. One that's throttled on purpose is read as worn.
 - A broken pump waits for the reserve like any other, though it adds no flow. If its bank has none, an operator has to lower the demand or add a pump.

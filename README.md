@@ -77,6 +77,8 @@ A test is done at the first report that's at least 10 minutes into a run and 10 
 
 **Overhauls.** Each pump shows its `hours_left`, the Monday of the `earliest_week` in which it could fall due (Singapore time), and the pumps that it's `crowded_with`, whose hours left are within a week of its own.
 
+Once a pump falls due, any other of its bank that could fall due in that week is *spared* until the week ends, even after the first is returned. It runs only for a test or exercise, or if the others aren't enough. It can still fall due in such a run, while it hands over, or while it's kept running for a step or a release. Nothing is spared before the first falls due, so equal pumps with one standby can still fall due together.
+
 ## What's proved, and what's only tested
 
 The proofs are about what controllers have reported, by the server's clock. They cover calls that return, and assume that the store works. It's only tested that each route checks who is calling, reads what it was sent, saves its change and replies with what was decided.

@@ -6,7 +6,7 @@ import ./history
 import ./pump { Pump, Report, Role, ServiceRequest, Settings, Terms }
 import ./service
 import ./units { Amount, Flow, Name }
-import ./wear
+import ./wear { Sparing }
 
 // A combination that works is kept this long, so that pumps aren't swapped at every report.
 const review_every = 1h
@@ -17,7 +17,8 @@ const start_cost = 48
 // The reasons to run a pump only if the others aren't enough. Each outweighs a whole bank of the
 // one before.
 const needs_service_weight = 1
-const recent_fault_weight = needs_service_weight * (max_pumps + 1)
+const spared_weight = needs_service_weight * (max_pumps + 1)
+const recent_fault_weight = spared_weight * (max_pumps + 1)
 
 pub data Bank {
   demand: Demand,
@@ -26,6 +27,7 @@ pub data Bank {
   exercising: Name? = none,
   chosen_at: Moment? = none,  // None if the duty pumps have to be chosen again.
   chosen_for: Flow = 0,       // The demand that they were chosen to meet.
+  sparing: Sparing = Sparing {},
 } where pumps.size <= max_pumps
 
 pub Bank is store.Row {
@@ -103,9 +105,10 @@ fn Bank.duty_still_works(self, usable: [Pump], demand: Flow) -> Bool {
   working.size == @duty.size and working.sum(pump => pump.expected_flow()) >= demand
 }
 
-fn reluctance(pump: Pump, now: Moment) -> Int {
+fn Bank.reluctance(self, pump: Pump, now: Moment) -> Int {
   var total = 0
   if pump.is_overdue() or pump.is_wanted_for_service(now) { total += needs_service_weight }
+  if @sparing.spared.has(pump.name) { total += spared_weight }
   if pump.had_recent_fault(now) { total += recent_fault_weight }
   total
 }
@@ -115,10 +118,10 @@ fn reluctance(pump: Pump, now: Moment) -> Int {
 fn Bank.can_relieve_last_resort(self, usable: [Pump], demand: Flow, now: Moment) -> Bool {
   usable.any(pump => {
     if not @duty.has(pump.name) or @exercising == pump.name { return false }
-    limit = reluctance(pump, now)
+    limit = @reluctance(pump, now)
     if limit <= needs_service_weight { return false }
     relief = usable.filter(other => {
-      other.name != pump.name and (@duty.has(other.name) or reluctance(other, now) < limit)
+      other.name != pump.name and (@duty.has(other.name) or @reluctance(other, now) < limit)
     })
 
     relief.sum(other => other.expected_flow()) >= demand
@@ -132,7 +135,7 @@ fn Bank.candidate(self, pump: Pump, now: Moment) -> Candidate {
   Candidate {
     flow: pump.expected_flow(),
     cost: wear.cost(pump, @pumps) + if needs_start { start_cost } else { 0 },
-    reluctance: reluctance(pump, now),
+    reluctance: @reluctance(pump, now),
   }
 }
 
@@ -164,6 +167,7 @@ pub fn Bank.review(edit self, now: Moment) {
   claim identical(@pumps, old @pumps) and identical(@demand, old @demand)
   claim if @has_distinct_names() { @duty_does_its_best(now) }
 
+  @sparing.update(@pumps, now)
   demand = @demand.for_duty(now)
   positions = service.leaving(@pumps, @demand, now)
   leaving = positions.map(at => @pumps[at].name)

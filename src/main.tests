@@ -1290,6 +1290,26 @@ test "a fault counts against a pump after a crash too" {
   })
 }
 
+test "a pump is still spared after the one that fell due is returned, and after a crash" {
+  with_server(() => {
+    var pumps = set_up_three("380")
+    for (name, hours) in [("p0", 100), ("p1", 140)] {
+      settings = json.object().put("overhaul_at_hours", hours).finish()
+      _ = operator().patch("/banks/ro/pumps/{name}", settings)
+    }
+
+    _ = request("p0", "")
+    report_until(edit pumps, "mon 12:10")
+    overhauled = `{"next_overhaul_at_hours":8100}`
+    expect maintainer().post("{service_of("p0")}/finish", overhauled).status() == 200
+    kill()
+    start([])
+    _ = set_demand("700")
+    report_until(edit pumps, "mon 12:30")
+    expect which_run(pumps) == ["p0", "p2"]
+  })
+}
+
 fn set_up_search(name: Str) -> Customer {
   _ = set_demand("0")
   _ = set_schedule(daily)

@@ -3,6 +3,7 @@
 // No pump can run more than 168 hours in a week. So if the others have at least that many hours
 // left when one falls due, its overhaul has a week to itself, whatever the demand turns out to be.
 // Pumps that are too close are pushed apart by running the one in front and sparing the one behind.
+// If there was no time for that, the one behind sits out the week in which the first falls due.
 import time
 import ./pump { Pump }
 import ./units { Amount, Name, singapore_offset }
@@ -40,4 +41,32 @@ pub fn crowded_with(pump: Pump, pumps: [Pump]) -> List<Name> {
 pub fn earliest_week(hours_left: Amount, now: Moment) -> time.Date {
   hundredth_of_hour = 36s
   time.date(now + max(hours_left, 0).units * hundredth_of_hour + singapore_offset).monday()
+}
+
+// Which of a bank's pumps are spared for the rest of a week, since another has fallen due in it.
+pub data Sparing {
+  overdue: List<Name> = [],  // At the last update, so that a pump is seen to fall due only once.
+  monday: time.Date? = none,
+  fell_due: List<Name> = [],  // In that week, even if they've since been overhauled or removed.
+  spared: List<Name> = [],
+}
+
+fn Sparing.should_spare(self, pump: Pump, now: Moment) -> Bool {
+  left = pump.hours_left() else return false
+  if left <= 0 or left >= week { return false }
+  if @spared.has(pump.name) { return true }
+  @fell_due.any(name => name != pump.name) and earliest_week(left, now) == @monday
+}
+
+pub fn Sparing.update(edit self, pumps: [Pump], now: Moment) {
+  monday = earliest_week(0, now)
+  if @monday != monday { self = Sparing { overdue: @overdue, monday } }
+
+  overdue = pumps.filter(pump => pump.is_overdue()).map(pump => pump.name)
+  for name in overdue {
+    if not @overdue.has(name) { @fell_due.push_unique(name) }
+  }
+
+  @overdue = overdue
+  @spared = pumps.filter(pump => @should_spare(pump, now)).map(pump => pump.name)
 }
