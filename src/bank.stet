@@ -266,9 +266,10 @@ pub fn Bank.role(self, pump: Pump, now: Moment) -> Role {
   // A standby may be called on at any moment, so it has to be as safe to start as a duty pump.
   claim if result is not :resting { pump.is_safe_to_run(now) }
 
-  // A working pump is stopped only if those that stay running report enough flow without it.
+  // A working pump is stopped only if those that stay running, and aren't suspect, report enough
+  // flow without it.
   claim if pump.reported_running() and pump.may_run(now) and result is not :running {
-    @pumps.sum(other => if @duty.has(other.name) and other.may_run(now) {
+    @pumps.sum(other => if @duty.has(other.name) and other.may_run(now) and not other.is_suspect {
       other.reported_flow()
     } else {
       0
@@ -289,7 +290,8 @@ pub fn Bank.role(self, pump: Pump, now: Moment) -> Role {
 spec fn flow_from_others(pumps: [Pump], name: Name, duty: [Name], now: Moment) -> Int {
   pumps.sum(other => {
     stays = other.name != name and duty.has(other.name) and other.could_help(now)
-    if stays and other.report is some(report) and report.running { report.flow.units } else { 0 }
+    if not stays or other.is_suspect { return 0 }
+    if other.report is some(report) and report.running { report.flow.units } else { 0 }
   })
 }
 
@@ -334,7 +336,8 @@ pub fn Bank.answer_report(edit self, at: Size, report: Report, now: Moment) -> R
       or any i in 0..@pumps.size { @pumps[i].is_released() != (old self).pumps[i].is_released() }
   }
 
-  // A working pump is told to stop only if others, which stay on duty, report enough flow.
+  // A working pump is told to stop only if others, which stay on duty and aren't suspect, report
+  // enough flow.
   claim if report.running and report.fault is none and result is not :running {
     was = (old self).pumps[at]
     was.is_released()

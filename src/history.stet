@@ -43,11 +43,25 @@ spec fn stood_still(was: Pump, report: Report) -> Bool {
     and last.hours == report.hours
 }
 
+spec fn shows_full_run(was: Pump, report: Report, now: Moment) -> Bool {
+  is_sound = report.running and report.fault is none and was.order is none
+  is_sound and revealed_starts(was, report) == 0 and now - was.started_at >= 10m
+}
+
 spec fn completes_test(was: Pump, report: Report, now: Moment) -> Bool {
   asked_at = was.test_requested_at else return false
-  is_sound = report.running and report.fault is none and was.order is none
-  is_long_run = revealed_starts(was, report) == 0 and now - was.started_at >= 10m
-  is_sound and is_long_run and now - asked_at >= 10m
+  shows_full_run(was, report, now) and now - asked_at >= 10m
+}
+
+// A fault makes a pump suspect, and only a full run clears it.
+spec fn follows_faults(was: Pump, pump: Pump, report: Report, now: Moment) -> Bool {
+  pump.is_suspect
+    == (report.fault is not none or (was.is_suspect and not shows_full_run(was, report, now)))
+}
+
+// Only a report that it's stopped breaks a pump's time of running on end.
+spec fn follows_running(was: Pump, pump: Pump, now: Moment) -> Bool {
+  pump.running_since == if was.report?.running == true { min(was.running_since, now) } else { now }
 }
 
 // A run is timed from the report that reveals its start. A report either completes a test, or
@@ -76,6 +90,8 @@ pub spec fn takes_report(was: Pump, pump: Pump, now: Moment) -> Bool {
     and (pump.told_to_run_at == was.told_to_run_at or pump.told_to_run_at == now)
     and not pump.is_stop_confirmed()
     and follows_test(was, pump, report, now)
+    and follows_faults(was, pump, report, now)
+    and follows_running(was, pump, now)
 }
 
 pub spec fn is_untouched(was: Pump, pump: Pump) -> Bool {
@@ -87,6 +103,8 @@ pub spec fn is_untouched(was: Pump, pump: Pump) -> Bool {
     and pump.told_to_run_at == was.told_to_run_at
     and pump.started_at == was.started_at
     and pump.last_test == was.last_test
+    and pump.is_suspect == was.is_suspect
+    and pump.running_since == was.running_since
 }
 
 // Without a report, only a higher capacity can make a pump count for more.
