@@ -8,6 +8,8 @@ import ./service
 import ./units { Amount, Flow, Name }
 import ./wear { Sparing }
 
+part proofs/stops
+
 // A combination that works is kept this long, so that pumps aren't swapped at every report.
 const review_every = 1h
 
@@ -246,6 +248,8 @@ fn Bank.duty_has_taken_over(self, now: Moment) -> Bool {
 // Whether stopping a pump would leave too little for a step whose lead begins before it could
 // restart. Holds only end as time passes, so it's enough to look at each step's next lead.
 fn Bank.is_needed_for_step(self, pump: Pump, now: Moment) -> Bool {
+  claim result or steps_can_spare(pump, @pumps, @demand, now) or @has_fitting_job(pump.name, now)
+
   schedule = @demand.schedule() else return false
   leaving = service.leaving(@pumps, @demand, now).map(at => @pumps[at].name)
   if leaving.has(pump.name) { return false }
@@ -274,6 +278,11 @@ pub fn Bank.role(self, pump: Pump, now: Moment) -> Role {
     } else {
       0
     }) >= @demand.for_duty(now) and not @duty.has(pump.name)
+  }
+
+  // Nor is it stopped if a step needs it before it could restart, except to hand over for service.
+  claim if pump.reported_running() and pump.may_run(now) and result is not :running {
+    steps_can_spare(pump, @pumps, @demand, now) or @has_fitting_job(pump.name, now)
   }
 
   claim if @duty.has(pump.name) and pump.may_run(now) { result is :running }
@@ -338,12 +347,16 @@ pub fn Bank.answer_report(edit self, at: Size, report: Report, now: Moment) -> R
 
   // A working pump is told to stop only if others, which stay on duty and aren't suspect, report
   // enough flow.
-  claim if report.running and report.fault is none and result is not :running {
-    was = (old self).pumps[at]
-    was.is_released()
-      or was.order is some(:stop(_))
-      or (not @duty.has(was.name)
-        and flow_from_others((old self).pumps, was.name, @duty, now) >= @demand.for_duty(now).units)
+  claim if (old self).stops_working_pump(at, report, result) {
+    name = (old self).pumps[at].name
+    not @duty.has(name)
+      and flow_from_others((old self).pumps, name, @duty, now) >= @demand.for_duty(now).units
+  }
+
+  // Unless its job fits, they can also meet each step whose lead begins before it could restart.
+  claim if (old self).stops_working_pump(at, report, result) and (old self).has_distinct_names() {
+    steps_can_spare(@pumps[at], (old self).pumps, @demand, now)
+      or service.job_fits((old self).pumps, at, @demand, now)
   }
 
   // A report can't make or cancel a request, or return a pump. It can only end a confirmation,
@@ -385,7 +398,21 @@ pub fn Bank.answer_report(edit self, at: Size, report: Report, now: Moment) -> R
 
   // This comes last, so that a pump that has just been told to stop doesn't count as a reserve.
   service.release_due(edit @pumps, @demand, now)
-  if @pumps[at].may_run(now) { role } else { :resting }
+  answer: Role = if @pumps[at].may_run(now) { role } else { :resting }
+  prove if (old self).stops_working_pump(at, report, answer) {
+    reviewed.pumps[at].reported_running()
+      and reviewed.pumps[at].may_run(now)
+      and role is not :running
+  }
+
+  prove if (old self).stops_working_pump(at, report, answer) and (old self).has_distinct_names() {
+    steps_can_spare(@pumps[at], (old self).pumps, @demand, now)
+      or service.job_fits((old self).pumps, at, @demand, now)
+  } by {
+    spares_as_before(old self, reviewed, @pumps[at], at, now)
+  }
+
+  answer
 }
 
 // Acts on a change that staff have made.

@@ -222,6 +222,20 @@ pub spec fn Pump.reserve(self, now: Moment) -> Flow {
   if @could_help(now) { @dependable_flow() } else { 0 }
 }
 
+// Whether its rest and its start limit would allow a start at `time`, after a stop at `stopped_at`.
+pub spec fn Pump.is_free_to_start(self, stopped_at: Moment, time: Moment) -> Bool {
+  (time - stopped_at).micros() >= @settings.rest_seconds * 1_000_000
+    and @starts.count(start => time - start < 1h) < @settings.max_starts_per_hour
+}
+
+// The most that it can be relied on for at `later`, going by what's known now.
+pub spec fn Pump.reserve_at(self, now: Moment, later: Moment) -> Flow {
+  is_sound = @is_in_contact(now) and @report?.fault is none and not @is_suspect
+  stopped_at = if @order is some(:stop(_)) { now + 2m } else { @turned_at }
+  can_run = not @would_restart() or @is_free_to_start(stopped_at, later)
+  if is_sound and not @is_released() and can_run { @dependable_flow() } else { 0 }
+}
+
 pub fn Pump.hold(self, now: Moment) -> Hold? {
   claim if result is none { @is_safe_to_run(now) }
   claim (result is none) == @could_help(now)
@@ -245,11 +259,21 @@ pub fn Pump.may_run(self, now: Moment) -> Bool { @hold(now) is none }
 
 // Whether it could start at `later`, if it's told to stop now and takes all of its time to obey.
 pub fn Pump.could_restart_at(self, now: Moment, later: Moment) -> Bool {
+  claim every time: Moment {
+    if result and time >= later { @is_free_to_start(now + 2m, time) }
+  }
+
   @hold_on_start(now + time_to_obey, later) is none
 }
 
 // Whether it could run at `later`, if it isn't given a new order to stop.
 pub fn Pump.could_run_at(self, now: Moment, later: Moment) -> Bool {
+  claim every time: Moment {
+    if result and not @is_suspect and now <= later <= time {
+      @reserve_at(now, time) == @dependable_flow()
+    }
+  }
+
   match @hold(now) else return true {
     :released | :silent | :faulted => false
     :stopping => @could_restart_at(now, later)

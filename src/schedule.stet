@@ -119,9 +119,25 @@ pub fn Schedule.next_step(self, now: Moment) -> NextStep {
   NextStep { at: now.round_down(1m) + step.minutes_until(minute) * 1m, demand: step.demand }
 }
 
+// Whether the lead of one of its steps begins in the minute of `time`, and that's yet to come.
+pub spec fn Schedule.is_coming_lead(self, step: Step, now: Moment, time: Moment) -> Bool {
+  minute_of(time) > minute_of(now) and step.begins_in(minute_of(time) + @lead_minutes)
+}
+
 // Returns when the lead of one of its steps next begins, after `now`.
 pub fn Schedule.next_lead(self, step: Step, now: Moment) -> Moment {
-  now.round_down(1m) + step.minutes_until(minute_of(now) + @lead_minutes) * 1m
+  claim result >= now
+  claim every time: Moment {
+    if @is_coming_lead(step, now, time) { result <= time }
+  }
+
+  minutes = step.minutes_until(minute_of(now) + @lead_minutes)
+  prove every time: Moment {
+    if @is_coming_lead(step, now, time) { minute_of(time) >= minute_of(now) + minutes }
+  }
+
+  into_minute = now.micros().floor_mod(1m.micros()) * 1us
+  now + (minutes * 1m - into_minute)
 }
 
 // Returns each time that a step begins in the week after `start`, in no order.

@@ -30,6 +30,11 @@ pub fn can_lose_largest(pumps: [Pump], demand: Flow, now: Moment) -> Bool {
 }
 
 fn firm_flow_without(flows: [Flow], at: Size) -> Amount {
+  require at < flows.size
+  claim every lost in 0..flows.size {
+    result <= range_list(0, flows.size).sum(i => if i == at or i == lost { 0 } else { flows[i] })
+  }
+
   var rest = copy flows
   rest[at] = 0
   firm_flow(rest)
@@ -47,6 +52,18 @@ pub fn stretch_demand(pump: Pump, demand: Demand, now: Moment) -> Flow {
   demand.highest(now, pump.service?.terms.minutes)
 }
 
+pub spec fn reserve_without(pumps: [Pump], at: Int, lost: Int, now: Moment) -> Int {
+  range_list(0, pumps.size)
+    .sum(i => if i == at or i == lost { 0 } else { pumps[i].reserve(now).units })
+}
+
+// Whether that pump is wanted for service, and the rest could cover its stretch with any one lost.
+pub spec fn job_fits(pumps: [Pump], at: Int, demand: Demand, now: Moment) -> Bool {
+  0 <= at < pumps.size and pumps[at].is_wanted_for_service(now) and every lost in 0..pumps.size {
+    reserve_without(pumps, at, lost, now) >= stretch_demand(pumps[at], demand, now).units
+  }
+}
+
 // A waiting pump's position in its bank, and how much more firm flow it would take to spare it.
 data Turn { at: Size, flow_lacking: Amount }
 
@@ -57,6 +74,10 @@ spec fn is_spared(turns: [Turn], at: Int) -> Bool {
 // Goes through the requests, oldest first. Each that can be met keeps its place while the pump
 // hands over, along with the flow that its stretch needs, and each that can't lets later ones pass.
 fn queue(pumps: [Pump], demand: Demand, now: Moment) -> List<Turn> {
+  claim every turn in result {
+    turn.flow_lacking != 0 or job_fits(pumps, turn.at, demand, now)
+  }
+
   claim if any turn in result { turn.flow_lacking == 0 } {
     range_list(0, pumps.size)
         .sum(at => if is_spared(result, at) { 0 } else { pumps[at].reserve(now) })
@@ -65,6 +86,8 @@ fn queue(pumps: [Pump], demand: Demand, now: Moment) -> List<Turn> {
 
   var waiting = List<(Moment, Size)>()
   for at, pump in pumps {
+    invariant every (_, i) in waiting { i < pumps.size and pumps[i].is_wanted_for_service(now) }
+
     if pump.service is some(request)
         and not pump.is_released()
         and pump.is_wanted_for_service(now) {
@@ -79,6 +102,10 @@ fn queue(pumps: [Pump], demand: Demand, now: Moment) -> List<Turn> {
       flows[i] == if is_spared(turns, i) { 0 } else { pumps[i].reserve(now) }
     }
 
+    invariant every turn in turns {
+      turn.flow_lacking != 0 or job_fits(pumps, turn.at, demand, now)
+    }
+
     invariant if any turn in turns { turn.flow_lacking == 0 } {
       flows.sum(flow => flow) >= demand.for_duty(now)
     }
@@ -89,6 +116,12 @@ fn queue(pumps: [Pump], demand: Demand, now: Moment) -> List<Turn> {
       // An older one that has stopped needs this pump only until it's released, which is at once.
       // So the rest of the queue waits for that, and keeps its order.
       if firm < kept { break }
+      prove every lost in 0..pumps.size {
+        range_list(0, pumps.size).sum(i => if i == at or i == lost { 0 } else { flows[i] }).units
+          <= reserve_without(pumps, at, lost, now)
+      }
+
+      prove job_fits(pumps, at, demand, now)
       flows[at] = 0
       kept = max(kept, needed)
       if pumps[at].is_at_work(now) { kept_for_handovers = max(kept_for_handovers, needed) }
@@ -102,6 +135,8 @@ fn queue(pumps: [Pump], demand: Demand, now: Moment) -> List<Turn> {
 
 // Returns the positions of the requested pumps that can be spared, and are released once they stop.
 pub fn leaving(pumps: [Pump], demand: Demand, now: Moment) -> List<Size> {
+  claim every at in result { job_fits(pumps, at, demand, now) }
+
   // So keeping them off duty never leaves the bank short.
   claim result.is_empty()
     or range_list(0, pumps.size)
@@ -114,12 +149,14 @@ pub fn leaving(pumps: [Pump], demand: Demand, now: Moment) -> List<Size> {
 // Returns the positions of the pumps whose jobs fit, with those that only wait for an older one.
 fn fitting(take pumps: List<Pump>, demand: Demand, now: Moment) -> List<Size> {
   var positions = List<Size>()
-  loop {
+  for _ in 0..pumps.size {  // Each round releases at least one.
     next = leaving(pumps, demand, now)
-    if next.is_empty() { return positions }
+    if next.is_empty() { break }
     for at in next { pumps[at].release(now) }
     positions.append(next)
   }
+
+  positions
 }
 
 // Whether stopping a running pump would cost a job its turn. One that waits for a person to confirm
