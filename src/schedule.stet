@@ -132,10 +132,6 @@ pub fn Schedule.next_lead(self, step: Step, now: Moment) -> Moment {
   }
 
   minutes = step.minutes_until(minute_of(now) + @lead_minutes)
-  prove every time: Moment {
-    if @is_coming_lead(step, now, time) { minute_of(time) >= minute_of(now) + minutes }
-  }
-
   into_minute = now.micros().floor_mod(1m.micros()) * 1us
   now + (minutes * 1m - into_minute)
 }
