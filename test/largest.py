@@ -1,5 +1,5 @@
 #!/usr/bin/env python3
-"""Runs the built server with all the banks that it allows, and two pages of the costliest ones."""
+"""Runs the built server with all the banks that it allows, and three pages of the costliest ones."""
 import http.client
 import json
 import os
@@ -60,6 +60,30 @@ def book(bank):
         call("PUT", f"/banks/{bank:04}/pumps/{number:040}/service", terms, MAINTAINER)
 
 
+def keep_running(bank):
+    """Gives a bank 16 running pumps. One is enough for now, but the first one's job needs the rest."""
+    settings = {"capacity": 625_000, "rest_seconds": 129_600, "max_starts_per_hour": 60,
+                "overhaul_at_hours": 10_000_000}
+    report = {"running": True, "hours": 0, "starts": 60, "flow": 625_000}
+    paths = [f"/banks/{bank:04}/pumps/{number:040}" for number in range(16)]
+    keys = []
+    for path in paths:
+        call("POST", path, settings, status=201)
+        keys.append(call("POST", f"{path}/key", status=201)["key"])
+        call("POST", f"{path}/reports", report, keys[-1])
+
+    # The one high step comes after any rest would end, so each of the others has to be looked at.
+    later = datetime.now(timezone.utc) + timedelta(days=4)
+    day = ["mon", "tue", "wed", "thu", "fri", "sat", "sun"][later.weekday()]
+    steps = [{"at": f"{number // 2:02}:{number % 2 * 30:02}", "demand": 1} for number in range(47)]
+    steps.append({"at": "23:59", "demand": 14 * 625_000, "days": [day]})
+    call("PUT", f"/banks/{bank:04}/schedule", {"steps": steps})
+    for path in paths:
+        call("PUT", f"{path}/service", token=MAINTAINER)
+    roles = [call("POST", f"{path}/reports", report, key)["role"] for path, key in zip(paths, keys)]
+    assert roles == ["resting"] + ["running"] * 15, roles
+
+
 def try_all(bank, exercising):
     """Asks for a test of each pump of a full bank, last first, and cancels the oldest.
 
@@ -82,6 +106,8 @@ try:
     for bank in range(20, 40):
         fill(bank, 60)
         book(bank)
+    for bank in range(40, 60):
+        keep_running(bank)
     try_all(19, [f"{15:040}", f"{14:040}"])
     try_all(39, [None, None])
 
@@ -99,6 +125,9 @@ try:
     lacking = [[pump["service"]["flow_lacking"] for pump in bank["pumps"]] for bank in page["banks"]]
     assert lacking == [[1_249_002, 1_249_047] * 8] * 20, lacking
     assert call("DELETE", "/banks/0039/schedule")["schedule"] is None
+
+    page = call("GET", f"/banks?from={page['next']}")
+    assert [bank["planned"]["flow"] for bank in page["banks"]] == [15 * 625_000] * 20
 
     server.terminate()
     assert server.wait(20) == 0
