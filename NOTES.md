@@ -2,7 +2,7 @@
 
 ## Open questions
 - **Which last resort runs first?** Three kinds of pump are each to run only if the others aren't enough. One that's overdue or requested is taken to go first, then one that's spared for the week, and last one that had a fault in the last 24 hours. So an overdue pump that isn't serviced may run on for the rest of its week, to spare another.
-- **May an older request take the turn of a later one that's handing over?** It's taken to, since requests are met oldest first. So if the older one comes to fit, or stops waiting for a third, the later one may have to wait again. Only then can the order of reports decide which jobs are released.
+- **May an older request take the turn of a later one that's handing over?** It's taken to, since requests are met oldest first. So if the older one comes to fit, or stops waiting for a third, the later one may have to wait again. The order of reports can then decide whether it does.
 
 ## What must always hold
 1. No pump is told to restart before its rest period ends.

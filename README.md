@@ -45,6 +45,10 @@ Flows are in m³/h. The flows and hours that staff send have at most two decimal
 
 **Readings.** A report's `flow` and `hours` are rounded down to two decimal places, however many they have, and may have an exponent. A negative flow is taken as 0, and an empty `fault` means none. Any other bad report is refused whole.
 
+**Flows.** A pump *counts for* its `expected_flow`, which is its capacity unless it has shown a lower flow. It shows one by reporting running for 2 minutes on end, even if its `starts` go up, and a failed start shows a flow of 0. So a pump can still count for flow that it can't give, if it hasn't been tried or always cuts out sooner than that. A test or an exercise takes 10 minutes from the latest start, so a pump that keeps restarting never finishes one.
+
+A pump that hasn't reported for 5 minutes is `silent`, and is no reserve. **Setting the server's clock back can make a silent pump count again,** for up to 10 minutes around the time of its last report, and another pump can then be released on it.
+
 **Schedules.** A schedule has 1 to 48 steps in Singapore time, no two at the same minute of the week, and repeats weekly:
 
     {"steps": [{"at": "07:00", "demand": 750, "days": ["mon", "tue"]}, {"at": "22:00", "demand": 350}], "lead_minutes": 5}
@@ -83,9 +87,7 @@ Once a pump falls due, any other of its bank that could fall due in that week is
 
 The proofs are about what controllers have reported, by the server's clock. They cover calls that return, and assume that the store works. It's only tested that each route checks who is calling, reads what it was sent, saves its change and replies with what was decided.
 
-Below, a pump *could help* if it has no `hold`. It's proved that holds follow from the pump's record. It's only tested that a failed start goes on record, that `stopping` ends, and which hold is named.
-
-A pump *counts for* its `expected_flow`, which is its capacity unless it has shown a lower flow. It shows one by reporting running for 2 minutes on end, even if its `starts` go up, and a failed start shows a flow of 0. So a pump can still count for flow that it can't give, if it hasn't been tried or always cuts out sooner than that. A test or an exercise takes 10 minutes from the latest start, so a pump that keeps restarting never finishes one.
+Below, a pump *could help* if it has no `hold`. It's proved that holds follow from the pump's record. It's only tested that an order to start goes on record, that `stopping` ends, and which hold is named.
 
 **Rests and starts**
 - Proved: a stopped pump is never answered `running` or `standby` within its rest period, or when the starts on record for the last hour have reached its limit. A pump that restarts between reports, and always reports running, isn't held to either rule.
@@ -95,6 +97,7 @@ A pump *counts for* its `expected_flow`, which is its capacity unless it has sho
 
 **Faults**
 - Proved: a pump with a fault, or one that's released, is never answered `running` or `standby`.
+- Proved for every route: a report of a fault makes a pump suspect, and nothing ends that but a report 10 minutes into a run, with no fault or order to stop. The 24 hours for which it's avoided are only tested.
 
 **Schedules**
 - Proved: the step that's taken to be in force is the latest to have begun, and a demand that's set by hand is in force at once. It's only tested that the bank otherwise takes that step's demand, that one set by hand lasts until the next step, and that steps fall at the right times in Singapore.
@@ -106,7 +109,8 @@ A pump *counts for* its `expected_flow`, which is its capacity unless it has sho
 - Proved for every route: a stop is confirmed only while the pump is silent, and its next report ends the confirmation. Just when `needs_confirmation` is shown is only tested.
 - Proved: a report or a request releases only pumps that have been requested, and changes no request's maker or place in the queue. A report changes no terms, and a repeated request changes only its own, and only before the release.
 - Proved for every route, and also checked on every write: only a request's maker or an operator ends or confirms it. The 409 for someone else's request is only tested.
-- Proved: from 2 minutes into a run, a pump with no fault or order to stop counts for no more than it reports, and that flow goes on record. A run is timed from the report that reveals its start.
+- Proved: once it has reported running for 2 minutes on end, whatever its `starts` do, a pump with no hold counts for no more than it reports. That flow goes on record, unless it was under an order to stop.
+- Proved: a report that shows no start, 2 minutes or more after an order to start, puts a flow of 0 on record.
 - Proved for every route: only a pump's own report or a higher capacity changes its recorded flow, or raises its `expected_flow`. So returning it does neither.
 
 **Test runs**
@@ -121,7 +125,9 @@ A pump *counts for* its `expected_flow`, which is its capacity unless it has sho
 - Proved: a stopped pump that could help is never answered `resting`. It's answered `standby` only if the duty pumps count for enough through the lead, though that's only tested when the same report brings about a release.
 
 **Handovers**
-- Proved: a running pump with no hold is told to stop only if other pumps, which stay on duty, report enough flow for the highest demand through the lead. It may still be resting when a later step needs it.
+- Proved: a running pump with no hold is told to stop only if other pumps, which stay on duty and aren't suspect, report enough flow for the highest demand through the lead.
+- Proved: unless it's requested for a job that fits, it's also told to stop only if the others count for enough for each step whose lead begins before it could restart. Those that are suspect, or that a rest or start limit would then keep from running, aren't counted.
+- It's only tested that a pump which isn't needed is stopped.
 
 **Checked at run time,** and not proved: the limits of 1,000 banks and 16 pumps.
 
@@ -134,6 +140,7 @@ A pump *counts for* its `expected_flow`, which is its capacity unless it has sho
 - Exercise, of idle pumps and of those that are returned worn.
 - That a pump is put on duty for its test, that tests go in their order, and that each is done in the end.
 - The spacing of overhauls, over 26 simulated weeks. Spacing isn't guaranteed: see NOTES.md.
+- Which pumps are spared when one falls due, and that a pump which is spared, or had a fault in the last 24 hours, is chosen only as a last resort.
 - The rules as simulated motors experience them, with lost replies, faults, wear, switching by hand, schedules, jobs, test runs, and limits that differ and change.
 - That a released pump stays released until it's returned or removed.
 - That readings are rounded down exactly, however they're written.

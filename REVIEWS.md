@@ -1,5 +1,7 @@
 # Reviews
 
+Each review describes the program as it then was. Since then, all of the first one's bugs and the second's bugs 1 and 2 have been fixed, as have the first one's questions 1 and 2. README.md warns of the second's bugs 3 and 4. The owner has settled the other questions as the program stands.
+
 ## 2027-01-07, at 5391fa2
 
 Two bugs were found. Unless a case says otherwise, pumps a, b and c have a capacity of 400 and 4 starts an hour, the demand is 380, and only a is running. They report each minute and obey.
