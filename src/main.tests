@@ -8,48 +8,15 @@ import server/request_search
 import server/scenarios { Reply, TestClient, anonymous, as_user, kill, move_clock, start, wait }
 import ./fixtures { local, running, stopped }
 import ./pump { Report, TestResult }
+import ./scenes/api {
+  add_pump, ask_for_test, bank_in, cancel, cancel_test, change_pump, confirm, crash_and_restart,
+  daily, finish, forecast, maintainer, moment_at, new_controller, operator, other_maintainer,
+  remove_pump, remove_schedule, request, role, send, send_json, set_clock, set_demand, set_schedule,
+  shown_bank, shown_request, skip_to, stage_of, with_server,
+}
 import ./units { Amount, Flow, Hours }
-import ./views { BankView }
 
 with scenarios
-
-fn with_server(scene: fn()) {
-  scenarios.run(
-    main,
-    settings: [
-      "OPERATOR_TOKENS=olive:operator-test-token",
-      "MAINTAINER_TOKENS=ming:maintainer-test-token,mala:other-maintainer-token",
-    ],
-    scene,
-  )
-}
-
-fn client(name: Str, token: Str) -> TestClient {
-  as_user(name).with_header("authorization", "Bearer {token}")
-}
-
-fn operator() -> TestClient { client("olive", "operator-test-token") }
-fn maintainer() -> TestClient { client("ming", "maintainer-test-token") }
-fn other_maintainer() -> TestClient { client("mala", "other-maintainer-token") }
-
-fn set_demand(demand: Str) -> Reply { operator().put("/banks/ro", `{"demand":` + demand + "}") }
-
-fn add_pump(name: Str, capacity: Int) -> Reply {
-  body = json.object()
-    .put("capacity", capacity)
-    .put("rest_seconds", 120)
-    .put("max_starts_per_hour", 3)
-    .put("overhaul_at_hours", 8000)
-  operator().post("/banks/ro/pumps/{name}", body.finish())
-}
-
-fn new_controller(name: Str) -> TestClient {
-  client(name, operator().post("/banks/ro/pumps/{name}/key", "").text_at("key"))
-}
-
-fn send(controller: TestClient, report: Report) -> Reply {
-  controller.post("/banks/ro/pumps/{controller.name}/reports", json.encode(report))
-}
 
 fn send_fault(controller: TestClient, fault: Str) -> Reply {
   body = json.object()
@@ -58,10 +25,8 @@ fn send_fault(controller: TestClient, fault: Str) -> Reply {
     .put("starts", running.starts)
     .put("flow", running.flow)
     .put("fault", fault)
-  controller.post("/banks/ro/pumps/{controller.name}/reports", body.finish())
+  send_json(controller, body.finish())
 }
-
-fn role(controller: TestClient, report: Report) -> Text { send(controller, report).text_at("role") }
 
 // Sets up a bank of rested pumps, named p0, p1 and so on, and returns their controllers.
 fn set_up(demand: Str, capacities: [Int]) -> List<TestClient> {
@@ -82,8 +47,7 @@ const stopped_again = Report { ..stopped, starts: running.starts }
 test "a bank survives a crash" {
   with_server(() => {
     expect set_demand("500").status() == 201
-    kill()
-    start([])
+    crash_and_restart()
     expect set_demand("600.25").status() == 200
     expect maintainer().get("/banks").json_at("banks.0.planned.shortfall") == "600.25"
   })
@@ -112,8 +76,8 @@ test "a patch changes only the settings that it names" {
   with_server(() => {
     _ = set_demand("100")
     _ = add_pump("a", 100)
-    expect operator().patch("/banks/ro/pumps/a", `{"max_starts_per_hour":0}`).status() == 400
-    reply = operator().patch("/banks/ro/pumps/a", `{"capacity":80}`)
+    expect change_pump("a", `{"max_starts_per_hour":0}`).status() == 400
+    reply = change_pump("a", `{"capacity":80}`)
     expect reply.json_at("pumps.0.expected_flow") == "80.00"
     expect reply.int_at("pumps.0.settings.rest_seconds") == 120
   })
@@ -123,9 +87,9 @@ test "a stranger sees nothing, and only an operator sets up a bank" {
   with_server(() => {
     _ = set_demand("100")
     expect anonymous().get("/banks/ro").status() == 401
-    expect maintainer().put("/banks/ro", `{"demand":0}`).status() == 403
+    expect set_demand("0", by: maintainer()).status() == 403
     expect maintainer().post("/banks/ro/pumps/a", `{}`).status() == 403
-    expect maintainer().patch("/banks/ro/pumps/a", `{}`).status() == 403
+    expect change_pump("a", `{}`, by: maintainer()).status() == 403
   })
 }
 
@@ -149,8 +113,7 @@ test "the rest period and the start limit outlast a crash, and a reused idempote
     for starts in 11..=13 {
       expect role(controller, Report { ..stopped, starts: starts - 1 }) == "running"
       expect send(controller, Report { ..stopped, starts }).text_at("hold") == "rest_period"
-      kill()
-      start([])
+      crash_and_restart()
       expect role(controller, Report { ..stopped, starts }) == "resting"
       wait(2m)
     }
@@ -173,61 +136,55 @@ test "controllers that report at once are given just enough flow between them" {
 test "whatever fails as a stop is reported, the retry isn't told to restart" {
   with_server(() => {
     controller = set_up("100", [100])[0]
-    _ = operator().patch("/banks/ro/pumps/p0", `{"rest_seconds":86400}`)
+    _ = change_pump("p0", `{"rest_seconds":86400}`)
     expect role(controller, running) == "running"
     _ = simulate(() => send(controller, stopped_again))
     expect role(controller, stopped_again) == "resting"
   })
 }
 
-fn service_of(name: Str) -> Text { "/banks/ro/pumps/{name}/service" }
-
 test "a maintainer gets a running pump once it has handed over, and returns it overhauled" {
   with_server(() => {
-    (controllers, path) = (set_up("100", [100, 100, 100]), service_of("p0"))
+    controllers = set_up("100", [100, 100, 100])
     expect role(controllers[0], running) == "running"
-    expect controllers[0].put(path, "").status() == 403
-    expect maintainer().put(path, "").text_at("stage") == "releasing"
-    expect maintainer().post("{path}/finish", `{}`).contains("not_released")
+    expect request("p0", by: controllers[0]).status() == 403
+    expect request("p0").text_at("stage") == "releasing"
+    expect finish("p0").contains("not_released")
     expect role(controllers[1], running) == "running"
     expect role(controllers[0], running) == "resting"
-    kill()
-    start([])
+    crash_and_restart()
     expect role(controllers[0], stopped_again) == "resting"
-    expect maintainer().get(path).text_at("stage") == "releasing"
+    expect stage_of("p0") == "releasing"
     wait(2m)
     expect send(controllers[0], stopped_again).text_at("hold") == "released"
 
-    kill()
-    start([])
-    expect maintainer().get(path).text_at("stage") == "released"
-    expect maintainer().delete(path).contains("already_released")
+    crash_and_restart()
+    expect stage_of("p0") == "released"
+    expect cancel("p0").contains("already_released")
     expect set_demand("150").json_at("can_lose_largest") == "false"
-    returned = maintainer().post("{path}/finish", `{"next_overhaul_at_hours":9100}`)
+    returned = finish("p0", `{"next_overhaul_at_hours":9100}`)
     expect returned.json_at("pumps.0.overhaul.hours_left") == "9000.00"
-    expect maintainer().get(path).status() == 404
+    expect shown_request("p0").status() == 404
   })
 }
 
 test "a request that reuses an idempotency key isn't told of a release that has ended" {
   with_server(() => {
     _ = set_up("0", [100])
-    (caller, path) = (maintainer().with_header("idempotency-key", "same"), service_of("p0"))
-    expect caller.put(path, "").text_at("stage") == "released"
-    _ = maintainer().post("{path}/finish", `{}`)
+    caller = maintainer().with_header("idempotency-key", "same")
+    expect request("p0", by: caller).text_at("stage") == "released"
+    _ = finish("p0")
     _ = set_demand("100")
-    expect caller.put(path, "").text_at("stage") == "waiting"
+    expect request("p0", by: caller).text_at("stage") == "waiting"
   })
 }
 
 test "a waiting request says what it lacks, and is met when the demand falls" {
   with_server(() => {
     _ = set_up("130", [100, 100, 100])
-    for name in ["p1", "p2"] {
-      expect maintainer().put(service_of(name), "").json_at("flow_lacking") == "30.00"
-    }
+    for name in ["p1", "p2"] { expect request(name).json_at("flow_lacking") == "30.00" }
 
-    expect maintainer().delete(service_of("p1")).json_at("pumps.1.service") == "null"
+    expect cancel("p1").json_at("pumps.1.service") == "null"
     expect set_demand("100").text_at("pumps.2.service.stage") == "released"
   })
 }
@@ -235,9 +192,7 @@ test "a waiting request says what it lacks, and is met when the demand falls" {
 test "when all the pumps are requested at once, only the one that can be spared is released" {
   with_server(() => {
     _ = set_up("100", [100, 100, 100])
-    stages = simulate(only: [], () => {
-      tasks.map_index(3, i => maintainer().put(service_of("p{i}"), "").text_at("stage"))
-    })
+    stages = simulate(only: [], () => { tasks.map_index(3, i => request("p{i}").text_at("stage")) })
 
     expect stages.sorted() == ["released", "waiting", "waiting"]
   })
@@ -247,14 +202,14 @@ test "a pump is removed only if it's released or never reported, and a bank only
   with_server(() => {
     controller = set_up("100", [100])[0]
     _ = add_pump("typo", 100)
-    expect operator().delete("/banks/ro/pumps/typo").int_at("pumps.size") == 1
-    expect operator().delete("/banks/ro/pumps/p0").contains("not_released")
+    expect remove_pump("typo").int_at("pumps.size") == 1
+    expect remove_pump("p0").contains("not_released")
     expect operator().delete("/banks/ro").contains("has_pumps")
 
     _ = set_demand("0")
-    _ = maintainer().put(service_of("p0"), "")
-    expect maintainer().delete("/banks/ro/pumps/p0").status() == 403
-    expect operator().delete("/banks/ro/pumps/p0").status() == 200
+    _ = request("p0")
+    expect remove_pump("p0", by: maintainer()).status() == 403
+    expect remove_pump("p0").status() == 200
     expect send(controller, stopped).status() == 401
     expect operator().delete("/banks/ro").status() == 204
   })
@@ -265,11 +220,10 @@ test "an order to stop outlasts a crash, and each change by staff" {
     controller = set_up("0", [100])[0]
     expect role(controller, running) == "resting"
     _ = set_demand("100")
-    _ = operator().patch("/banks/ro/pumps/p0", `{"capacity":120}`)
-    _ = maintainer().put(service_of("p0"), "")
-    _ = maintainer().delete(service_of("p0"))
-    kill()
-    start([])
+    _ = change_pump("p0", `{"capacity":120}`)
+    _ = request("p0")
+    _ = cancel("p0")
+    crash_and_restart()
     reply = send(new_controller("p0"), running)
     expect reply.text_at("role") == "resting" and reply.text_at("hold") == "stopping"
   })
@@ -284,8 +238,8 @@ test "a worn pump is no better a reserve for a change to its other settings" {
     }
 
     for name in ["p1", "p2"] { _ = send(new_controller(name), stopped) }
-    _ = operator().patch("/banks/ro/pumps/p0", `{"rest_seconds":60}`)
-    expect maintainer().put(service_of("p2"), "").json_at("flow_lacking") == "19.75"
+    _ = change_pump("p0", `{"rest_seconds":60}`)
+    expect request("p2").json_at("flow_lacking") == "19.75"
   })
 }
 
@@ -294,7 +248,7 @@ test "a pump whose fault has a long description is stopped, and is no reserve" {
     controllers = set_up("100", [100, 100, 100])
     expect role(controllers[0], running) == "running"
     reply = send_fault(controllers[0], "轴承温度过高;".repeat(11))
-    expect maintainer().put(service_of("p2"), "").text_at("stage") == "waiting"
+    expect request("p2").text_at("stage") == "waiting"
     expect reply.text_at("role") == "resting"
   })
 }
@@ -306,7 +260,7 @@ test "any description of a fault holds the pump, and as much of it as fits is sh
   with_server(() => {
     fault = "E{rest.first_bytes(20)}".repeat(1 + Int(repeats))
     expect send_fault(set_up("100", [100])[0], fault).text_at("hold") == "faulted"
-    shown = maintainer().get("/banks/ro").text_at("pumps.0.report.fault")
+    shown = shown_bank().text_at("pumps.0.report.fault")
     expect fault.starts_with(shown) and shown.size <= 200
     expect shown == fault or (fault.size > 200 and shown.size >= 197)  // No character is split.
   })
@@ -315,9 +269,9 @@ test "any description of a fault holds the pump, and as much of it as fits is sh
 test "controllers and staff are given the same time for the end of a rest" {
   with_server(() => {
     advice = send(set_up("100", [100, 100, 100])[0], stopped_again)
-    request = maintainer().put(service_of("p2"), "")
-    shown = maintainer().get("/banks/ro")
-    stopped_at = time.parse(shown.text_at("pumps.0.reported_at")) else panic("it isn't a time")
+    request = request("p2")
+    shown = shown_bank()
+    stopped_at = moment_at(shown, "pumps.0.reported_at")
     end = time.format(stopped_at + 2m)
     expect advice.text_at("ready_at") == end and shown.text_at("pumps.0.ready_at") == end
     expect request.text_at("spare_at") == end and request.text_at("stage") == "waiting"
@@ -348,7 +302,7 @@ fn set_up_equal(demand: Str, count: Size) -> List<Controller> {
   wait(8m)
   for each in clients {
     limits = `{"rest_seconds":600,"max_starts_per_hour":4}`
-    expect operator().patch("/banks/ro/pumps/{each.name}", limits).status() == 200
+    expect change_pump(each.name, limits).status() == 200
     expect role(each, stopped) == "standby"
   }
 
@@ -358,24 +312,17 @@ fn set_up_equal(demand: Str, count: Size) -> List<Controller> {
 
 const at_capacity = Report { ..running, flow: 100 }
 
-fn confirm(caller: TestClient, name: Str) -> Reply {
-  caller.post("{service_of(name)}/stopped", `{}`)
-}
-
-fn finish(caller: TestClient, name: Str) -> Reply { caller.post("{service_of(name)}/finish", `{}`) }
-
 test "a pump that fell silent while running is released only on a person's word" {
   with_server(() => {
     var pumps = set_up_equal("300", 3)
-    path = service_of("p0")
     expect role(pumps[0].client, at_capacity) == "running"
     _ = set_demand("100")
-    _ = maintainer().put(path, "")
+    _ = request("p0")
     run_for(edit pumps[1..], 5m)
-    expect maintainer().get(path).text_at("stage") == "releasing"
-    expect maintainer().get(path).json_at("needs_confirmation") == "true"
+    expect stage_of("p0") == "releasing"
+    expect shown_request("p0").json_at("needs_confirmation") == "true"
 
-    reply = confirm(maintainer(), "p0")
+    reply = confirm("p0")
     expect reply.status() == 200 and reply.text_at("stage") == "released"
     expect reply.json_at("needs_confirmation") == "false"
   })
@@ -384,26 +331,24 @@ test "a pump that fell silent while running is released only on a person's word"
 test "a confirmation waives no reserve, and lasts through a crash until the pump reports" {
   with_server(() => {
     var pumps = set_up_equal("300", 3)
-    path = service_of("p0")
     run_for(edit pumps, 2m)
     _ = set_demand("150")
-    expect confirm(maintainer(), "p0").status() == 404
-    _ = maintainer().put(path, "")
-    early = confirm(maintainer(), "p0")
+    expect confirm("p0").status() == 404
+    _ = request("p0")
+    early = confirm("p0")
     expect early.status() == 409 and early.text_at("error") == "nothing_to_confirm"
 
     run_for(edit pumps[1..], 5m)
-    reply = confirm(maintainer(), "p0")
+    reply = confirm("p0")
     expect reply.status() == 200 and reply.text_at("stage") == "waiting"
     expect reply.json_at("flow_lacking") == "50.00"
     expect reply.json_at("needs_confirmation") == "false"
-    kill()
-    start([])
-    expect maintainer().get(path).body == reply.body
+    crash_and_restart()
+    expect shown_request("p0").body == reply.body
 
     _ = send(pumps[0].client, at_capacity)
     run_for(edit pumps[1..], 5m)
-    expect maintainer().get(path).json_at("needs_confirmation") == "true"
+    expect shown_request("p0").json_at("needs_confirmation") == "true"
   })
 }
 
@@ -411,12 +356,13 @@ test "a confirmation ends with its request, and its answer isn't replayed" {
   with_server(() => {
     expect role(set_up("100", [100])[0], running) == "running"
     wait(5m)
-    (caller, path) = (maintainer().with_header("idempotency-key", "same"), service_of("p0"))
+    caller = maintainer().with_header("idempotency-key", "same")
     for is_spare in [true, false, true] {
       _ = set_demand(if is_spare { "0" } else { "100" })
-      expect maintainer().put(path, "").json_at("needs_confirmation") == "true"
-      expect confirm(caller, "p0").text_at("stage") == if is_spare { "released" } else { "waiting" }
-      ended = if is_spare { finish(maintainer(), "p0") } else { maintainer().delete(path) }
+      expect request("p0").json_at("needs_confirmation") == "true"
+      expect confirm("p0", by: caller).text_at("stage")
+        == if is_spare { "released" } else { "waiting" }
+      ended = if is_spare { finish("p0") } else { cancel("p0") }
       expect ended.status() == 200
     }
   })
@@ -424,14 +370,14 @@ test "a confirmation ends with its request, and its answer isn't replayed" {
 
 test "a pump that was told to run isn't released on a report from before its time to obey ended" {
   with_server(() => {
-    (controller, path) = (set_up_equal("100", 1)[0].client, service_of("p0"))
+    controller = set_up_equal("100", 1)[0].client
     expect role(controller, stopped) == "running"
     _ = set_demand("0")
-    _ = maintainer().put(path, "")
+    _ = request("p0")
     wait(1m)
     _ = send(controller, stopped)
     wait(1m)
-    expect maintainer().put(path, "").text_at("stage") == "releasing"
+    expect request("p0").text_at("stage") == "releasing"
     expect send(controller, stopped).text_at("hold") == "released"
   })
 }
@@ -445,15 +391,14 @@ test "a pump that keeps being told to stop isn't told to run until it has stoppe
       wait(1m)
       reply = send(controller, at_capacity)
       expect reply.text_at("role") == "resting" and reply.text_at("hold") == "stopping"
-      shown = maintainer().get("/banks/ro")
+      shown = shown_bank()
       expect shown.json_at("planned.shortfall") == "100.00"
       expect shown.json_at("measured.shortfall") == "0.00"
     }
 
     wait(1m)
     advice = send(controller, stopped_again)
-    stopped_at = time.parse(maintainer().get("/banks/ro").text_at("pumps.0.reported_at"))
-      else panic("it isn't a time")
+    stopped_at = moment_at(shown_bank(), "pumps.0.reported_at")
     expect advice.text_at("hold") == "rest_period"
     expect advice.text_at("ready_at") == time.format(stopped_at + 10m)
   })
@@ -466,12 +411,11 @@ test "a worn pump that's returned counts for its old flow, until exercise shows 
     pumps[0].output = 60
     run_for(edit pumps, 4m)
     _ = set_demand("180")
-    for name in ["p0", "p1"] { _ = maintainer().put(service_of(name), "") }
+    for name in ["p0", "p1"] { _ = request(name) }
     run_for(edit pumps, 15m)
-    path = service_of("p1")
-    expect maintainer().get(path).json_at("flow_lacking") == "80.00"
+    expect shown_request("p1").json_at("flow_lacking") == "80.00"
 
-    returned = finish(maintainer(), "p0")
+    returned = finish("p0")
     expect returned.json_at("pumps.0.expected_flow") == "60.00"
     expect returned.text_at("exercising") == "p0"
     expect returned.text_at("pumps.1.service.stage") == "waiting"
@@ -481,10 +425,10 @@ test "a worn pump that's returned counts for its old flow, until exercise shows 
     run_for(edit pumps, 1m)
     expect pumps[0].report.running
     run_for(edit pumps, 2m)
-    expect maintainer().get("/banks/ro").json_at("pumps.0.expected_flow") == "60.00"
-    expect maintainer().get(path).text_at("stage") == "waiting"
+    expect shown_bank().json_at("pumps.0.expected_flow") == "60.00"
+    expect stage_of("p1") == "waiting"
     run_for(edit pumps, 1m)
-    shown = maintainer().get("/banks/ro")
+    shown = shown_bank()
     expect (shown.json_at("pumps.0.expected_flow"), shown.json_at("pumps.1.service.flow_lacking"))
       == if is_mended { ("100.00", "null") } else { ("60.00", "20.00") }
   })
@@ -493,27 +437,28 @@ test "a worn pump that's returned counts for its old flow, until exercise shows 
 test "a pump that's released to one maintainer isn't another's to take or return" {
   with_server(() => {
     _ = set_up_equal("0", 1)
-    (other, path) = (other_maintainer(), service_of("p0"))
-    expect maintainer().put(path, "").text_at("stage") == "released"
+    other = other_maintainer()
+    expect request("p0").text_at("stage") == "released"
     for caller in [other, operator()] {
-      reply = caller.put(path, "")
+      reply = request("p0", by: caller)
       expect reply.status() == 409 and reply.text_at("error") == "already_requested"
     }
 
-    expect other.delete(path).status() == 403
-    expect confirm(other, "p0").status() == 403 and finish(other, "p0").status() == 403
-    expect other.get(path).status() == 200
-    expect maintainer().put(path, "").status() == 200
-    expect finish(operator(), "p0").status() == 200
+    expect cancel("p0", by: other).status() == 403
+    expect confirm("p0", by: other).status() == 403 and finish("p0", by: other).status() == 403
+    expect shown_request("p0", by: other).status() == 200
+    expect request("p0").status() == 200
+    expect finish("p0", by: operator()).status() == 200
   })
 }
 
 test "of several people who request a pump at once, only one is told that it's released" {
   with_server(() => {
     _ = set_up("0", [100])
-    (callers, path) = ([maintainer(), other_maintainer(), operator()], service_of("p0"))
-    statuses = simulate(only: [], () => tasks.map_index(3, i => callers[i].put(path, "").status()))
-    maker = operator().get(path).text_at("requested_by")
+    callers = [maintainer(), other_maintainer(), operator()]
+    statuses =
+      simulate(only: [], () => tasks.map_index(3, i => request("p0", by: callers[i]).status()))
+    maker = shown_request("p0", by: operator()).text_at("requested_by")
     expect statuses == callers.map(caller => if caller.name == maker { 200 } else { 409 })
   })
 }
@@ -523,15 +468,15 @@ test "at every stage, a request answers only to its maker and to operators" {
   stage = each("waiting", "releasing", "released")
   with_server(() => {
     staff = [maintainer(), other_maintainer(), operator()]
-    (maker, caller, path) = (staff[maker_at], staff[caller_at], service_of("p0"))
+    (maker, caller) = (staff[maker_at], staff[caller_at])
     controller = set_up(if stage == "waiting" { "100" } else { "0" }, [100])[0]
     if stage == "releasing" { _ = send(controller, running) }
     wait(5m)
-    expect maker.put(path, "").text_at("stage") == stage
-    expect caller.put(path, "").status() == if caller_at == maker_at { 200 } else { 409 }
-    expect caller.get(path).text_at("requested_by") == maker.name
+    expect request("p0", by: maker).text_at("stage") == stage
+    expect request("p0", by: caller).status() == if caller_at == maker_at { 200 } else { 409 }
+    expect shown_request("p0", by: caller).text_at("requested_by") == maker.name
 
-    replies = [confirm(caller, "p0"), caller.delete(path), finish(caller, "p0")]
+    replies = [confirm("p0", by: caller), cancel("p0", by: caller), finish("p0", by: caller)]
     expect replies.map(reply => reply.status()) == match stage {
       _ if caller.name != maker.name and caller.name != operator().name => [403, 403, 403]
       "waiting" => [409, 200, 409]
@@ -549,12 +494,10 @@ fn send_readings(controller: TestClient, flow: Str, hours: Str, fault: Str = "")
     .put("starts", stopped.starts)
     .raw("flow", flow)
     .put("fault", fault)
-  controller.post("/banks/ro/pumps/{controller.name}/reports", body.finish())
+  send_json(controller, body.finish())
 }
 
-fn shown_report() -> Report? {
-  json.decode<BankView>(maintainer().get("/banks/ro").body).pumps[0].report
-}
+fn shown_report() -> Report? { bank_in(shown_bank()).pumps[0].report }
 
 test "a fault is heard although its report has a negative flow, or too many places" {
   with_server(() => {
@@ -651,7 +594,7 @@ fn Seen.send_report(edit self, controller: TestClient, is_running: Bool, flow: F
 
 // Checks the bank that's shown against what was sent, and notes which pumps are released.
 fn check_shown(edit pumps: [Seen], demand: Flow) {
-  shown = json.decode<BankView>(maintainer().get("/banks/ro").body)
+  shown = bank_in(shown_bank())
   var planned: Amount = 0, measured: Amount = 0
   for at, view in shown.pumps {
     edit pump = pumps[at]
@@ -685,7 +628,7 @@ test "the routes save and show just what they were sent" (seed: u64) {
     for _ in 0..40 {
       at = rng.below(pumps.size)
       edit pump = pumps[at]
-      path = service_of("p{at}")
+      name = "p{at}"
       flow: Flow = Amount.units(rng.below(30_000))
       match rng.below(13) {
         0 => {
@@ -693,31 +636,28 @@ test "the routes save and show just what they were sent" (seed: u64) {
           expect set_demand("{demand}").status() == 200
         }
         1 => {
-          expect maintainer().put(path, "").status() == 200
+          expect request(name).status() == 200
           pump.is_requested = true
         }
         2 => {
           status = if pump.is_released { 409 } else if pump.is_requested { 200 } else { 404 }
-          expect maintainer().delete(path).status() == status
+          expect cancel(name).status() == status
           pump.is_requested = pump.is_released
           if status == 200 { pump.is_confirmed = false }
         }
         3 => {
-          status = maintainer().post("{path}/finish", `{}`).status()
+          status = finish(name).status()
           expect status == if pump.is_released { 200 } else { 409 }
           if pump.is_released {
             pump = Seen { ..pump, is_requested: false, is_confirmed: false, is_released: false }
           }
         }
-        4 => {
-          kill()
-          start([])
-        }
+        4 => crash_and_restart()
         5 | 6 => wait(70s)  // No multiple of this is near the end of a rest, or of a report's life.
         7 => {
           refusal = if pump.is_requested { 409 } else { 404 }
           status = if pump.needs_confirmation() { 200 } else { refusal }
-          expect confirm(maintainer(), "p{at}").status() == status
+          expect confirm(name).status() == status
           if status == 200 { pump.is_confirmed = true }
         }
         else => pump.send_report(controllers[at], rng.below(3) == 0, flow)
@@ -728,16 +668,7 @@ test "the routes save and show just what they were sent" (seed: u64) {
   })
 }
 
-const daily = `{"steps":[{"at":"07:00","demand":750},{"at":"22:00","demand":350}]}`
-
-fn set_schedule(body: Str) -> Reply { operator().put("/banks/ro/schedule", body) }
-fn shown_bank() -> Reply { maintainer().get("/banks/ro") }
 fn stamp(when: Str) -> Text { time.format(local(when)) }
-
-// The clock moves by whole milliseconds, so this aims not to fall short.
-fn set_clock(to: Moment) { move_clock(to - Clock.now().round_down(1ms)) }
-
-fn skip_to(when: Str) { set_clock(local(when)) }
 
 fn demand_at(when: Str) -> Text {
   skip_to(when)
@@ -747,9 +678,9 @@ fn demand_at(when: Str) -> Text {
 test "the demand follows a schedule, and one that's set by hand lasts until the next step" {
   with_server(() => {
     skip_to("mon 12:00")
-    expect set_schedule(daily).status() == 404
+    expect set_schedule(daily(750, 350)).status() == 404
     _ = set_demand("100")
-    reply = set_schedule(daily)
+    reply = set_schedule(daily(750, 350))
     expect reply.status() == 200 and reply.json_at("demand") == "750.00"
     expect reply.text_at("next_step.at") == "2027-03-01T14:00:00.000Z"
     expect reply.json_at("next_step.demand") == "350.00"
@@ -760,17 +691,16 @@ test "the demand follows a schedule, and one that's set by hand lasts until the 
 
     skip_to("mon 23:00")
     _ = set_demand("500")
-    kill()
-    start([])
+    crash_and_restart()
     expect shown_bank().json_at("demand") == "500.00" and demand_at("tue 06:59") == "500.00"
     expect demand_at("tue 07:00") == "750.00" and demand_at("tue 22:00") == "350.00"
 
     skip_to("tue 23:00")
-    removed = operator().delete("/banks/ro/schedule")
+    removed = remove_schedule()
     expect removed.status() == 200 and removed.json_at("demand") == "350.00"
     expect demand_at("wed 12:00") == "350.00"
     for field in ["schedule", "next_step"] { expect shown_bank().json_at(field) == "null" }
-    expect operator().delete("/banks/ro/schedule").status() == 404
+    expect remove_schedule().status() == 404
   })
 }
 
@@ -778,11 +708,11 @@ test "a demand that's set by hand outlasts the schedule's removal, but not its r
   with_server(() => {
     skip_to("mon 22:00")
     _ = set_demand("100")
-    _ = set_schedule(daily)
+    _ = set_schedule(daily(750, 350))
     expect set_demand("500").json_at("demand") == "500.00"
-    expect set_schedule(daily).json_at("demand") == "350.00"
+    expect set_schedule(daily(750, 350)).json_at("demand") == "350.00"
     _ = set_demand("500")
-    expect operator().delete("/banks/ro/schedule").json_at("demand") == "500.00"
+    expect remove_schedule().json_at("demand") == "500.00"
   })
 }
 
@@ -813,8 +743,8 @@ test "a bad schedule, or a maintainer's, changes nothing" {
       `{"steps":[{"at":"07:00","demand":1},{"at":"07:00","demand":2,"days":["sat"]}]}`,
     ]
     for body in bad { expect set_schedule(body).status() == 400 }
-    expect maintainer().put("/banks/ro/schedule", daily).status() == 403
-    expect maintainer().delete("/banks/ro/schedule").status() == 403
+    expect set_schedule(daily(750, 350), by: maintainer()).status() == 403
+    expect remove_schedule(by: maintainer()).status() == 403
     expect shown_bank().body == good.body
   })
 }
@@ -833,7 +763,7 @@ fn set_up_monday(capacities: [Int], schedule: Str?) -> List<Controller> {
   skip_to("mon 05:00")
   var pumps = set_up_equal("350", capacities.size)
   for at, capacity in capacities {
-    _ = operator().patch("/banks/ro/pumps/p{at}", json.object().put("capacity", capacity).finish())
+    _ = change_pump("p{at}", json.object().put("capacity", capacity).finish())
     pumps[at].output = Amount.units(100 * capacity)
   }
 
@@ -841,13 +771,9 @@ fn set_up_monday(capacities: [Int], schedule: Str?) -> List<Controller> {
   pumps
 }
 
-fn daily_with(by_day: Str, by_night: Str) -> Text {
-  daily.replace("750", by_day).replace("350", by_night)
-}
-
 test "pumps start ahead of a step, and the shortfall goes by the present demand" {
   with_server(() => {
-    var pumps = set_up_monday([100, 100], daily_with("250", "100"))
+    var pumps = set_up_monday([100, 100], daily(250, 100))
     run_until(edit pumps, "mon 06:54")
     expect pumps.map(pump => role(pump.client, pump.report)).sorted() == ["running", "standby"]
     run_until(edit pumps, "mon 06:55")
@@ -863,13 +789,6 @@ test "pumps start ahead of a step, and the shortfall goes by the present demand"
 }
 
 const unequal = [400, 300, 250, 150]
-
-fn request(name: Str, terms: Str) -> Reply { maintainer().put(service_of(name), terms) }
-fn stage_of(name: Str) -> Text { maintainer().get(service_of(name)).text_at("stage") }
-
-fn moment_at(reply: Reply, field: Str) -> Moment {
-  time.parse(reply.text_at(field)) else panic("it isn't a time")
-}
 
 test "bad terms neither make a request nor change one" {
   with_server(() => {
@@ -887,21 +806,21 @@ test "bad terms neither make a request nor change one" {
       for terms in bad { expect request(name, terms).status() == 400 }
     }
 
-    expect maintainer().get(service_of("p0")).status() == 404
-    expect maintainer().get(service_of("p1")).body == before.body
+    expect shown_request("p0").status() == 404
+    expect shown_request("p1").body == before.body
     expect request("p1", `{}`).json_at("minutes") == "null"
   })
 }
 
 test "a job is released for the night, and stays released when it's overdue" {
   with_server(() => {
-    var pumps = set_up_monday(unequal, daily)
+    var pumps = set_up_monday(unequal, daily(750, 350))
     run_until(edit pumps, "mon 12:00")
     expect request("p0", `{"minutes":480}`).json_at("due_back") == "null"
     run_until(edit pumps, "mon 21:59")
     expect stage_of("p0") == "waiting"
     run_until(edit pumps, "mon 22:30")
-    released = maintainer().get(service_of("p0"))
+    released = shown_request("p0")
     due_back = moment_at(released, "due_back")
     expect released.text_at("stage") == "released"
     expect due_back == moment_at(released, "spare_at") + 8h
@@ -913,28 +832,28 @@ test "a job is released for the night, and stays released when it's overdue" {
 
     for terms in [`{"minutes":480}`, ""] { expect request("p0", terms).body == released.body }
     set_clock(due_back + 1s)
-    expect maintainer().get(service_of("p0")).json_at("overdue") == "true"
+    expect shown_request("p0").json_at("overdue") == "true"
     run_until(edit pumps, "tue 07:00")
     expect stage_of("p0") == "released" and shown_bank().json_at("planned.shortfall") == "50.00"
-    expect set_schedule(daily_with("900", "900")).text_at("pumps.0.service.stage") == "released"
+    expect set_schedule(daily(900, 900)).text_at("pumps.0.service.stage") == "released"
   })
 }
 
 test "a short job waits for an older one that's handing over, and whose stretch needs its pump" {
   with_server(() => {
-    var pumps = set_up_monday([100, 100, 100, 100, 100], daily_with("300", "100"))
+    var pumps = set_up_monday([100, 100, 100, 100, 100], daily(300, 100))
     run_until(edit pumps, "mon 23:00")
     expect pumps.count(pump => pump.report.running) == 1
     first = pumps.filter(pump => pump.report.running)[0].client.name
     second = pumps.filter(pump => not pump.report.running)[each(0..4)].client.name
-    expect request(first, "").text_at("stage") == "releasing"
+    expect request(first).text_at("stage") == "releasing"
     skip_to("mon 23:00:01")
     expect request(second, `{"minutes":60}`).text_at("stage") == "waiting"
-    expect request(second, "").json_at("flow_lacking") == "null"
+    expect request(second).json_at("flow_lacking") == "null"
 
     for minute in 1..=15 { run_until(edit pumps, "mon 23:{minute.zero_pad(2)}") }
     expect stage_of(first) == "released" and stage_of(second) == "released"
-    expect moment_at(request(first, ""), "spare_at") <= moment_at(request(second, ""), "spare_at")
+    expect moment_at(request(first), "spare_at") <= moment_at(request(second), "spare_at")
   })
 }
 
@@ -955,17 +874,13 @@ test "a job waits for its not_before, unless it's repeated without one" {
   })
 }
 
-fn forecast(reply: Reply) -> (Text, Text, Text) {
-  (reply.text_at("stage"), reply.json_at("spare_at"), reply.json_at("flow_lacking"))
-}
-
 fn waits_until(when: Str) -> (Text, Text, Text) { ("waiting", json.quote(stamp(when)), "null") }
 
 test "a job that would run into the morning lacks flow, and a shorter one is given the night" {
   with_server(() => {
-    var pumps = set_up_monday(unequal, daily)
+    var pumps = set_up_monday(unequal, daily(750, 350))
     run_until(edit pumps, "mon 12:00")
-    first = request("p0", "")
+    first = request("p0")
     expect forecast(first) == ("waiting", "null", "350.00")
     run_until(edit pumps, "mon 22:30")
     run_until(edit pumps, "mon 23:00")
@@ -974,7 +889,7 @@ test "a job that would run into the morning lacks flow, and a shorter one is giv
     run_until(edit pumps, "tue 12:00")
     expect forecast(request("p0", `{"minutes":535}`)) == forecast(first)
     expect forecast(request("p0", `{"minutes":534}`)) == waits_until("tue 22:00")
-    repeated = request("p0", "")
+    repeated = request("p0")
     expect repeated.int_at("minutes") == 534
     expect moment_at(repeated, "requested_at").round_down(1s) == local("mon 12:00")
   })
@@ -986,7 +901,7 @@ fn request_from(name: Str, minutes: Int, when: Str) -> Reply {
 
 test "a job is given the first time that it fits, in a week whose weekend is quiet" {
   with_server(() => {
-    weekdays = daily.replace("750", `750,"days":["mon","tue","wed","thu","fri"]`)
+    weekdays = daily(750, 350).replace("750", `750,"days":["mon","tue","wed","thu","fri"]`)
     var pumps = set_up_monday(unequal, weekdays)
     run_until(edit pumps, "mon 12:00")
     expect forecast(request("p0", `{"minutes":2880}`)) == waits_until("fri 22:00")
@@ -1014,26 +929,13 @@ test "a release that races a new schedule is judged by whichever demand it finds
     skip_to("mon 23:00")
     _ = set_up("100", [100, 100, 100])
     replies = simulate(only: [], () => {
-      tasks.map_index(3, i => if i == 0 {
-        set_schedule(daily_with("200", "100"))
-      } else {
-        request("p{i}", "")
-      })
+      tasks.map_index(3, i => if i == 0 { set_schedule(daily(200, 100)) } else { request("p{i}") })
     })
 
-    released_first =
-      json.decode<BankView>(replies[0].body).pumps.map(pump => pump.hold is some(:released))
-    expect json.decode<BankView>(shown_bank().body).pumps.map(pump => pump.hold is some(:released))
-      == released_first
+    released_first = bank_in(replies[0]).pumps.map(pump => pump.hold is some(:released))
+    expect bank_in(shown_bank()).pumps.map(pump => pump.hold is some(:released)) == released_first
     expect released_first.count(is_released => is_released) <= 1
   })
-}
-
-fn test_of(name: Str) -> Text { "/banks/ro/pumps/{name}/test" }
-
-fn ask_for_test(name: Str, when: Str) -> Reply {
-  skip_to(when)
-  operator().post(test_of(name), `{}`)
 }
 
 // The pumps report each minute. A request takes a few milliseconds, so each round is 10 ms later in
@@ -1052,7 +954,7 @@ fn report_until(edit pumps: [Controller], when: Str) {
 data Tests { requested_at: Moment? = none, last: TestResult? = none }
 
 fn test_state(bank: Reply, at: Size) -> Tests {
-  shown = json.decode<BankView>(bank.body).pumps[at]
+  shown = bank_in(bank).pumps[at]
   Tests {
     requested_at: shown.test_requested_at.map(asked => asked.round_down(1s)),
     last: shown.last_test.map(last => TestResult { ..last, at: last.at.round_down(1s) }),
@@ -1083,7 +985,8 @@ test "a standby is started for its test, which is done 10 minutes into its run" 
   with_server(() => {
     var pumps = set_up_three("380")
     expect which_run(pumps) == ["p0"]
-    reply = ask_for_test("p1", "mon 12:00:30")
+    skip_to("mon 12:00:30")
+    reply = ask_for_test("p1")
     expect reply.status() == 200 and reply.text_at("exercising") == "p1"
     expect test_state(reply, 1) == asked_at("mon 12:00:30")
     report_until(edit pumps, "mon 12:01")
@@ -1110,10 +1013,11 @@ test "a test clears a pump whose meter read zero, and so frees another for servi
     _ = set_demand("380")
     for when in ["mon 08:30", "mon 12:00"] { run_until(edit pumps, when) }
     expect which_run(pumps) == ["p0"] and shown_bank().json_at("pumps.1.expected_flow") == "0.00"
-    expect forecast(request("p2", "")) == ("waiting", "null", "380.00")
+    expect forecast(request("p2")) == ("waiting", "null", "380.00")
 
     pumps[1].output = 400
-    _ = ask_for_test("p1", "mon 12:00:30")
+    skip_to("mon 12:00:30")
+    _ = ask_for_test("p1")
     report_until(edit pumps, "mon 12:30")
     expect shown_bank().json_at("pumps.1.expected_flow") == "400.00"
     expect stage_of("p2") == "released"
@@ -1125,7 +1029,8 @@ test "a pump that's running is tested where it stands, 10 minutes after the aski
     var pumps = set_up_three("380", "mon 11:00")
     pumps[0].output = 385
     run_until(edit pumps, "mon 12:00")
-    _ = ask_for_test("p0", "mon 12:00:30")
+    skip_to("mon 12:00:30")
+    _ = ask_for_test("p0")
     for minute in 1..=11 {
       expect test_state(shown_bank(), 0) == asked_at("mon 12:00:30")
       report_until(edit pumps, "mon 12:{minute.zero_pad(2)}")
@@ -1139,9 +1044,12 @@ test "a pump that's running is tested where it stands, 10 minutes after the aski
 test "tests go oldest first, and asking again changes nothing" {
   with_server(() => {
     var pumps = set_up_three("0")
-    _ = ask_for_test("p2", "mon 12:00:10")
-    _ = ask_for_test("p1", "mon 12:00:20")
-    again = ask_for_test("p2", "mon 12:00:30")
+    skip_to("mon 12:00:10")
+    _ = ask_for_test("p2")
+    skip_to("mon 12:00:20")
+    _ = ask_for_test("p1")
+    skip_to("mon 12:00:30")
+    again = ask_for_test("p2")
     expect again.status() == 200 and test_state(again, 2) == asked_at("mon 12:00:10")
     for minute in 1..=11 {
       report_until(edit pumps, "mon 12:{minute.zero_pad(2)}")
@@ -1158,12 +1066,11 @@ test "tests go oldest first, and asking again changes nothing" {
 test "a test follows the exercise that has begun, and goes ahead of the next" {
   with_server(() => {
     var pumps = set_up_three("0", "mon 11:56")
-    for name in ["p1", "p2"] {
-      _ = operator().patch("/banks/ro/pumps/{name}", `{"exercise_after_hours":6}`)
-    }
+    for name in ["p1", "p2"] { _ = change_pump(name, `{"exercise_after_hours":6}`) }
 
     report_until(edit pumps, "mon 12:00")
-    _ = ask_for_test("p0", "mon 12:00:30")
+    skip_to("mon 12:00:30")
+    _ = ask_for_test("p0")
     for minute in 1..=25 {
       report_until(edit pumps, "mon 12:{minute.zero_pad(2)}")
       expect shown_bank().text_at("exercising") == match minute {
@@ -1183,16 +1090,16 @@ test "a test follows the exercise that has begun, and goes ahead of the next" {
 test "a test outlasts a crash, and its pump stops when it's canceled" {
   with_server(() => {
     var pumps = set_up_three("0")
-    _ = ask_for_test("p1", "mon 12:00:30")
+    skip_to("mon 12:00:30")
+    _ = ask_for_test("p1")
     report_until(edit pumps, "mon 12:03")
     skip_to("mon 12:03:30")
-    kill()
-    start([])
+    crash_and_restart()
     expect test_state(shown_bank(), 1) == asked_at("mon 12:00:30")
 
     report_until(edit pumps, "mon 12:05")
     skip_to("mon 12:05:30")
-    reply = operator().delete(test_of("p1"))
+    reply = cancel_test("p1")
     expect reply.status() == 200 and reply.json_at("exercising") == "null"
     for field in ["test_requested_at", "last_test"] {
       expect reply.json_at("pumps.1.{field}") == "null"
@@ -1200,24 +1107,25 @@ test "a test outlasts a crash, and its pump stops when it's canceled" {
 
     skip_to("mon 12:06")
     expect which_run(pumps) == ["p1"] and role(pumps[1].client, pumps[1].report) == "resting"
-    expect operator().delete(test_of("p1")).status() == 404
+    expect cancel_test("p1").status() == 404
   })
 }
 
 test "only an operator asks for a test or cancels one, and only of a pump that exists" {
   with_server(() => {
     controller = set_up_three("380")[1].client
-    before = ask_for_test("p1", "mon 12:00:30")
+    skip_to("mon 12:00:30")
+    before = ask_for_test("p1")
     for caller in [maintainer(), controller] {
-      expect caller.post(test_of("p2"), `{}`).status() == 403
-      expect caller.delete(test_of("p1")).status() == 403
+      expect ask_for_test("p2", by: caller).status() == 403
+      expect cancel_test("p1", by: caller).status() == 403
     }
 
-    for path in [test_of("p3"), "/banks/uf/pumps/p1/test"] {
+    for path in ["/banks/ro/pumps/p3/test", "/banks/uf/pumps/p1/test"] {
       expect operator().post(path, `{}`).status() == 404 and operator().delete(path).status() == 404
     }
 
-    expect operator().post(test_of("p2"), `{"minutes":5}`).status() == 400
+    expect ask_for_test("p2", `{"minutes":5}`).status() == 400
     expect shown_bank().body == before.body
   })
 }
@@ -1225,16 +1133,18 @@ test "only an operator asks for a test or cancels one, and only of a pump that e
 test "a result stays through a later test that's canceled, and goes with its pump" {
   with_server(() => {
     var pumps = set_up_three("0")
-    _ = ask_for_test("p2", "mon 12:00:30")
+    skip_to("mon 12:00:30")
+    _ = ask_for_test("p2")
     report_until(edit pumps, "mon 12:30")
     done = tested_at("mon 12:12", 400)
-    expect test_state(ask_for_test("p2", "mon 12:31"), 2)
-      == Tests { ..done, requested_at: local("mon 12:31") }
-    expect test_state(operator().delete(test_of("p2")), 2) == done
+    skip_to("mon 12:31")
+    expect test_state(ask_for_test("p2"), 2) == Tests { ..done, requested_at: local("mon 12:31") }
+    expect test_state(cancel_test("p2"), 2) == done
 
-    expect request("p2", "").text_at("stage") == "released"
-    expect ask_for_test("p2", "mon 12:32").json_at("exercising") == "null"
-    expect operator().delete("/banks/ro/pumps/p2").status() == 200
+    expect request("p2").text_at("stage") == "released"
+    skip_to("mon 12:32")
+    expect ask_for_test("p2").json_at("exercising") == "null"
+    expect remove_pump("p2").status() == 200
     expect test_state(add_pump("p2", 400), 2) == untested
   })
 }
@@ -1243,7 +1153,7 @@ test "of tests that are asked for at once, all are kept and one begins" {
   with_server(() => {
     controllers = set_up("0", [100, 100, 100])
     named = simulate(only: [], () => {
-      tasks.map_index(3, i => operator().post(test_of("p{i}"), `{}`).text_at("exercising"))
+      tasks.map_index(3, i => ask_for_test("p{i}").text_at("exercising"))
     })
 
     expect named.all(name => name == named[0])
@@ -1259,11 +1169,11 @@ test "a cancel that races the report which would complete the test either wins o
   with_server(() => {
     controller = set_up("100", [100])[0]
     _ = send(controller, at_capacity)
-    _ = operator().post(test_of("p0"), `{}`)
+    _ = ask_for_test("p0")
     move_clock(10m)
     replies = simulate(only: [], () => {
       tasks.map_index(2, i => if i == 0 {
-        operator().delete(test_of("p0"))
+        cancel_test("p0")
       } else {
         send(controller, at_capacity)
       })
@@ -1279,12 +1189,12 @@ test "a fault counts against a pump after a crash too" {
   with_server(() => {
     var pumps = set_up_three("380")
     _ = send(pumps[1].client, Report { ..stopped, fault: "tripped" })
-    kill()
-    start([])
-    _ = operator().patch("/banks/ro/pumps/p1", `{"exercise_after_hours":1}`)
+    crash_and_restart()
+    _ = change_pump("p1", `{"exercise_after_hours":1}`)
     report_until(edit pumps, "mon 12:05")
     expect which_run(pumps) == ["p0"]
-    _ = ask_for_test("p1", "mon 12:05:30")
+    skip_to("mon 12:05:30")
+    _ = ask_for_test("p1")
     report_until(edit pumps, "mon 12:16")
     expect which_run(pumps) == ["p0", "p1"]
   })
@@ -1295,15 +1205,14 @@ test "a pump is still spared after the one that fell due is returned, and after 
     var pumps = set_up_three("380")
     for (name, hours) in [("p0", 100), ("p1", 140)] {
       settings = json.object().put("overhaul_at_hours", hours).finish()
-      _ = operator().patch("/banks/ro/pumps/{name}", settings)
+      _ = change_pump(name, settings)
     }
 
-    _ = request("p0", "")
+    _ = request("p0")
     report_until(edit pumps, "mon 12:10")
     overhauled = `{"next_overhaul_at_hours":8100}`
-    expect maintainer().post("{service_of("p0")}/finish", overhauled).status() == 200
-    kill()
-    start([])
+    expect finish("p0", overhauled).status() == 200
+    crash_and_restart()
     _ = set_demand("700")
     report_until(edit pumps, "mon 12:30")
     expect which_run(pumps) == ["p0", "p2"]
@@ -1312,25 +1221,25 @@ test "a pump is still spared after the one that fell due is returned, and after 
 
 fn set_up_search(name: Str) -> Customer {
   _ = set_demand("0")
-  _ = set_schedule(daily)
-  _ = operator().delete("/banks/ro/schedule")
+  _ = set_schedule(daily(750, 350))
+  _ = remove_schedule()
   _ = set_schedule(`{"steps":[{"at":"07:00","demand":0}]}`)
   silent = "{name}-silent"
   _ = add_pump(silent, 100)
   _ = send(new_controller(silent), running)
-  _ = maintainer().put(service_of(silent), "")
+  _ = request(silent)
   wait(5m)
-  _ = confirm(maintainer(), silent)
-  _ = maintainer().delete(service_of(silent))
-  _ = maintainer().put(service_of(silent), "")
+  _ = confirm(silent)
+  _ = cancel(silent)
+  _ = request(silent)
 
   _ = add_pump(name, 100)
   controller = new_controller(name)
   _ = send(controller, stopped)
-  _ = operator().post(test_of(name), `{}`)
-  _ = operator().delete(test_of(name))
-  _ = operator().post(test_of(name), `{}`)
-  _ = maintainer().put(service_of(name), `{"minutes":60}`)
+  _ = ask_for_test(name)
+  _ = cancel_test(name)
+  _ = ask_for_test(name)
+  _ = request(name, `{"minutes":60}`)
   Customer { people: [operator(), maintainer(), controller] }
 }
 
