@@ -14,6 +14,7 @@ import ./scenes/api {
   remove_pump, remove_schedule, request, role, send, send_json, set_clock, set_demand, set_schedule,
   shown_bank, shown_request, skip_to, stage_of, with_server,
 }
+import ./scenes/banks { run_until, set_up, set_up_monday, set_up_three, which_run }
 import ./units { Amount, Flow, Hours }
 
 with scenarios
@@ -26,20 +27,6 @@ fn send_fault(controller: TestClient, fault: Str) -> Reply {
     .put("flow", running.flow)
     .put("fault", fault)
   send_json(controller, body.finish())
-}
-
-// Sets up a bank of rested pumps, named p0, p1 and so on, and returns their controllers.
-fn set_up(demand: Str, capacities: [Int]) -> List<TestClient> {
-  _ = set_demand(demand)
-  var controllers = List<TestClient>()
-  for at, capacity in capacities {
-    _ = add_pump("p{at}", capacity)
-    controllers.push(new_controller("p{at}"))
-    expect role(controllers[at], stopped) == "resting"
-  }
-
-  wait(2m)
-  controllers
 }
 
 const stopped_again = Report { ..stopped, starts: running.starts }
@@ -192,7 +179,7 @@ test "a waiting request says what it lacks, and is met when the demand falls" {
 test "when all the pumps are requested at once, only the one that can be spared is released" {
   with_server(() => {
     _ = set_up("100", [100, 100, 100])
-    stages = simulate(only: [], () => { tasks.map_index(3, i => request("p{i}").text_at("stage")) })
+    stages = simulate(only: [], () => tasks.map_index(3, i => request("p{i}").text_at("stage")))
 
     expect stages.sorted() == ["released", "waiting", "waiting"]
   })
@@ -269,56 +256,24 @@ test "any description of a fault holds the pump, and as much of it as fits is sh
 test "controllers and staff are given the same time for the end of a rest" {
   with_server(() => {
     advice = send(set_up("100", [100, 100, 100])[0], stopped_again)
-    request = request("p2")
+    waiting = request("p2")
     shown = shown_bank()
     stopped_at = moment_at(shown, "pumps.0.reported_at")
     end = time.format(stopped_at + 2m)
     expect advice.text_at("ready_at") == end and shown.text_at("pumps.0.ready_at") == end
-    expect request.text_at("spare_at") == end and request.text_at("stage") == "waiting"
+    expect waiting.text_at("spare_at") == end and waiting.text_at("stage") == "waiting"
   })
-}
-
-// A controller that does as it's told, and whose pump gives `output` when it runs.
-data Controller { client: TestClient, report: Report = stopped, output: Flow = 100 }
-
-fn Controller.report_and_obey(edit self) {
-  is_to_run = role(@client, @report) == "running"
-  if is_to_run and not @report.running { @report.starts += 1 }
-  @report.running = is_to_run
-  @report.flow = if is_to_run { @output } else { 0 }
-}
-
-fn run_for(edit controllers: [Controller], length: Duration) {
-  for _ in 0..length / 1m {
-    wait(1m)
-    for edit controller in controllers { controller.report_and_obey() }
-  }
-}
-
-// Sets up stopped and rested pumps of capacity 100, which rest for 10 minutes and may start 4 times
-// an hour.
-fn set_up_equal(demand: Str, count: Size) -> List<Controller> {
-  clients = set_up("0", List.filled(count, 100))
-  wait(8m)
-  for each in clients {
-    limits = `{"rest_seconds":600,"max_starts_per_hour":4}`
-    expect change_pump(each.name, limits).status() == 200
-    expect role(each, stopped) == "standby"
-  }
-
-  _ = set_demand(demand)
-  clients.map(each => Controller { client: each })
 }
 
 const at_capacity = Report { ..running, flow: 100 }
 
 test "a pump that fell silent while running is released only on a person's word" {
   with_server(() => {
-    var pumps = set_up_equal("300", 3)
+    var pumps = set_up_monday("300", [100, 100, 100])
     expect role(pumps[0].client, at_capacity) == "running"
     _ = set_demand("100")
     _ = request("p0")
-    run_for(edit pumps[1..], 5m)
+    run_until(edit pumps[1..], "mon 05:05:01")
     expect stage_of("p0") == "releasing"
     expect shown_request("p0").json_at("needs_confirmation") == "true"
 
@@ -330,15 +285,15 @@ test "a pump that fell silent while running is released only on a person's word"
 
 test "a confirmation waives no reserve, and lasts through a crash until the pump reports" {
   with_server(() => {
-    var pumps = set_up_equal("300", 3)
-    run_for(edit pumps, 2m)
+    var pumps = set_up_monday("300", [100, 100, 100])
+    run_until(edit pumps, "mon 05:02")
     _ = set_demand("150")
     expect confirm("p0").status() == 404
     _ = request("p0")
     early = confirm("p0")
     expect early.status() == 409 and early.text_at("error") == "nothing_to_confirm"
 
-    run_for(edit pumps[1..], 5m)
+    run_until(edit pumps[1..], "mon 05:07:01")
     reply = confirm("p0")
     expect reply.status() == 200 and reply.text_at("stage") == "waiting"
     expect reply.json_at("flow_lacking") == "50.00"
@@ -347,7 +302,7 @@ test "a confirmation waives no reserve, and lasts through a crash until the pump
     expect shown_request("p0").body == reply.body
 
     _ = send(pumps[0].client, at_capacity)
-    run_for(edit pumps[1..], 5m)
+    run_until(edit pumps[1..], "mon 05:12:02")
     expect shown_request("p0").json_at("needs_confirmation") == "true"
   })
 }
@@ -370,7 +325,7 @@ test "a confirmation ends with its request, and its answer isn't replayed" {
 
 test "a pump that was told to run isn't released on a report from before its time to obey ended" {
   with_server(() => {
-    controller = set_up_equal("100", 1)[0].client
+    controller = set_up_monday("100", [100])[0].client
     expect role(controller, stopped) == "running"
     _ = set_demand("0")
     _ = request("p0")
@@ -384,7 +339,7 @@ test "a pump that was told to run isn't released on a report from before its tim
 
 test "a pump that keeps being told to stop isn't told to run until it has stopped and rested" {
   with_server(() => {
-    controller = set_up_equal("0", 1)[0].client
+    controller = set_up_monday("0", [100])[0].client
     expect role(controller, at_capacity) == "resting"
     _ = set_demand("100")
     for _ in 1..=3 {
@@ -407,12 +362,12 @@ test "a pump that keeps being told to stop isn't told to run until it has stoppe
 test "a worn pump that's returned counts for its old flow, until exercise shows a better one" {
   is_mended = each(true, false)
   with_server(() => {
-    var pumps = set_up_equal("400", 4)
+    var pumps = set_up_monday("400", [100, 100, 100, 100])
     pumps[0].output = 60
-    run_for(edit pumps, 4m)
+    run_until(edit pumps, "mon 05:04")
     _ = set_demand("180")
     for name in ["p0", "p1"] { _ = request(name) }
-    run_for(edit pumps, 15m)
+    run_until(edit pumps, "mon 05:19")
     expect shown_request("p1").json_at("flow_lacking") == "80.00"
 
     returned = finish("p0")
@@ -422,12 +377,12 @@ test "a worn pump that's returned counts for its old flow, until exercise shows 
     expect returned.json_at("pumps.1.service.flow_lacking") == "20.00"
 
     if is_mended { pumps[0].output = 100 }
-    run_for(edit pumps, 1m)
+    run_until(edit pumps, "mon 05:20")
     expect pumps[0].report.running
-    run_for(edit pumps, 2m)
+    run_until(edit pumps, "mon 05:22")
     expect shown_bank().json_at("pumps.0.expected_flow") == "60.00"
     expect stage_of("p1") == "waiting"
-    run_for(edit pumps, 1m)
+    run_until(edit pumps, "mon 05:23")
     shown = shown_bank()
     expect (shown.json_at("pumps.0.expected_flow"), shown.json_at("pumps.1.service.flow_lacking"))
       == if is_mended { ("100.00", "null") } else { ("60.00", "20.00") }
@@ -436,7 +391,7 @@ test "a worn pump that's returned counts for its old flow, until exercise shows 
 
 test "a pump that's released to one maintainer isn't another's to take or return" {
   with_server(() => {
-    _ = set_up_equal("0", 1)
+    _ = set_up_monday("0", [100])
     other = other_maintainer()
     expect request("p0").text_at("stage") == "released"
     for caller in [other, operator()] {
@@ -501,7 +456,7 @@ fn shown_report() -> Report? { bank_in(shown_bank()).pumps[0].report }
 
 test "a fault is heard although its report has a negative flow, or too many places" {
   with_server(() => {
-    controller = set_up_equal("100", 1)[0].client
+    controller = set_up_monday("100", [100])[0].client
     reply = send_readings(controller, "-0.02", "5200.519", "seal")
     expect reply.status() == 200
     expect reply.text_at("role") == "resting" and reply.text_at("hold") == "faulted"
@@ -749,31 +704,10 @@ test "a bad schedule, or a maintainer's, changes nothing" {
   })
 }
 
-// Skips to half an hour before that time if it's further off. Then the pumps report each minute.
-fn run_until(edit pumps: [Controller], when: Str) {
-  end = local(when)
-  while Clock.now() < end {
-    set_clock(max(Clock.now().round_down(1m) + 1m, end - 30m))
-    for edit pump in pumps { pump.report_and_obey() }
-  }
-}
-
-// Sets up a bank early on Monday. Its pumps rest for 10 minutes, and may start 4 times an hour.
-fn set_up_monday(capacities: [Int], schedule: Str?) -> List<Controller> {
-  skip_to("mon 05:00")
-  var pumps = set_up_equal("350", capacities.size)
-  for at, capacity in capacities {
-    _ = change_pump("p{at}", json.object().put("capacity", capacity).finish())
-    pumps[at].output = Amount.units(100 * capacity)
-  }
-
-  if schedule is some(body) { expect set_schedule(body).status() == 200 }
-  pumps
-}
-
 test "pumps start ahead of a step, and the shortfall goes by the present demand" {
   with_server(() => {
-    var pumps = set_up_monday([100, 100], daily(250, 100))
+    var pumps = set_up_monday("350", [100, 100])
+    expect set_schedule(daily(250, 100)).status() == 200
     run_until(edit pumps, "mon 06:54")
     expect pumps.map(pump => role(pump.client, pump.report)).sorted() == ["running", "standby"]
     run_until(edit pumps, "mon 06:55")
@@ -814,7 +748,8 @@ test "bad terms neither make a request nor change one" {
 
 test "a job is released for the night, and stays released when it's overdue" {
   with_server(() => {
-    var pumps = set_up_monday(unequal, daily(750, 350))
+    var pumps = set_up_monday("350", unequal)
+    expect set_schedule(daily(750, 350)).status() == 200
     run_until(edit pumps, "mon 12:00")
     expect request("p0", `{"minutes":480}`).json_at("due_back") == "null"
     run_until(edit pumps, "mon 21:59")
@@ -841,7 +776,8 @@ test "a job is released for the night, and stays released when it's overdue" {
 
 test "a short job waits for an older one that's handing over, and whose stretch needs its pump" {
   with_server(() => {
-    var pumps = set_up_monday([100, 100, 100, 100, 100], daily(300, 100))
+    var pumps = set_up_monday("350", [100, 100, 100, 100, 100])
+    expect set_schedule(daily(300, 100)).status() == 200
     run_until(edit pumps, "mon 23:00")
     expect pumps.count(pump => pump.report.running) == 1
     first = pumps.filter(pump => pump.report.running)[0].client.name
@@ -859,7 +795,7 @@ test "a short job waits for an older one that's handing over, and whose stretch 
 
 test "a job waits for its not_before, unless it's repeated without one" {
   with_server(() => {
-    var pumps = set_up_monday(unequal, none)
+    var pumps = set_up_monday("350", unequal)
     run_until(edit pumps, "mon 12:00")
     expect not pumps[3].report.running
     waiting = request("p3", `{"minutes":90,"not_before":"2027-03-01T13:00:00+08:00"}`)
@@ -878,7 +814,8 @@ fn waits_until(when: Str) -> (Text, Text, Text) { ("waiting", json.quote(stamp(w
 
 test "a job that would run into the morning lacks flow, and a shorter one is given the night" {
   with_server(() => {
-    var pumps = set_up_monday(unequal, daily(750, 350))
+    var pumps = set_up_monday("350", unequal)
+    expect set_schedule(daily(750, 350)).status() == 200
     run_until(edit pumps, "mon 12:00")
     first = request("p0")
     expect forecast(first) == ("waiting", "null", "350.00")
@@ -902,7 +839,8 @@ fn request_from(name: Str, minutes: Int, when: Str) -> Reply {
 test "a job is given the first time that it fits, in a week whose weekend is quiet" {
   with_server(() => {
     weekdays = daily(750, 350).replace("750", `750,"days":["mon","tue","wed","thu","fri"]`)
-    var pumps = set_up_monday(unequal, weekdays)
+    var pumps = set_up_monday("350", unequal)
+    expect set_schedule(weekdays).status() == 200
     run_until(edit pumps, "mon 12:00")
     expect forecast(request("p0", `{"minutes":2880}`)) == waits_until("fri 22:00")
     expect forecast(request_from("p0", 480, "wed 03:00")) == waits_until("wed 22:00")
@@ -938,18 +876,6 @@ test "a release that races a new schedule is judged by whichever demand it finds
   })
 }
 
-// The pumps report each minute. A request takes a few milliseconds, so each round is 10 ms later in
-// its minute than the last, and ten rounds never span a hair less than 10 minutes.
-fn report_until(edit pumps: [Controller], when: Str) {
-  began = local("mon 11:50")
-  expect Clock.now() >= began
-  while Clock.now() < local(when) {
-    minute = Clock.now().round_down(1m) + 1m
-    set_clock(minute + (minute - began) / 1m * 10ms)
-    for edit pump in pumps { pump.report_and_obey() }
-  }
-}
-
 // What a pump shows of its tests, with the times to the second.
 data Tests { requested_at: Moment? = none, last: TestResult? = none }
 
@@ -969,18 +895,6 @@ fn tested_at(when: Str, flow: Flow) -> Tests {
   Tests { last: TestResult { at: local(when), flow } }
 }
 
-fn which_run(pumps: [Controller]) -> List<Text> {
-  pumps.filter(pump => pump.report.running).map(pump => pump.client.name)
-}
-
-// Sets up three pumps of 400 that have met this demand for hours, up to that time.
-fn set_up_three(demand: Str, until: Str = "mon 12:00") -> List<Controller> {
-  var pumps = set_up_monday([400, 400, 400], none)
-  _ = set_demand(demand)
-  for when in ["mon 06:00", until] { run_until(edit pumps, when) }
-  pumps
-}
-
 test "a standby is started for its test, which is done 10 minutes into its run" {
   with_server(() => {
     var pumps = set_up_three("380")
@@ -989,11 +903,11 @@ test "a standby is started for its test, which is done 10 minutes into its run" 
     reply = ask_for_test("p1")
     expect reply.status() == 200 and reply.text_at("exercising") == "p1"
     expect test_state(reply, 1) == asked_at("mon 12:00:30")
-    report_until(edit pumps, "mon 12:01")
+    run_until(edit pumps, "mon 12:01")
     expect which_run(pumps) == ["p0", "p1"]
-    report_until(edit pumps, "mon 12:11")
+    run_until(edit pumps, "mon 12:11")
     expect test_state(shown_bank(), 1) == asked_at("mon 12:00:30")
-    report_until(edit pumps, "mon 12:12")
+    run_until(edit pumps, "mon 12:12")
     expect test_state(shown_bank(), 1) == tested_at("mon 12:12", 400)
     expect shown_bank().json_at("pumps.1.last_test")
       == json.object()
@@ -1018,7 +932,7 @@ test "a test clears a pump whose meter read zero, and so frees another for servi
     pumps[1].output = 400
     skip_to("mon 12:00:30")
     _ = ask_for_test("p1")
-    report_until(edit pumps, "mon 12:30")
+    run_until(edit pumps, "mon 12:30")
     expect shown_bank().json_at("pumps.1.expected_flow") == "400.00"
     expect stage_of("p2") == "released"
   })
@@ -1028,12 +942,11 @@ test "a pump that's running is tested where it stands, 10 minutes after the aski
   with_server(() => {
     var pumps = set_up_three("380", "mon 11:00")
     pumps[0].output = 385
-    run_until(edit pumps, "mon 12:00")
-    skip_to("mon 12:00:30")
+    run_until(edit pumps, "mon 12:00:30")
     _ = ask_for_test("p0")
     for minute in 1..=11 {
       expect test_state(shown_bank(), 0) == asked_at("mon 12:00:30")
-      report_until(edit pumps, "mon 12:{minute.zero_pad(2)}")
+      run_until(edit pumps, "mon 12:{minute.zero_pad(2)}")
       expect which_run(pumps) == ["p0"]
     }
 
@@ -1052,11 +965,11 @@ test "tests go oldest first, and asking again changes nothing" {
     again = ask_for_test("p2")
     expect again.status() == 200 and test_state(again, 2) == asked_at("mon 12:00:10")
     for minute in 1..=11 {
-      report_until(edit pumps, "mon 12:{minute.zero_pad(2)}")
+      run_until(edit pumps, "mon 12:{minute.zero_pad(2)}")
       expect which_run(pumps) == ["p2"] and role(pumps[1].client, stopped) == "standby"
     }
 
-    report_until(edit pumps, "mon 12:30")
+    run_until(edit pumps, "mon 12:30")
     expect test_state(shown_bank(), 2) == tested_at("mon 12:12", 400)
     expect test_state(shown_bank(), 1) == tested_at("mon 12:24", 400)
     expect which_run(pumps).is_empty()
@@ -1068,11 +981,10 @@ test "a test follows the exercise that has begun, and goes ahead of the next" {
     var pumps = set_up_three("0", "mon 11:56")
     for name in ["p1", "p2"] { _ = change_pump(name, `{"exercise_after_hours":6}`) }
 
-    report_until(edit pumps, "mon 12:00")
-    skip_to("mon 12:00:30")
+    run_until(edit pumps, "mon 12:00:30")
     _ = ask_for_test("p0")
     for minute in 1..=25 {
-      report_until(edit pumps, "mon 12:{minute.zero_pad(2)}")
+      run_until(edit pumps, "mon 12:{minute.zero_pad(2)}")
       expect shown_bank().text_at("exercising") == match minute {
         1..=7 => "p1"
         8..=19 => "p0"
@@ -1080,7 +992,7 @@ test "a test follows the exercise that has begun, and goes ahead of the next" {
       }
     }
 
-    report_until(edit pumps, "mon 12:40")
+    run_until(edit pumps, "mon 12:40")
     expect shown_bank().json_at("exercising") == "null"
     expect [0, 1, 2].map(at => test_state(shown_bank(), at))
       == [tested_at("mon 12:20", 400), untested, untested]
@@ -1092,13 +1004,11 @@ test "a test outlasts a crash, and its pump stops when it's canceled" {
     var pumps = set_up_three("0")
     skip_to("mon 12:00:30")
     _ = ask_for_test("p1")
-    report_until(edit pumps, "mon 12:03")
-    skip_to("mon 12:03:30")
+    run_until(edit pumps, "mon 12:03:30")
     crash_and_restart()
     expect test_state(shown_bank(), 1) == asked_at("mon 12:00:30")
 
-    report_until(edit pumps, "mon 12:05")
-    skip_to("mon 12:05:30")
+    run_until(edit pumps, "mon 12:05:30")
     reply = cancel_test("p1")
     expect reply.status() == 200 and reply.json_at("exercising") == "null"
     for field in ["test_requested_at", "last_test"] {
@@ -1135,7 +1045,7 @@ test "a result stays through a later test that's canceled, and goes with its pum
     var pumps = set_up_three("0")
     skip_to("mon 12:00:30")
     _ = ask_for_test("p2")
-    report_until(edit pumps, "mon 12:30")
+    run_until(edit pumps, "mon 12:30")
     done = tested_at("mon 12:12", 400)
     skip_to("mon 12:31")
     expect test_state(ask_for_test("p2"), 2) == Tests { ..done, requested_at: local("mon 12:31") }
@@ -1191,11 +1101,11 @@ test "a fault counts against a pump after a crash too" {
     _ = send(pumps[1].client, Report { ..stopped, fault: "tripped" })
     crash_and_restart()
     _ = change_pump("p1", `{"exercise_after_hours":1}`)
-    report_until(edit pumps, "mon 12:05")
+    run_until(edit pumps, "mon 12:05")
     expect which_run(pumps) == ["p0"]
     skip_to("mon 12:05:30")
     _ = ask_for_test("p1")
-    report_until(edit pumps, "mon 12:16")
+    run_until(edit pumps, "mon 12:16")
     expect which_run(pumps) == ["p0", "p1"]
   })
 }
@@ -1209,12 +1119,12 @@ test "a pump is still spared after the one that fell due is returned, and after 
     }
 
     _ = request("p0")
-    report_until(edit pumps, "mon 12:10")
+    run_until(edit pumps, "mon 12:10")
     overhauled = `{"next_overhaul_at_hours":8100}`
     expect finish("p0", overhauled).status() == 200
     crash_and_restart()
     _ = set_demand("700")
-    report_until(edit pumps, "mon 12:30")
+    run_until(edit pumps, "mon 12:30")
     expect which_run(pumps) == ["p0", "p2"]
   })
 }

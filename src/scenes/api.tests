@@ -72,11 +72,16 @@ pub fn daily(by_day: Int, by_night: Int) -> Text {
 
 pub fn pump_path(name: Str) -> Text { "/banks/ro/pumps/{name}" }
 
-pub fn add_pump(name: Str, capacity: Int) -> Reply {
+pub data Limits { rest_seconds: Int, max_starts_per_hour: Int }
+
+pub const short_rest = Limits { rest_seconds: 120, max_starts_per_hour: 3 }
+pub const long_rest = Limits { rest_seconds: 600, max_starts_per_hour: 4 }
+
+pub fn add_pump(name: Str, capacity: Int, limits: Limits = short_rest) -> Reply {
   body = json.object()
     .put("capacity", capacity)
-    .put("rest_seconds", 120)
-    .put("max_starts_per_hour", 3)
+    .put("rest_seconds", limits.rest_seconds)
+    .put("max_starts_per_hour", limits.max_starts_per_hour)
     .put("overhaul_at_hours", 8000)
   operator().post(pump_path(name), body.finish())
 }
