@@ -1,4 +1,4 @@
-import ./fixtures { day_and_night, local, noon, ready_bank, running, stopped }
+import ./fixtures { day_and_night, local, noon, ready_bank, running, stopped, stopped_after_run }
 
 fn Bank.roles(edit self, now: Moment) -> List<Role> {
   @review(now)
@@ -31,7 +31,7 @@ test "a pump runs on until its replacement gives the flow" {
 
 test "a shortfall doesn't cut a rest short, and ends when the rest does" {
   var bank = ready_bank(250.05, [100, 200])
-  expect bank.answer_report(1, Report { ..stopped, starts: 11 }, noon) == :resting
+  expect bank.answer_report(1, stopped_after_run, noon) == :resting
   expect bank.planned(noon) == Supply { flow: 100, shortfall: 150.05 }
   expect bank.roles(noon + 2m) == [:running, :running]
   expect bank.planned(noon + 2m) == Supply { flow: 300, shortfall: 0 }
@@ -70,7 +70,7 @@ test "a worn pump that's stopped, and is given a higher capacity, is counted for
     _ = bank.answer_report(0, Report { ..running, flow: 60 }, now)
   }
 
-  _ = bank.answer_report(0, Report { ..stopped, starts: 11 }, noon + 3m)
+  _ = bank.answer_report(0, stopped_after_run, noon + 3m)
   bank.set_settings(0, Settings { ..bank.pumps[0].settings, capacity: 120 })
   expect bank.pumps[0].expected_flow() == 120
 }
@@ -86,7 +86,7 @@ test "a pump runs on until the others give what the next step needs, and no long
   expect bank.answer_report(1, running, early) == :running
   expect bank.answer_report(0, running, early) == :resting
 
-  for at, report in [Report { ..stopped, starts: 11 }, running] {
+  for at, report in [stopped_after_run, running] {
     for when in ["tue 21:50", "tue 21:59"] { _ = bank.answer_report(at, report, local(when)) }
   }
 
@@ -125,15 +125,14 @@ test "test runs go oldest first, after an exercise that has begun and before one
 
 test "a test waits out its pump's hold, and doesn't cut short a later one that has passed it" {
   var bank = ready_bank(0, [100, 100])
-  rested = Report { ..stopped, starts: 11 }
-  _ = bank.answer_report(0, rested, noon)
+  _ = bank.answer_report(0, stopped_after_run, noon)
   bank.ask_for_test(0, noon)
-  expect bank.exercising is none and bank.answer_report(0, rested, noon) == :resting
+  expect bank.exercising is none and bank.answer_report(0, stopped_after_run, noon) == :resting
   bank.ask_for_test(1, noon + 1s)
   for minute in 1..=11 {
     now = noon + minute * 1m
     expect (bank.answer_report(1, running, now) is :running) == (minute < 11)
-    expect (bank.answer_report(0, rested, now) is :running) == (minute == 11)
+    expect (bank.answer_report(0, stopped_after_run, now) is :running) == (minute == 11)
   }
 }
 
@@ -171,11 +170,13 @@ test "a test doesn't hold up its pump's service, and goes ahead when that's over
   bank.request_service(0, "ming", noon)
   expect bank.exercising is none and bank.answer_report(0, running, noon + 1m) == :resting
 
-  rested = Report { ..stopped, starts: 11 }
-  for now in [noon + 2m, noon + 1h] { expect bank.answer_report(0, rested, now) == :resting }
+  for now in [noon + 2m, noon + 1h] {
+    expect bank.answer_report(0, stopped_after_run, now) == :resting
+  }
+
   expect bank.pumps[0].is_released()
   bank.pumps[0].return_from_service(none)
-  expect bank.answer_report(0, rested, noon + 1h) == :running
+  expect bank.answer_report(0, stopped_after_run, noon + 1h) == :running
   expect bank.pumps[0].test_requested_at == noon
 }
 
@@ -183,7 +184,7 @@ test "a pump that has had a fault comes after overdue ones, and is relieved as s
   var bank = ready_bank(100, [100, 50, 50])
   bank.pumps[0].note_fault(noon)
   for edit pump in bank.pumps[1..] { pump.settings.overhaul_at_hours = stopped.hours }
-  _ = bank.answer_report(2, Report { ..stopped, starts: 11 }, noon)
+  _ = bank.answer_report(2, stopped_after_run, noon)
   expect bank.roles(noon + 2m - 1us) == [:running, :standby, :resting]
   expect bank.roles(noon + 2m) == [:standby, :running, :running]
 }

@@ -20,6 +20,9 @@ pub const stopped = Report {
 
 pub const running = Report { running: true, hours: 100, starts: 11, flow: 1000, fault: none }
 
+// From a pump that has just run, and so has to rest. It has made one more start than in `stopped`.
+pub const stopped_after_run = Report { ..stopped, starts: running.starts }
+
 pub fn new_pump(name: Name, capacity: Capacity) -> Pump {
   Pump {
     name,

@@ -6,7 +6,7 @@ import time
 import server/access_test { Customer }
 import server/request_search
 import server/scenarios { Reply, TestClient, anonymous, as_user, kill, move_clock, start, wait }
-import ./fixtures { local, running, stopped }
+import ./fixtures { local, running, stopped, stopped_after_run }
 import ./pump { Report, TestResult }
 import ./scenes/api {
   add_pump, ask_for_test, bank_in, cancel, cancel_test, change_pump, confirm, crash_and_restart,
@@ -14,7 +14,7 @@ import ./scenes/api {
   remove_pump, remove_schedule, request, role, send, send_json, set_clock, set_demand, set_schedule,
   shown_bank, shown_request, skip_to, stage_of, with_server,
 }
-import ./scenes/banks { run_until, set_up, set_up_monday, set_up_three, which_run }
+import ./scenes/banks { at_capacity, run_until, set_up, set_up_monday, set_up_three, which_run }
 import ./units { Amount, Flow, Hours }
 
 with scenarios
@@ -28,8 +28,6 @@ fn send_fault(controller: TestClient, fault: Str) -> Reply {
     .put("fault", fault)
   send_json(controller, body.finish())
 }
-
-const stopped_again = Report { ..stopped, starts: running.starts }
 
 test "a bank survives a crash" {
   with_server(() => {
@@ -125,8 +123,8 @@ test "whatever fails as a stop is reported, the retry isn't told to restart" {
     controller = set_up("100", [100])[0]
     _ = change_pump("p0", `{"rest_seconds":86400}`)
     expect role(controller, running) == "running"
-    _ = simulate(() => send(controller, stopped_again))
-    expect role(controller, stopped_again) == "resting"
+    _ = simulate(() => send(controller, stopped_after_run))
+    expect role(controller, stopped_after_run) == "resting"
   })
 }
 
@@ -140,10 +138,10 @@ test "a maintainer gets a running pump once it has handed over, and returns it o
     expect role(controllers[1], running) == "running"
     expect role(controllers[0], running) == "resting"
     crash_and_restart()
-    expect role(controllers[0], stopped_again) == "resting"
+    expect role(controllers[0], stopped_after_run) == "resting"
     expect stage_of("p0") == "releasing"
     wait(2m)
-    expect send(controllers[0], stopped_again).text_at("hold") == "released"
+    expect send(controllers[0], stopped_after_run).text_at("hold") == "released"
 
     crash_and_restart()
     expect stage_of("p0") == "released"
@@ -255,7 +253,7 @@ test "any description of a fault holds the pump, and as much of it as fits is sh
 
 test "controllers and staff are given the same time for the end of a rest" {
   with_server(() => {
-    advice = send(set_up("100", [100, 100, 100])[0], stopped_again)
+    advice = send(set_up("100", [100, 100, 100])[0], stopped_after_run)
     waiting = request("p2")
     shown = shown_bank()
     stopped_at = moment_at(shown, "pumps.0.reported_at")
@@ -264,8 +262,6 @@ test "controllers and staff are given the same time for the end of a rest" {
     expect waiting.text_at("spare_at") == end and waiting.text_at("stage") == "waiting"
   })
 }
-
-const at_capacity = Report { ..running, flow: 100 }
 
 test "a pump that fell silent while running is released only on a person's word" {
   with_server(() => {
@@ -352,7 +348,7 @@ test "a pump that keeps being told to stop isn't told to run until it has stoppe
     }
 
     wait(1m)
-    advice = send(controller, stopped_again)
+    advice = send(controller, stopped_after_run)
     stopped_at = moment_at(shown_bank(), "pumps.0.reported_at")
     expect advice.text_at("hold") == "rest_period"
     expect advice.text_at("ready_at") == time.format(stopped_at + 10m)

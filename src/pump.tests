@@ -1,5 +1,5 @@
 import random
-import ./fixtures { new_pump, noon, ready_pump, running, stopped }
+import ./fixtures { new_pump, noon, ready_pump, running, stopped, stopped_after_run }
 
 test "a new pump rests from its first report, since it may just have stopped" {
   var pump = new_pump("a", 100)
@@ -21,7 +21,7 @@ test "rest runs from the report of the stop, and not from the order" {
   pump.record(running, noon)
   pump.tell(:resting, noon)
   expect pump.hold(noon + 3m) == :stopping
-  pump.record(Report { ..stopped, starts: 11 }, noon + 3m)
+  pump.record(stopped_after_run, noon + 3m)
   expect pump.ready_at(noon + 3m) == noon + 5m
 }
 
@@ -47,7 +47,7 @@ test "an order to stop that was saved with its first time still counts from its 
 
 test "starts between two reports count for an hour" {
   var pump = ready_pump("a", 100)
-  pump.record(Report { ..stopped, starts: 11 }, noon)
+  pump.record(stopped_after_run, noon)
   pump.record(Report { ..stopped, starts: 13 }, noon + 10m)
   expect pump.hold(noon + 11m) == :rest_period and pump.hold(noon + 12m) == :start_limit
   expect pump.ready_at(noon + 11m) == noon + 1h
@@ -113,7 +113,7 @@ test "flow during a fault isn't held against a pump once the fault clears" {
   var pump = ready_pump("a", 100)
   pump.record(running, noon)
   pump.record(Report { ..running, flow: 0, fault: "running dry" }, noon + 3m)
-  pump.record(Report { ..stopped, starts: 11 }, noon + 4m)
+  pump.record(stopped_after_run, noon + 4m)
   expect pump.expected_flow() == 100
 }
 

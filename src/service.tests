@@ -2,6 +2,7 @@ import random
 import ./bank { Bank }
 import ./fixtures {
   day_and_night, local, new_pump, noon, random_schedule, ready_bank, running, stopped,
+  stopped_after_run,
 }
 import ./schedule { Schedule }
 import ./pump { Capacity, Report, Role, ServiceRequest, Settings, Terms }
@@ -29,13 +30,13 @@ test "a running pump hands over first, and a later request doesn't take its plac
   expect bank.answer_report(1, running, now) == :running
   expect bank.answer_report(0, running, now) == :resting
   expect not bank.pumps.any(pump => pump.is_released())
-  expect bank.answer_report(0, Report { ..stopped, starts: 11 }, now + 2m) == :resting
+  expect bank.answer_report(0, stopped_after_run, now + 2m) == :resting
   expect bank.pumps.map(pump => pump.is_released()) == [true, false, false]
 }
 
 test "a request waits for another pump's rest, and is met at the time that it was given" {
   var bank = ready_bank(100, [100, 100, 100])
-  _ = bank.answer_report(1, Report { ..stopped, starts: 11 }, noon)
+  _ = bank.answer_report(1, stopped_after_run, noon)
   bank.request_service(2, "ming", noon)
   expect bank.outlook(2, noon) == :spare_at(noon + 2m)
   expect bank.answer_report(2, stopped, noon + 2m - 1ms) == :standby
@@ -141,13 +142,13 @@ test "a released pump stays out in a shortfall, until it's returned" {
 
 test "a request isn't promised a reserve that a later one will have used" {
   var bank = ready_bank(180, [300, 50, 100, 100, 30])
-  _ = bank.answer_report(4, Report { ..stopped, starts: 11 }, noon)
+  _ = bank.answer_report(4, stopped_after_run, noon)
   bank.request_service(0, "ming", noon)
   expect bank.outlook(0, noon) == :spare_at(noon + 2m)
 
   // The second request passes the first when p3's rest ends, a minute before p4's does.
   bank.pumps[3].settings.rest_seconds = 60
-  _ = bank.answer_report(3, Report { ..stopped, starts: 11 }, noon)
+  _ = bank.answer_report(3, stopped_after_run, noon)
   bank.request_service(1, "ming", noon + 1s)
   expect bank.outlook(1, noon + 1s) == :spare_at(noon + 1m)
   expect bank.outlook(0, noon + 1s) == :lacks(50)
@@ -187,7 +188,7 @@ test "a request whose stretch stops fitting during its handover waits again" {
   bank.request_service(0, "ming", now, Terms { minutes: 60 })
   expect leaving(bank.pumps, bank.demand, now) == [0]
   expect leaving(bank.pumps, bank.demand, now + 1m).is_empty()
-  _ = bank.answer_report(0, Report { ..stopped, starts: 11 }, now + 2m)
+  _ = bank.answer_report(0, stopped_after_run, now + 2m)
   expect not bank.pumps[0].is_released()
 }
 
@@ -236,7 +237,7 @@ test "a job lacks what its easiest stretch does, among those that begin once the
 
   // The hand-set demand ends at 22:00, which is before this pump's rest does.
   bank.pumps[0].settings.rest_seconds = 3 * 3_600
-  bank.pumps[0].record(Report { ..stopped, starts: 11 }, noon)
+  bank.pumps[0].record(stopped_after_run, noon)
   expect bank.outlook(0, noon) == :lacks(100)
 }
 
@@ -388,7 +389,7 @@ test "a pump is kept running for a release just if that needs it" {
   bank.request_service(2, "ming", noon)
   expect bank.answer_report(1, running, noon) == expected
   expect bank.answer_report(2, running, noon) == :resting
-  _ = bank.answer_report(2, Report { ..stopped, starts: 11 }, noon + 1m)
+  _ = bank.answer_report(2, stopped_after_run, noon + 1m)
   expect bank.pumps[2].is_released() and bank.answer_report(1, running, noon + 1m) == :resting
 }
 

@@ -1,4 +1,4 @@
-import ./fixtures { day_and_night, noon, ready_bank, running, stopped }
+import ./fixtures { day_and_night, noon, ready_bank, running, stopped, stopped_after_run }
 import ./pump { Report, ServiceRequest, Terms }
 
 // Returns whether the rules would let a route replace or remove a bank.
@@ -52,7 +52,7 @@ test "a release that counts on a silent, worn, faulted or resting pump isn't sav
     0 => other.reported_at = noon - 5m
     1 => other.settled_flow = 99.99
     2 => other.record(Report { ..stopped, fault: "no power" }, noon)
-    else => other.record(Report { ..stopped, starts: 11 }, noon)
+    else => other.record(stopped_after_run, noon)
   }
 
   expect not may_force_release(bank)

@@ -1,11 +1,14 @@
 // Sets up the bank for a scene, and runs its pumps. They're named p0, p1 and so on.
 import server/scenarios { TestClient, wait }
-import ../fixtures { local, stopped }
+import ../fixtures { local, running, stopped }
 import ../pump { Report }
 import ../units { Amount, Flow }
 import ./api {
   Limits, add_pump, long_rest, new_controller, role, set_clock, set_demand, short_rest, skip_to,
 }
+
+// From a pump of 100.
+pub const at_capacity = Report { ..running, flow: 100 }
 
 // Each pump reports once, stopped, and then waits out its rest. Returns their controllers.
 fn add_rested_pumps(capacities: [Int], limits: Limits) -> List<TestClient> {
