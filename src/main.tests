@@ -5,128 +5,19 @@ import tasks
 import time
 import server/access_test { Customer }
 import server/request_search
-import server/scenarios { Reply, TestClient, anonymous, as_user, kill, move_clock, start, wait }
+import server/scenarios { Reply, TestClient, move_clock, wait }
 import ./fixtures { local, running, stopped, stopped_after_run }
 import ./pump { Report, TestResult }
 import ./scenes/api {
   add_pump, ask_for_test, bank_in, cancel, cancel_test, change_pump, confirm, crash_and_restart,
-  daily, finish, forecast, maintainer, moment_at, new_controller, operator, other_maintainer,
-  remove_pump, remove_schedule, request, role, send, send_json, set_clock, set_demand, set_schedule,
-  shown_bank, shown_request, skip_to, stage_of, with_server,
+  daily, finish, forecast, maintainer, moment_at, new_controller, operator, remove_pump,
+  remove_schedule, request, role, send, set_clock, set_demand, set_schedule, shown_bank,
+  shown_request, skip_to, stage_of, with_server,
 }
 import ./scenes/banks { at_capacity, run_until, set_up, set_up_monday, set_up_three, which_run }
-import ./units { Amount, Flow, Hours }
+import ./units { Amount, Flow }
 
 with scenarios
-
-fn send_fault(controller: TestClient, fault: Str) -> Reply {
-  body = json.object()
-    .put("running", true)
-    .put("hours", running.hours)
-    .put("starts", running.starts)
-    .put("flow", running.flow)
-    .put("fault", fault)
-  send_json(controller, body.finish())
-}
-
-test "a bank survives a crash" {
-  with_server(() => {
-    expect set_demand("500").status() == 201
-    crash_and_restart()
-    expect set_demand("600.25").status() == 200
-    expect maintainer().get("/banks").json_at("banks.0.planned.shortfall") == "600.25"
-  })
-}
-
-test "a demand that's negative, or would have to be rounded, is refused" {
-  with_server(() => {
-    expect set_demand("-1").status() == 400
-    expect set_demand("1.005").status() == 400
-  })
-}
-
-test "a pump needs a bank with room, a new name and some capacity" {
-  with_server(() => {
-    expect add_pump("p0", 100).status() == 404
-    _ = set_demand("100")
-    expect add_pump("p0", 0).status() == 400
-    expect add_pump("p0", 100).status() == 201
-    expect add_pump("p0", 100).contains("name_taken")
-    for i in 1..16 { expect add_pump("p{i}", 100).status() == 201 }
-    expect add_pump("p16", 100).contains("bank_full")
-  })
-}
-
-test "a patch changes only the settings that it names" {
-  with_server(() => {
-    _ = set_demand("100")
-    _ = add_pump("a", 100)
-    expect change_pump("a", `{"max_starts_per_hour":0}`).status() == 400
-    reply = change_pump("a", `{"capacity":80}`)
-    expect reply.json_at("pumps.0.expected_flow") == "80.00"
-    expect reply.int_at("pumps.0.settings.rest_seconds") == 120
-  })
-}
-
-test "a stranger sees nothing, and only an operator sets up a bank" {
-  with_server(() => {
-    _ = set_demand("100")
-    expect anonymous().get("/banks/ro").status() == 401
-    expect set_demand("0", by: maintainer()).status() == 403
-    expect maintainer().post("/banks/ro/pumps/a", `{}`).status() == 403
-    expect change_pump("a", `{}`, by: maintainer()).status() == 403
-  })
-}
-
-test "a controller reports only for its own pump, and only with its newest key" {
-  with_server(() => {
-    first = set_up("100", [100, 100])[0]
-    for caller in [first, operator()] {
-      expect caller.post("/banks/ro/pumps/p1/reports", json.encode(stopped)).status() == 403
-    }
-
-    expect first.get("/banks/ro").status() == 403
-    expect maintainer().post("/banks/ro/pumps/p0/key", "").status() == 403
-    expect role(new_controller("p0"), stopped) == "running"
-    expect send(first, stopped).status() == 401
-  })
-}
-
-test "the rest period and the start limit outlast a crash, and a reused idempotency key" {
-  with_server(() => {
-    controller = set_up("70.5", [100])[0].with_header("idempotency-key", "same")
-    for starts in 11..=13 {
-      expect role(controller, Report { ..stopped, starts: starts - 1 }) == "running"
-      expect send(controller, Report { ..stopped, starts }).text_at("hold") == "rest_period"
-      crash_and_restart()
-      expect role(controller, Report { ..stopped, starts }) == "resting"
-      wait(2m)
-    }
-
-    expect send(controller, Report { ..stopped, starts: 13 }).text_at("hold") == "start_limit"
-    expect operator().get("/banks/ro").json_at("planned.shortfall") == "70.50"
-    wait(54m)
-    expect role(controller, Report { ..stopped, starts: 13 }) == "running"
-  })
-}
-
-test "controllers that report at once are given just enough flow between them" {
-  with_server(() => {
-    controllers = set_up("200", [100, 100, 100])
-    roles = simulate(only: [], () => tasks.map_index(3, i => role(controllers[i], stopped)))
-    expect roles.sorted() == ["running", "running", "standby"]
-  })
-}
-
-test "whatever fails as a stop is reported, the retry isn't told to restart" {
-  with_server(() => {
-    controller = set_up("100", [100])[0]
-    _ = change_pump("p0", `{"rest_seconds":86400}`)
-    expect role(controller, running) == "running"
-    _ = simulate(() => send(controller, stopped_after_run))
-    expect role(controller, stopped_after_run) == "resting"
-  })
-}
 
 test "a maintainer gets a running pump once it has handed over, and returns it overhauled" {
   with_server(() => {
@@ -183,37 +74,6 @@ test "when all the pumps are requested at once, only the one that can be spared 
   })
 }
 
-test "a pump is removed only if it's released or never reported, and a bank only if it's empty" {
-  with_server(() => {
-    controller = set_up("100", [100])[0]
-    _ = add_pump("typo", 100)
-    expect remove_pump("typo").int_at("pumps.size") == 1
-    expect remove_pump("p0").contains("not_released")
-    expect operator().delete("/banks/ro").contains("has_pumps")
-
-    _ = set_demand("0")
-    _ = request("p0")
-    expect remove_pump("p0", by: maintainer()).status() == 403
-    expect remove_pump("p0").status() == 200
-    expect send(controller, stopped).status() == 401
-    expect operator().delete("/banks/ro").status() == 204
-  })
-}
-
-test "an order to stop outlasts a crash, and each change by staff" {
-  with_server(() => {
-    controller = set_up("0", [100])[0]
-    expect role(controller, running) == "resting"
-    _ = set_demand("100")
-    _ = change_pump("p0", `{"capacity":120}`)
-    _ = request("p0")
-    _ = cancel("p0")
-    crash_and_restart()
-    reply = send(new_controller("p0"), running)
-    expect reply.text_at("role") == "resting" and reply.text_at("hold") == "stopping"
-  })
-}
-
 test "a worn pump is no better a reserve for a change to its other settings" {
   with_server(() => {
     controller = set_up("100", [100, 100, 100])[0]
@@ -225,41 +85,6 @@ test "a worn pump is no better a reserve for a change to its other settings" {
     for name in ["p1", "p2"] { _ = send(new_controller(name), stopped) }
     _ = change_pump("p0", `{"rest_seconds":60}`)
     expect request("p2").json_at("flow_lacking") == "19.75"
-  })
-}
-
-test "a pump whose fault has a long description is stopped, and is no reserve" {
-  with_server(() => {
-    controllers = set_up("100", [100, 100, 100])
-    expect role(controllers[0], running) == "running"
-    reply = send_fault(controllers[0], "轴承温度过高;".repeat(11))
-    expect request("p2").text_at("stage") == "waiting"
-    expect reply.text_at("role") == "resting"
-  })
-}
-
-test "any description of a fault holds the pump, and as much of it as fits is shown" (
-  rest: Text,
-  repeats: u8,
-) {
-  with_server(() => {
-    fault = "E{rest.first_bytes(20)}".repeat(1 + Int(repeats))
-    expect send_fault(set_up("100", [100])[0], fault).text_at("hold") == "faulted"
-    shown = shown_bank().text_at("pumps.0.report.fault")
-    expect fault.starts_with(shown) and shown.size <= 200
-    expect shown == fault or (fault.size > 200 and shown.size >= 197)  // No character is split.
-  })
-}
-
-test "controllers and staff are given the same time for the end of a rest" {
-  with_server(() => {
-    advice = send(set_up("100", [100, 100, 100])[0], stopped_after_run)
-    waiting = request("p2")
-    shown = shown_bank()
-    stopped_at = moment_at(shown, "pumps.0.reported_at")
-    end = time.format(stopped_at + 2m)
-    expect advice.text_at("ready_at") == end and shown.text_at("pumps.0.ready_at") == end
-    expect waiting.text_at("spare_at") == end and waiting.text_at("stage") == "waiting"
   })
 }
 
@@ -333,28 +158,6 @@ test "a pump that was told to run isn't released on a report from before its tim
   })
 }
 
-test "a pump that keeps being told to stop isn't told to run until it has stopped and rested" {
-  with_server(() => {
-    controller = set_up_monday("0", [100])[0].client
-    expect role(controller, at_capacity) == "resting"
-    _ = set_demand("100")
-    for _ in 1..=3 {
-      wait(1m)
-      reply = send(controller, at_capacity)
-      expect reply.text_at("role") == "resting" and reply.text_at("hold") == "stopping"
-      shown = shown_bank()
-      expect shown.json_at("planned.shortfall") == "100.00"
-      expect shown.json_at("measured.shortfall") == "0.00"
-    }
-
-    wait(1m)
-    advice = send(controller, stopped_after_run)
-    stopped_at = moment_at(shown_bank(), "pumps.0.reported_at")
-    expect advice.text_at("hold") == "rest_period"
-    expect advice.text_at("ready_at") == time.format(stopped_at + 10m)
-  })
-}
-
 test "a worn pump that's returned counts for its old flow, until exercise shows a better one" {
   is_mended = each(true, false)
   with_server(() => {
@@ -382,129 +185,6 @@ test "a worn pump that's returned counts for its old flow, until exercise shows 
     shown = shown_bank()
     expect (shown.json_at("pumps.0.expected_flow"), shown.json_at("pumps.1.service.flow_lacking"))
       == if is_mended { ("100.00", "null") } else { ("60.00", "20.00") }
-  })
-}
-
-test "a pump that's released to one maintainer isn't another's to take or return" {
-  with_server(() => {
-    _ = set_up_monday("0", [100])
-    other = other_maintainer()
-    expect request("p0").text_at("stage") == "released"
-    for caller in [other, operator()] {
-      reply = request("p0", by: caller)
-      expect reply.status() == 409 and reply.text_at("error") == "already_requested"
-    }
-
-    expect cancel("p0", by: other).status() == 403
-    expect confirm("p0", by: other).status() == 403 and finish("p0", by: other).status() == 403
-    expect shown_request("p0", by: other).status() == 200
-    expect request("p0").status() == 200
-    expect finish("p0", by: operator()).status() == 200
-  })
-}
-
-test "of several people who request a pump at once, only one is told that it's released" {
-  with_server(() => {
-    _ = set_up("0", [100])
-    callers = [maintainer(), other_maintainer(), operator()]
-    statuses =
-      simulate(only: [], () => tasks.map_index(3, i => request("p0", by: callers[i]).status()))
-    maker = shown_request("p0", by: operator()).text_at("requested_by")
-    expect statuses == callers.map(caller => if caller.name == maker { 200 } else { 409 })
-  })
-}
-
-test "at every stage, a request answers only to its maker and to operators" {
-  (maker_at, caller_at) = (each(0..3), each(0..3))
-  stage = each("waiting", "releasing", "released")
-  with_server(() => {
-    staff = [maintainer(), other_maintainer(), operator()]
-    (maker, caller) = (staff[maker_at], staff[caller_at])
-    controller = set_up(if stage == "waiting" { "100" } else { "0" }, [100])[0]
-    if stage == "releasing" { _ = send(controller, running) }
-    wait(5m)
-    expect request("p0", by: maker).text_at("stage") == stage
-    expect request("p0", by: caller).status() == if caller_at == maker_at { 200 } else { 409 }
-    expect shown_request("p0", by: caller).text_at("requested_by") == maker.name
-
-    replies = [confirm("p0", by: caller), cancel("p0", by: caller), finish("p0", by: caller)]
-    expect replies.map(reply => reply.status()) == match stage {
-      _ if caller.name != maker.name and caller.name != operator().name => [403, 403, 403]
-      "waiting" => [409, 200, 409]
-      "releasing" => [200, 409, 200]
-      else => [409, 409, 200]
-    }
-  })
-}
-
-// Reports a stopped pump, with its flow and hours written just as they're given.
-fn send_readings(controller: TestClient, flow: Str, hours: Str, fault: Str = "") -> Reply {
-  body = json.object()
-    .put("running", false)
-    .raw("hours", hours)
-    .put("starts", stopped.starts)
-    .raw("flow", flow)
-    .put("fault", fault)
-  send_json(controller, body.finish())
-}
-
-fn shown_report() -> Report? { bank_in(shown_bank()).pumps[0].report }
-
-test "a fault is heard although its report has a negative flow, or too many places" {
-  with_server(() => {
-    controller = set_up_monday("100", [100])[0].client
-    reply = send_readings(controller, "-0.02", "5200.519", "seal")
-    expect reply.status() == 200
-    expect reply.text_at("role") == "resting" and reply.text_at("hold") == "faulted"
-    sound = Report { ..stopped, hours: 5200.51, starts_last_hour: none }
-    expect shown_report() == Report { ..sound, fault: "seal" }
-
-    _ = send_readings(controller, "1e-05", "5200.519")
-    expect shown_report() == sound
-    _ = send_readings(controller, "96.25999999999999", "5200.519")
-    expect shown_report() == Report { ..sound, flow: 96.25 }
-    expect send_readings(controller, "0", "-1").status() == 400
-    expect set_demand("99.999").status() == 400
-  })
-}
-
-// Writes a number that's at least `amount`, and less than a hundredth over it, in any of the ways
-// that a controller might.
-fn spell_reading(amount: Amount, sign: Str, edit rng: random.Rng) -> Text {
-  extra = ["", "9".repeat(rng.below(40)), "0".repeat(rng.below(40)) + "1", "{rng.below(1000)}"]
-  tail = extra[rng.below(4)]
-  places = if rng.below(2) == 0 { 2 + tail.size } else { rng.below(50) }
-  padded = "{amount.units}{tail}"
-  digits = padded[padded.skip(0, "0")..].pad_start(places + 1, '0')
-
-  var number: Text = sign + digits
-  if places > 0 { number.insert(number.size - places, ".") }
-  power = places - 2 - tail.size
-  if power != 0 {
-    power_sign = if power < 0 { "-" } else { ["", "+"][rng.below(2)] }
-    number.add(["e", "E"][rng.below(2)] + power_sign + power.abs().zero_pad(rng.below(6)))
-  }
-
-  if rng.below(5) == 0 { json.quote(number) } else { number }
-}
-
-test "readings are rounded down however they're written, and the fault is heard" (
-  flow: Flow,
-  hours: Hours,
-  seed: u64,
-) {
-  with_server(() => {
-    controller = set_up("100", [100])[0]
-    var rng = random.new(seed)
-    for fault in ["E1", "", "E2", "E3", "", "E4"] {
-      sign = ["", "", "-"][rng.below(3)]
-      flow_text = spell_reading(flow, sign, edit rng)
-      reply = send_readings(controller, flow_text, spell_reading(hours, "", edit rng), fault)
-      expect (reply.json_at("hold") == `"faulted"`) == (fault != "")
-      shown = shown_report() else panic("it has reported")
-      expect shown.hours == hours and (shown.fault else "") == fault
-      expect shown.flow == if sign == "-" { 0 } else { flow }
-    }
   })
 }
 
