@@ -4,7 +4,6 @@ import tasks
 import time
 import server/scenarios { Reply }
 import ../fixtures { local }
-import ../pump
 import ./api {
   bank_in, daily, forecast, moment_at, request, set_clock, set_schedule, shown_bank, shown_request,
   skip_to, stage_of, with_server,

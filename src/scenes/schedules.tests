@@ -1,6 +1,5 @@
 // Setting a weekly schedule, and following it.
 import server/scenarios
-import ../pump
 import ./api {
   crash_and_restart, daily, maintainer, remove_schedule, role, set_demand, set_schedule, shown_bank,
   skip_to, with_server,
