@@ -114,6 +114,8 @@ pub fn Plant.wait(edit self, time: Duration) {
   }
 }
 
+pub fn Plant.wait_for_next_minute(edit self) { @wait(@now.round_down(1m) + 1m - @now) }
+
 pub fn Plant.switch(edit self, at: Size) {
   edit motor = @motors[at]
   if motor.is_running { motor.stopped_at = @now } else { motor.starts.push(@now) }
@@ -287,6 +289,24 @@ pub fn Plant.report(edit self, at: Size, obeys: Bool = true) {
   }
 
   if obeys and (role is :running) != @motors[at].is_running { @switch(at) }
+}
+
+// Each controller reports, in that order or else by name, and obeys unless it's deaf.
+pub fn Plant.report_all(edit self, order: [Size]? = none) {
+  for turn in 0..@motors.size {
+    at = if order is some(positions) { positions[turn] } else { turn }
+    @report(at, obeys: not @motors[at].is_deaf)
+  }
+}
+
+// They all report on each minute, through `end`.
+pub fn Plant.run_until(edit self, end: Moment, order: [Size]? = none) {
+  while @now.round_down(1m) + 1m <= end {
+    @wait_for_next_minute()
+    @report_all(order)
+  }
+
+  @wait(end - @now)
 }
 
 fn Plant.check_shortfall(self) {
@@ -483,13 +503,6 @@ test "the flow never dips during a change of pumps" (
   }
 }
 
-fn Plant.run_for(edit self, time: Duration) {
-  for _ in 0..time / 1m {
-    for at in 0..@motors.size { @report(at) }
-    @wait(1m)
-  }
-}
-
 test "a sound bank that's large enough meets every step, whatever its limits and tests" (
   seed: u64,
 ) {
@@ -501,22 +514,21 @@ test "a sound bank that's large enough meets every step, whatever its limits and
   }
 
   plant.set_random_schedule(edit rng)
-  plant.run_for(2h)  // That's time for the longest rest.
+  plant.run_until(noon - 1m)  // That's time for the longest rest.
   for _ in 0..150 {
     if rng.below(15) == 0 { plant.ask_for_or_cancel_test(edit rng) }
-    var order = [0, 1, 2, 3]
+    var order: List<Size> = [0, 1, 2, 3]
     rng.shuffle(edit order)
-    for at in order { plant.report(at) }
+    plant.run_until(plant.now + 1m, order)
     expect plant.motors.sum(motor => motor.report().flow) >= plant.highest_demand(0)
-    plant.wait(1m)
   }
 }
 
 test "idle pumps are exercised after a week, one at a time, and then stop" {
   var plant = Plant(each(0, 500), [500, 100, 100])
-  plant.run_for(168h)
+  plant.run_until(plant.now + 168h)
   expect plant.motors[1..].all(motor => motor.starts.is_empty())
-  plant.run_for(24h)
+  plant.run_until(plant.now + 24h)
   for motor in plant.motors[1..] {
     expect motor.starts.size == 1 and motor.run_time == 11m and not motor.is_running
   }
@@ -526,11 +538,11 @@ test "idle pumps are exercised after a week, one at a time, and then stop" {
 
 test "a pump that's seized neither stops the duty pump nor keeps another from its exercise" {
   var plant = Plant(100, [100, 100, 50])
-  plant.run_for(168h)
+  plant.run_until(plant.now + 168h)
+  plant.motors[1].is_deaf = true
   for _ in 0..60 {
-    for at in 0..3 { plant.report(at, obeys: at != 1) }
+    plant.run_until(plant.now + 1m)
     expect plant.motors[0].is_running
-    plant.wait(1m)
   }
 
   expect plant.motors[2].run_time == 11m
@@ -540,16 +552,16 @@ test "a pump that's returned gets one exercise if it was worn, even after an ove
   is_worn = each(true, false)
   var plant = Plant(100, [100])
   if is_worn { plant.motors[0].output = 99.99 }
-  plant.run_for(30m)
+  plant.run_until(plant.now + 30m)
   plant.set_demand(0)
   plant.bank.request_service(0, "ming", plant.now)
-  plant.run_for(2m)
+  plant.run_until(plant.now + 2m)
   expect plant.bank.pumps[0].is_released()
 
   before = plant.motors[0].run_time
   plant.bank.pumps[0].return_from_service(if each(true, false) { 9000 } else { none })
   expect plant.bank.pumps[0].expected_flow() == plant.motors[0].output
-  plant.run_for(2h)
+  plant.run_until(plant.now + 2h)
   expect plant.motors[0].run_time - before == if is_worn { 11m } else { 0s }
 }
 
@@ -562,12 +574,12 @@ test "every test is done in the end, whatever the demand, the limits and the wea
 
   for at in 0..plant.motors.size {
     plant.set_demand(Amount.units(rng.below(18) * 5_000))
-    plant.run_for(rng.below(30) * 1m)
+    plant.run_until(plant.now + rng.below(30) * 1m)
     plant.ask_for_test(at)
   }
 
   // That's time for the longest rest, and for a run of each pump.
-  plant.run_for(90m + 5 * 13m)
+  plant.run_until(plant.now + 90m + 5 * 13m)
   for at, pump in plant.bank.pumps {
     expect pump.test_requested_at is none and pump.last_test?.flow == plant.motors[at].output
   }

@@ -26,21 +26,6 @@ fn new_plant(demand: Flow, capacities: [Capacity], rest: RestSeconds, now: Momen
   plant
 }
 
-fn Plant.wait_for_next_minute(edit self) { @wait(@now.round_down(1m) + 1m - @now) }
-
-fn Plant.report_all(edit self) {
-  for at in 0..@motors.size { @report(at, obeys: not @motors[at].is_deaf) }
-}
-
-fn Plant.run_until(edit self, end: Moment) {
-  while @now.round_down(1m) + 1m <= end {
-    @wait_for_next_minute()
-    @report_all()
-  }
-
-  @wait(end - @now)
-}
-
 fn Plant.which_run(self) -> List<Bool> { @motors.map(motor => motor.is_running) }
 
 // Returns pumps of 400 at 12:00:30 on Monday. The first has met a demand of 380 for hours.
@@ -203,13 +188,6 @@ test "a test that's long before a step leaves no extra pump running" {
   expect plant.which_run().count(is_running => is_running) == 1
 }
 
-fn Plant.run_in_order(edit self, order: [Size], end: Moment) {
-  while @now < end {
-    @wait_for_next_minute()
-    for at in order { @report(at) }
-  }
-}
-
 test "a standby's job for the night is released at its time, whoever reports first" {
   var plant = scheduled_plant(750, 350, [400, 400, 400], 3_600)
   plant.run_until(local("mon 12:00:30"))
@@ -218,9 +196,9 @@ test "a standby's job for the night is released at its time, whoever reports fir
   expect plant.forecast(c) == (:waiting, local("mon 22:00"), none)
 
   order: [Size; 3] = each([a, b, c], [a, c, b], [b, a, c], [b, c, a], [c, a, b], [c, b, a])
-  plant.run_in_order(order, local("mon 22:01"))
+  plant.run_until(local("mon 22:01"), order)
   expect plant.forecast(c) == (:released, local("mon 22:00"), none)
-  plant.run_in_order(order, local("mon 22:05"))
+  plant.run_until(local("mon 22:05"), order)
   expect plant.which_run().count(is_running => is_running) == 1
 }
 
@@ -232,9 +210,9 @@ test "a duty pump's job for the night is released once it has handed over" {
   expect plant.forecast(b) == (:waiting, local("mon 22:00"), none)
 
   order: [Size; 4] = each([0, 1, 2, 3], [3, 2, 1, 0])
-  plant.run_in_order(order, local("mon 22:05"))
+  plant.run_until(local("mon 22:05"), order)
   expect plant.bank.pumps[b].is_released()
-  plant.run_in_order(order, local("mon 22:15"))
+  plant.run_until(local("mon 22:15"), order)
   expect plant.bank.measured(plant.now).flow == 400
 }
 
@@ -261,7 +239,7 @@ test "each job that fits at a step is released, in whatever order the pumps repo
     forecasts = jobs.map(at => plant.forecast(at))
     for _ in 0..15 {
       rng.shuffle(edit order)
-      plant.run_in_order(order, plant.now + 1s)
+      plant.run_until(plant.now + 1m, order)
     }
 
     for age, (stage, spare_at, _) in forecasts {
