@@ -5,7 +5,7 @@ import ./bank { Bank }
 import ./fixtures { new_pump, noon, step_beginning }
 import ./pump { Capacity, Report, Role, Settings, Terms, TestResult }
 import ./schedule { ClockTime, Schedule, Step }
-import ./units { Amount, Flow, Name }
+import ./units { Amount, Flow, Hours, Name }
 
 pub data Motor {
   settings: Settings,
@@ -309,6 +309,39 @@ pub fn Plant.run_until(edit self, end: Moment, order: [Size]? = none) {
   @wait(end - @now)
 }
 
+// Staff's changes are made to the bank as its routes make them, and the motor is told of each.
+
+pub fn Plant.set_settings(edit self, at: Size, settings: Settings) {
+  edit motor = @motors[at]
+  if settings.capacity > motor.settings.capacity { motor.known.settled_flow = none }
+  motor.settings = settings
+  @bank.set_settings(at, settings)
+  @bank.settle(@now)
+}
+
+pub fn Plant.request(edit self, at: Size, terms: Terms? = none) {
+  if terms is some(given) and not @bank.pumps[at].is_released() { @motors[at].terms = given }
+  @motors[at].is_requested = true
+  @bank.request_service(at, "ming", @now, terms)
+}
+
+pub fn Plant.return_from_service(edit self, at: Size, next_overhaul_at: Hours? = none) {
+  edit motor = @motors[at]
+  motor.is_requested = false
+  motor.terms = Terms {}
+  motor.is_stop_confirmed = false
+  motor.known.faulted_at = none
+  if next_overhaul_at is some(hours) { motor.settings.overhaul_at_hours = hours }
+  @bank.pumps[at].return_from_service(next_overhaul_at)
+  @bank.settle(@now)
+}
+
+pub fn Plant.ask_for_test(edit self, at: Size) {
+  if @motors[at].test_asked_at is none { @motors[at].test_asked_at = @now }
+  @bank.pumps[at].request_test(@now)
+  @bank.settle(@now)
+}
+
 fn Plant.check_shortfall(self) {
   var bank = copy @bank, flow: Amount = 0, measured: Amount = 0, has_standby = false
   bank.review(@now)
@@ -366,11 +399,11 @@ fn Plant.check_release(self, released: Motor) {
 }
 
 fn Plant.change_limits(edit self, at: Size, edit rng: random.Rng) {
-  edit settings = @motors[at].settings
+  var settings = copy @motors[at].settings
   settings.rest_seconds = [0, 1, 45, 120, 120, 600, 5400][rng.below(7)]
   settings.max_starts_per_hour = [1, 2, 3, 3, 6, 60][rng.below(6)]
   settings.exercise_after_hours = [1, 168, 168][rng.below(3)]
-  @bank.set_settings(at, settings)
+  @set_settings(at, settings)
 }
 
 // A motor may be blocked, worn, as rated or better.
@@ -397,16 +430,7 @@ fn Plant.request_random_job(edit self, at: Size, edit rng: random.Rng) {
   var terms = Terms {}
   if rng.below(3) > 0 { terms.minutes = 1 + rng.below(40) }
   if rng.below(3) == 0 { terms.not_before = @now + (rng.below(60) - 5) * 15s }
-  sent = if rng.below(3) == 0 { none } else { some(terms) }
-  if sent is not none and not @bank.pumps[at].is_released() { @motors[at].terms = terms }
-  @bank.request_service(at, "ming", @now, sent)
-  @motors[at].is_requested = true
-}
-
-pub fn Plant.ask_for_test(edit self, at: Size) {
-  if @motors[at].test_asked_at is none { @motors[at].test_asked_at = @now }
-  @bank.pumps[at].request_test(@now)
-  @bank.settle(@now)
+  @request(at, if rng.below(3) == 0 { none } else { some(terms) })
 }
 
 fn Plant.ask_for_or_cancel_test(edit self, edit rng: random.Rng) {
@@ -431,12 +455,7 @@ fn Plant.take_random_step(edit self, has_schedules: Bool, edit rng: random.Rng) 
     3 => @report(at, obeys: false)
     4..=7 => @wait(rng.below(7) * 15s)
     8 => if rng.below(3) == 0 { @request_random_job(at, edit rng) }
-    9 => if @bank.pumps[at].is_released() {
-      @bank.pumps[at].return_from_service(none)
-      @motors[at].is_requested = false
-      @motors[at].terms = Terms {}
-      @motors[at].known.faulted_at = none
-    }
+    9 => if @bank.pumps[at].is_released() { @return_from_service(at) }
     10 => if rng.below(3) == 0 { @change_limits(at, edit rng) }
     11 => if rng.below(3) == 0 { @motors[at].change_output(edit rng) }
     12 => @confirm_if_needed(at)
@@ -554,12 +573,12 @@ test "a pump that's returned gets one exercise if it was worn, even after an ove
   if is_worn { plant.motors[0].output = 99.99 }
   plant.run_until(plant.now + 30m)
   plant.set_demand(0)
-  plant.bank.request_service(0, "ming", plant.now)
+  plant.request(0)
   plant.run_until(plant.now + 2m)
   expect plant.bank.pumps[0].is_released()
 
   before = plant.motors[0].run_time
-  plant.bank.pumps[0].return_from_service(if each(true, false) { 9000 } else { none })
+  plant.return_from_service(0, if each(true, false) { 9000 } else { none })
   expect plant.bank.pumps[0].expected_flow() == plant.motors[0].output
   plant.run_until(plant.now + 2h)
   expect plant.motors[0].run_time - before == if is_worn { 11m } else { 0s }

@@ -2,7 +2,7 @@
 import random
 import ./fixtures { day_and_night, local }
 import ./plant { Plant }
-import ./pump { Capacity, RestSeconds, Terms }
+import ./pump { Capacity, RestSeconds, Settings, Terms }
 import ./units { Amount, Flow, Hours }
 import ./views
 
@@ -15,12 +15,13 @@ fn new_plant(demand: Flow, capacities: [Capacity], rest: RestSeconds, now: Momen
   var plant = Plant(demand, capacities)
   plant.now = now
   for at in 0..capacities.size {
-    edit motor = plant.motors[at]
-    motor.stopped_at = now
-    motor.settings.rest_seconds = rest
-    motor.settings.max_starts_per_hour = 4
-    motor.settings.overhaul_at_hours = Amount.units(200_000 * (at + 1))
-    plant.bank.set_settings(at, motor.settings)
+    plant.motors[at].stopped_at = now
+    plant.set_settings(at, Settings {
+      capacity: capacities[at],
+      rest_seconds: rest,
+      max_starts_per_hour: 4,
+      overhaul_at_hours: Amount.units(200_000 * (at + 1)),
+    })
   }
 
   plant
@@ -55,8 +56,7 @@ test "the only sound pump isn't stopped again for one that keeps tripping" {
     plant.make_due_for_exercise(b)
   } else {
     plant.motors[a].output = 600
-    plant.motors[a].settings.capacity = 600
-    plant.bank.set_settings(a, plant.motors[a].settings)
+    plant.set_settings(a, Settings { ..plant.motors[a].settings, capacity: 600 })
   }
 
   for _ in 0..72h / 1m {
@@ -101,11 +101,6 @@ test "a pump that has had a fault is called on when there's no other" {
   plant.motors[a].has_fault = true
   plant.run_until(local("mon 12:05"))
   expect plant.which_run() == [false, true]
-}
-
-fn Plant.request(edit self, at: Size, terms: Terms = Terms {}) {
-  @bank.request_service(at, "ming", @now, terms)
-  @motors[at].is_requested = true
 }
 
 // Returns a request's stage, `spare_at` and `flow_lacking`.
@@ -275,9 +270,7 @@ fn Plant.due_weeks(take self, weeks: Int, report_every: Duration) -> List<Int> {
         due.push((@now - began) / 168h)
         @request(at)
       } else if pump.service?.released_at is some(released) and @now - released >= 8h {
-        @bank.pumps[at].return_from_service(pump.report.map(report => report.hours + 8_000))
-        @motors[at].is_requested = false
-        @bank.settle(@now)
+        @return_from_service(at, pump.report.map(report => report.hours + 8_000))
       }
     }
 
