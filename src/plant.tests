@@ -3,7 +3,7 @@
 import random
 import ./bank { Bank }
 import ./fixtures { new_pump, noon, step_beginning }
-import ./pump { Capacity, Report, Role, Settings, Terms, TestResult }
+import ./pump { Capacity, Report, RestSeconds, Role, Settings, Terms, TestResult }
 import ./schedule { ClockTime, Schedule, Step }
 import ./units { Amount, Flow, Hours, Name }
 
@@ -58,6 +58,23 @@ pub fn Plant.new(demand: Flow, capacities: [Capacity]) -> Plant {
       output: pump.settings.capacity,
     }),
   }
+}
+
+// Returns a plant whose pumps may start 4 times an hour, and whose overhauls are far apart.
+pub fn new_plant(demand: Flow, capacities: [Capacity], rest: RestSeconds, now: Moment) -> Plant {
+  var plant = Plant(demand, capacities)
+  plant.now = now
+  for at in 0..capacities.size {
+    plant.motors[at].stopped_at = now
+    plant.set_settings(at, Settings {
+      capacity: capacities[at],
+      rest_seconds: rest,
+      max_starts_per_hour: 4,
+      overhaul_at_hours: Amount.units(200_000 * (at + 1)),
+    })
+  }
+
+  plant
 }
 
 pub fn Plant.set_demand(edit self, demand: Flow) {

@@ -1,6 +1,7 @@
+import random
 import ./bank { Bank }
 import ./fixtures { local, noon, ready_bank, ready_pump, running, stopped }
-import ./plant { Plant }
+import ./plant { Plant, new_plant }
 import ./pump { Capacity, Report }
 import ./units { Flow, Hours }
 
@@ -118,39 +119,88 @@ test "a duty pump is relieved as soon as another falls due" {
   expect not bank.duty.has("p1")
 }
 
-// Runs pumps that begin with equal wear for 26 weeks, and returns the week of each overhaul.
-fn overhaul_weeks(capacities: [Capacity], by_day: Flow, by_night: Flow) -> List<Int> {
-  var plant = Plant(by_day, capacities), weeks = List<Int>()
-  for edit pump in plant.bank.pumps { pump.settings.overhaul_at_hours = 1200 }
-  while plant.now < noon + 26 * 168h {
-    elapsed = plant.now - noon
-    plant.set_demand(if (elapsed / 12h) % 2 == 0 { by_day } else { by_night })
-    for at in 0..capacities.size {
-      plant.report(at)
-      edit pump = plant.bank.pumps[at]
-      if pump.is_overdue() {
-        weeks.push(elapsed / 168h)
-        pump.settings.overhaul_at_hours += 1200
+// An overhaul is either done on the spot, and gives 1,200 more hours, or the pump is requested for
+// it, and returned 8 hours after its release with 8,000.
+type Overhauls = on_the_spot | on_request
+
+// Runs the plant, and returns the week in which each overhaul falls due. The demand takes each of
+// `demands` in turn, for 12 hours.
+fn Plant.overhaul_weeks(
+  edit self,
+  weeks: Int,
+  report_every: Duration,
+  demands: [Flow],
+  overhauls: Overhauls,
+) -> List<Int> {
+  began = @now
+  var due = List<Int>()
+  while @now < began + weeks * 168h {
+    @set_demand(demands[((@now - began) / 12h) % demands.size])
+    for at in 0..@motors.size {
+      @report(at)
+      pump = @bank.pumps[at]
+      if pump.is_overdue() and pump.service is none {
+        due.push((@now - began) / 168h)
+        match overhauls {
+          :on_the_spot => @bank.pumps[at].settings.overhaul_at_hours += 1_200
+          :on_request => @request(at)
+        }
+      } else if pump.service?.released_at is some(released) and @now - released >= 8h {
+        @return_from_service(at, pump.report.map(report => report.hours + 8_000))
       }
     }
 
-    plant.wait(4m)
+    @wait(report_every)
   }
 
-  // Steering mustn't wear them out with starts instead.
-  expect plant.motors.all(motor => motor.starts.size <= 2 * 7 * 26)
-  weeks
+  due
 }
 
 test "pumps that begin with equal wear fall due in different weeks" {
   set_time_limit(120s)
-  weeks = match each(0..4) {
-    0 => overhaul_weeks([100, 100, 100], 200, 200)
-    1 => overhaul_weeks([100, 100, 100, 100], 300, 200)
-    2 => overhaul_weeks([400, 300, 250, 150], 600, 350)
-    else => overhaul_weeks([500, 450, 300, 300, 200], 1100, 700)
+  (capacities, demands): (List<Capacity>, List<Flow>) = match each(0..4) {
+    0 => ([100, 100, 100], [200])
+    1 => ([100, 100, 100, 100], [300, 200])
+    2 => ([400, 300, 250, 150], [600, 350])
+    else => ([500, 450, 300, 300, 200], [1100, 700])
   }
 
-  expect weeks.size >= 4
-  expect Set.of(weeks).keys() == weeks
+  var plant = Plant(demands[0], capacities)
+  for edit pump in plant.bank.pumps { pump.settings.overhaul_at_hours = 1_200 }
+  weeks = plant.overhaul_weeks(26, report_every: 4m, demands: demands, overhauls: :on_the_spot)
+  expect weeks.size >= 4 and Set.of(weeks).keys() == weeks
+
+  // Steering mustn't wear them out with starts instead.
+  expect plant.motors.all(motor => motor.starts.size <= 2 * 7 * 26)
+}
+
+// Returns stopped pumps with these hours left, which have rested by Monday's midnight.
+fn wearing_plant(hours_left: [Hours]) -> Plant {
+  var plant = new_plant(0, List.filled(hours_left.size, 400), 600, local("mon 00:00") - 10m)
+  for at, hours in hours_left { plant.bank.pumps[at].settings.overhaul_at_hours = hours }
+  plant.report_all()
+  plant.run_until(local("mon 00:00"))
+  plant
+}
+
+test "pumps that are nearly due take a week each" {
+  var plants = [wearing_plant([10, 40, 70, 5_000]), wearing_plant([50, 50, 50])]
+  for edit plant in plants {
+    weeks = plant.overhaul_weeks(4, report_every: 1m, demands: [380], overhauls: :on_request)
+    expect weeks.size == 3 and Set.of(weeks).keys() == weeks
+  }
+}
+
+test "no two pumps fall due in a week, while one with hours to spare would do" (seed: u64) {
+  var rng = random.new(seed)
+  var hours_left =
+    List<Hours>.filled_by(2 + rng.below(3), _ => Amount.units(100 + rng.below(20_000)))
+  hours_left.push(5_000)
+  rng.shuffle(edit hours_left)
+  var plant = wearing_plant(hours_left)
+
+  // An exercise is allowed to use up a spared pump's last minutes.
+  for edit pump in plant.bank.pumps { pump.settings.exercise_after_hours = 1_000 }
+  weeks = plant.overhaul_weeks(2, report_every: 4m, demands: [380], overhauls: :on_request)
+  expect not weeks.is_empty() and Set.of(weeks).keys() == weeks
 }

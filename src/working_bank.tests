@@ -1,31 +1,14 @@
 // Hours, days and weeks in the life of a bank whose controllers report on each minute, and obey.
 import random
 import ./fixtures { day_and_night, local }
-import ./plant { Plant }
+import ./plant { Plant, new_plant }
 import ./pump { Capacity, RestSeconds, Settings, Terms }
-import ./units { Amount, Flow, Hours }
+import ./units { Amount, Flow }
 import ./views
 
 const a = 0
 const b = 1
 const c = 2
-
-// Returns a plant whose pumps may start 4 times an hour, and whose overhauls are far apart.
-fn new_plant(demand: Flow, capacities: [Capacity], rest: RestSeconds, now: Moment) -> Plant {
-  var plant = Plant(demand, capacities)
-  plant.now = now
-  for at in 0..capacities.size {
-    plant.motors[at].stopped_at = now
-    plant.set_settings(at, Settings {
-      capacity: capacities[at],
-      rest_seconds: rest,
-      max_starts_per_hour: 4,
-      overhaul_at_hours: Amount.units(200_000 * (at + 1)),
-    })
-  }
-
-  plant
-}
 
 fn Plant.which_run(self) -> List<Bool> { @motors.map(motor => motor.is_running) }
 
@@ -245,58 +228,4 @@ test "each job that fits at a step is released, in whatever order the pumps repo
       if is_released and stage is :waiting { break }
     }
   }
-}
-
-// Returns stopped pumps with these hours left, which are first needed at Monday's midnight.
-fn wearing_plant(hours_left: [Hours]) -> Plant {
-  var plant = new_plant(0, List.filled(hours_left.size, 400), 600, local("mon 00:00") - 10m)
-  for at, hours in hours_left { plant.bank.pumps[at].settings.overhaul_at_hours = hours }
-  plant.report_all()
-  plant.run_until(local("mon 00:00"))
-  plant.set_demand(380)
-  plant
-}
-
-// Each pump is requested when it falls due, and returned 8 hours after its release. Returns the
-// week in which each one fell due.
-fn Plant.due_weeks(take self, weeks: Int, report_every: Duration) -> List<Int> {
-  began = @now
-  var due = List<Int>()
-  while @now < began + weeks * 168h {
-    for at in 0..@motors.size {
-      @report(at)
-      pump = @bank.pumps[at]
-      if pump.is_overdue() and pump.service is none {
-        due.push((@now - began) / 168h)
-        @request(at)
-      } else if pump.service?.released_at is some(released) and @now - released >= 8h {
-        @return_from_service(at, pump.report.map(report => report.hours + 8_000))
-      }
-    }
-
-    @wait(report_every)
-  }
-
-  due
-}
-
-test "pumps that are nearly due take a week each" {
-  for plant in [wearing_plant([10, 40, 70, 5_000]), wearing_plant([50, 50, 50])] {
-    weeks = plant.due_weeks(4, 1m)
-    expect weeks.size == 3 and Set.of(weeks).keys() == weeks
-  }
-}
-
-test "no two pumps fall due in a week, while one with hours to spare would do" (seed: u64) {
-  var rng = random.new(seed)
-  var hours_left =
-    List<Hours>.filled_by(2 + rng.below(3), _ => Amount.units(100 + rng.below(20_000)))
-  hours_left.push(5_000)
-  rng.shuffle(edit hours_left)
-  var plant = wearing_plant(hours_left)
-
-  // An exercise is allowed to use up a spared pump's last minutes.
-  for edit pump in plant.bank.pumps { pump.settings.exercise_after_hours = 1_000 }
-  weeks = plant.due_weeks(2, 4m)
-  expect not weeks.is_empty() and Set.of(weeks).keys() == weeks
 }
