@@ -20,6 +20,14 @@ fn usual_plant(count: Size = 3) -> Plant {
   plant
 }
 
+fn Plant.shown(self) -> List<views.PumpView> { views.of_bank("ro", @bank, @now).pumps }
+
+// Returns a request's stage, `spare_at` and `flow_lacking`.
+fn Plant.forecast(self, at: Size) -> (views.Stage, Moment?, Amount?) {
+  shown = views.of_service(@bank, at, @now) else panic("it was requested")
+  (shown.stage, shown.spare_at, shown.flow_lacking)
+}
+
 fn Plant.make_due_for_exercise(edit self, at: Size) { @bank.pumps[at].worked_at = @now - 168h }
 
 // The motor trips 5 minutes into each run, and then has a fault for 3.
@@ -86,10 +94,19 @@ test "a pump that has had a fault is called on when there's no other" {
   expect plant.which_run() == [false, true]
 }
 
-// Returns a request's stage, `spare_at` and `flow_lacking`.
-fn Plant.forecast(self, at: Size) -> (views.Stage, Moment?, Amount?) {
-  shown = views.of_service(@bank, at, @now) else panic("it was requested")
-  (shown.stage, shown.spare_at, shown.flow_lacking)
+test "a pump that's spared is called on before one that has had a fault" {
+  var plant = usual_plant()
+  plant.report_one_fault(c)
+  plant.run_until(local("mon 12:01:30"))
+  b_hours = plant.bank.pumps[b].report?.hours else panic("it has reported")
+  plant.set_settings(a, Settings { ..plant.motors[a].settings, overhaul_at_hours: 1 })
+  plant.set_settings(b, Settings { ..plant.motors[b].settings, overhaul_at_hours: b_hours + 40 })
+  plant.run_until(local("mon 12:30:30"))
+  expect plant.which_run() == [true, false, false]
+
+  plant.set_demand(700)
+  plant.run_until(local("mon 12:35:30"))
+  expect plant.shown().map(pump => pump.role) == [:running, :running, :standby]
 }
 
 test "a pump that keeps restarting counts for the flow that it reports" {
@@ -126,6 +143,30 @@ test "a pump that won't start is no reserve until it has run" {
   plant.motors[b].is_deaf = false
   plant.run_until(local("mon 13:30"))
   expect plant.bank.pumps[b].expected_flow() == 400 and plant.bank.pumps[c].is_released()
+}
+
+test "a failed start's flow of 0 is cleared by a higher capacity, and its hold isn't" {
+  var plant = usual_plant()
+  plant.motors[b].is_deaf = true
+  plant.ask_for_test(b)
+  plant.run_until(local("mon 12:03:30"))
+  changes: [(Capacity, Flow); 2] = [(400, 0), (400.01, 400.01)]
+  for (capacity, expected_flow) in changes {
+    plant.set_settings(b, Settings { ..plant.motors[b].settings, capacity })
+    shown = plant.shown()[b]
+    expect shown.expected_flow == expected_flow
+    expect shown.hold == :failed_start and shown.ready_at == local("mon 12:18")
+  }
+}
+
+test "an older request that comes to fit takes the turn of a later one that's handing over" {
+  var plant = usual_plant()
+  plant.request(c, Terms { not_before: local("mon 12:02") })
+  plant.wait(10s)
+  plant.request(a)
+  expect plant.forecast(a).0 == :releasing
+  plant.run_until(local("mon 12:02"))
+  expect plant.forecast(c).0 == :released and plant.forecast(a) == (:waiting, none, 380)
 }
 
 fn Plant.follow_day_and_night(edit self, by_day: Flow, by_night: Flow) {

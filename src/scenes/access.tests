@@ -21,6 +21,10 @@ test "a stranger sees nothing, and only an operator sets up a bank" {
   })
 }
 
+test "the health check needs no token" {
+  with_server(() => { expect anonymous().get("/healthz").status() == 200 })
+}
+
 test "a controller reports only for its own pump, and only with its newest key" {
   with_server(() => {
     first = set_up("100", [100, 100])[0]

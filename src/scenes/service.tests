@@ -5,9 +5,9 @@ import ../fixtures { running, stopped, stopped_after_run }
 import ../pump { Report }
 import ./api {
   cancel, change_pump, confirm, crash_and_restart, finish, maintainer, new_controller, request,
-  role, send, set_demand, shown_bank, shown_request, stage_of, with_server,
+  role, send, set_demand, shown_bank, shown_request, skip_to, stage_of, with_server,
 }
-import ./banks { at_capacity, run_until, set_up, set_up_monday }
+import ./banks { at_capacity, run_until, set_up, set_up_monday, set_up_three, which_run }
 
 with scenarios
 
@@ -137,6 +137,20 @@ test "a pump that fell silent while running is released only on a person's word"
     reply = confirm("p0")
     expect reply.status() == 200 and reply.text_at("stage") == "released"
     expect reply.json_at("needs_confirmation") == "false"
+  })
+}
+
+test "a stop is confirmed only once" {
+  with_server(() => {
+    var pumps = set_up_three("380")
+    expect which_run(pumps) == ["p0"]
+    skip_to("mon 12:00:30")
+    _ = request("p0")
+    run_until(edit pumps[1..], "mon 12:05:30")
+    first = confirm("p0")
+    expect first.status() == 200 and first.text_at("stage") == "released"
+    again = confirm("p0")
+    expect again.status() == 409 and again.text_at("error") == "nothing_to_confirm"
   })
 }
 

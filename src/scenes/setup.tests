@@ -1,5 +1,5 @@
-// Setting up banks and pumps, and removing them.
-import server/scenarios
+// Setting up banks and pumps, listing them and removing them.
+import server/scenarios { Reply }
 import ../fixtures { stopped }
 import ./api {
   add_pump, change_pump, crash_and_restart, maintainer, operator, remove_pump, request, send,
@@ -15,6 +15,31 @@ test "a bank survives a crash" {
     crash_and_restart()
     expect set_demand("600.25").status() == 200
     expect maintainer().get("/banks").json_at("banks.0.planned.shortfall") == "600.25"
+  })
+}
+
+fn create_bank(name: Str) -> Reply { operator().put("/banks/{name}", `{"demand":100}`) }
+
+test "a bank's name is at most 40 letters, digits or hyphens" {
+  with_server(() => {
+    expect create_bank("a".repeat(40)).status() == 201
+    expect create_bank("a".repeat(41)).status() == 404
+    expect create_bank("ro_1").status() == 404
+  })
+}
+
+fn names_on(page: Reply) -> List<Text> {
+  List.filled_by(page.int_at("banks.size"), at => page.text_at("banks.{at}.name"))
+}
+
+test "banks are listed by name, 20 to a page" {
+  with_server(() => {
+    names = List.filled_by(21, at => "b{(at + 1).zero_pad(2)}")
+    for name in names.reversed() { expect create_bank(name).status() == 201 }
+    first = maintainer().get("/banks")
+    expect names_on(first) == names[..20]
+    second = maintainer().get("/banks?from={first.text_at("next")}")
+    expect names_on(second) == ["b21"] and second.json_at("next") == "null"
   })
 }
 
