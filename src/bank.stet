@@ -109,7 +109,7 @@ fn Bank.duty_still_works(self, usable: [Pump], demand: Flow) -> Bool {
 
 fn Bank.reluctance(self, pump: Pump, now: Moment) -> Int {
   var total = 0
-  if pump.is_overdue() or pump.is_wanted_for_service(now) { total += needs_service_weight }
+  if pump.is_due_for_overhaul() or pump.is_wanted_for_service(now) { total += needs_service_weight }
   if @sparing.spared.has(pump.name) { total += spared_weight }
   if pump.had_recent_fault(now) { total += recent_fault_weight }
   total
@@ -171,17 +171,17 @@ pub fn Bank.review(edit self, now: Moment) {
 
   @sparing.update(@pumps, now)
   demand = @demand.for_duty(now)
-  positions = service.leaving(@pumps, @demand, now)
-  leaving = positions.map(at => @pumps[at].name)
-  usable = @pumps.filter(pump => pump.may_run(now) and not leaving.has(pump.name))
+  positions = service.releasing(@pumps, @demand, now)
+  releasing = positions.map(at => @pumps[at].name)
+  usable = @pumps.filter(pump => pump.may_run(now) and not releasing.has(pump.name))
   prove if @has_distinct_names() and not positions.is_empty() {
     usable.sum(pump => pump.dependable_flow()) >= demand
   } by {
     prove every at in 0..@pumps.size {
-      leaving.has(@pumps[at].name) == positions.any(each => each == at)
+      releasing.has(@pumps[at].name) == positions.any(each => each == at)
     }
 
-    prove @pumps.sum(pump => if leaving.has(pump.name) { 0 } else { pump.reserve(now) }) >= demand
+    prove @pumps.sum(pump => if releasing.has(pump.name) { 0 } else { pump.reserve(now) }) >= demand
   }
 
   exercising = @pump_to_exercise(usable, now)
@@ -248,14 +248,16 @@ fn Bank.duty_has_taken_over(self, now: Moment) -> Bool {
 // Whether stopping a pump would leave too little for a step whose lead begins before it could
 // restart. Holds only end as time passes, so it's enough to look at each step's next lead.
 fn Bank.is_needed_for_step(self, pump: Pump, now: Moment) -> Bool {
-  claim result or steps_can_spare(pump, @pumps, @demand, now) or @has_fitting_job(pump.name, now)
+  claim result
+    or steps_are_met_without(pump, @pumps, @demand, now)
+    or @has_fitting_job(pump.name, now)
 
   schedule = @demand.schedule() else return false
-  leaving = service.leaving(@pumps, @demand, now).map(at => @pumps[at].name)
-  if leaving.has(pump.name) { return false }
+  releasing = service.releasing(@pumps, @demand, now).map(at => @pumps[at].name)
+  if releasing.has(pump.name) { return false }
 
   others = @pumps.filter(other => {
-    other.name != pump.name and not other.is_suspect and not leaving.has(other.name)
+    other.name != pump.name and not other.is_suspect and not releasing.has(other.name)
   })
 
   schedule.steps.any(step => {
@@ -282,7 +284,7 @@ pub fn Bank.role(self, pump: Pump, now: Moment) -> Role {
 
   // Nor is it stopped if a step needs it before it could restart, except to hand over for service.
   claim if pump.reported_running() and pump.may_run(now) and result is not :running {
-    steps_can_spare(pump, @pumps, @demand, now) or @has_fitting_job(pump.name, now)
+    steps_are_met_without(pump, @pumps, @demand, now) or @has_fitting_job(pump.name, now)
   }
 
   claim if @duty.has(pump.name) and pump.may_run(now) { result is :running }
@@ -355,7 +357,7 @@ pub fn Bank.answer_report(edit self, at: Size, report: Report, now: Moment) -> R
 
   // Unless its job fits, they can also meet each step whose lead begins before it could restart.
   claim if (old self).stops_working_pump(at, report, result) and (old self).has_distinct_names() {
-    steps_can_spare(@pumps[at], (old self).pumps, @demand, now)
+    steps_are_met_without(@pumps[at], (old self).pumps, @demand, now)
       or service.job_fits((old self).pumps, at, @demand, now)
   }
 
@@ -406,10 +408,10 @@ pub fn Bank.answer_report(edit self, at: Size, report: Report, now: Moment) -> R
   }
 
   prove if (old self).stops_working_pump(at, report, answer) and (old self).has_distinct_names() {
-    steps_can_spare(@pumps[at], (old self).pumps, @demand, now)
+    steps_are_met_without(@pumps[at], (old self).pumps, @demand, now)
       or service.job_fits((old self).pumps, at, @demand, now)
   } by {
-    spares_as_before(old self, reviewed, @pumps[at], at, now)
+    judges_stop_as_before(old self, reviewed, @pumps[at], at, now)
   }
 
   answer

@@ -180,7 +180,7 @@ test "a test doesn't hold up its pump's service, and goes ahead when that's over
   expect bank.pumps[0].test_requested_at == noon
 }
 
-test "a pump that has had a fault comes after overdue ones, and is relieved as soon as it can be" {
+test "a pump that has had a fault comes after any that are due, and is relieved as soon as it can be" {
   var bank = ready_bank(100, [100, 50, 50])
   bank.pumps[0].note_fault(noon)
   for edit pump in bank.pumps[1..] { pump.settings.overhaul_at_hours = stopped.hours }

@@ -178,7 +178,7 @@ pub fn Pump.hours_left(self) -> Amount? {
   @report.map(report => @settings.overhaul_at_hours - report.hours)
 }
 
-pub fn Pump.is_overdue(self) -> Bool { @hours_left() is some(left) and left <= 0 }
+pub fn Pump.is_due_for_overhaul(self) -> Bool { @hours_left() is some(left) and left <= 0 }
 
 pub fn Pump.idle_time(self, now: Moment) -> Duration { now - (@worked_at else now) }
 

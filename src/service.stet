@@ -67,7 +67,7 @@ pub spec fn job_fits(pumps: [Pump], at: Int, demand: Demand, now: Moment) -> Boo
 // A waiting pump's position in its bank, and how much more firm flow it would take to spare it.
 data Turn { at: Size, flow_lacking: Amount }
 
-spec fn is_spared(turns: [Turn], at: Int) -> Bool {
+spec fn is_releasing(turns: [Turn], at: Int) -> Bool {
   any turn in turns { turn.at == at and turn.flow_lacking == 0 }
 }
 
@@ -80,7 +80,7 @@ fn queue(pumps: [Pump], demand: Demand, now: Moment) -> List<Turn> {
 
   claim if any turn in result { turn.flow_lacking == 0 } {
     range_list(0, pumps.size)
-        .sum(at => if is_spared(result, at) { 0 } else { pumps[at].reserve(now) })
+        .sum(at => if is_releasing(result, at) { 0 } else { pumps[at].reserve(now) })
       >= demand.for_duty(now)
   }
 
@@ -96,10 +96,13 @@ fn queue(pumps: [Pump], demand: Demand, now: Moment) -> List<Turn> {
   }
 
   var flows = available_flows(pumps, now), turns = List<Turn>()
-  var kept: Flow = 0, kept_for_handovers: Flow = 0
+
+  // The highest demand in the stretch of any older request that's releasing, and the same for just
+  // those whose pumps are still handing over.
+  var needed_by_all_older: Flow = 0, needed_by_handovers: Flow = 0
   for (_, at) in waiting.sorted() {
     invariant every i in 0..pumps.size {
-      flows[i] == if is_spared(turns, i) { 0 } else { pumps[i].reserve(now) }
+      flows[i] == if is_releasing(turns, i) { 0 } else { pumps[i].reserve(now) }
     }
 
     invariant every turn in turns {
@@ -111,11 +114,11 @@ fn queue(pumps: [Pump], demand: Demand, now: Moment) -> List<Turn> {
     }
 
     (needed, firm) = (stretch_demand(pumps[at], demand, now), firm_flow_without(flows, at))
-    flow_lacking = max(max(needed, kept_for_handovers) - firm, 0)
+    flow_lacking = max(max(needed, needed_by_handovers) - firm, 0)
     if flow_lacking == 0 {
       // An older one that has stopped needs this pump only until it's released, which is at once.
       // So the rest of the queue waits for that, and keeps its order.
-      if firm < kept { break }
+      if firm < needed_by_all_older { break }
       prove every lost in 0..pumps.size {
         range_list(0, pumps.size).sum(i => if i == at or i == lost { 0 } else { flows[i] }).units
           <= reserve_without(pumps, at, lost, now)
@@ -123,8 +126,8 @@ fn queue(pumps: [Pump], demand: Demand, now: Moment) -> List<Turn> {
 
       prove job_fits(pumps, at, demand, now)
       flows[at] = 0
-      kept = max(kept, needed)
-      if pumps[at].is_at_work(now) { kept_for_handovers = max(kept_for_handovers, needed) }
+      needed_by_all_older = max(needed_by_all_older, needed)
+      if pumps[at].is_at_work(now) { needed_by_handovers = max(needed_by_handovers, needed) }
     }
 
     turns.push(Turn { at, flow_lacking })
@@ -133,8 +136,8 @@ fn queue(pumps: [Pump], demand: Demand, now: Moment) -> List<Turn> {
   turns
 }
 
-// Returns the positions of the requested pumps that can be spared, and are released once they stop.
-pub fn leaving(pumps: [Pump], demand: Demand, now: Moment) -> List<Size> {
+// Returns the positions of the pumps whose turn has come, which are released once they stop.
+pub fn releasing(pumps: [Pump], demand: Demand, now: Moment) -> List<Size> {
   claim every at in result { job_fits(pumps, at, demand, now) }
 
   // So keeping them off duty never leaves the bank short.
@@ -146,11 +149,12 @@ pub fn leaving(pumps: [Pump], demand: Demand, now: Moment) -> List<Size> {
   queue(pumps, demand, now).filter(turn => turn.flow_lacking == 0).map(turn => turn.at)
 }
 
-// Returns the positions of the pumps whose jobs fit, with those that only wait for an older one.
-fn fitting(take pumps: List<Pump>, demand: Demand, now: Moment) -> List<Size> {
+// Returns the positions of the pumps that are releasing, and of those whose jobs fit and only wait
+// for an older one's release.
+fn releasing_or_queued(take pumps: List<Pump>, demand: Demand, now: Moment) -> List<Size> {
   var positions = List<Size>()
   for _ in 0..pumps.size {  // Each round releases at least one.
-    next = leaving(pumps, demand, now)
+    next = releasing(pumps, demand, now)
     if next.is_empty() { break }
     for at in next { pumps[at].release(now) }
     positions.append(next)
@@ -162,7 +166,7 @@ fn fitting(take pumps: List<Pump>, demand: Demand, now: Moment) -> List<Size> {
 // Whether stopping a running pump would cost a job its turn. One that waits for a person to confirm
 // a stop may wait for ever, so no pump is kept running for that.
 pub fn is_needed_for_release(pumps: [Pump], name: Str, demand: Demand, now: Moment) -> Bool {
-  jobs = fitting(pumps, demand, now).filter(at => not pumps[at].needs_confirmation(now))
+  jobs = releasing_or_queued(pumps, demand, now).filter(at => not pumps[at].needs_confirmation(now))
   if jobs.is_empty() { return false }
 
   var stopped = copy pumps
@@ -170,8 +174,8 @@ pub fn is_needed_for_release(pumps: [Pump], name: Str, demand: Demand, now: Mome
     if pump.name == name { pump.tell(:resting, now) }
   }
 
-  still_fitting = fitting(stopped, demand, now)
-  jobs.any(at => not still_fitting.has(at))
+  remaining = releasing_or_queued(stopped, demand, now)
+  jobs.any(at => not remaining.has(at))
 }
 
 // Whether `was` had been requested and was known to be stopped, and `pump` differs from it only in
@@ -219,7 +223,7 @@ pub fn release_due(edit pumps: [Pump], demand: Demand, now: Moment) {
   claim only_releases(old pumps, pumps, now)
 
   var needed: Flow = 0
-  for at in leaving(pumps, demand, now) {
+  for at in releasing(pumps, demand, now) {
     invariant every i in 0..pumps.size {
       if (old pumps)[i].is_released() != pumps[i].is_released() {
         stretch_demand(pumps[i], demand, now) <= needed

@@ -186,8 +186,8 @@ test "a request whose stretch stops fitting during its handover waits again" {
   var bank = scheduled_bank(day_and_night(200, 100), [100, 100, 100], now)
   expect bank.answer_report(0, running, now) == :running
   bank.request_service(0, "ming", now, Terms { minutes: 60 })
-  expect leaving(bank.pumps, bank.demand, now) == [0]
-  expect leaving(bank.pumps, bank.demand, now + 1m).is_empty()
+  expect releasing(bank.pumps, bank.demand, now) == [0]
+  expect releasing(bank.pumps, bank.demand, now + 1m).is_empty()
   _ = bank.answer_report(0, stopped_after_run, now + 2m)
   expect not bank.pumps[0].is_released()
 }
@@ -344,7 +344,7 @@ fn wait_it_out(take pumps: List<Pump>, demand: Demand) -> List<Moment?> {
   for quarter in 0..10 * 96 {
     for now in [max(noon + quarter * 15m - 1us, noon), noon + quarter * 15m] {
       for edit pump in pumps { pump.record(stopped, now) }
-      while not leaving(pumps, demand, now).is_empty() { release_due(edit pumps, demand, now) }
+      while not releasing(pumps, demand, now).is_empty() { release_due(edit pumps, demand, now) }
     }
   }
 
@@ -411,6 +411,6 @@ test "a pump is kept running for a job that fits, and only waits for an older on
   bank.pumps[5].settings.overhaul_at_hours = running.hours  // so that it's off duty
   bank.pumps[0].service = ServiceRequest { made_by: "ming", made_at: now - 1s }
   bank.request_service(4, "ming", now, Terms { minutes: 60 })
-  expect leaving(bank.pumps, bank.demand, now) == [0] and not bank.duty.has("p5")
+  expect releasing(bank.pumps, bank.demand, now) == [0] and not bank.duty.has("p5")
   expect bank.answer_report(5, running, now) == :running
 }

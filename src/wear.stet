@@ -8,7 +8,7 @@ import time
 import ./pump { Pump }
 import ./units { Amount, Name, singapore_offset }
 
-const week: Amount = 168
+const hours_in_week: Amount = 168
 
 // More than a week, since the push fades as the gap opens, and has other costs to overcome.
 const wanted_gap: Amount = 336
@@ -32,15 +32,18 @@ pub fn cost(pump: Pump, pumps: [Pump]) -> Int {
 pub fn crowded_with(pump: Pump, pumps: [Pump]) -> List<Name> {
   mine = pump.hours_left() else return []
   pumps.filter_map(other => {
-    gap = max(mine, 0) - max(try other.hours_left(), 0)  // Overdue pumps are all due now.
-    if other.name != pump.name and gap.abs() < week { some(other.name) } else { none }
+    gap = max(mine, 0) - max(try other.hours_left(), 0)  // Any with no hours are due now.
+    if other.name != pump.name and gap.abs() < hours_in_week { some(other.name) } else { none }
   })
 }
 
-// Returns the Monday, in Singapore, of the week in which it falls due if it runs nonstop.
+// Returns the Monday of that moment's week in Singapore.
+fn monday_of(moment: Moment) -> time.Date { time.date(moment + singapore_offset).monday() }
+
+// Returns the Monday of the week in which a pump falls due if it runs nonstop.
 pub fn earliest_week(hours_left: Amount, now: Moment) -> time.Date {
   hundredth_of_hour = 36s
-  time.date(now + max(hours_left, 0).units * hundredth_of_hour + singapore_offset).monday()
+  monday_of(now + max(hours_left, 0).units * hundredth_of_hour)
 }
 
 // Which of a bank's pumps are spared for the rest of a week, since another has fallen due in it.
@@ -53,16 +56,16 @@ pub data Sparing {
 
 fn Sparing.should_spare(self, pump: Pump, now: Moment) -> Bool {
   left = pump.hours_left() else return false
-  if left <= 0 or left >= week { return false }
+  if left <= 0 or left >= hours_in_week { return false }
   if @spared.has(pump.name) { return true }
   @fell_due.any(name => name != pump.name) and earliest_week(left, now) == @monday
 }
 
 pub fn Sparing.update(edit self, pumps: [Pump], now: Moment) {
-  monday = earliest_week(0, now)
+  monday = monday_of(now)
   if @monday != monday { self = Sparing { overdue: @overdue, monday } }
 
-  overdue = pumps.filter(pump => pump.is_overdue()).map(pump => pump.name)
+  overdue = pumps.filter(pump => pump.is_due_for_overhaul()).map(pump => pump.name)
   for name in overdue {
     if not @overdue.has(name) { @fell_due.push_unique(name) }
   }

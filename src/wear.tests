@@ -22,7 +22,7 @@ test "close pumps are pushed apart, even from a tie, and distant ones are left a
   expect pumps.map(pump => cost(pump, pumps)) == [-236, 236, -336, 336, 0]
 }
 
-test "pumps are crowded if they're under a week apart, or both overdue" {
+test "pumps are crowded if they're under a week apart, or both due" {
   pumps = [due_in("a", -100), due_in("b", 0), due_in("c", 167.99), due_in("d", 168)]
   expect crowded_with(pumps[0], pumps) == ["b", "c"]
 }
@@ -34,7 +34,7 @@ test "a week begins at Monday's midnight in Singapore" {
   expect earliest_week(10_000_000, noon).year == 3167
 }
 
-test "an overdue pump runs only if the others aren't enough" {
+test "a pump that's due for overhaul runs only if the others aren't enough" {
   var bank = ready_bank(100, [100, 300])
   bank.pumps[0].settings.overhaul_at_hours = stopped.hours
   expect bank.answer_report(0, stopped, noon) == :standby
@@ -78,7 +78,7 @@ test "a pump is spared until the week ends, though the first is overhauled or re
   expect bank.sparing.spared.is_empty()
 }
 
-test "a pump that's still overdue in the next week spares no other" {
+test "a pump that's still due in the next week spares no other" {
   var bank = bank_with_one_due(40)
   bank.review(noon + 168h)
   expect bank.sparing.spared.is_empty()
@@ -139,7 +139,7 @@ fn Plant.overhaul_weeks(
     for at in 0..@motors.size {
       @report(at)
       pump = @bank.pumps[at]
-      if pump.is_overdue() and pump.service is none {
+      if pump.is_due_for_overhaul() and pump.service is none {
         due.push((@now - began) / 168h)
         match overhauls {
           :on_the_spot => @bank.pumps[at].settings.overhaul_at_hours += 1_200

@@ -6,7 +6,7 @@ spec fn reserve_of_others(pumps: [Pump], name: Name, now: Moment, later: Moment)
 }
 
 // Whether the others could meet each step whose lead begins before this pump could restart.
-spec fn steps_can_spare(pump: Pump, pumps: [Pump], demand: Demand, now: Moment) -> Bool {
+spec fn steps_are_met_without(pump: Pump, pumps: [Pump], demand: Demand, now: Moment) -> Bool {
   :scheduled(schedule, _) = demand else return true
   every step in schedule.steps {
     every time: Moment {
@@ -31,7 +31,7 @@ spec fn Bank.stops_working_pump(self, at: Size, report: Report, role: Role) -> B
 }
 
 // What the other pumps can cover doesn't depend on this one's report, or on what it's told.
-proof fn spares_as_before(before: Bank, bank: Bank, told: Pump, at: Size, now: Moment) {
+proof fn judges_stop_as_before(before: Bank, bank: Bank, told: Pump, at: Size, now: Moment) {
   require at < before.pumps.size, bank.pumps.size == before.pumps.size
   require identical(bank.demand, before.demand), before.has_distinct_names()
   require every i, pump in bank.pumps { i == at or identical(pump, before.pumps[i]) }
@@ -43,8 +43,8 @@ proof fn spares_as_before(before: Bank, bank: Bank, told: Pump, at: Size, now: M
     service.job_fits(before.pumps, at, bank.demand, now)
   }
 
-  claim if steps_can_spare(bank.pumps[at], bank.pumps, bank.demand, now) {
-    steps_can_spare(told, before.pumps, bank.demand, now)
+  claim if steps_are_met_without(bank.pumps[at], bank.pumps, bank.demand, now) {
+    steps_are_met_without(told, before.pumps, bank.demand, now)
   }
 
   prove if bank.has_fitting_job(told.name, now) {
