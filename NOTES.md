@@ -33,7 +33,7 @@ README.md explains the terms that are used here.
 - Pumps are fixed-speed, with flows that add up. One that's throttled on purpose is read as worn.
 - A flow that a pump has shown stays on record until it shows another, even through an overhaul. It shows none while it has a fault or an order to stop. Raising its capacity clears the record, which restores its full rating unless it's still running at the lower flow.
 - The duty pumps are chosen again each hour, when a setting or the demand that they're chosen for changes, and when they can no longer do the job. The choice weighs overhauls that are within 336 running hours of each other, surplus flow and extra starts.
-- Three kinds of pump are last resorts, which are chosen only for a test or an exercise, or if the others aren't enough. First to run is one that's due for overhaul, or requested for service and past any `not_before`. Next is one that's spared for the week, and last is one that had a fault in the last 24 hours. The last two kinds are taken off duty as soon as the others are enough. So a pump that's due and isn't serviced may run on for the rest of its week, to spare another.
+- Three kinds of pump are last resorts, which are chosen only for a test or an exercise, or if the others aren't enough. First to run is one that's due for overhaul, or requested for service and past any `not_before`. Next is one that sits out the week, and last is one that had a fault in the last 24 hours. The last two kinds are taken off duty as soon as the others are enough. So a pump that's due and isn't serviced may run on for the rest of its week, while another sits out.
 - In judging whether a step needs a pump, any that's told to stop is taken to use its 2 minutes to obey before it rests. The others count only if they could run when the step's lead begins, and not if they're suspect, faulted, silent, handing over or released, even if they're due back by then.
 
 ### Schedules
@@ -65,6 +65,6 @@ README.md explains the terms that are used here.
 
 ### Overhauls
 - Overhauls are spaced within each bank, so two banks may have one in the same week. No needless pump runs just to space them. So pumps that are only useful together, or are always needed, can fall due in one week, which `crowded_with` warns of.
-- A pump falls due at the report or the change that first leaves it with no hours, even if that's its first report or a mistyped setting. One that's already due in data from before pumps were spared falls due at its bank's next report or change.
-- A spared pump stays spared even when too little of the week is left for it to fall due, unless it has fallen due after all or is given 168 hours or more. Setting the clock to another week ends the sparing.
+- A pump falls due at the report or the change that first leaves it with no hours, even if that's its first report or a mistyped setting. One that's already due in data from before pumps sat out falls due at its bank's next report or change.
+- A pump goes on sitting out even when too little of the week is left for it to fall due, unless it has fallen due after all or is given 168 hours or more. Setting the clock to another week also ends that.
 - Overhaul figures go by the hours last reported, so a pump that runs on in silence can fall due before its `earliest_week`. If an hour meter is replaced, an operator has to set `overhaul_at_hours` to match.

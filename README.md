@@ -81,7 +81,7 @@ A test is done at the first report that's at least 10 minutes into a run and 10 
 
 **Overhauls.** Each pump shows its `hours_left`, the Monday of the `earliest_week` in which it could fall due (Singapore time), and the pumps that it's `crowded_with`, whose hours left are within a week of its own.
 
-Once a pump falls due, any other of its bank that could fall due in that week is *spared* until the week ends, even after the first is returned. It runs only for a test or exercise, or if the others aren't enough. It can still fall due in such a run, while it hands over, or while it's kept running for a step or a release. Nothing is spared before the first falls due, so equal pumps with one standby can still fall due together.
+Once a pump falls due, any other of its bank that could fall due in that week *sits out* until the week ends, even after the first is returned. It runs only for a test or exercise, or if the others aren't enough. It can still fall due in such a run, while it hands over, or while it's kept running for a step or a release. None sits out before the first falls due, so equal pumps with one standby can still fall due together.
 
 ## What's proved, and what's only tested
 
@@ -140,7 +140,7 @@ Below, a pump *could help* if it has no `hold`. It's proved that holds follow fr
 - Exercise, of idle pumps and of those that are returned worn.
 - That a pump is put on duty for its test, that tests go in their order, and that each is done in the end.
 - The spacing of overhauls, over 26 simulated weeks. Spacing isn't guaranteed: see NOTES.md.
-- Which pumps are spared when one falls due, and that a pump which is spared, or had a fault in the last 24 hours, is chosen only as a last resort.
+- Which pumps sit out when one falls due, and that a pump which sits out, or had a fault in the last 24 hours, is chosen only as a last resort.
 - The rules as simulated motors experience them, with lost replies, faults, wear, switching by hand, schedules, jobs, test runs, and limits that differ and change.
 - That a released pump stays released until it's returned or removed.
 - That readings are rounded down exactly, however they're written.

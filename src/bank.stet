@@ -6,7 +6,7 @@ import ./history
 import ./pump { Pump, Report, Role, ServiceRequest, Settings, Terms }
 import ./service
 import ./units { Amount, Flow, Name }
-import ./wear { Sparing }
+import ./wear { OverhaulWeek }
 
 part proofs/stops
 
@@ -19,8 +19,8 @@ const start_cost = 48
 // The reasons to run a pump only if the others aren't enough. Each outweighs a whole bank of the
 // one before.
 const needs_service_weight = 1
-const spared_weight = needs_service_weight * (max_pumps + 1)
-const recent_fault_weight = spared_weight * (max_pumps + 1)
+const sitting_out_weight = needs_service_weight * (max_pumps + 1)
+const recent_fault_weight = sitting_out_weight * (max_pumps + 1)
 
 pub data Bank {
   demand: Demand,
@@ -29,11 +29,13 @@ pub data Bank {
   exercising: Name? = none,
   chosen_at: Moment? = none,  // None if the duty pumps have to be chosen again.
   chosen_for: Flow = 0,       // The demand that they were chosen to meet.
-  sparing: Sparing = Sparing {},
+  overhaul_week: OverhaulWeek = OverhaulWeek {},
 } where pumps.size <= max_pumps
 
 pub Bank is store.Row {
   version = 3
+  overhaul_week as "sparing"
+
   fn upgrade(take old: BankV2) -> Bank {
     BankV2 { demand, pumps, duty, exercising, chosen_at, chosen_for } = take old
     var bank = Bank { demand, pumps, duty, exercising, chosen_at, chosen_for }
@@ -110,7 +112,7 @@ fn Bank.duty_still_works(self, usable: [Pump], demand: Flow) -> Bool {
 fn Bank.reluctance(self, pump: Pump, now: Moment) -> Int {
   var total = 0
   if pump.is_due_for_overhaul() or pump.is_wanted_for_service(now) { total += needs_service_weight }
-  if @sparing.spared.has(pump.name) { total += spared_weight }
+  if @overhaul_week.sitting_out.has(pump.name) { total += sitting_out_weight }
   if pump.had_recent_fault(now) { total += recent_fault_weight }
   total
 }
@@ -169,7 +171,7 @@ pub fn Bank.review(edit self, now: Moment) {
   claim identical(@pumps, old @pumps) and identical(@demand, old @demand)
   claim if @has_distinct_names() { @duty_does_its_best(now) }
 
-  @sparing.update(@pumps, now)
+  @overhaul_week.update(@pumps, now)
   demand = @demand.for_duty(now)
   positions = service.releasing(@pumps, @demand, now)
   releasing = positions.map(at => @pumps[at].name)

@@ -2,9 +2,10 @@
 //
 // No pump can run more than 168 hours in a week. So if the others have at least that many hours
 // left when one falls due, its overhaul has a week to itself, whatever the demand turns out to be.
-// Pumps that are too close are pushed apart by running the one in front and sparing the one behind.
+// Pumps that are too close are pushed apart by running the one in front and not the one behind.
 // If there was no time for that, the one behind sits out the week in which the first falls due.
 import time
+import server/store
 import ./pump { Pump }
 import ./units { Amount, Name, singapore_offset }
 
@@ -46,30 +47,35 @@ pub fn earliest_week(hours_left: Amount, now: Moment) -> time.Date {
   monday_of(now + max(hours_left, 0).units * hundredth_of_hour)
 }
 
-// Which of a bank's pumps are spared for the rest of a week, since another has fallen due in it.
-pub data Sparing {
-  overdue: List<Name> = [],  // At the last update, so that a pump is seen to fall due only once.
+// Which of a bank's pumps have fallen due this week, and which sit out the rest of it for that.
+pub data OverhaulWeek {
   monday: time.Date? = none,
-  fell_due: List<Name> = [],  // In that week, even if they've since been overhauled or removed.
-  spared: List<Name> = [],
+  fell_due: List<Name> = [],  // Even if they've since been overhauled or removed.
+  sitting_out: List<Name> = [],
+  already_due: List<Name> = [],  // At the last update, so that each falls due only once.
 }
 
-fn Sparing.should_spare(self, pump: Pump, now: Moment) -> Bool {
+pub OverhaulWeek is store.Row {
+  sitting_out as "spared"
+  already_due as "overdue"
+}
+
+fn OverhaulWeek.should_sit_out(self, pump: Pump, now: Moment) -> Bool {
   left = pump.hours_left() else return false
   if left <= 0 or left >= hours_in_week { return false }
-  if @spared.has(pump.name) { return true }
+  if @sitting_out.has(pump.name) { return true }
   @fell_due.any(name => name != pump.name) and earliest_week(left, now) == @monday
 }
 
-pub fn Sparing.update(edit self, pumps: [Pump], now: Moment) {
+pub fn OverhaulWeek.update(edit self, pumps: [Pump], now: Moment) {
   monday = monday_of(now)
-  if @monday != monday { self = Sparing { overdue: @overdue, monday } }
+  if @monday != monday { self = OverhaulWeek { monday, already_due: @already_due } }
 
-  overdue = pumps.filter(pump => pump.is_due_for_overhaul()).map(pump => pump.name)
-  for name in overdue {
-    if not @overdue.has(name) { @fell_due.push_unique(name) }
+  due = pumps.filter(pump => pump.is_due_for_overhaul()).map(pump => pump.name)
+  for name in due {
+    if not @already_due.has(name) { @fell_due.push_unique(name) }
   }
 
-  @overdue = overdue
-  @spared = pumps.filter(pump => @should_spare(pump, now)).map(pump => pump.name)
+  @already_due = due
+  @sitting_out = pumps.filter(pump => @should_sit_out(pump, now)).map(pump => pump.name)
 }

@@ -59,12 +59,12 @@ fn bank_with_one_due(second_left: Amount) -> Bank {
   bank
 }
 
-test "a pump is spared just if it could fall due in the week that another has" {
-  expect bank_with_one_due(147.99).sparing.spared == ["p1"]
-  expect bank_with_one_due(148).sparing.spared.is_empty()
+test "a pump sits out just if it could fall due in the week that another has" {
+  expect bank_with_one_due(147.99).overhaul_week.sitting_out == ["p1"]
+  expect bank_with_one_due(148).overhaul_week.sitting_out.is_empty()
 }
 
-test "a pump is spared until the week ends, though the first is overhauled or removed" {
+test "a pump sits out until the week ends, though the first is overhauled or removed" {
   var bank = bank_with_one_due(40)
   if each(true, false) {
     bank.pumps[0].return_from_service(20_000)
@@ -73,25 +73,25 @@ test "a pump is spared until the week ends, though the first is overhauled or re
   }
 
   midnight = local("mon 00:00") + 168h
-  expect not bank.duty_at(midnight - 1us).has("p1") and bank.sparing.spared == ["p1"]
+  expect not bank.duty_at(midnight - 1us).has("p1") and bank.overhaul_week.sitting_out == ["p1"]
   bank.review(midnight)
-  expect bank.sparing.spared.is_empty()
+  expect bank.overhaul_week.sitting_out.is_empty()
 }
 
-test "a pump that's still due in the next week spares no other" {
+test "a pump that's still due in the next week makes no other sit out" {
   var bank = bank_with_one_due(40)
   bank.review(noon + 168h)
-  expect bank.sparing.spared.is_empty()
+  expect bank.overhaul_week.sitting_out.is_empty()
 }
 
-test "a pump isn't spared once it's overhauled, or for having fallen due itself" {
+test "a pump doesn't sit out once it's overhauled, or for having fallen due itself" {
   var bank = bank_with_one_due(40)
   bank.pumps[0].settings.overhaul_at_hours += 20
   bank.pumps[1].return_from_service(8_000)
-  expect bank.duty_at(noon + 1h) == ["p0"] and bank.sparing.spared.is_empty()
+  expect bank.duty_at(noon + 1h) == ["p0"] and bank.overhaul_week.sitting_out.is_empty()
 }
 
-test "a spared pump runs for a test or exercise, or if the others aren't enough, and no longer" {
+test "a pump that sits out runs for a test or exercise, or while the others aren't enough" {
   var bank = bank_with_one_due(40)
   bank.demand = :steady(300)
   expect bank.duty_at(noon) == ["p0", "p2"]
@@ -191,7 +191,7 @@ test "pumps that are nearly due take a week each" {
   }
 }
 
-test "no two pumps fall due in a week, while one with hours to spare would do" (seed: u64) {
+test "no two pumps fall due in a week, while one with many hours left would do" (seed: u64) {
   var rng = random.new(seed)
   var hours_left =
     List<Hours>.filled_by(2 + rng.below(3), _ => Amount.units(100 + rng.below(20_000)))
@@ -199,7 +199,7 @@ test "no two pumps fall due in a week, while one with hours to spare would do" (
   rng.shuffle(edit hours_left)
   var plant = wearing_plant(hours_left)
 
-  // An exercise is allowed to use up a spared pump's last minutes.
+  // An exercise is allowed to use up the last minutes of a pump that sits out.
   for edit pump in plant.bank.pumps { pump.settings.exercise_after_hours = 1_000 }
   weeks = plant.overhaul_weeks(2, report_every: 4m, demands: [380], overhauls: :on_request)
   expect not weeks.is_empty() and Set.of(weeks).keys() == weeks

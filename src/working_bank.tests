@@ -94,7 +94,7 @@ test "a pump that has had a fault is called on when there's no other" {
   expect plant.which_run() == [false, true]
 }
 
-test "a pump that's spared is called on before one that has had a fault" {
+test "a pump that sits out the week is called on before one that has had a fault" {
   var plant = usual_plant()
   plant.report_one_fault(c)
   plant.run_until(local("mon 12:01:30"))

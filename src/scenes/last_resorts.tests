@@ -26,7 +26,7 @@ test "a fault counts against a pump after a crash too" {
   })
 }
 
-test "a pump is still spared after the one that fell due is returned, and after a crash" {
+test "a pump still sits out after the one that fell due is returned, and after a crash" {
   with_server(() => {
     var pumps = set_up_three("380")
     for (name, hours) in [("p0", 100), ("p1", 140)] {
