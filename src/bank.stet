@@ -40,7 +40,7 @@ pub Bank is store.Row {
     BankV2 { demand, pumps, duty, exercising, chosen_at, chosen_for } = take old
     var bank = Bank { demand, pumps, duty, exercising, chosen_at, chosen_for }
     for edit pump in bank.pumps {
-      pump.running_since = pump.started_at
+      pump.running_since = pump.last_start_at
       if pump.report?.fault is not none { pump.note_fault(pump.reported_at) }
     }
 

@@ -101,8 +101,8 @@ fn Bank.ask_for_test(edit self, at: Size, now: Moment) {
 
 test "test runs go oldest first, after an exercise that has begun and before one that hasn't" {
   var bank = ready_bank(0, [100, 100, 100, 100])
-  bank.pumps[0].worked_at = noon - 300h
-  bank.pumps[1].worked_at = noon - 200h
+  bank.pumps[0].idle_since = noon - 300h
+  bank.pumps[1].idle_since = noon - 200h
   bank.settle(noon)
   (older, newer) = each((2, 3), (3, 2))
   bank.ask_for_test(older, noon + 1s)

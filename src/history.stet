@@ -45,7 +45,7 @@ spec fn stood_still(was: Pump, report: Report) -> Bool {
 
 spec fn shows_full_run(was: Pump, report: Report, now: Moment) -> Bool {
   is_sound = report.running and report.fault is none and was.order is none
-  is_sound and revealed_starts(was, report) == 0 and now - was.started_at >= 10m
+  is_sound and revealed_starts(was, report) == 0 and now - was.last_start_at >= 10m
 }
 
 spec fn completes_test(was: Pump, report: Report, now: Moment) -> Bool {
@@ -67,8 +67,8 @@ spec fn follows_running(was: Pump, pump: Pump, now: Moment) -> Bool {
 // A run is timed from the report that reveals its start. A report either completes a test, or
 // leaves it to be done.
 spec fn follows_test(was: Pump, pump: Pump, report: Report, now: Moment) -> Bool {
-  started_at = if revealed_starts(was, report) > 0 { now } else { min(was.started_at, now) }
-  pump.started_at == started_at
+  last_start_at = if revealed_starts(was, report) > 0 { now } else { min(was.last_start_at, now) }
+  pump.last_start_at == last_start_at
     and if completes_test(was, report, now) {
       pump.test_requested_at is none and pump.last_test == TestResult { at: now, flow: report.flow }
     } else {
@@ -84,7 +84,8 @@ pub spec fn takes_report(was: Pump, pump: Pump, now: Moment) -> Bool {
   may_be_stopping =
     report.running and was.order is some(:stop(_)) and (now - was.reported_at).abs() < 2m
   pump.reported_at == now
-    and pump.turned_at == (if stood_still(was, report) { min(was.turned_at, now) } else { now })
+    and pump.rest_began_at
+      == (if stood_still(was, report) { min(was.rest_began_at, now) } else { now })
     and keeps_starts(was.starts, pump.starts, revealed_starts(was, report), now)
     and (not may_be_stopping or pump.order == was.order or pump.order == :stop(now))
     and (pump.told_to_run_at == was.told_to_run_at or pump.told_to_run_at == now)
@@ -97,11 +98,11 @@ pub spec fn takes_report(was: Pump, pump: Pump, now: Moment) -> Bool {
 pub spec fn is_untouched(was: Pump, pump: Pump) -> Bool {
   pump.report == was.report
     and pump.reported_at == was.reported_at
-    and pump.turned_at == was.turned_at
+    and pump.rest_began_at == was.rest_began_at
     and pump.starts == was.starts
     and pump.order == was.order
     and pump.told_to_run_at == was.told_to_run_at
-    and pump.started_at == was.started_at
+    and pump.last_start_at == was.last_start_at
     and pump.last_test == was.last_test
     and pump.is_suspect == was.is_suspect
     and pump.running_since == was.running_since
@@ -151,7 +152,7 @@ spec fn Truth.is_before(self, now: Moment) -> Bool {
 
 pub spec fn covers(pump: Pump, truth: Truth) -> Bool {
   truth.is_before(pump.reported_at)
-    and truth.turned_at <= pump.turned_at
+    and truth.turned_at <= pump.rest_began_at
     and keeps_starts(truth.starts, pump.starts, 0, pump.reported_at)
 }
 

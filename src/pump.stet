@@ -3,6 +3,7 @@
 // A controller doesn't say when a start or a stop happened, so each is dated by the report that
 // reveals it. That's never earlier than the real event, so a wait can only come out too long.
 import json { Json }
+import server/store
 import ./history
 import ./units { Amount, Flow, Hours, Name }
 
@@ -68,26 +69,43 @@ pub data TestResult { at: Moment, flow: Flow }
 pub data Pump {
   name: Name,
   settings: Settings,
-  service: ServiceRequest? = none,
+
+  // Its latest report, and what its controller has been told.
   report: Report? = none,
   reported_at: Moment = Moment.epoch(),
-  // The latest that it may have been turning, as of its report.
-  turned_at: Moment = Moment.epoch(),
-  starts: List<Moment> = [],  // The newest ones, oldest first.
   order: Order? = none,
-  start_failed_at: Moment? = none,
-  started_at: Moment = Moment.epoch(),
-  // If it's running, each report from then on has said so, though it may have restarted unseen.
-  running_since: Moment = Moment.epoch(),
-  worked_at: Moment? = none,       // The end of its last run that was long enough to be exercise.
-  settled_flow: Flow? = none,      // What it last gave at full speed, or 0 if it failed to start.
   told_to_run_at: Moment? = none,  // The last time that it was answered `running`.
-  owes_exercise: Bool = false,     // It came back from service worn, and has had none since.
-  // None unless a test run is still to be done.
-  test_requested_at: Moment? = none,
-  last_test: TestResult? = none,
+
+  // What can keep it from starting.
+  rest_began_at: Moment = Moment.epoch(),  // The latest time at which it may have been turning.
+  starts: List<Moment> = [],               // The newest ones, oldest first.
+  start_failed_at: Moment? = none,
+
+  // Its run is timed in two ways, which differ if it restarts between two reports of running. That
+  // moves `last_start_at`, from which a full run is timed. It doesn't move `running_since`, the
+  // first of those reports, from which the flow is given time to settle.
+  last_start_at: Moment = Moment.epoch(),
+  running_since: Moment = Moment.epoch(),
+
+  // What its runs have shown.
+  settled_flow: Flow? = none,  // What it last gave at full speed, or 0 if it failed to start.
   is_suspect: Bool = false,    // It has reported a fault, and hasn't had a full run since.
   faulted_at: Moment? = none,  // Its latest report of a fault, unless it's been returned since.
+
+  // When it needs exercise.
+  idle_since: Moment? = none,   // Its last report from 10 minutes into a run, or else its first.
+  owes_exercise: Bool = false,  // It came back from service worn, and has had none since.
+
+  // What staff have asked of it.
+  service: ServiceRequest? = none,
+  test_requested_at: Moment? = none,  // None unless a test run is still to be done.
+  last_test: TestResult? = none,
+}
+
+pub Pump is store.Row {
+  rest_began_at as "turned_at"
+  last_start_at as "started_at"
+  idle_since as "worked_at"
 }
 
 pub fn Pump.is_released(self) -> Bool { @service?.released_at is not none }
@@ -180,7 +198,7 @@ pub fn Pump.hours_left(self) -> Amount? {
 
 pub fn Pump.is_due_for_overhaul(self) -> Bool { @hours_left() is some(left) and left <= 0 }
 
-pub fn Pump.idle_time(self, now: Moment) -> Duration { now - (@worked_at else now) }
+pub fn Pump.idle_time(self, now: Moment) -> Duration { now - (@idle_since else now) }
 
 pub fn Pump.had_recent_fault(self, now: Moment) -> Bool {
   @faulted_at is some(at) and now - at < avoid_after_fault
@@ -202,7 +220,7 @@ pub spec fn Pump.would_restart(self) -> Bool {
 }
 
 pub spec fn Pump.is_safe_to_run(self, now: Moment) -> Bool {
-  is_rested = (now - @turned_at).micros() >= @settings.rest_seconds * 1_000_000
+  is_rested = (now - @rest_began_at).micros() >= @settings.rest_seconds * 1_000_000
   has_start_left = @starts.count(start => now - start < 1h) + 1 <= @settings.max_starts_per_hour
   is_sound = @report is some(report) and report.fault is none and @service?.released_at is none
   is_sound and (not @would_restart() or (is_rested and has_start_left))
@@ -231,7 +249,7 @@ pub spec fn Pump.is_free_to_start(self, stopped_at: Moment, time: Moment) -> Boo
 // The most that it can be relied on for at `later`, going by what's known now.
 pub spec fn Pump.reserve_at(self, now: Moment, later: Moment) -> Flow {
   is_sound = @is_in_contact(now) and @report?.fault is none and not @is_suspect
-  stopped_at = if @order is some(:stop(_)) { now + 2m } else { @turned_at }
+  stopped_at = if @order is some(:stop(_)) { now + 2m } else { @rest_began_at }
   can_run = not @would_restart() or @is_free_to_start(stopped_at, later)
   if is_sound and not @is_released() and can_run { @dependable_flow() } else { 0 }
 }
@@ -244,12 +262,12 @@ pub fn Pump.hold(self, now: Moment) -> Hold? {
   if @is_silent(now) { return :silent }
   if @report?.fault is not none { return :faulted }
   if @order is some(:stop(_)) { return :stopping }
-  if @reported_running() { none } else { @hold_on_start(@turned_at, now) }
+  if @reported_running() { none } else { @hold_on_start(@rest_began_at, now) }
 }
 
-// What would keep it from starting at `time`, if it had been stopped since `turned_at`.
-fn Pump.hold_on_start(self, turned_at: Moment, time: Moment) -> Hold? {
-  if time - turned_at < @rest_period() { return :rest_period }
+// What would keep it from starting at `time`, after a stop at `stopped_at`.
+fn Pump.hold_on_start(self, stopped_at: Moment, time: Moment) -> Hold? {
+  if time - stopped_at < @rest_period() { return :rest_period }
   if @starts_in_last_hour(time) >= @settings.max_starts_per_hour { return :start_limit }
   if @start_failed_at is some(at) and at <= time < at + retry_start_after { return :failed_start }
   none
@@ -277,7 +295,7 @@ pub fn Pump.could_run_at(self, now: Moment, later: Moment) -> Bool {
   match @hold(now) else return true {
     :released | :silent | :faulted => false
     :stopping => @could_restart_at(now, later)
-    :rest_period | :start_limit | :failed_start => @hold_on_start(@turned_at, later) is none
+    :rest_period | :start_limit | :failed_start => @hold_on_start(@rest_began_at, later) is none
   }
 }
 
@@ -312,7 +330,7 @@ pub fn Pump.ready_at(self, now: Moment) -> Moment? {
   if @may_run(now) { return none }
 
   var ends = @starts.map(start => start + 1h)
-  ends.push(@projected(now, now).turned_at + @rest_period())
+  ends.push(@projected(now, now).rest_began_at + @rest_period())
   if @start_failed_at is some(at) { ends.push(at + retry_start_after) }
   ends.filter(end => end >= now and @projected(now, end).may_run(end)).min()
 }
@@ -363,15 +381,15 @@ pub fn Pump.note_fault(edit self, now: Moment) {
 }
 
 fn Pump.follow_run(edit self, report: Report, start_count: Size, now: Moment) {
-  @started_at = if start_count > 0 { now } else { min(@started_at, now) }
+  @last_start_at = if start_count > 0 { now } else { min(@last_start_at, now) }
   @running_since = if @reported_running() { min(@running_since, now) } else { now }
-  run_time = if report.running { now - @started_at } else { 0s }
+  run_time = if report.running { now - @last_start_at } else { 0s }
   if report.running and @order is none and report.fault is none {
     if now - @running_since >= time_to_settle { @settled_flow = report.flow }
     if run_time >= exercise_time { @finish_exercise(report, now) }
   }
 
-  @worked_at = if run_time >= exercise_time { now } else { min(@worked_at else now, now) }
+  @idle_since = if run_time >= exercise_time { now } else { min(@idle_since else now, now) }
 }
 
 // An order stands until it's obeyed, or there has been time to obey it. Until then, a pump that
@@ -411,7 +429,7 @@ pub fn Pump.record(edit self, report: Report, now: Moment) {
   claim if report.running
       or (old self).reported_running()
       or (old self).report?.starts != report.starts {
-    @turned_at == now
+    @rest_began_at == now
   }
 
   // Every start that the counter shows is remembered, as far as any limit could matter.
@@ -431,7 +449,7 @@ pub fn Pump.record(edit self, report: Report, now: Moment) {
 
   count = new_starts(@report, report)
   @add_starts(count, now)
-  @turned_at = if may_have_turned(@report, report) { now } else { min(@turned_at, now) }
+  @rest_began_at = if may_have_turned(@report, report) { now } else { min(@rest_began_at, now) }
   @follow_run(report, count, now)
   @follow_up_order(report, count, now)
   if report.fault is not none { @note_fault(now) }

@@ -99,8 +99,8 @@ test "a pump that sits out runs for a test or exercise, or while the others aren
   before = copy bank.pumps
   match each(0..3) {
     0 => bank.pumps[1].request_test(noon)
-    1 => bank.pumps[1].worked_at = noon - 168h
-    else => bank.pumps[0].turned_at = noon
+    1 => bank.pumps[1].idle_since = noon - 168h
+    else => bank.pumps[0].rest_began_at = noon
   }
 
   expect bank.duty_at(noon).has("p1")

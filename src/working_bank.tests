@@ -28,7 +28,7 @@ fn Plant.forecast(self, at: Size) -> (views.Stage, Moment?, Amount?) {
   (shown.stage, shown.spare_at, shown.flow_lacking)
 }
 
-fn Plant.make_due_for_exercise(edit self, at: Size) { @bank.pumps[at].worked_at = @now - 168h }
+fn Plant.make_due_for_exercise(edit self, at: Size) { @bank.pumps[at].idle_since = @now - 168h }
 
 // The motor trips 5 minutes into each run, and then has a fault for 3.
 fn Plant.trip_when_due(edit self, at: Size) {
