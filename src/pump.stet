@@ -11,7 +11,7 @@ const highest_start_limit = 60
 const silent_after = 5m
 const time_to_obey = 2m
 const time_to_settle = 2m
-const exercise_time = 10m
+const full_run = 10m  // How long it takes to exercise a pump, test it, or clear it of suspicion.
 const retry_start_after = 15m
 const avoid_after_fault = 24h
 
@@ -354,25 +354,28 @@ fn may_have_turned(previous: Report?, report: Report) -> Bool {
   report.running or last.running or report.starts != last.starts or report.hours != last.hours
 }
 
+// A time in the future means that the clock was set back. The event can't really be later than now,
+// and if its time were left, whatever is timed from it would wait for the clock to catch up. The
+// times that aren't named here are compared in ways that allow for that.
+fn Pump.allow_for_clock_set_back(edit self, now: Moment) {
+  for edit start in @starts { start = min(start, now) }
+  @rest_began_at = min(@rest_began_at, now)
+  @last_start_at = min(@last_start_at, now)
+  @running_since = min(@running_since, now)
+  @told_to_run_at = @told_to_run_at.map(at => min(at, now))
+  @faulted_at = @faulted_at.map(at => min(at, now))
+  @idle_since = @idle_since.map(at => min(at, now))
+  @test_requested_at = @test_requested_at.map(at => min(at, now))
+}
+
 fn Pump.add_starts(edit self, count: Size, now: Moment) {
   claim history.keeps_starts(old @starts, @starts, count, now)
 
-  // A time in the future means that the clock was set back. It can't really be later than now.
-  var starts = @starts.filter(start => now - start < 1h).map(start => min(start, now))
+  var starts = @starts.filter(start => now - start < 1h)
   starts.grow_by(count, now)
   starts.sort()  // so that only the oldest can be dropped, whatever order they were saved in
   proof history.newest_are_enough(@starts, starts, count, now)
   @starts = copy starts.last_items(highest_start_limit)
-}
-
-// Takes a report that ends an exercise. A test also has to have lasted that long since the asking.
-fn Pump.finish_exercise(edit self, report: Report, now: Moment) {
-  @owes_exercise = false
-  @is_suspect = false
-  if @test_requested_at is some(at) and now - at >= exercise_time {
-    @test_requested_at = none
-    @last_test = TestResult { at: now, flow: report.flow }
-  }
 }
 
 pub fn Pump.note_fault(edit self, now: Moment) {
@@ -380,16 +383,30 @@ pub fn Pump.note_fault(edit self, now: Moment) {
   @faulted_at = now
 }
 
-fn Pump.follow_run(edit self, report: Report, start_count: Size, now: Moment) {
-  @last_start_at = if start_count > 0 { now } else { min(@last_start_at, now) }
-  @running_since = if @reported_running() { min(@running_since, now) } else { now }
-  run_time = if report.running { now - @last_start_at } else { 0s }
-  if report.running and @order is none and report.fault is none {
-    if now - @running_since >= time_to_settle { @settled_flow = report.flow }
-    if run_time >= exercise_time { @finish_exercise(report, now) }
+// A test has to have lasted a full run since the asking too.
+fn Pump.complete_test_if_due(edit self, report: Report, now: Moment) {
+  if @test_requested_at is some(at) and now - at >= full_run {
+    @test_requested_at = none
+    @last_test = TestResult { at: now, flow: report.flow }
   }
+}
 
-  @idle_since = if run_time >= exercise_time { now } else { min(@idle_since else now, now) }
+// Times the pump's run, and notes what that has shown.
+fn Pump.follow_run(edit self, report: Report, start_count: Size, now: Moment) {
+  if start_count > 0 { @last_start_at = now }
+  if not @reported_running() { @running_since = now }
+
+  is_long_enough = report.running and now - @last_start_at >= full_run
+  if is_long_enough or @idle_since is none { @idle_since = now }
+
+  // A pump with a fault or an order to stop may be slowing down, so its run shows nothing more.
+  if not report.running or @order is not none or report.fault is not none { return }
+  if now - @running_since >= time_to_settle { @settled_flow = report.flow }
+  if is_long_enough {
+    @owes_exercise = false
+    @is_suspect = false
+    @complete_test_if_due(report, now)
+  }
 }
 
 // An order stands until it's obeyed, or there has been time to obey it. Until then, a pump that
@@ -447,18 +464,13 @@ pub fn Pump.record(edit self, report: Report, now: Moment) {
     @settled_flow == old @settled_flow
   }
 
+  @allow_for_clock_set_back(now)
   count = new_starts(@report, report)
   @add_starts(count, now)
-  @rest_began_at = if may_have_turned(@report, report) { now } else { min(@rest_began_at, now) }
+  if may_have_turned(@report, report) { @rest_began_at = now }
   @follow_run(report, count, now)
   @follow_up_order(report, count, now)
   if report.fault is not none { @note_fault(now) }
-
-  // These are in case the clock was set back.
-  @told_to_run_at = @told_to_run_at.map(at => min(at, now))
-  @test_requested_at = @test_requested_at.map(at => min(at, now))
-  @faulted_at = @faulted_at.map(at => min(at, now))
-
   if edit @service is some(request) { request.is_stop_confirmed = false }
   @report = report
   @reported_at = now
