@@ -1,5 +1,22 @@
-// What it means for a stop to leave the coming steps met. None of this runs.
+// What it takes to stop a working pump safely: others have taken over its flow, and can meet the
+// coming steps without it. None of this runs.
 part of bank
+
+// Whether this answer to a report would stop a pump that has no hold.
+spec fn Bank.stops_working_pump(self, at: Size, report: Report, role: Role) -> Bool {
+  pump = @pumps.get(at) else return false
+  has_hold = report.fault is not none or pump.is_released() or pump.order is some(:stop(_))
+  report.running and not has_hold and role is not :running
+}
+
+// The flow that's reported by the other pumps which stay on duty and aren't suspect.
+spec fn flow_from_others(pumps: [Pump], name: Name, duty: [Name], now: Moment) -> Int {
+  pumps.sum(other => {
+    stays = other.name != name and duty.has(other.name) and other.could_help(now)
+    if not stays or other.is_suspect { return 0 }
+    if other.report is some(report) and report.running { report.flow.units } else { 0 }
+  })
+}
 
 spec fn reserve_of_others(pumps: [Pump], name: Name, now: Moment, later: Moment) -> Int {
   pumps.sum(other => if other.name == name { 0 } else { other.reserve_at(now, later).units })
@@ -21,13 +38,6 @@ spec fn Bank.has_fitting_job(self, name: Name, now: Moment) -> Bool {
   any at, pump in @pumps {
     pump.name == name and service.job_fits(@pumps, at, @demand, now)
   }
-}
-
-// Whether this answer to a report would stop a pump that has no hold.
-spec fn Bank.stops_working_pump(self, at: Size, report: Report, role: Role) -> Bool {
-  pump = @pumps.get(at) else return false
-  has_hold = report.fault is not none or pump.is_released() or pump.order is some(:stop(_))
-  report.running and not has_hold and role is not :running
 }
 
 // What the other pumps can cover doesn't depend on this one's report, or on what it's told.
