@@ -10,7 +10,7 @@ import ./units { Amount, Flow, Name }
 import ./wear { OverhaulWeek }
 
 part bank/duty, bank/reports, bank/roles, bank/saved, bank/supply
-part proofs/stops
+part proofs/reports, proofs/stops
 
 pub data Bank {
   demand: Demand,

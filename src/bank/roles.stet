@@ -8,11 +8,8 @@ pub fn Bank.role(self, pump: Pump, now: Moment) -> Role {
   // A working pump is stopped only if those that stay running, and aren't suspect, report enough
   // flow without it.
   claim if pump.reported_running() and pump.may_run(now) and result is not :running {
-    @pumps.sum(other => if @duty.has(other.name) and other.may_run(now) and not other.is_suspect {
-      other.reported_flow()
-    } else {
-      0
-    }) >= @demand.for_duty(now) and not @duty.has(pump.name)
+    not @duty.has(pump.name)
+      and flow_from_others(@pumps, pump.name, @duty, now) >= @demand.for_duty(now).units
   }
 
   // Nor is it stopped if a step needs it before it could restart, except to hand over for service.

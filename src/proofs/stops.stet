@@ -18,6 +18,13 @@ spec fn flow_from_others(pumps: [Pump], name: Name, duty: [Name], now: Moment) -
   })
 }
 
+// Whether the pump at `at` is off duty, and the others report the highest demand through the lead.
+spec fn others_have_taken_over(bank: Bank, duty: [Name], at: Size, now: Moment) -> Bool {
+  pump = bank.pumps.get(at) else return false
+  not duty.has(pump.name)
+    and flow_from_others(bank.pumps, pump.name, duty, now) >= bank.demand.for_duty(now).units
+}
+
 spec fn reserve_of_others(pumps: [Pump], name: Name, now: Moment, later: Moment) -> Int {
   pumps.sum(other => if other.name == name { 0 } else { other.reserve_at(now, later).units })
 }
@@ -40,16 +47,33 @@ spec fn Bank.has_fitting_job(self, name: Name, now: Moment) -> Bool {
   }
 }
 
-// What the other pumps can cover doesn't depend on this one's report, or on what it's told.
-proof fn judges_stop_as_before(before: Bank, bank: Bank, told: Pump, at: Size, now: Moment) {
-  require at < before.pumps.size, bank.pumps.size == before.pumps.size
-  require identical(bank.demand, before.demand), before.has_distinct_names()
-  require every i, pump in bank.pumps { i == at or identical(pump, before.pumps[i]) }
-  require bank.pumps[at].name == before.pumps[at].name
-  require bank.pumps[at].service?.terms == before.pumps[at].service?.terms
+// The coming steps have to be met without the pump at `at`, unless its job fits. `told` is that
+// pump after its answer.
+spec fn steps_allow_stop(bank: Bank, told: Pump, at: Size, now: Moment) -> Bool {
+  steps_are_met_without(told, bank.pumps, bank.demand, now)
+    or service.job_fits(bank.pumps, at, bank.demand, now)
+}
+
+// Whether `bank` differs from `before` in its pump at `at`, but not in that one's name or terms.
+spec fn differs_only_at(before: Bank, bank: Bank, at: Size) -> Bool {
+  at < before.pumps.size
+    and bank.pumps.size == before.pumps.size
+    and identical(bank.demand, before.demand)
+    and bank.pumps[at].name == before.pumps[at].name
+    and bank.pumps[at].service?.terms == before.pumps[at].service?.terms
+    and every i, pump in bank.pumps { i == at or identical(pump, before.pumps[i]) }
+}
+
+// A role is decided in `bank`, which has the pump's report, and the claims speak of the bank
+// `before` that. What the others can cover doesn't depend on the report, or on what it's told.
+proof fn stop_is_judged_as_before(before: Bank, bank: Bank, told: Pump, at: Size, now: Moment) {
+  require differs_only_at(before, bank, at)
   require told.name == bank.pumps[at].name, told.settings == bank.pumps[at].settings
   require told.starts == bank.pumps[at].starts
-  claim if bank.has_fitting_job(told.name, now) {
+  claim flow_from_others(bank.pumps, told.name, bank.duty, now)
+    == flow_from_others(before.pumps, told.name, bank.duty, now)
+
+  claim if before.has_distinct_names() and bank.has_fitting_job(told.name, now) {
     service.job_fits(before.pumps, at, bank.demand, now)
   }
 
@@ -57,7 +81,7 @@ proof fn judges_stop_as_before(before: Bank, bank: Bank, told: Pump, at: Size, n
     steps_are_met_without(told, before.pumps, bank.demand, now)
   }
 
-  prove if bank.has_fitting_job(told.name, now) {
+  prove if before.has_distinct_names() and bank.has_fitting_job(told.name, now) {
     service.job_fits(bank.pumps, at, bank.demand, now)
   }
 
